@@ -1,0 +1,58 @@
+// A hidden channel, which takes water from one sinkhole to one spring. Each lies at a depth of its
+// own, so two can cross without mixing.
+import ./grid { Spot }
+
+pub table Ground | label: Str {
+  passage        | "open passage"
+  pool           | "pool"
+  gravel         | "gravel"
+}
+
+// A sinkhole and a spring, by their positions in the cave's lists.
+pub data Link { sinkhole: Size, spring: Size }
+
+// Liters a second. The least is enough to show on a spring's gauge even when a dam halves it.
+pub type Flow = Int where 4 <= it <= 16
+
+// The units of dye in one bottle.
+pub const bottle = 100_000
+pub type Dose = Int where 0 <= it <= bottle
+
+pub const whole_share = 4096
+pub type Share = Int where 1 <= it <= whole_share
+
+pub data Cell { spot: Spot, ground: Ground }
+
+// At each step, this share of one cell's water passes to another. Both are positions in `cells`.
+pub data Seep { from: Size, to: Size, share: Share }
+
+pub data Channel {
+  link: Link,
+  // What the water meets on its way, which is what the player has to name.
+  kind: Ground,
+  flow: Flow,
+  // How much of a bottle comes this way, since a sinkhole may feed two channels.
+  dose: Dose,
+  // They run downhill, so the first is under the sinkhole and the last is at the spring.
+  cells: List<Cell>,
+  seeps: List<Seep>,
+}
+
+// Water only passes between cells that touch, and every cell has a way down toward the spring.
+pub fn Channel.is_unbroken(self) -> Bool {
+  @seeps.all(seep => @joins_neighbors(seep)) and @has_no_dead_end()
+}
+
+fn Channel.joins_neighbors(self, seep: Seep) -> Bool {
+  seep.from < @cells.size
+    and seep.to < @cells.size
+    and @cells[seep.from].spot.touches(@cells[seep.to].spot)
+}
+
+fn Channel.has_no_dead_end(self) -> Bool {
+  for cell in 0..@cells.size - 1 {
+    if not @seeps.any(seep => seep.from == cell and seep.to > cell) { return false }
+  }
+
+  true
+}

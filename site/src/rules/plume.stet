@@ -1,0 +1,80 @@
+// The dye from one bottle in one channel, counted in whole units.
+import ./channel { Channel, Dose, Seep, whole_share }
+
+pub const ticks_per_second = 20
+
+// A spring shows a dye once this many units come out of it in one tick.
+pub const detection_limit = 8
+
+pub type Plume {
+  pub readonly dose: Dose,
+  // The units in each of the channel's cells.
+  pub readonly held: List<Int>,
+  // The units that left by the spring in each tick, until none were left.
+  pub readonly arrivals: List<Int> = [],
+}
+  // Every unit is underground or has come out, and no place ever owes any.
+  claim @held.sum() + @arrivals.sum() == @dose
+  claim every units in @held { units >= 0 }
+  claim every units in @arrivals { units >= 0 }
+
+// The whole dose starts under the sinkhole.
+pub fn Plume.new(channel: Channel, dose: Dose) -> Plume {
+  claim result.dose == dose and result.arrivals.is_empty()
+
+  var held = List.filled(channel.cells.size, 0)
+  held[0] = dose
+  Plume { dose, held }
+}
+
+pub fn Plume.underground(self) -> Int { @held.sum() }
+pub fn Plume.emerged(self) -> Int { @arrivals.sum() }
+
+// The water takes two steps in a tick, or only one below a dam. So a dam stretches a plume out in
+// time, and doesn't otherwise change it.
+pub fn Plume.tick(edit self, channel: Channel, is_dammed: Bool) {
+  claim @dose == old @dose
+
+  if @dose == 0 or @underground() == 0 { return }
+  var arrived = step(edit @held, channel.seeps)
+  if not is_dammed { arrived += step(edit @held, channel.seeps) }
+  @arrivals.push(arrived)
+}
+
+// Moves dye along every seep, and returns what leaves by the spring.
+fn step(edit held: List<Int>, seeps: [Seep]) -> Int {
+  proved require every units in held { units >= 0 }
+  claim every units in held { units >= 0 }
+  claim result >= 0 and held.sum() + result == old held.sum()
+
+  // Shares are taken of what a cell began with, so that no dye moves twice in one step.
+  before = copy held
+  for seep in seeps {
+    moved = min(carried(seep, before[seep.from]), held[seep.from])
+    held[seep.from] -= moved
+    held[seep.to] += moved
+  }
+
+  last = held.size - 1
+  replace(edit held[last], 0)
+}
+
+// Rounding favors the way downhill, so that the last few units drain away too.
+fn carried(seep: Seep, units: Int) -> Int {
+  rounding = if seep.to > seep.from { whole_share - 1 } else { 0 }
+  (units * seep.share + rounding) / whole_share
+}
+
+// The longest that a player has to wait for a dye to show, or twice this below a dam.
+pub const longest_wait = 40 * ticks_per_second
+
+// Tries the channel with its share of a bottle. A single step has to reach the limit, since that's
+// all that a tick has below a dam.
+pub fn is_traceable(channel: Channel) -> Bool {
+  var held = Plume(channel, channel.dose).held
+  for _ in 0..2 * longest_wait {
+    if step(edit held, channel.seeps) >= detection_limit { return true }
+  }
+
+  false
+}
