@@ -38,6 +38,23 @@ pub data Channel {
   seeps: List<Seep>,
 }
 
+// What this channel gets of a bottle that's poured into a sinkhole.
+pub fn Channel.dose_from(self, sinkhole: Int) -> Dose {
+  if @link.sinkhole == sinkhole { @dose } else { 0 }
+}
+
+// A dam holds back half of a stream. `dams` lists the dammed sinkholes.
+pub fn Channel.flow_with(self, dams: [Size]) -> Int {
+  // No dam can make a channel run dry.
+  claim result >= 2
+
+  if dams.has(@link.sinkhole) { @flow / 2 } else { @flow }
+}
+
+pub fn Channel.flow_into(self, spring: Size, dams: [Size]) -> Int {
+  if @link.spring == spring { @flow_with(dams) } else { 0 }
+}
+
 // Water only passes between cells that touch, and every cell has a way down toward the spring.
 pub fn Channel.is_unbroken(self) -> Bool {
   @seeps.all(seep => @joins_neighbors(seep)) and @has_no_dead_end()

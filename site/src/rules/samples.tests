@@ -1,15 +1,41 @@
 // Small channels and caves that are built by hand, for the tests of the rules.
+import ./cave { Cave }
 import ./channel { Cell, Channel, Link, Seep, Share, bottle }
 import ./grid { Spot }
 
-// Runs due south from (10, 5), and passes on the same share of each cell at every step.
-pub fn straight_channel(length: Int, share: Share) -> Channel {
+// Runs south from row 5, and passes on the same share of each cell at every step.
+pub fn straight_channel(length: Int, share: Share, column: Int = 10, slant: Int = 0) -> Channel {
+  spots = List.filled_by(length, k => Spot { x: column + slant * k, y: 5 + k })
   Channel {
     link: Link { sinkhole: 0, spring: 0 },
     kind: :passage,
     flow: 8,
     dose: bottle,
-    cells: List.filled_by(length, k => Cell { spot: Spot { x: 10, y: 5 + k }, ground: :passage }),
+    cells: spots.map(spot => Cell { spot, ground: :passage }),
     seeps: List.filled_by(length - 1, k => Seep { from: k, to: k + 1, share }),
   }
+}
+
+pub const sinkholes = [Spot { x: 10, y: 5 }, Spot { x: 30, y: 5 }]
+pub const springs = [Spot { x: 10, y: 25 }, Spot { x: 30, y: 25 }]
+
+pub fn joining(sinkhole: Size, spring: Size) -> Link { Link { sinkhole, spring } }
+
+// They make the letter N: the first sinkhole feeds both springs, and the second feeds only one.
+pub fn n_channels() -> List<Channel> {
+  [
+    Channel { ..straight_channel(21, 2048), flow: 12, dose: 75_000 },
+    Channel {
+      ..straight_channel(21, 1024, slant: 1),
+      link: joining(0, 1),
+      kind: :gravel,
+      flow: 4,
+      dose: 25_000,
+    },
+    Channel { ..straight_channel(21, 2048, column: 30), link: joining(1, 1), flow: 10 },
+  ]
+}
+
+pub fn n_cave() -> Cave {
+  Cave.of(sinkholes, springs, n_channels()) else panic("the sample is fair")
 }

@@ -1,0 +1,55 @@
+// Everything that's hidden under one meadow. A Cave can only be made by Cave.of, which refuses any
+// that would be unfair to the player.
+import ./channel { Channel, Link, bottle }
+import ./grid { Spot }
+import ./plume { is_traceable }
+
+pub type Cave {
+  pub readonly sinkholes: List<Spot>,
+  pub readonly springs: List<Spot>,
+  pub readonly channels: List<Channel>,
+}
+  claim every way in @channels { runs_between(way, @sinkholes, @springs) }
+  claim every way in @channels { way.is_unbroken() and is_traceable(way) }
+  // No two channels join the same sinkhole and spring, so a mark has just one right answer.
+  claim every way in @channels { @channels.count(other => other.link == way.link) == 1 }
+  // The channels that leave a sinkhole take all of a bottle between them.
+  claim every sinkhole in 0..@sinkholes.size {
+    @channels.sum(way => way.dose_from(sinkhole)) == bottle
+  }
+
+pub fn Cave.of(sinkholes: [Spot], springs: [Spot], take channels: List<Channel>) -> Cave? {
+  if not channels.all(way => runs_between(way, sinkholes, springs)) { return none }
+  if not channels.all(way => way.is_unbroken() and is_traceable(way)) { return none }
+  if not channels.all(way => channels.count(other => other.link == way.link) == 1) { return none }
+  for sinkhole in 0..sinkholes.size {
+    if channels.sum(way => way.dose_from(sinkhole)) != bottle { return none }
+  }
+
+  Cave { sinkholes, springs, channels }
+}
+
+fn runs_between(way: Channel, sinkholes: [Spot], springs: [Spot]) -> Bool {
+  way.cells.size >= 2
+    and sinkholes.get(way.link.sinkhole) == way.cells[0].spot
+    and springs.get(way.link.spring) == way.cells[way.cells.size - 1].spot
+}
+
+pub fn Cave.joins(self, link: Link) -> Bool { @channels.any(way => way.link == link) }
+
+// What the stream into a sinkhole carries, in liters a second. `dams` lists the dammed sinkholes.
+pub fn Cave.stream_flow(self, sinkhole: Size, dams: [Size]) -> Int {
+  @channels.sum(way => if way.link.sinkhole == sinkhole { way.flow_with(dams) } else { 0 })
+}
+
+pub fn Cave.spring_flow(self, spring: Size, dams: [Size]) -> Int {
+  @channels.sum(way => way.flow_into(spring, dams))
+}
+
+// A new dam lowers each spring that its stream feeds by at least 2 liters a second, and no other.
+pub proof fn dams_tell_the_truth(cave: Cave, link: Link, before: [Size], after: [Size]) {
+  require not before.has(link.sinkhole) and after == before + [link.sinkhole]
+
+  spec fall = cave.spring_flow(link.spring, before) - cave.spring_flow(link.spring, after)
+  claim if cave.joins(link) { fall >= 2 } else { fall == 0 }
+}

@@ -1,0 +1,25 @@
+import ./samples { joining, n_cave, n_channels }
+
+test "the gauges add up the channels, and a dam halves those below it" {
+  cave = n_cave()
+  expect [cave.stream_flow(0, []), cave.stream_flow(1, [])] == [16, 10]
+  expect [cave.spring_flow(0, []), cave.spring_flow(1, [])] == [12, 14]
+  expect [cave.stream_flow(0, [0]), cave.stream_flow(1, [0])] == [8, 10]
+  expect [cave.spring_flow(0, [0]), cave.spring_flow(1, [0])] == [6, 12]
+  expect cave.joins(joining(0, 1)) and not cave.joins(joining(1, 0))
+}
+
+type Flaw = wrong_spring | dead_end | too_faint | repeated | spilled
+
+test "an unfair cave is refused" (flaw: Flaw) {
+  var channels = n_channels()
+  match flaw {
+    :wrong_spring => channels[2].link.spring = 0
+    :dead_end => channels[0].seeps.truncate(5)
+    :too_faint => (channels[0].dose, channels[1].dose) = (99_980, 20)
+    :repeated => channels[1] = Channel { ..channels[0], dose: 25_000 }
+    :spilled => channels[2].dose = 99_999
+  }
+
+  expect Cave.of(samples.sinkholes, samples.springs, channels) is none
+}
