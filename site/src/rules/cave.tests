@@ -16,9 +16,9 @@ test "an unfair cave is refused" (flaw: Flaw) {
   match flaw {
     :wrong_spring => channels[2].link.spring = 0
     :dead_end => channels[0].seeps.truncate(5)
-    :too_faint => (channels[0].dose, channels[1].dose) = (99_980, 20)
-    :repeated => channels[1] = Channel { ..channels[0], dose: 25_000 }
-    :spilled => channels[2].dose = 99_999
+    :too_faint => (channels[0].dose, channels[1].dose) = (999_800, 200)
+    :repeated => channels[1] = Channel { ..channels[0], dose: 250_000 }
+    :spilled => channels[2].dose = 999_999
   }
 
   expect Cave.of(samples.sinkholes, samples.springs, channels) is none

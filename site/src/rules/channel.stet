@@ -15,7 +15,7 @@ pub data Link { sinkhole: Size, spring: Size }
 pub type Flow = Int where 4 <= it <= 16
 
 // The units of dye in one bottle.
-pub const bottle = 100_000
+pub const bottle = 1_000_000
 pub type Dose = Int where 0 <= it <= bottle
 
 pub const whole_share = 4096

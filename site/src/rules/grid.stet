@@ -11,6 +11,10 @@ pub data Spot { x: Column, y: Row }
 // Returns none for a place outside the meadow.
 pub fn spot_at(x: Int, y: Int) -> Spot? { Spot { x: try Column.of(x), y: try Row.of(y) } }
 
+pub fn all_spots() -> List<Spot> {
+  List.filled_by(width * height, k => Spot { x: k % width, y: k / width })
+}
+
 // Whether two different cells share a side or a corner.
 pub fn Spot.touches(self, other: Spot) -> Bool {
   self != other and (@x - other.x).abs() <= 1 and (@y - other.y).abs() <= 1

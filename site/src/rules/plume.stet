@@ -4,7 +4,7 @@ import ./channel { Channel, Dose, Seep, whole_share }
 pub const ticks_per_second = 20
 
 // A spring shows a dye once this many units come out of it in one tick.
-pub const detection_limit = 8
+pub const detection_limit = 80
 
 pub type Plume {
   pub readonly dose: Dose,
