@@ -1,6 +1,6 @@
 // Everything that's hidden under one meadow. A Cave can only be made by Cave.of, which refuses any
 // that would be unfair to the player.
-import ./channel { Channel, Link, bottle }
+import ./channel { Channel, Link, bottle, total_dose }
 import ./grid { Spot }
 import ./plume { is_traceable }
 
@@ -14,16 +14,14 @@ pub type Cave {
   // No two channels join the same sinkhole and spring, so a mark has just one right answer.
   claim every way in @channels { @channels.count(other => other.link == way.link) == 1 }
   // The channels that leave a sinkhole take all of a bottle between them.
-  claim every sinkhole in 0..@sinkholes.size {
-    @channels.sum(way => way.dose_from(sinkhole)) == bottle
-  }
+  claim every sinkhole in 0..@sinkholes.size { total_dose(@channels, sinkhole) == bottle }
 
 pub fn Cave.of(sinkholes: [Spot], springs: [Spot], take channels: List<Channel>) -> Cave? {
   if not channels.all(way => runs_between(way, sinkholes, springs)) { return none }
   if not channels.all(way => way.is_unbroken() and is_traceable(way)) { return none }
   if not channels.all(way => channels.count(other => other.link == way.link) == 1) { return none }
   for sinkhole in 0..sinkholes.size {
-    if channels.sum(way => way.dose_from(sinkhole)) != bottle { return none }
+    if total_dose(channels, sinkhole) != bottle { return none }
   }
 
   Cave { sinkholes, springs, channels }

@@ -43,6 +43,10 @@ pub fn Channel.dose_from(self, sinkhole: Int) -> Dose {
   if @link.sinkhole == sinkhole { @dose } else { 0 }
 }
 
+pub fn total_dose(channels: [Channel], sinkhole: Int) -> Int {
+  channels.sum(way => way.dose_from(sinkhole))
+}
+
 // A dam holds back half of a stream. `dams` lists the dammed sinkholes.
 pub fn Channel.flow_with(self, dams: [Size]) -> Int {
   // No dam can make a channel run dry.

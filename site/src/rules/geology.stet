@@ -2,7 +2,7 @@
 import random { Rng }
 import ./carving
 import ./cave { Cave }
-import ./channel { Cell, Channel, Flow, Ground, Link, bottle }
+import ./channel { Cell, Channel, Flow, Ground, Link, bottle, total_dose }
 import ./grid { Spot }
 import ./levels { Level }
 import ./seepage
@@ -80,7 +80,7 @@ table crowding(ground: Ground, other: Ground?) -> Int {
 fn share_bottles(edit channels: List<Channel>) {
   for k in 0..channels.size {
     sinkhole = channels[k].link.sinkhole
-    dye_left = bottle - channels[..k].sum(way => way.dose_from(sinkhole))
+    dye_left = bottle - total_dose(channels[..k], sinkhole)
     flow_left = channels[k..].sum(way => if way.link.sinkhole == sinkhole { way.flow } else { 0 })
     channels[k].dose = dye_left * channels[k].flow / flow_left
   }

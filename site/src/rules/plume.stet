@@ -7,6 +7,7 @@ pub const ticks_per_second = 20
 pub const detection_limit = 80
 
 pub type Plume {
+  pub readonly spring: Size,
   pub readonly dose: Dose,
   // The units in each of the channel's cells.
   pub readonly held: List<Int>,
@@ -20,20 +21,19 @@ pub type Plume {
 
 // The whole dose starts under the sinkhole.
 pub fn Plume.new(channel: Channel, dose: Dose) -> Plume {
-  claim result.dose == dose and result.arrivals.is_empty()
+  claim result.dose == dose and result.spring == channel.link.spring and result.arrivals.is_empty()
 
   var held = List.filled(channel.cells.size, 0)
   held[0] = dose
-  Plume { dose, held }
+  Plume { spring: channel.link.spring, dose, held }
 }
 
 pub fn Plume.underground(self) -> Int { @held.sum() }
-pub fn Plume.emerged(self) -> Int { @arrivals.sum() }
 
 // The water takes two steps in a tick, or only one below a dam. So a dam stretches a plume out in
 // time, and doesn't otherwise change it.
 pub fn Plume.tick(edit self, channel: Channel, is_dammed: Bool) {
-  claim @dose == old @dose
+  claim @dose == old @dose and @spring == old @spring
 
   if @dose == 0 or @underground() == 0 { return }
   var arrived = step(edit @held, channel.seeps)

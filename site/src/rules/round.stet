@@ -1,0 +1,101 @@
+// One survey of one cave: what the player has left to use, and what they've done so far.
+import ./cave { Cave }
+import ./channel { Link }
+import ./grid { Spot }
+import ./tracing { Dye, Trace }
+
+pub data Kit { bottles: List<Dye>, dams: Size = 0, borings: Size = 0 }
+
+pub type Move = pour(dye: Dye, sinkhole: Size) | dam(sinkhole: Size) | bore(Spot)
+
+// How many cells a test hole shows on each side of its center.
+pub const hole_radius = 3
+
+pub table Refusal | reason: Str {
+  no_sinkhole     | "There's no sinkhole there."
+  empty_bottle    | "That bottle is empty."
+  no_dams         | "There's no timber left for a dam."
+  already_dammed  | "That stream is already dammed."
+  no_borings      | "The drill is worn out."
+  already_bored   | "There's a test hole there already."
+}
+
+pub type Round {
+  pub readonly cave: Cave,
+  pub readonly kit: Kit,
+  pub readonly traces: List<Trace> = [],
+  // The sinkholes whose streams are dammed.
+  pub readonly dams: List<Size> = [],
+  pub readonly holes: List<Spot> = [],
+}
+  claim every poured in @traces { poured.follows(@cave) }
+
+pub fn Round.new(take cave: Cave, take kit: Kit) -> Round { Round { cave, kit } }
+
+// Fails with a Refusal if the move can't be made.
+pub fn Round.play(edit self, move: Move) {
+  // The channels never change during a round.
+  claim identical(@cave, old @cave)
+  claim if fails { identical(self, old self) }
+
+  // A bottle is either on the shelf or in the ground, and dye that's been poured stays poured.
+  claim @kit.bottles.size + @traces.size == old (@kit.bottles.size + @traces.size)
+  claim every k in 0..old @traces.size { identical(@traces[k], old @traces[k]) }
+
+  match move {
+    :pour(dye, sinkhole) => @pour(dye, sinkhole)
+    :dam(sinkhole) => @dam(sinkhole)
+    :bore(spot) => @bore(spot)
+  }
+}
+
+fn Round.pour(edit self, dye: Dye, sinkhole: Size) {
+  if sinkhole >= @cave.sinkholes.size { fail Refusal.no_sinkhole }
+  place = @kit.bottles.find(dye) else fail Refusal.empty_bottle
+  @kit.bottles.remove(place)
+  @traces.push(Trace(@cave, dye, sinkhole))
+}
+
+fn Round.dam(edit self, sinkhole: Size) {
+  if sinkhole >= @cave.sinkholes.size { fail Refusal.no_sinkhole }
+  if @dams.has(sinkhole) { fail Refusal.already_dammed }
+  if @kit.dams == 0 { fail Refusal.no_dams }
+  @kit.dams -= 1
+  @dams.push(sinkhole)
+}
+
+fn Round.bore(edit self, spot: Spot) {
+  if @holes.any(hole => hole.is_within(hole_radius - 1, spot)) { fail Refusal.already_bored }
+  if @kit.borings == 0 { fail Refusal.no_borings }
+  @kit.borings -= 1
+  @holes.push(spot)
+}
+
+pub fn Round.tick(edit self) {
+  // Time moves the dye, and changes nothing else.
+  claim identical(self, Round { ..old self, traces: @traces }) and @traces.size == old @traces.size
+
+  for edit poured in @traces { poured.tick(@cave, @dams.has(poured.sinkhole)) }
+}
+
+// The dye never misleads: it only comes out of a spring that its sinkhole feeds.
+pub proof fn dye_tells_the_truth(round: Round, spring: Size) {
+  claim every poured in round.traces {
+    poured.emerged_at(spring) == 0 or round.cave.joins(Link { sinkhole: poured.sinkhole, spring })
+  }
+}
+
+// The same cave from the start, with a different dye in every sinkhole. One that the player has
+// tried gets the dye that they first used there.
+pub fn Round.replay(self) -> Round {
+  claim identical(result.cave, @cave)
+
+  firsts =
+    List.filled_by(@cave.sinkholes.size, k => @traces.first_where(it => it.sinkhole == k)?.dye)
+  var spares = Dye.all.filter(dye => not firsts.has(dye)), traces = List<Trace>()
+  for sinkhole, first in firsts {
+    traces.push(Trace(@cave, first else spares.remove(0), sinkhole))
+  }
+
+  Round { cave: @cave, kit: Kit { bottles: [] }, traces }
+}

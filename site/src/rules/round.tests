@@ -1,0 +1,87 @@
+import ./channel { bottle }
+import ./geology
+import ./levels { Level }
+import ./plume { longest_wait }
+import ./samples { n_cave }
+
+fn small_round() -> Round {
+  Round(n_cave(), Kit { bottles: [:green, :pink], dams: 1, borings: 2 })
+}
+
+test "a bottle divides between the springs that its sinkhole feeds" {
+  var round = small_round()
+  round.play(:pour(:pink, 0))
+  round.play(:pour(:green, 1))
+  for _ in 0..200 { round.tick() }
+  expect round.traces.map(it => (it.dye, it.emerged_at(0), it.emerged_at(1), it.underground()))
+    == [(:pink, 750_000, 250_000, 0), (:green, 0, 1_000_000, 0)]
+}
+
+test "a dam doubles the time that its own stream's dye takes, and no other's" {
+  var round = small_round()
+  round.play(:pour(:pink, 0))
+  round.play(:pour(:green, 1))
+  round.play(:dam(1))
+  for _ in 0..50 { round.tick() }
+  expect round.traces[0].first_seen(0) == 11
+  expect round.traces[1].first_seen(1) == 22
+}
+
+test "the kit runs out, and a mistake costs nothing" {
+  var round = small_round()
+  expect round.play(:pour(:green, 2)) fails Refusal.no_sinkhole
+  round.play(:pour(:green, 0))
+  expect round.play(:pour(:green, 1)) fails Refusal.empty_bottle
+
+  expect round.play(:dam(2)) fails Refusal.no_sinkhole
+  round.play(:dam(0))
+  expect round.play(:dam(0)) fails Refusal.already_dammed
+  expect round.play(:dam(1)) fails Refusal.no_dams
+
+  round.play(:bore(Spot { x: 9, y: 9 }))
+  expect round.play(:bore(Spot { x: 10, y: 10 })) fails Refusal.already_bored
+  round.play(:bore(Spot { x: 12, y: 9 }))
+  expect round.play(:bore(Spot { x: 30, y: 9 })) fails Refusal.no_borings
+  expect round.kit == Kit { bottles: [:pink] }
+}
+
+fn has_shown(round: Round, link: Link) -> Bool {
+  round.traces[link.sinkhole].first_seen(link.spring) is not none
+}
+
+test "dye shows at just the connected springs, whenever a dam is built" (
+  level: Level,
+  seed: Int,
+  dam_at: u8?,
+) {
+  set_time_limit(2m)
+  var round = Round(geology.invent(level, seed), Kit { bottles: Dye.all, dams: 6 })
+  for sinkhole in 0..level.sinkholes { round.play(:pour(Dye.all[sinkhole], sinkhole)) }
+  for tick in 0..(if dam_at is none { longest_wait } else { 2 * longest_wait }) {
+    if dam_at is some(chosen) and chosen == tick {
+      for sinkhole in 0..level.sinkholes { round.play(:dam(sinkhole)) }
+    }
+
+    round.tick()
+    if tick % 50 == 0 and round.cave.channels.all(way => has_shown(round, way.link)) { break }
+  }
+
+  for sinkhole, poured in round.traces {
+    for spring in 0..level.springs {
+      link = Link { sinkhole, spring }
+      expect has_shown(round, link) == round.cave.joins(link)
+    }
+
+    at_springs = List.filled_by(level.springs, spring => poured.emerged_at(spring))
+    expect at_springs.sum() + poured.underground() == bottle
+  }
+}
+
+test "the replay dyes every sinkhole, and keeps the player's colors" {
+  var round = small_round()
+  round.play(:pour(:green, 1))
+  round.play(:pour(:pink, 1))
+  round.tick()
+  expect round.replay().traces.map(it => (it.sinkhole, it.dye, it.age))
+    == [(0, :pink, 0), (1, :green, 0)]
+}
