@@ -1,0 +1,78 @@
+// Compares a sketch with the cave that's really there.
+import ./cave { Cave }
+import ./channel { Channel, Ground, Link }
+import ./grid { Spot }
+import ./sketch { Mark, Sketch }
+
+pub const connection_points = 100
+pub const kind_points = 50
+pub const route_points = 50
+pub const false_mark_penalty = 100
+
+// A pencil line counts as being over a channel if it's within this many cells of it.
+const route_tolerance = 2
+
+pub type Percent = Int where 0 <= it <= 100
+
+pub type Outcome =
+  | found(kind: Ground, guess: Ground, closeness: Percent)
+  | missed(kind: Ground)
+  | imagined
+
+pub data Verdict { link: Link, outcome: Outcome }
+
+pub fn Outcome.points(self) -> Int {
+  match self {
+    :found(kind, guess, closeness) => connection_points
+      + (if guess == kind { kind_points } else { 0 })
+      + route_points * closeness / 100
+    :missed(_) => 0
+    :imagined => -false_mark_penalty
+  }
+}
+
+// There's a verdict on each channel, and then on each mark that has no channel under it.
+pub fn judge(cave: Cave, sketch: Sketch) -> List<Verdict> {
+  // The player is only ever expected to find the cave's own channels, which can all be traced.
+  claim every verdict in result { (verdict.outcome != :imagined) == cave.joins(verdict.link) }
+
+  // A true mark always gains points, and nothing else does.
+  claim every verdict in result {
+    (verdict.outcome.points() > 0) == (cave.joins(verdict.link) and sketch.marks.has(verdict.link))
+  }
+
+  claim result.size >= cave.channels.size
+  claim every k in 0..cave.channels.size { result[k].link == cave.channels[k].link }
+
+  real = cave.channels.map(way => Verdict { link: way.link, outcome: outcome_of(way, sketch) })
+  imagined = sketch.marks.keys().filter(link => not cave.joins(link))
+  real + imagined.map(link => Verdict { link, outcome: :imagined })
+}
+
+fn outcome_of(way: Channel, sketch: Sketch) -> Outcome {
+  mark = sketch.marks.get(way.link) else return :missed(way.kind)
+  :found(way.kind, mark.kind, closeness_of(mark, way))
+}
+
+// The line has to cover the channel and also keep to it, so scribbling everywhere doesn't pay.
+fn closeness_of(mark: Mark, way: Channel) -> Percent {
+  spots = way.cells.map(cell => cell.spot)
+
+  // A single line can't be near every cell of a pool, so only the narrow parts have to be covered.
+  narrows = way.cells.filter(cell => cell.ground == :passage).map(cell => cell.spot)
+  min(percent_near(narrows, mark.route), percent_near(mark.route, spots))
+}
+
+fn percent_near(spots: [Spot], others: [Spot]) -> Percent {
+  if spots.is_empty() { return 0 }
+  100 * spots.count(spot => others.any(other => spot.is_within(route_tolerance, other)))
+    / spots.size
+}
+
+pub fn score(verdicts: [Verdict]) -> Int {
+  max(verdicts.sum(verdict => verdict.outcome.points()), 0)
+}
+
+pub fn perfect_score(cave: Cave) -> Int {
+  cave.channels.size * (connection_points + kind_points + route_points)
+}

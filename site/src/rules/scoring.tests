@@ -1,0 +1,35 @@
+import ./grid
+import ./samples { joining, n_cave }
+
+fn exact_mark(way: Channel) -> Mark {
+  Mark { link: way.link, kind: way.kind, route: way.cells.map(cell => cell.spot) }
+}
+
+fn judged(marks: [Mark]) -> List<Verdict> {
+  var drawn = Sketch()
+  for mark in marks { drawn.add(mark) }
+  judge(n_cave(), drawn)
+}
+
+test "an exact sketch gets every point, and an empty one gets none" {
+  expect score(judged(n_cave().channels.map(exact_mark))) == 600
+  expect perfect_score(n_cave()) == 600
+  expect score(judged([])) == 0
+}
+
+test "a wrong kind, a missed channel and a false mark are each judged" {
+  wrong_kind = Mark { ..exact_mark(n_cave().channels[1]), kind: :pool }
+  false_mark = Mark { link: joining(1, 0), kind: :pool, route: [] }
+  verdicts = judged([false_mark, wrong_kind])
+  expect verdicts.map(it => it.outcome)
+    == [:missed(:passage), :found(:gravel, :pool, 100), :missed(:passage), :imagined]
+  expect score(verdicts) == 50
+  expect score(judged([false_mark])) == 0
+}
+
+test "a line is scored by how much of it is right, and a scribble gets little" {
+  way = n_cave().channels[0]
+  exact = exact_mark(way)
+  expect closeness_of(Mark { ..exact, route: exact.route[..5] }, way) == 33
+  expect closeness_of(Mark { ..exact, route: grid.all_spots() }, way) == 5
+}

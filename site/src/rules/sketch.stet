@@ -1,0 +1,29 @@
+// The connections that the player has marked on the map.
+import ./channel { Ground, Link }
+import ./grid { Spot }
+
+// `route` has the cells that the pencil passed over.
+pub data Mark { link: Link, kind: Ground, route: List<Spot> }
+
+pub type Sketch { pub readonly marks: Map<Link, Mark> = Map() }
+  claim every link, mark in @marks { mark.link == link }
+
+pub fn Sketch.new() -> Sketch { Sketch {} }
+
+// A new mark replaces any other between the same two places, so a player can't hedge.
+pub fn Sketch.add(edit self, take mark: Mark) { @marks[mark.link] = mark }
+
+pub fn Sketch.erase(edit self, link: Link) { @marks.retain((other, _) => other != link) }
+
+// Continues a route to a spot in a straight line, since a quick pointer skips over cells.
+pub fn draw_to(edit route: List<Spot>, to: Spot) {
+  from = copy route.last() else return route.push(to)
+  steps = max((to.x - from.x).abs(), (to.y - from.y).abs())
+  for k in 1..=steps {
+    route.push(Spot { x: part_way(from.x, to.x, k, steps), y: part_way(from.y, to.y, k, steps) })
+  }
+}
+
+fn part_way(from: Int, to: Int, step: Int, steps: Int) -> Int {
+  (from * (steps - step) + to * step + steps / 2) / steps
+}
