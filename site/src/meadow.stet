@@ -1,0 +1,50 @@
+// The view of the meadow, and the loop that draws it.
+import browser
+import gpu
+import graphics
+import ./game
+import ./picture/scene { Scene }
+
+var screen: HTMLCanvasElement? = none
+var has_gpu: Bool? = none
+
+// A browser may take its GPU away, as after a long sleep, and then have none for a while.
+task find_gpu {
+  loop {
+    @has_gpu = await gpu.start()
+    if @has_gpu == true {
+      await gpu.lost()
+      @has_gpu = none
+    }
+
+    await sleep(2s)
+  }
+}
+
+task animate {
+  run while @has_gpu == true and @screen is some(canvas)
+
+  var picture = Scene(game.round, game.level)
+  var last_frame = await Window.next_frame()
+  loop {
+    now = await Window.next_frame()
+
+    // A hidden tab gets no frames, so the gap is limited.
+    seconds = min(now - last_frame, 250.0) / 1000.0
+    last_frame = now
+    picture.advance(F32(seconds))
+    graphics.resize_to_display(canvas, most_pixels: 2_500_000)
+    picture.draw(canvas)
+  }
+}
+
+pub view Meadow() {
+  <div class="meadow">
+    <canvas
+      role="img"
+      aria-label="A meadow, with sinkholes in the north and springs in the south."
+      on.mount={@screen = element}
+    ></canvas>
+    if @has_gpu == false { <p class="alert no-gpu">"This page needs WebGPU."</p> }
+  </div>
+}

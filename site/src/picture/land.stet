@@ -1,0 +1,122 @@
+// The surface of the meadow: its grass, brooks, sinkholes, springs and river.
+import gpu
+import shading { Rgb, Vec2, noise, rgb, sin, smoothstep, srgb, vec2 }
+import ./layout { along_brook, center_of, river_radius, river_y }
+import ./weather { Weather, rough_noise, shadow_direction }
+import ../rules/round { Round }
+
+const earth: Rgb = srgb(0x5c4a35)
+const shingle: Rgb = srgb(0xc4b795)
+const shallows: Rgb = srgb(0x6f9fa0)
+const deeps: Rgb = srgb(0x24566e)
+const foam: Rgb = srgb(0xe2f2f2)
+
+// A sinkhole or a spring. `flow` is its brook's, in liters a second.
+pub data Mouth { at: Vec2, is_spring: Bool, flow: F32 }
+
+pub fn mouths_of(round: Round) -> List<Mouth> {
+  var mouths = List<Mouth>()
+  for k, spot in round.cave.sinkholes {
+    flow = F32(round.cave.stream_flow(k, round.dams))
+    mouths.push(Mouth { at: center_of(spot), is_spring: false, flow })
+  }
+
+  for k, spot in round.cave.springs {
+    flow = F32(round.cave.spring_flow(k, round.dams))
+    mouths.push(Mouth { at: center_of(spot), is_spring: true, flow })
+  }
+
+  mouths
+}
+
+// How far a place is from this mouth's pond and brook. It's negative in the water.
+fn Mouth.shore_distance(self, at: Vec2) -> F32 {
+  south = if @is_spring { (at.y - @at.y).clamp(0, 37.5 - @at.y) } else { min(at.y - @at.y, 0) }
+
+  brook = (at - along_brook(@at, south)).length() - @flow.sqrt() * 0.14
+  pond = (at - @at).length() - (if @is_spring { 0.9 + @flow.sqrt() * 0.26 } else { 1.35 })
+  blend_shapes(brook, pond)
+}
+
+// The lesser of two distances, rounded off where they're alike so that two shapes flow together.
+fn blend_shapes(a: F32, b: F32) -> F32 {
+  overlap = max(1 - (a - b).abs(), 0)
+  min(a, b) - overlap * overlap * 0.25
+}
+
+// What's around a place: the distance to water, and the offsets from the nearest of each mouth.
+data Surroundings { shore: F32, from_sinkhole: Vec2, from_spring: Vec2 }
+
+fn look_around(at: Vec2, mouths: gpu.Buffer<Mouth>) -> Surroundings {
+  var shore = (at.y - river_y(at.x)).abs() - river_radius
+  var from_sinkhole = vec2(99, 0), from_spring = vec2(99, 0)
+  for mouth in mouths.items() {
+    offset = at - mouth.at
+    if offset.x.abs() > 6 { continue }
+    shore = blend_shapes(shore, mouth.shore_distance(at))
+    if mouth.is_spring {
+      if offset.length() < from_spring.length() { from_spring = offset }
+    } else if offset.length() < from_sinkhole.length() {
+      from_sinkhole = offset
+    }
+  }
+
+  Surroundings { shore: shore + (noise(at * 1.4) - 0.5) * 0.22, from_sinkhole, from_spring }
+}
+
+pub fn color_at(at: Vec2, mouths: gpu.Buffer<Mouth>, sky: Weather) -> Rgb {
+  around = look_around(at, mouths)
+  var color = with_banks(with_bowl(grass_at(at, sky), at, around.from_sinkhole), at, around.shore)
+  if around.shore < sky.pixel {
+    color = color.mix(water_at(at, around, sky.time), sky.inside(around.shore))
+  }
+
+  throat = smoothstep(0.3, 1.05, around.from_sinkhole.length())
+  color * sky.light_at(at) * throat
+}
+
+fn grass_at(at: Vec2, sky: Weather) -> Rgb {
+  height = rough_noise(at * 0.085)
+  sunward_slope = rough_noise((at + shadow_direction * 0.6) * 0.085) - height
+  gust = sky.gust_at(at)
+  blades = noise(vec2(at.x * 8 + at.y * 2 - gust * 1.2, at.y * 2.6))
+  paleness = smoothstep(0.1, 0.95, height + (noise(at * 0.9) - 0.5) * 0.14 + (blades - 0.5) * 0.2)
+  sky.season.deep_grass.mix(sky.season.pale_grass, paleness)
+    * (0.92 + sunward_slope * 4 + gust * gust * 0.22)
+}
+
+// The ground steps down to a sinkhole in terraces, which are lit on the side that faces the sun.
+fn with_bowl(grass: Rgb, at: Vec2, offset: Vec2) -> Rgb {
+  radius = offset.length() + (noise(at * 0.8) - 0.5) * 0.6
+  steepness = smoothstep(4.1, 2.6, radius) * (0.75 + sin(radius * 9) * 0.25)
+  facing = offset.normalize_or_zero().dot(shadow_direction)
+  grass.mix(earth, smoothstep(2.9, 1.9, radius)) * (1 + steepness * (facing * 0.55 - 0.2))
+}
+
+fn with_banks(ground: Rgb, at: Vec2, shore: F32) -> Rgb {
+  damp = ground.mix(ground * rgb(0.5, 0.68, 0.62), smoothstep(1.6, 0.1, shore))
+  beach = 0.1 + noise(at * 0.45) * 0.42
+  pebbles = shingle * (0.6 + noise(at * 7) * 0.5) * (0.55 + smoothstep(0, 0.16, shore) * 0.45)
+  damp.mix(pebbles, smoothstep(beach + 0.08, beach - 0.04, shore))
+}
+
+fn water_at(at: Vec2, around: Surroundings, time: F32) -> Rgb {
+  ripples = ripples_at(at, around, time)
+  body = shallows.mix(deeps, smoothstep(0.1, -0.9, around.shore)) * (0.8 + ripples * 0.4)
+  body.mix(foam, smoothstep(0.72, 0.95, ripples) * 0.3)
+}
+
+// Ripples run down the brooks and the river, spiral into sinkholes, and spread out from springs.
+fn ripples_at(at: Vec2, around: Surroundings, time: F32) -> F32 {
+  across_river = at.y - river_y(at.x)
+  brook = rough_noise(vec2(at.x * 2.4, (at.y - time * 2.4) * 0.8))
+  river = rough_noise(vec2((at.x - time * 2) * 0.5, across_river * 2))
+  running = shading.mix(brook, river, smoothstep(-2, -1, across_river))
+
+  (inward, outward) = (around.from_sinkhole.length(), around.from_spring.length())
+  spiral = sin(around.from_sinkhole.y.atan2(around.from_sinkhole.x) * 3 + inward * 8 + time * 5)
+  rings = sin(outward * 9 - time * 3.5 + running * 4)
+  running
+    + (spiral * 0.4 + 0.5 - running) * smoothstep(1.9, 1.2, inward)
+    + (rings * 0.3 + 0.5 - running) * smoothstep(2.3, 0.6, outward)
+}

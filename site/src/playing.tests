@@ -1,0 +1,45 @@
+// Helpers for the tests that open the page. Places are in cells, as the picture measures them.
+import shading { Vec2, vec2 }
+import test_tabs { BrowserTab, TestColor, css, open_blank_tab, wait }
+import ./rules/cave { Cave }
+import ./rules/geology
+import ./rules/grid { Spot }
+
+// The cave that `open_meadow` opens.
+pub fn first_cave() -> Cave { geology.invent(:cowslip, 1) }
+
+// Drawing is slow without a real GPU, so it's only on while a test looks.
+pub fn open_meadow() -> BrowserTab {
+  tab = open_blank_tab()
+  tab.add_gpu()
+  tab.resize(1000, 600)
+  tab.set_frame_rate(10)
+  tab.set_gpu_drawing(false)
+  tab.visit("/?seed=1")
+  wait(200ms)
+  tab
+}
+
+pub fn look(tab: BrowserTab) {
+  tab.set_gpu_drawing(true)
+  wait(200ms)
+  tab.set_gpu_drawing(false)
+}
+
+pub fn middle(spot: Spot) -> Vec2 { vec2(F32(spot.x) + 0.5, F32(spot.y) + 0.5) }
+
+// This is worked out afresh, so that a mistake in the page's own camera shows.
+pub fn pixel_of(tab: BrowserTab, at: Vec2) -> (F64, F64) {
+  box = tab.bounding_box(css("canvas"))
+  scale = min(box.width / 56.0, box.height / 40.0)
+  (box.width / 2.0 + (F64(at.x) - 28.0) * scale, box.height / 2.0 + (F64(at.y) - 20.0) * scale)
+}
+
+pub fn color_at(tab: BrowserTab, at: Vec2) -> TestColor {
+  (x, y) = pixel_of(tab, at)
+  tab.color_at(css("canvas"), x, y)
+}
+
+pub fn brightness(color: TestColor) -> Int { (color.r + color.g + color.b) / 3 }
+pub fn is_grass(color: TestColor) -> Bool { color.r < color.g < 200 and color.g > color.b + 20 }
+pub fn is_clear_water(color: TestColor) -> Bool { color.b >= color.g > color.r + 10 and color.b > 80 }
