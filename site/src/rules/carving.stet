@@ -46,5 +46,5 @@ fn extend_to(edit route: List<Spot>, spot: Spot) {
 }
 
 fn spots_near(core: [Spot], reach: u8) -> List<Spot> {
-  grid.all_spots().filter(spot => core.any(center => spot.is_within(reach, center)))
+  core.flat_map(center => center.spots_within(reach))
 }

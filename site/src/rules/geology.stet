@@ -18,13 +18,16 @@ pub fn invent(level: Level, seed: Int) -> Cave {
 fn propose(level: Level, edit rng: Rng) -> Cave? {
   sinkholes = spread_out(level.sinkholes, 6, 10, edit rng)
   springs = spread_out(level.springs, 30, 32, edit rng)
+  links = choose_links(level, edit rng)
+  spans = links.map(link => (sinkholes[link.sinkhole].x - springs[link.spring].x).abs())
+  if Set.of(links).size < links.size or spans.any(span => span > grid.width / 2) { return none }
+
   var kinds = List.filled_by(level.channels, k => Ground.all[k % Ground.all.size])
   rng.shuffle(edit kinds)
 
   var channels = List<Channel>()
-  for k, link in choose_links(level, edit rng) {
+  for k, link in links {
     (from, to) = (sinkholes[link.sinkhole], springs[link.spring])
-    if (from.x - to.x).abs() > grid.width / 2 { return none }
     (cells, seeps) = seepage.settle(try find_room(from, to, kinds[k], channels, edit rng), edit rng)
     flow: Flow = 2 * rng.between(2, 8)
     channels.push(Channel { link, kind: kinds[k], flow, dose: 0, cells, seeps })

@@ -11,10 +11,6 @@ pub data Spot { x: Column, y: Row }
 // Returns none for a place outside the meadow.
 pub fn spot_at(x: Int, y: Int) -> Spot? { Spot { x: try Column.of(x), y: try Row.of(y) } }
 
-pub fn all_spots() -> List<Spot> {
-  List.filled_by(width * height, k => Spot { x: k % width, y: k / width })
-}
-
 // Whether two different cells share a side or a corner.
 pub fn Spot.touches(self, other: Spot) -> Bool {
   self != other and (@x - other.x).abs() <= 1 and (@y - other.y).abs() <= 1
@@ -25,6 +21,19 @@ pub fn Spot.is_within(self, cells: u8, other: Spot) -> Bool {
   across * across + down * down <= Int(cells) * cells
 }
 
+pub fn Spot.spots_within(self, cells: u8) -> List<Spot> {
+  var spots = List<Spot>()
+  for y in @y - cells..=@y + cells {
+    for x in @x - cells..=@x + cells {
+      if spot_at(x, y) is some(spot) and @is_within(cells, spot) { spots.push(spot) }
+    }
+  }
+
+  spots
+}
+
+expect Spot { x: 9, y: 9 }.spots_within(2).size == 13
+expect Spot { x: 0, y: 0 }.spots_within(2).size == 6
 expect spot_at(55, 39) == Spot { x: 55, y: 39 }
 expect spot_at(56, 0) is none and spot_at(0, -1) is none
 expect Spot { x: 3, y: 3 }.touches(Spot { x: 4, y: 2 })

@@ -1,4 +1,3 @@
-import ./grid
 import ./samples { joining, n_cave }
 
 fn exact_mark(way: Channel) -> Mark {
@@ -31,5 +30,5 @@ test "a line is scored by how much of it is right, and a scribble gets little" {
   way = n_cave().channels[0]
   exact = exact_mark(way)
   expect closeness_of(Mark { ..exact, route: exact.route[..5] }, way) == 33
-  expect closeness_of(Mark { ..exact, route: grid.all_spots() }, way) == 5
+  expect closeness_of(Mark { ..exact, route: exact.route[0].spots_within(99) }, way) == 5
 }
