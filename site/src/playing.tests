@@ -42,4 +42,7 @@ pub fn color_at(tab: BrowserTab, at: Vec2) -> TestColor {
 
 pub fn brightness(color: TestColor) -> Int { (color.r + color.g + color.b) / 3 }
 pub fn is_grass(color: TestColor) -> Bool { color.r < color.g < 200 and color.g > color.b + 20 }
-pub fn is_clear_water(color: TestColor) -> Bool { color.b >= color.g > color.r + 10 and color.b > 80 }
+
+pub fn is_clear_water(color: TestColor) -> Bool {
+  color.b >= color.g > color.r + 10 and color.b > 80
+}

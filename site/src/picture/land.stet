@@ -34,8 +34,20 @@ fn Mouth.shore_distance(self, at: Vec2) -> F32 {
   south = if @is_spring { (at.y - @at.y).clamp(0, 37.5 - @at.y) } else { min(at.y - @at.y, 0) }
 
   brook = (at - along_brook(@at, south)).length() - @flow.sqrt() * 0.14
-  pond = (at - @at).length() - (if @is_spring { 0.9 + @flow.sqrt() * 0.26 } else { 1.35 })
-  blend_shapes(brook, pond)
+  blend_shapes(brook, (at - @at).length() - @pond_radius(at))
+}
+
+// A spring's pond has bays, and shrinks with its flow.
+fn Mouth.pond_radius(self, toward: Vec2) -> F32 {
+  if @is_spring { 0.4 + @flow.sqrt() * 0.3 + noise(toward * 0.45) * 1.1 } else { 1.35 }
+}
+
+fn river_distance(at: Vec2) -> F32 { (at.y - river_y(at.x)).abs() - river_radius }
+
+pub fn distance_to_water(at: Vec2, mouths: [Mouth]) -> F32 {
+  var distance = river_distance(at)
+  for mouth in mouths { distance = min(distance, mouth.shore_distance(at)) }
+  distance
 }
 
 // The lesser of two distances, rounded off where they're alike so that two shapes flow together.
@@ -48,7 +60,7 @@ fn blend_shapes(a: F32, b: F32) -> F32 {
 data Surroundings { shore: F32, from_sinkhole: Vec2, from_spring: Vec2 }
 
 fn look_around(at: Vec2, mouths: gpu.Buffer<Mouth>) -> Surroundings {
-  var shore = (at.y - river_y(at.x)).abs() - river_radius
+  var shore = river_distance(at)
   var from_sinkhole = vec2(99, 0), from_spring = vec2(99, 0)
   for mouth in mouths.items() {
     offset = at - mouth.at
@@ -95,15 +107,16 @@ fn with_bowl(grass: Rgb, at: Vec2, offset: Vec2) -> Rgb {
 
 fn with_banks(ground: Rgb, at: Vec2, shore: F32) -> Rgb {
   damp = ground.mix(ground * rgb(0.5, 0.68, 0.62), smoothstep(1.6, 0.1, shore))
-  beach = 0.1 + noise(at * 0.45) * 0.42
+  beach = noise(at * 0.35) * 1.1 - 0.35
   pebbles = shingle * (0.6 + noise(at * 7) * 0.5) * (0.55 + smoothstep(0, 0.16, shore) * 0.45)
-  damp.mix(pebbles, smoothstep(beach + 0.08, beach - 0.04, shore))
+  cut_bank = damp.mix(earth * 0.5, smoothstep(0.22, 0.08, shore))
+  cut_bank.mix(pebbles, smoothstep(beach + 0.08, beach - 0.04, shore))
 }
 
 fn water_at(at: Vec2, around: Surroundings, time: F32) -> Rgb {
   ripples = ripples_at(at, around, time)
   body = shallows.mix(deeps, smoothstep(0.1, -0.9, around.shore)) * (0.8 + ripples * 0.4)
-  body.mix(foam, smoothstep(0.72, 0.95, ripples) * 0.3)
+  body.mix(foam, smoothstep(0.55, 0.95, ripples) * 0.22)
 }
 
 // Ripples run down the brooks and the river, spiral into sinkholes, and spread out from springs.

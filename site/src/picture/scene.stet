@@ -3,17 +3,31 @@
 import browser
 import gpu
 import graphics { Frame }
+import random
 import shading { black }
+import ./dabs { Dab }
+import ./scenery
+import ./wildlife
 import ./land { Mouth }
 import ./layout
 import ./weather { Season, Weather }
 import ../rules/levels { Level }
 import ../rules/round { Round }
 
-pub type Scene { season: Season, mouths: List<Mouth>, time: F64 = 0.0 }
+pub type Scene {
+  season: Season,
+  mouths: List<Mouth>,
+  undergrowth: gpu.Buffer<Dab>,
+  woods: gpu.Buffer<Dab>,
+  time: F64 = 0.0,
+}
 
 pub fn Scene.new(round: Round, level: Level) -> Scene {
-  Scene { season: weather.season_of(level), mouths: land.mouths_of(round) }
+  (season, mouths) = (weather.season_of(level), land.mouths_of(round))
+  var rng = random.new(Int(level))
+  undergrowth = gpu.Buffer.of(scenery.undergrowth(round.cave, mouths, season, edit rng))
+  woods = gpu.Buffer.of(scenery.woods(mouths, season, edit rng))
+  Scene { season, mouths, undergrowth, woods }
 }
 
 pub fn Scene.advance(edit self, seconds: F32) { @time += seconds }
@@ -26,5 +40,8 @@ pub fn Scene.draw(self, canvas: HTMLCanvasElement) {
   frame.render_to_screen(black, (edit pass) => {
     pass.camera = camera
     pass.fill(pixel => land.color_at(pixel.position_2d(), mouths, sky))
+    dabs.paint(edit pass, @undergrowth, sky)
+    dabs.paint(edit pass, gpu.Buffer.of(wildlife.animals(sky.time)), sky)
+    dabs.paint(edit pass, @woods, sky)
   })
 }

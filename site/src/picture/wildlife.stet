@@ -1,0 +1,60 @@
+// Sheep and butterflies. They have no state, since the time alone says where each one is.
+import shading { Rgb, Vec2, direction, fract, noise, random, sin, smoothstep, srgb, vec2 }
+import ./dabs { Dab }
+import ./layout { meadow_size }
+
+const wool: Rgb = srgb(0xeee8d8)
+const sheep_skin: Rgb = srgb(0x35302e)
+const wing_colors: [Rgb; 3] = [srgb(0xfff4c8), srgb(0xffa53c), srgb(0xffe45e)]
+
+pub fn animals(time: F32) -> List<Dab> {
+  var dabs = List<Dab>()
+  for number in 0..6 { dabs += sheep(number, time) }
+  for number in 0..12 { dabs += butterfly(number, time) }
+  dabs
+}
+
+// Where a sheep is, and the way it faces. Each ambles around a circle, and often stops to graze.
+pub fn sheep_pose(number: Int, time: F32) -> (Vec2, Vec2) {
+  pasture = vec2(9 + F32(number) * 7.6, 17 + random(number + 3) * 6)
+  stages = time * 0.07 + random(number) * 30
+  outward = direction((stages.floor() + smoothstep(0, 0.4, fract(stages))) * 0.8)
+  (pasture + outward * 3.2, outward.perpendicular())
+}
+
+fn sheep(number: Int, time: F32) -> List<Dab> {
+  (at, forward) = sheep_pose(number, time)
+  gaze = forward.rotate(direction(sin(time * 1.3 + F32(number) * 2) * 0.35))
+  (neck, side) = (at + forward * 0.68, gaze.perpendicular())
+  ears = Dab {
+    at: neck + gaze * 0.08 - side * 0.3,
+    span: side * 0.6,
+    radius: 0.07,
+    color: sheep_skin,
+  }
+
+  head = Dab { at: neck, span: gaze * 0.3, radius: 0.18, color: sheep_skin, relief: 0.5 }
+  fleece = Dab { at, radius: 0.5, color: wool, lobes: 9, notch: 0.16, relief: 0.25 }
+  [
+    Dab { ..fleece, at: at - forward * 0.25, span: forward * 0.6 }.shadow(0.25),
+    ears,
+    head,
+    Dab { ..fleece, at: at - forward * 0.28 },
+    Dab { ..fleece, at: at + forward * 0.24 },
+    fleece,
+  ]
+}
+
+fn butterfly(number: Int, time: F32) -> List<Dab> {
+  at = flight_path(number, time)
+  side = (flight_path(number, time + 0.3) - at).normalize_or_zero().perpendicular()
+  spread = side * (0.04 + sin(time * 11 + F32(number)).abs() * 0.13)
+  wing = Dab { at: at + spread, radius: 0.15, color: wing_colors[number % 3], glow: 0.8 }
+  [wing.shadow(0.7), wing, Dab { ..wing, at: at - spread }]
+}
+
+fn flight_path(number: Int, time: F32) -> Vec2 {
+  lane = F32(number) * 7
+  roaming = vec2(noise(vec2(time * 0.03 + lane, lane)), noise(vec2(lane + 3, time * 0.04)))
+  roaming * meadow_size + direction(time * 1.7 + lane) * 0.4
+}
