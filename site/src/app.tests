@@ -1,8 +1,9 @@
 import shading { vec2 }
-import test_tabs { open_tab, wait }
+import test_tabs { css, open_tab, wait }
 import ./picture/wildlife
 import ./playing {
-  brightness, color_at, first_cave, is_clear_water, is_grass, look, middle, open_meadow,
+  brightness, click_at, is_green_dye, is_pink_dye, color_at, first_cave, is_clear_water, is_grass,
+  look, middle, open_meadow,
 }
 
 with test_tabs
@@ -28,6 +29,39 @@ test "a sheep stands on the grass, and then wanders off" {
   wait(20s)
   look(tab)
   expect is_grass(color_at(tab, first_place))
+}
+
+test "dye goes down a sinkhole, comes up at its own spring, and drifts down the river" {
+  set_time_limit(5m)
+  (tab, cave) = (open_meadow(), first_cave())
+  expect tab.texts(css(".pin"))
+    == ["A 10 L/s", "B 10 L/s", "C 12 L/s", "Willow 10 L/s", "Otter 12 L/s", "Mill 10 L/s"]
+
+  tab.click("Pink")
+  click_at(tab, middle(cave.sinkholes[2]))
+  wait(400ms)
+  look(tab)
+  expect tab.is_disabled("Pink") and not tab.is_disabled("Green")
+  expect is_pink_dye(color_at(tab, middle(cave.sinkholes[2]) + vec2(-1, 0)))
+  in_the_bottle = middle(cave.sinkholes[2]) + vec2(2.4, -2.2)
+  expect is_pink_dye(color_at(tab, in_the_bottle))
+
+  wait(5s)
+  look(tab)
+  expect cave.springs.map(spot => is_pink_dye(color_at(tab, middle(spot)))) == [false, true, false]
+
+  wait(9s)
+  look(tab)
+  expect is_clear_water(color_at(tab, middle(cave.springs[1])))
+  expect is_pink_dye(color_at(tab, vec2(38, 38)))
+}
+
+test "a bottle isn't wasted on the grass" {
+  set_time_limit(5m)
+  tab = open_meadow()
+  click_at(tab, vec2(20, 20))
+  expect tab.is_visible("Pour the dye into one of the lettered sinkholes.")
+  expect not tab.is_disabled("Green")
 }
 
 test "a browser with no GPU is told so" {

@@ -1,8 +1,10 @@
 // The state of the game, and everything that the player can do to it.
 import router
+import widgets/toasts
 import ./rules/geology
 import ./rules/levels { Level }
-import ./rules/round as rounds { Kit, Round }
+import ./rules/round as rounds { Kit, Move, Round }
+import ./rules/plume { ticks_per_second }
 import ./rules/tracing { Dye }
 
 // An address such as /?seed=7&meadow=owl opens the same cave every time.
@@ -10,7 +12,22 @@ var seed = router.query("seed")?.to_int() else Random.below(1_000_000)
 pub var level = Level.from_name(router.query("meadow") else "") else Level.cowslip
 pub var round = begin(@level, @seed)
 
+// The part of a tick that's left over from the last frame.
+var unspent_ticks = 0.0
+
 fn begin(meadow: Level, cave_seed: Int) -> Round {
   kit = Kit { bottles: Dye.all[..meadow.bottles], dams: meadow.dams, borings: meadow.borings }
   Round(geology.invent(meadow, cave_seed), kit)
+}
+
+pub fn play(move: Move) {
+  @round.play(move) catch refusal { toasts.show(refusal.reason) }
+}
+
+pub fn pass_time(seconds: F64) {
+  @unspent_ticks += seconds * F64(ticks_per_second)
+  while @unspent_ticks >= 1.0 {
+    @unspent_ticks -= 1.0
+    @round.tick()
+  }
 }

@@ -2,7 +2,11 @@
 import browser
 import gpu
 import graphics
+import shading { Vec2, vec2 }
 import ./game
+import ./panels/pins { Pins }
+import ./picture/layout
+import ./tools
 import ./picture/scene { Scene }
 
 var screen: HTMLCanvasElement? = none
@@ -32,10 +36,16 @@ task animate {
     // A hidden tab gets no frames, so the gap is limited.
     seconds = min(now - last_frame, 250.0) / 1000.0
     last_frame = now
+    game.pass_time(seconds)
     picture.advance(F32(seconds))
     graphics.resize_to_display(canvas, most_pixels: 2_500_000)
-    picture.draw(canvas)
+    picture.draw(canvas, game.round)
   }
+}
+
+fn place_of(event: PointerEvent) -> Vec2 {
+  camera = layout.camera_for(F32(event.width), F32(event.height))
+  camera.top_left + vec2(F32(event.x), F32(event.y)) * (camera.size.x / F32(max(event.width, 1.0)))
 }
 
 pub view Meadow() {
@@ -44,7 +54,9 @@ pub view Meadow() {
       role="img"
       aria-label="A meadow, with sinkholes in the north and springs in the south."
       on.mount={@screen = element}
+      on.pointerdown={if event.button == 0 { tools.press(place_of(event)) }}
     ></canvas>
+    <Pins/>
     if @has_gpu == false { <p class="alert no-gpu">"This page needs WebGPU."</p> }
   </div>
 }

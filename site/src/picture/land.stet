@@ -2,6 +2,8 @@
 import gpu
 import shading { Rgb, Vec2, noise, rgb, sin, smoothstep, srgb, vec2 }
 import ./layout { along_brook, center_of, river_radius, river_y }
+import ./stains { Stains }
+import ./tints { cover_of, hue_of }
 import ./weather { Weather, rough_noise, shadow_direction }
 import ../rules/round { Round }
 
@@ -76,15 +78,17 @@ fn look_around(at: Vec2, mouths: gpu.Buffer<Mouth>) -> Surroundings {
   Surroundings { shore: shore + (noise(at * 1.4) - 0.5) * 0.22, from_sinkhole, from_spring }
 }
 
-pub fn color_at(at: Vec2, mouths: gpu.Buffer<Mouth>, sky: Weather) -> Rgb {
+pub fn color_at(at: Vec2, mouths: gpu.Buffer<Mouth>, stains: Stains, sky: Weather) -> Rgb {
   around = look_around(at, mouths)
   var color = with_banks(with_bowl(grass_at(at, sky), at, around.from_sinkhole), at, around.shore)
+  glow = stains.at(at) * smoothstep(1.6, 0, around.shore)
+  color = color * sky.light_at(at) + hue_of(glow) * (cover_of(glow) * 0.16)
   if around.shore < sky.pixel {
-    color = color.mix(water_at(at, around, sky.time), sky.inside(around.shore))
+    color = color.mix(water_at(at, around, stains, sky), sky.inside(around.shore))
   }
 
   throat = smoothstep(0.3, 1.05, around.from_sinkhole.length())
-  color * sky.light_at(at) * throat
+  color * throat
 }
 
 fn grass_at(at: Vec2, sky: Weather) -> Rgb {
@@ -113,10 +117,14 @@ fn with_banks(ground: Rgb, at: Vec2, shore: F32) -> Rgb {
   cut_bank.mix(pebbles, smoothstep(beach + 0.08, beach - 0.04, shore))
 }
 
-fn water_at(at: Vec2, around: Surroundings, time: F32) -> Rgb {
-  ripples = ripples_at(at, around, time)
+fn water_at(at: Vec2, around: Surroundings, stains: Stains, sky: Weather) -> Rgb {
+  ripples = ripples_at(at, around, sky.time)
   body = shallows.mix(deeps, smoothstep(0.1, -0.9, around.shore)) * (0.8 + ripples * 0.4)
-  body.mix(foam, smoothstep(0.55, 0.95, ripples) * 0.22)
+  clear = body.mix(foam, smoothstep(0.55, 0.95, ripples) * 0.22) * sky.light_at(at)
+
+  // The ripples draw the dye out into streaks.
+  dye = stains.at(at) * (0.35 + ripples * ripples * 2.6)
+  clear.mix(hue_of(dye) * (0.72 + ripples * 0.4), cover_of(dye))
 }
 
 // Ripples run down the brooks and the river, spiral into sinkholes, and spread out from springs.

@@ -10,6 +10,8 @@ import ./scenery
 import ./wildlife
 import ./land { Mouth }
 import ./layout
+import ./gear
+import ./stains
 import ./weather { Season, Weather }
 import ../rules/levels { Level }
 import ../rules/round { Round }
@@ -32,16 +34,18 @@ pub fn Scene.new(round: Round, level: Level) -> Scene {
 
 pub fn Scene.advance(edit self, seconds: F32) { @time += seconds }
 
-pub fn Scene.draw(self, canvas: HTMLCanvasElement) {
-  frame = Frame(canvas)
+pub fn Scene.draw(self, canvas: HTMLCanvasElement, round: Round) {
+  var frame = Frame(canvas)
   camera = layout.camera_for(F32(frame.width), F32(frame.height))
   sky = Weather { season: @season, time: F32(@time), pixel: camera.size.y / F32(frame.height) }
   mouths = gpu.Buffer.of(@mouths)
+  dye = stains.render(edit frame, camera, round)
   frame.render_to_screen(black, (edit pass) => {
     pass.camera = camera
-    pass.fill(pixel => land.color_at(pixel.position_2d(), mouths, sky))
+    pass.fill(pixel => land.color_at(pixel.position_2d(), mouths, dye, sky))
     dabs.paint(edit pass, @undergrowth, sky)
     dabs.paint(edit pass, gpu.Buffer.of(wildlife.animals(sky.time)), sky)
     dabs.paint(edit pass, @woods, sky)
+    dabs.paint(edit pass, gpu.Buffer.of(gear.in_use(round)), sky)
   })
 }

@@ -1,0 +1,22 @@
+// Works out what the player means by pointing at a place.
+import shading { Vec2 }
+import ./picture/layout { center_of }
+import ./rules/grid { Spot }
+
+// This is generous enough for a finger, and takes in the label beside a sinkhole or a spring.
+const reach: F32 = 4.5
+
+// The position in `spots` of the nearest one that's within reach.
+pub fn nearest(spots: [Spot], at: Vec2) -> Size? {
+  closest(spots.map(spot => (center_of(spot) - at).length()))
+}
+
+fn closest(distances: [F32]) -> Size? {
+  distances.find_where(distance => distance <= reach and distances.all(other => distance <= other))
+}
+
+const pair = [Spot { x: 10, y: 10 }, Spot { x: 16, y: 10 }]
+
+expect nearest(pair, shading.vec2(13, 11)) == 0
+expect nearest(pair, shading.vec2(14, 11)) == 1
+expect nearest(pair, shading.vec2(13, 16)) is none

@@ -1,0 +1,25 @@
+/* This box covers the meadow's 56 by 40 cells, wherever the camera has put them. */
+.pins {
+  --cell: min(100cqw / 56, 100cqh / 40);
+  position: absolute;
+  inset: 0;
+  margin: auto;
+  width: calc(56 * var(--cell));
+  height: calc(40 * var(--cell));
+  pointer-events: none;
+}
+
+.pin {
+  position: absolute;
+  display: block;
+  width: max-content;
+  translate: -50% calc(-50% - 3.4 * var(--cell));
+  padding: 0.1em 0.6em;
+  border-radius: 1em;
+  font-size: clamp(9px, 0.72 * var(--cell), 15px);
+  color: #d5e2d8;
+  background: #0d1712d0;
+}
+
+.pin.spring { translate: -50% calc(-50% + 3.3 * var(--cell)); }
+.pin b { color: white; font-size: 1.1em; }

@@ -1,0 +1,35 @@
+// The labels on the sinkholes and springs. The pointer passes through them to the meadow, but they
+// are buttons so that the keyboard can reach each place too.
+import ../game
+import ../names
+import ../picture/layout { center_of, meadow_size }
+import ../rules/grid { Spot }
+import ../tools
+
+pub view Pins() {
+  <div class="pins">
+    for k, spot in game.round.cave.sinkholes key k {
+      flow = game.round.cave.stream_flow(k, game.round.dams)
+      <Pin spot={spot} name={names.sinkhole(k)} flow={flow} is_spring={false}/>
+    }
+    for k, spot in game.round.cave.springs key k {
+      flow = game.round.cave.spring_flow(k, game.round.dams)
+      <Pin spot={spot} name={names.spring(k)} flow={flow} is_spring={true}/>
+    }
+  </div>
+}
+
+view Pin(spot: Spot, name: Str, flow: Int, is_spring: Bool) {
+  live place = center_of(spot) / meadow_size * 100
+
+  <button
+    class="plain pin"
+    class.spring={is_spring}
+    style.left="{@place.x}%"
+    style.top="{@place.y}%"
+    on.click={tools.press(center_of(spot))}
+  >
+    <b>{name}</b>
+    " {flow} L/s"
+  </button>
+}

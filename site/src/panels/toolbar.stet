@@ -1,0 +1,29 @@
+// The row of tools under the meadow.
+import icons { Icon }
+import ../game
+import ../rules/tracing { Dye }
+import ../tools { Tool }
+
+pub view Toolbar() {
+  <div class="toolbar">
+    <div role="group" aria-label="Dyes">
+      for dye in Dye.all[..game.level.bottles] {
+        <ToolButton tool={:bottle(dye)} label={dye.label}>
+          <span class="flask dye-{dye.name}"><Icon name={icons.flask_round}/></span>
+        </ToolButton>
+      }
+    </div>
+  </div>
+}
+
+view ToolButton(tool: Tool, label: Str, children: view()) {
+  <button
+    class="ghost tool"
+    aria-pressed={tools.held == tool}
+    disabled={not tools.is_available(tool)}
+    on.click={tools.pick_up(tool)}
+  >
+    children()
+    {label}
+  </button>
+}

@@ -1,0 +1,38 @@
+// The tool in the player's hand, and what the pointer does with it.
+import shading { Vec2 }
+import widgets/toasts
+import ./aiming
+import ./game
+import ./rules/tracing { Dye }
+
+pub type Tool = bottle(Dye)
+
+pub var held = Tool.bottle(:green)
+
+pub fn pick_up(tool: Tool) { @held = tool }
+
+pub fn is_available(tool: Tool) -> Bool {
+  match tool {
+    :bottle(dye) => game.round.kit.bottles.has(dye)
+  }
+}
+
+pub fn press(at: Vec2) {
+  match @held {
+    :bottle(dye) => pour(dye, at)
+  }
+
+  if not is_available(@held) { pick_up_next() }
+}
+
+fn pick_up_next() {
+  if game.round.kit.bottles.first() is some(dye) { @held = :bottle(dye) }
+}
+
+fn pour(dye: Dye, at: Vec2) {
+  sinkhole = aiming.nearest(game.round.cave.sinkholes, at) else {
+    return toasts.show("Pour the dye into one of the lettered sinkholes.")
+  }
+
+  game.play(:pour(dye, sinkhole))
+}
