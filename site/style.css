@@ -4,8 +4,9 @@
 :root { --font-heading: "Iowan Old Style", Palatino, Georgia, serif; }
 
 main {
+  background: #101814;
   display: grid;
-  grid-template: "meadow notebook" minmax(0, 1fr) "toolbar notebook" auto / minmax(0, 1fr) auto;
+  grid-template: "meadow notebook" minmax(0, 1fr) "toolbar notebook" auto / minmax(0, 1fr) 22rem;
   height: 100dvh;
 }
 
@@ -18,3 +19,12 @@ main {
 .dye-amber { --dye: #ffc21f; }
 .dye-violet { --dye: #a070ff; }
 .dye-red { --dye: #ff4a2e; }
+
+/* On a narrow screen, the notebook goes under the meadow and the page scrolls. */
+@media (max-width: 56rem) {
+  main {
+    grid-template: "meadow" min(80vw, 100dvh - 4.5rem) "toolbar" auto "notebook" 1fr / minmax(0, 1fr);
+    height: auto;
+    min-height: 100dvh;
+  }
+}

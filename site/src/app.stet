@@ -1,4 +1,5 @@
 import widgets/toasts
+import ./panels/notebook { Notebook }
 import ./meadow { Meadow }
 import ./panels/toolbar { Toolbar }
 
@@ -6,6 +7,7 @@ view Page() {
   <main class="dark">
     <Meadow/>
     <Toolbar/>
+    <Notebook/>
     <toasts.ToastList/>
   </main>
 }

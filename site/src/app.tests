@@ -56,6 +56,27 @@ test "dye goes down a sinkhole, comes up at its own spring, and drifts down the 
   expect is_pink_dye(color_at(tab, vec2(38, 38)))
 }
 
+test "the notebook charts each plume, and accounts for the whole bottle" {
+  set_time_limit(5m)
+  (tab, cave) = (open_meadow(), first_cave())
+  click_at(tab, middle(cave.sinkholes[2]))
+  click_at(tab, middle(cave.sinkholes[0]))
+  wait(1s)
+  expect tab.texts(css(".poured")) == ["Green into C", "Pink into A"]
+  expect tab.texts(css(".underground")) == ["100% underground", "100% underground"]
+  expect tab.count(css("figure")) == 0
+
+  tab.click("Hurry")
+  wait(15s)
+  expect tab.texts(css("figcaption"))
+    == ["Otter after 2 s, 100% so far", "Willow after 7 s, 100% so far"]
+  expect tab.texts(css(".underground")) == ["0% underground", "0% underground"]
+
+  // The fourth second is at x = 16, where the passage's plume has risen and the gravel's is flat.
+  expect tab.attribute(css(".dye-green figure path"), "d")?.contains("L16 40.0") == false
+  expect tab.attribute(css(".dye-pink figure path"), "d")?.contains("L16 40.0") == true
+}
+
 test "a bottle isn't wasted on the grass" {
   set_time_limit(5m)
   tab = open_meadow()

@@ -12,6 +12,8 @@ var seed = router.query("seed")?.to_int() else Random.below(1_000_000)
 pub var level = Level.from_name(router.query("meadow") else "") else Level.cowslip
 pub var round = begin(@level, @seed)
 
+pub var is_hurrying = false
+
 // The part of a tick that's left over from the last frame.
 var unspent_ticks = 0.0
 
@@ -24,8 +26,10 @@ pub fn play(move: Move) {
   @round.play(move) catch refusal { toasts.show(refusal.reason) }
 }
 
+pub fn toggle_hurry() { @is_hurrying = not @is_hurrying }
+
 pub fn pass_time(seconds: F64) {
-  @unspent_ticks += seconds * F64(ticks_per_second)
+  @unspent_ticks += seconds * F64(ticks_per_second) * (if @is_hurrying { 4.0 } else { 1.0 })
   while @unspent_ticks >= 1.0 {
     @unspent_ticks -= 1.0
     @round.tick()

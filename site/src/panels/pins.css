@@ -13,7 +13,7 @@
   position: absolute;
   display: block;
   width: max-content;
-  translate: -50% calc(-50% - 3.4 * var(--cell));
+  translate: -50% calc(-50% + 3.4 * var(--cell));
   padding: 0.1em 0.6em;
   border-radius: 1em;
   font-size: clamp(9px, 0.72 * var(--cell), 15px);
@@ -21,5 +21,5 @@
   background: #0d1712d0;
 }
 
-.pin.spring { translate: -50% calc(-50% + 3.3 * var(--cell)); }
+.pin.spring { translate: -50% calc(-50% - 3.4 * var(--cell)); }
 .pin b { color: white; font-size: 1.1em; }

@@ -13,6 +13,10 @@ pub view Toolbar() {
         </ToolButton>
       }
     </div>
+    <button class="ghost tool" aria-pressed={game.is_hurrying} on.click={game.toggle_hurry()}>
+      <Icon name={icons.fast_forward}/>
+      "Hurry"
+    </button>
   </div>
 }
 

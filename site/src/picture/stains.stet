@@ -62,7 +62,7 @@ fn outflow(poured: Trace, spring: Size, mouth: Vec2) -> List<Puff> {
   for tick in 0..readings.size by ticks_between_puffs {
     seconds = seconds_in(poured.age - tick)
     if readings[tick] < detection_limit or seconds > puff_seconds { continue }
-    amount = (F32(readings[tick]) / 40_000).pow(0.6) * smoothstep(puff_seconds, 0, seconds)
+    amount = (F32(readings[tick]) / 90_000).pow(0.7) * smoothstep(puff_seconds, 0, seconds)
     puffs.push(Puff {
       at: downstream(mouth, max(seconds - lingering_seconds, 0) * cells_per_second),
       radius: min(0.8 + seconds * 3.5, 3.4),

@@ -1,0 +1,14 @@
+aside {
+  grid-area: notebook;
+  display: flex;
+  flex-direction: column;
+  min-height: 0;
+  border-left: 1px solid var(--border);
+  font-variant-numeric: tabular-nums;
+}
+
+header { display: flex; justify-content: space-between; padding: 1rem 1rem 0.75rem; }
+h1 { font-size: 1.4rem; }
+h1 em { color: #62ff2e; text-shadow: 0 0 0.7em #62ff2e80; }
+
+.pages { flex: 1; display: grid; align-content: start; gap: 0.75rem; padding: 0 1rem 1rem; overflow-y: auto; }

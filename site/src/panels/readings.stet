@@ -1,0 +1,64 @@
+// What the springs have shown of each bottle, and how to read it.
+import ./curves
+import ../game
+import ../names
+import ../rules/channel { Ground, bottle }
+import ../rules/plume { ticks_per_second }
+import ../rules/tracing { Trace }
+
+table signature(kind: Ground) -> Str {
+  :passage => "quick and sharp"
+  :pool => "long and faint"
+  :gravel => "late and round"
+}
+
+fn percent_of_bottle(units: Int) -> Int { (units * 100 + bottle / 2) / bottle }
+
+pub view FieldGuide() {
+  <ul class="guide" aria-label="How to read a plume">
+    for kind in Ground.all {
+      <li>
+        <svg viewBox="0 0 {curves.width / 2} {curves.height}" aria-hidden="true">
+          <path d={curves.typical(kind)}/>
+        </svg>
+        <b>{kind.label}</b>
+        <small class="muted">{signature(kind)}</small>
+      </li>
+    }
+  </ul>
+}
+
+pub view Readings() {
+  for poured in game.round.traces key poured.dye {
+    <article class="trace dye-{poured.dye.name}">
+      <header>
+        <b class="poured">"{poured.dye.label} into {names.sinkhole(poured.sinkhole)}"</b>
+        <small class="muted underground">"{percent_of_bottle(poured.underground())}% underground"</small>
+      </header>
+      for spring in 0..game.round.cave.springs.size {
+        if poured.first_seen(spring) is some(delay) {
+          <Plume poured={poured} spring={spring} delay={delay}/>
+        }
+      }
+      if game.round.dams.has(poured.sinkhole) {
+        <small class="muted">"Below a dam, dye moves at half speed."</small>
+      }
+    </article>
+  }
+}
+
+view Plume(poured: Trace, spring: Size, delay: Int) {
+  <figure>
+    <figcaption>
+      <b>{names.spring(spring)}</b>
+      " after {delay / ticks_per_second} s, {percent_of_bottle(poured.emerged_at(spring))}% so far"
+    </figcaption>
+    <svg
+      viewBox="0 0 {curves.width} {curves.height}"
+      role="img"
+      aria-label="The dye at {names.spring(spring)} in its first {curves.seconds} seconds"
+    >
+      <path d={curves.outline(poured.readings(spring))}/>
+    </svg>
+  </figure>
+}
