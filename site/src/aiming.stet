@@ -1,6 +1,6 @@
 // Works out what the player means by pointing at a place.
 import shading { Vec2 }
-import ./picture/layout { center_of }
+import ./picture/layout { along_brook, center_of }
 import ./rules/grid { Spot }
 
 // This is generous enough for a finger, and takes in the label beside a sinkhole or a spring.
@@ -9,6 +9,12 @@ const reach: F32 = 4.5
 // The position in `spots` of the nearest one that's within reach.
 pub fn nearest(spots: [Spot], at: Vec2) -> Size? {
   closest(spots.map(spot => (center_of(spot) - at).length()))
+}
+
+// The same, but anywhere on the stream above a sinkhole will do.
+pub fn nearest_stream(sinkholes: [Spot], at: Vec2) -> Size? {
+  mouths = sinkholes.map(center_of)
+  closest(mouths.map(mouth => (along_brook(mouth, min(at.y - mouth.y, 0)) - at).length()))
 }
 
 fn closest(distances: [F32]) -> Size? {
@@ -20,3 +26,5 @@ const pair = [Spot { x: 10, y: 10 }, Spot { x: 16, y: 10 }]
 expect nearest(pair, shading.vec2(13, 11)) == 0
 expect nearest(pair, shading.vec2(14, 11)) == 1
 expect nearest(pair, shading.vec2(13, 16)) is none
+expect nearest_stream(pair, shading.vec2(17, 1)) == 1
+expect nearest_stream(pair, shading.vec2(17, 20)) is none

@@ -1,5 +1,6 @@
 import shading { vec2 }
 import test_tabs { css, open_tab, wait }
+import ./picture/layout
 import ./picture/wildlife
 import ./playing {
   brightness, click_at, is_green_dye, is_pink_dye, color_at, first_cave, is_clear_water, is_grass,
@@ -75,6 +76,25 @@ test "the notebook charts each plume, and accounts for the whole bottle" {
   // The fourth second is at x = 16, where the passage's plume has risen and the gravel's is flat.
   expect tab.attribute(css(".dye-green figure path"), "d")?.contains("L16 40.0") == false
   expect tab.attribute(css(".dye-pink figure path"), "d")?.contains("L16 40.0") == true
+}
+
+test "a dam floods its stream, and lowers the spring that the stream feeds" {
+  set_time_limit(5m)
+  tab = open_meadow()
+  site = layout.dam_site(middle(first_cave().sinkholes[1]))
+  tab.click("Dam ×1")
+  click_at(tab, site - vec2(0, 4))
+  expect tab.is_disabled("Dam ×0")
+  expect tab.texts(css(".pin")).filter(text => text.contains("→"))
+    == ["B 10 → 5 L/s", "Mill 10 → 5 L/s"]
+
+  wait(4s)
+  look(tab)
+  log = color_at(tab, site)
+  expect log.r > log.g > log.b
+  for side in [vec2(-1.4, -1.3), vec2(1.4, -1.3)] {
+    expect is_clear_water(color_at(tab, site + side))
+  }
 }
 
 test "a bottle isn't wasted on the grass" {

@@ -37,7 +37,7 @@ task animate {
     seconds = min(now - last_frame, 250.0) / 1000.0
     last_frame = now
     game.pass_time(seconds)
-    picture.advance(F32(seconds))
+    picture.advance(F32(seconds), game.round)
     graphics.resize_to_display(canvas, most_pixels: 2_500_000)
     picture.draw(canvas, game.round)
   }

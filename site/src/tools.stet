@@ -5,7 +5,7 @@ import ./aiming
 import ./game
 import ./rules/tracing { Dye }
 
-pub type Tool = bottle(Dye)
+pub type Tool = bottle(Dye) | dam
 
 pub var held = Tool.bottle(:green)
 
@@ -14,12 +14,14 @@ pub fn pick_up(tool: Tool) { @held = tool }
 pub fn is_available(tool: Tool) -> Bool {
   match tool {
     :bottle(dye) => game.round.kit.bottles.has(dye)
+    :dam => game.round.kit.dams > 0
   }
 }
 
 pub fn press(at: Vec2) {
   match @held {
     :bottle(dye) => pour(dye, at)
+    :dam => build_dam(at)
   }
 
   if not is_available(@held) { pick_up_next() }
@@ -35,4 +37,12 @@ fn pour(dye: Dye, at: Vec2) {
   }
 
   game.play(:pour(dye, sinkhole))
+}
+
+fn build_dam(at: Vec2) {
+  sinkhole = aiming.nearest_stream(game.round.cave.sinkholes, at) else {
+    return toasts.show("Build the dam on a stream that runs into a sinkhole.")
+  }
+
+  game.play(:dam(sinkhole))
 }

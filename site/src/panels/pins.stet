@@ -8,18 +8,23 @@ import ../tools
 
 pub view Pins() {
   <div class="pins">
-    for k, spot in game.round.cave.sinkholes key k {
-      flow = game.round.cave.stream_flow(k, game.round.dams)
+    cave = game.round.cave
+    dams = game.round.dams
+    for k, spot in cave.sinkholes key k {
+      flow = gauge(cave.stream_flow(k, []), cave.stream_flow(k, dams))
       <Pin spot={spot} name={names.sinkhole(k)} flow={flow} is_spring={false}/>
     }
-    for k, spot in game.round.cave.springs key k {
-      flow = game.round.cave.spring_flow(k, game.round.dams)
+    for k, spot in cave.springs key k {
+      flow = gauge(cave.spring_flow(k, []), cave.spring_flow(k, dams))
       <Pin spot={spot} name={names.spring(k)} flow={flow} is_spring={true}/>
     }
   </div>
 }
 
-view Pin(spot: Spot, name: Str, flow: Int, is_spring: Bool) {
+// Once a dam has lowered a flow, the gauge shows what it was before as well.
+fn gauge(natural: Int, now: Int) -> Text { if now == natural { "{now}" } else { "{natural} → {now}" } }
+
+view Pin(spot: Spot, name: Str, flow: Str, is_spring: Bool) {
   live place = center_of(spot) / meadow_size * 100
 
   <button

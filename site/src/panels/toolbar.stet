@@ -13,6 +13,9 @@ pub view Toolbar() {
         </ToolButton>
       }
     </div>
+    <div role="group" aria-label="Earthworks">
+      <ToolButton tool={:dam} label="Dam ×{game.round.kit.dams}"><Icon name={icons.fence}/></ToolButton>
+    </div>
     <button class="ghost tool" aria-pressed={game.is_hurrying} on.click={game.toggle_hurry()}>
       <Icon name={icons.fast_forward}/>
       "Hurry"

@@ -1,19 +1,36 @@
 // The player's equipment, as it's seen on the meadow.
 import shading { Rgb, Vec2, direction, fract, smoothstep, srgb, vec2, white }
 import ./dabs { Dab }
-import ./layout { center_of }
+import ./layout { center_of, dam_site }
 import ./stains { seconds_in }
 import ./tints
 import ../rules/round { Round }
 
 const glass: Rgb = srgb(0xdcefee)
+const timber: Rgb = srgb(0xa9743f)
 const pouring_seconds: F32 = 2.2
 
 pub fn in_use(round: Round) -> List<Dab> {
-  var dabs = List<Dab>()
+  var dabs = round.dams.flat_map(k => dam(dam_site(center_of(round.cave.sinkholes[k]))))
   for poured in round.traces {
     sinkhole = center_of(round.cave.sinkholes[poured.sinkhole])
     dabs += pouring_bottle(sinkhole, tints.color_of(poured.dye), seconds_in(poured.age))
+  }
+
+  dabs
+}
+
+// Three logs lie across the stream, with a post at each end.
+fn dam(site: Vec2) -> List<Dab> {
+  var dabs = List<Dab>()
+  for k in reverse 0..3 {
+    span = direction(F32(k - 1) * 0.03) * (4.8 - F32(k) * 0.5)
+    at = site + vec2(0, F32(k - 1) * 0.42) - span / 2
+    dabs += Dab { at, span, radius: 0.26, color: timber, relief: 0.6, glow: 0.3 }.with_shadow(0.25)
+  }
+
+  for offset in [vec2(-1.5, 0.75), vec2(1.5, 0.75)] {
+    dabs += Dab { at: site + offset, radius: 0.26, color: timber * 1.7, glow: 0.3 }.with_shadow(0.2)
   }
 
   dabs

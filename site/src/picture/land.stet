@@ -1,7 +1,7 @@
 // The surface of the meadow: its grass, brooks, sinkholes, springs and river.
 import gpu
 import shading { Rgb, Vec2, noise, rgb, sin, smoothstep, srgb, vec2 }
-import ./layout { along_brook, center_of, river_radius, river_y }
+import ./layout { along_brook, center_of, dam_site, river_radius, river_y }
 import ./stains { Stains }
 import ./tints { cover_of, hue_of }
 import ./weather { Weather, rough_noise, shadow_direction }
@@ -13,14 +13,21 @@ const shallows: Rgb = srgb(0x6f9fa0)
 const deeps: Rgb = srgb(0x24566e)
 const foam: Rgb = srgb(0xe2f2f2)
 
-// A sinkhole or a spring. `flow` is its brook's, in liters a second.
-pub data Mouth { at: Vec2, is_spring: Bool, flow: F32 }
+// A sinkhole or a spring. `flow` is its brook's, in liters a second. `flood` goes from 0 to 1 as
+// water backs up behind a dam.
+pub data Mouth { at: Vec2, is_spring: Bool, flow: F32, flood: F32 = 0 }
+
+pub fn Mouth.ease_toward(edit self, goal: Mouth, fraction: F32) {
+  @flow += (goal.flow - @flow) * fraction
+  @flood += (goal.flood - @flood) * fraction
+}
 
 pub fn mouths_of(round: Round) -> List<Mouth> {
   var mouths = List<Mouth>()
   for k, spot in round.cave.sinkholes {
     flow = F32(round.cave.stream_flow(k, round.dams))
-    mouths.push(Mouth { at: center_of(spot), is_spring: false, flow })
+    flood: F32 = if round.dams.has(k) { 1 } else { 0 }
+    mouths.push(Mouth { at: center_of(spot), is_spring: false, flow, flood })
   }
 
   for k, spot in round.cave.springs {
@@ -36,7 +43,13 @@ fn Mouth.shore_distance(self, at: Vec2) -> F32 {
   south = if @is_spring { (at.y - @at.y).clamp(0, 37.5 - @at.y) } else { min(at.y - @at.y, 0) }
 
   brook = (at - along_brook(@at, south)).length() - @flow.sqrt() * 0.14
-  blend_shapes(brook, (at - @at).length() - @pond_radius(at))
+  natural = blend_shapes(brook, (at - @at).length() - @pond_radius(at))
+  if @flood > 0 { blend_shapes(natural, @reservoir_distance(at)) } else { natural }
+}
+
+fn Mouth.reservoir_distance(self, at: Vec2) -> F32 {
+  dam = dam_site(@at)
+  max((at - dam + vec2(0, 1.3)).length() - @flood * (1.8 + noise(at * 0.5)), at.y - dam.y + 0.2)
 }
 
 // A spring's pond has bays, and shrinks with its flow.

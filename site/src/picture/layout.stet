@@ -21,6 +21,8 @@ pub fn along_brook(mouth: Vec2, south: F32) -> Vec2 {
   mouth + vec2(swing * smoothstep(0, 5, south.abs()), south)
 }
 
+pub fn dam_site(sinkhole: Vec2) -> Vec2 { along_brook(sinkhole, -3.3) }
+
 // The middle of the river, which runs east along the foot of the meadow.
 pub fn river_y(x: F32) -> F32 { 37.7 + sin(x * 0.16 + 1) * 0.55 + sin(x * 0.41) * 0.22 }
 

@@ -32,7 +32,10 @@ pub fn Scene.new(round: Round, level: Level) -> Scene {
   Scene { season, mouths, undergrowth, woods }
 }
 
-pub fn Scene.advance(edit self, seconds: F32) { @time += seconds }
+pub fn Scene.advance(edit self, seconds: F32, round: Round) {
+  @time += seconds
+  for k, goal in land.mouths_of(round) { @mouths[k].ease_toward(goal, seconds) }
+}
 
 pub fn Scene.draw(self, canvas: HTMLCanvasElement, round: Round) {
   var frame = Frame(canvas)
