@@ -1,10 +1,14 @@
 // Works out what the player means by pointing at a place.
 import shading { Vec2 }
 import ./picture/layout { along_brook, center_of }
-import ./rules/grid { Spot }
+import ./rules/grid { Spot, spot_at }
 
 // This is generous enough for a finger, and takes in the label beside a sinkhole or a spring.
 const reach: F32 = 4.5
+
+pub fn spot_under(at: Vec2) -> Spot? {
+  spot_at(try at.x.floor().to_int(), try at.y.floor().to_int())
+}
 
 // The position in `spots` of the nearest one that's within reach.
 pub fn nearest(spots: [Spot], at: Vec2) -> Size? {
@@ -28,3 +32,5 @@ expect nearest(pair, shading.vec2(14, 11)) == 1
 expect nearest(pair, shading.vec2(13, 16)) is none
 expect nearest_stream(pair, shading.vec2(17, 1)) == 1
 expect nearest_stream(pair, shading.vec2(17, 20)) is none
+expect spot_under(shading.vec2(3.9, 0.2)) == Spot { x: 3, y: 0 }
+expect spot_under(shading.vec2(-0.2, 5)) is none

@@ -97,6 +97,29 @@ test "a dam floods its stream, and lowers the spring that the stream feeds" {
   }
 }
 
+test "a test hole shows dry rock, or the water and dye that are under it" {
+  set_time_limit(5m)
+  (tab, over_pool, over_rock) = (open_meadow(), vec2(39.5, 21.5), vec2(22.5, 17.5))
+  tab.click("Drill ×3")
+  click_at(tab, middle(first_cave().springs[0]))
+  expect tab.is_visible("A hole so near the water would flood.")
+  click_at(tab, over_pool)
+  click_at(tab, over_rock)
+  expect tab.is_visible("Drill ×1")
+  wait(1s)
+  look(tab)
+  expect brightness(color_at(tab, over_rock)) < 50
+  pool = color_at(tab, over_pool)
+  expect pool.b > pool.r + 30
+  expect is_grass(color_at(tab, over_rock + vec2(0, -4.5)))
+
+  tab.click("Green")
+  click_at(tab, middle(first_cave().sinkholes[1]))
+  wait(6s)
+  look(tab)
+  expect is_green_dye(color_at(tab, over_pool))
+}
+
 test "a bottle isn't wasted on the grass" {
   set_time_limit(5m)
   tab = open_meadow()

@@ -5,8 +5,8 @@ import ./rules/cave { Cave }
 import ./rules/geology
 import ./rules/grid { Spot }
 
-// The cave that `open_meadow` opens. A runs through gravel to Willow, B through a pool to Mill, and C
-// by an open passage to Otter.
+// The cave that `open_meadow` opens. A runs through gravel to Willow, B through a pool to Mill, and
+// C by an open passage to Otter.
 pub fn first_cave() -> Cave { geology.invent(:cowslip, 1) }
 
 // Drawing is slow without a real GPU, so it's only on while a test looks.
@@ -48,7 +48,10 @@ pub fn is_clear_water(color: TestColor) -> Bool {
   color.b >= color.g > color.r + 10 and color.b > 80
 }
 
-pub fn is_green_dye(color: TestColor) -> Bool { color.g > max(color.r, color.b) + 60 and color.g > 170 }
+pub fn is_green_dye(color: TestColor) -> Bool {
+  color.g > max(color.r, color.b) + 60 and color.g > 170
+}
+
 pub fn is_pink_dye(color: TestColor) -> Bool { color.r > color.b > color.g + 30 }
 
 pub fn point_at(tab: BrowserTab, at: Vec2) {

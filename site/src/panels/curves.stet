@@ -29,8 +29,8 @@ pub fn outline(readings: [Int]) -> Text {
 // The usual plume from each kind of channel, on the first half of a chart.
 pub table typical(kind: Ground) -> Str {
   :passage => "M0 40H7C11 40 12 3 15 3S19 40 27 40H120"
-  :pool => "M0 40H9C16 40 16 28 30 29S80 33 120 35V40"
-  :gravel => "M0 40H22C42 40 48 25 64 25S95 39 120 40"
+  :pool    => "M0 40H9C16 40 16 28 30 29S80 33 120 35V40"
+  :gravel  => "M0 40H22C42 40 48 25 64 25S95 39 120 40"
 }
 
 expect outline(List.filled(5, detection_limit - 1)) == "M0 40L0 40.0V40"

@@ -22,7 +22,9 @@ pub view Pins() {
 }
 
 // Once a dam has lowered a flow, the gauge shows what it was before as well.
-fn gauge(natural: Int, now: Int) -> Text { if now == natural { "{now}" } else { "{natural} → {now}" } }
+fn gauge(natural: Int, now: Int) -> Text {
+  if now == natural { "{now}" } else { "{natural} → {now}" }
+}
 
 view Pin(spot: Spot, name: Str, flow: Str, is_spring: Bool) {
   live place = center_of(spot) / meadow_size * 100

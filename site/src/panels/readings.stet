@@ -8,8 +8,8 @@ import ../rules/tracing { Trace }
 
 table signature(kind: Ground) -> Str {
   :passage => "quick and sharp"
-  :pool => "long and faint"
-  :gravel => "late and round"
+  :pool    => "long and faint"
+  :gravel  => "late and round"
 }
 
 fn percent_of_bottle(units: Int) -> Int { (units * 100 + bottle / 2) / bottle }
@@ -33,7 +33,9 @@ pub view Readings() {
     <article class="trace dye-{poured.dye.name}">
       <header>
         <b class="poured">"{poured.dye.label} into {names.sinkhole(poured.sinkhole)}"</b>
-        <small class="muted underground">"{percent_of_bottle(poured.underground())}% underground"</small>
+        <small class="muted underground">
+          "{percent_of_bottle(poured.underground())}% underground"
+        </small>
       </header>
       for spring in 0..game.round.cave.springs.size {
         if poured.first_seen(spring) is some(delay) {

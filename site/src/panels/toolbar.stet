@@ -14,7 +14,12 @@ pub view Toolbar() {
       }
     </div>
     <div role="group" aria-label="Earthworks">
-      <ToolButton tool={:dam} label="Dam ×{game.round.kit.dams}"><Icon name={icons.fence}/></ToolButton>
+      <ToolButton tool={:dam} label="Dam ×{game.round.kit.dams}">
+        <Icon name={icons.fence}/>
+      </ToolButton>
+      <ToolButton tool={:drill} label="Drill ×{game.round.kit.borings}">
+        <Icon name={icons.drill}/>
+      </ToolButton>
     </div>
     <button class="ghost tool" aria-pressed={game.is_hurrying} on.click={game.toggle_hurry()}>
       <Icon name={icons.fast_forward}/>

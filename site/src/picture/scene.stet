@@ -5,6 +5,8 @@ import gpu
 import graphics { Frame }
 import random
 import shading { black }
+import ./caverns { Caverns }
+import ./cutaways { Hole }
 import ./dabs { Dab }
 import ./scenery
 import ./wildlife
@@ -14,13 +16,15 @@ import ./gear
 import ./stains
 import ./weather { Season, Weather }
 import ../rules/levels { Level }
-import ../rules/round { Round }
+import ../rules/round { Round, hole_radius }
 
 pub type Scene {
   season: Season,
   mouths: List<Mouth>,
   undergrowth: gpu.Buffer<Dab>,
   woods: gpu.Buffer<Dab>,
+  caverns: Caverns,
+  holes: List<Hole> = [],
   time: F64 = 0.0,
 }
 
@@ -29,12 +33,17 @@ pub fn Scene.new(round: Round, level: Level) -> Scene {
   var rng = random.new(Int(level))
   undergrowth = gpu.Buffer.of(scenery.undergrowth(round.cave, mouths, season, edit rng))
   woods = gpu.Buffer.of(scenery.woods(mouths, season, edit rng))
-  Scene { season, mouths, undergrowth, woods }
+  Scene { season, mouths, undergrowth, woods, caverns: Caverns(round.cave) }
 }
 
 pub fn Scene.advance(edit self, seconds: F32, round: Round) {
   @time += seconds
   for k, goal in land.mouths_of(round) { @mouths[k].ease_toward(goal, seconds) }
+  for spot in round.holes[@holes.size..] {
+    @holes.push(Hole { at: layout.center_of(spot), radius: 0 })
+  }
+
+  for edit hole in @holes { hole.radius += (hole_radius - hole.radius) * seconds * 4 }
 }
 
 pub fn Scene.draw(self, canvas: HTMLCanvasElement, round: Round) {
@@ -43,12 +52,14 @@ pub fn Scene.draw(self, canvas: HTMLCanvasElement, round: Round) {
   sky = Weather { season: @season, time: F32(@time), pixel: camera.size.y / F32(frame.height) }
   mouths = gpu.Buffer.of(@mouths)
   dye = stains.render(edit frame, camera, round)
+  below = if @holes.is_empty() { none } else { @caverns.render(edit frame, camera, round, sky) }
   frame.render_to_screen(black, (edit pass) => {
     pass.camera = camera
     pass.fill(pixel => land.color_at(pixel.position_2d(), mouths, dye, sky))
     dabs.paint(edit pass, @undergrowth, sky)
-    dabs.paint(edit pass, gpu.Buffer.of(wildlife.animals(sky.time)), sky)
+    dabs.paint(edit pass, gpu.Buffer.of(wildlife.animals(sky.time, @holes)), sky)
     dabs.paint(edit pass, @woods, sky)
+    if below is some(texture) { cutaways.paint_holes(edit pass, @holes, texture, sky) }
     dabs.paint(edit pass, gpu.Buffer.of(gear.in_use(round)), sky)
   })
 }

@@ -31,7 +31,8 @@ pub fn render(edit frame: Frame, camera: Camera2d, round: Round) -> Stains {
       puffs,
       :sum,
       puff => Quad.square(puff.at, puff.radius),
-      (pixel, puff) => puff.tint * smoothstep(puff.radius, 0, (pixel.position_2d() - puff.at).length()),
+      (pixel, puff) => puff.tint
+        * smoothstep(puff.radius, 0, (pixel.position_2d() - puff.at).length()),
     )
   })
 

@@ -7,12 +7,12 @@ const colors: List<Rgb> = Dye.all.map(dye => srgb(hex_of(dye)))
 
 // The classes in style.css have the same colors.
 table hex_of(dye: Dye) -> u32 {
-  :green => 0x62ff2e
-  :pink => 0xff3fb4
-  :blue => 0x2ee6ff
-  :amber => 0xffc21f
+  :green  => 0x62ff2e
+  :pink   => 0xff3fb4
+  :blue   => 0x2ee6ff
+  :amber  => 0xffc21f
   :violet => 0xa070ff
-  :red => 0xff4a2e
+  :red    => 0xff4a2e
 }
 
 pub fn color_of(dye: Dye) -> Rgb { colors[Int(dye)] }

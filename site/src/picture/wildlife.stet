@@ -1,5 +1,6 @@
 // Sheep and butterflies. They have no state, since the time alone says where each one is.
 import shading { Rgb, Vec2, direction, fract, noise, random, sin, smoothstep, srgb, vec2 }
+import ./cutaways { Hole }
 import ./dabs { Dab }
 import ./layout { meadow_size }
 
@@ -7,9 +8,9 @@ const wool: Rgb = srgb(0xeee8d8)
 const sheep_skin: Rgb = srgb(0x35302e)
 const wing_colors: [Rgb; 3] = [srgb(0xfff4c8), srgb(0xffa53c), srgb(0xffe45e)]
 
-pub fn animals(time: F32) -> List<Dab> {
+pub fn animals(time: F32, holes: [Hole]) -> List<Dab> {
   var dabs = List<Dab>()
-  for number in 0..6 { dabs += sheep(number, time) }
+  for number in 0..6 { dabs += sheep(number, time, holes) }
   for number in 0..12 { dabs += butterfly(number, time) }
   dabs
 }
@@ -22,8 +23,19 @@ pub fn sheep_pose(number: Int, time: F32) -> (Vec2, Vec2) {
   (pasture + outward * 3.2, outward.perpendicular())
 }
 
-fn sheep(number: Int, time: F32) -> List<Dab> {
-  (at, forward) = sheep_pose(number, time)
+fn keep_clear(wanted: Vec2, holes: [Hole]) -> Vec2 {
+  var at = wanted
+  for hole in holes {
+    away = at - hole.at
+    at += away.normalize_or_zero() * max(hole.radius * 1.45 - away.length(), 0)
+  }
+
+  at
+}
+
+fn sheep(number: Int, time: F32, holes: [Hole]) -> List<Dab> {
+  (wanted, forward) = sheep_pose(number, time)
+  at = keep_clear(wanted, holes)
   gaze = forward.rotate(direction(sin(time * 1.3 + F32(number) * 2) * 0.35))
   (neck, side) = (at + forward * 0.68, gaze.perpendicular())
   ears = Dab {

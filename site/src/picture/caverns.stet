@@ -1,0 +1,131 @@
+// The picture of what's under the meadow: limestone, and the channels that run through it.
+import gpu
+import graphics { Frame, Texture }
+import shading {
+  Camera2d, Quad, Rgb, Rgba, Vec2, fract, noise, smoothstep, srgb, transparent, vec2,
+}
+import ./hollows { Hollow, Tile }
+import ./tints { cover_of, hue_of }
+import ./weather { Weather, rough_noise, shadow_direction }
+import ../rules/cave { Cave }
+import ../rules/round { Round }
+
+const dark_rock: Rgb = srgb(0x14141e)
+const pale_rock: Rgb = srgb(0x34323f)
+const flowstone: Rgb = srgb(0x857a70)
+const running_water: Rgb = srgb(0x2f6f8c)
+const still_water: Rgb = srgb(0x0d2c52)
+const pebble_color: Rgb = srgb(0xb09c7c)
+
+pub type Caverns { tiles: gpu.Buffer<Tile>, cells: gpu.Buffer<Hollow> }
+
+pub fn Caverns.new(cave: Cave) -> Caverns {
+  Caverns {
+    tiles: gpu.Buffer.of(hollows.tiles_of(cave)),
+    cells: gpu.Buffer.of(hollows.of_cave(cave)),
+  }
+}
+
+// Later channels are drawn over earlier ones, which shows that they cross at different depths.
+pub fn Caverns.render(
+  self,
+  edit frame: Frame,
+  camera: Camera2d,
+  round: Round,
+  sky: Weather,
+) -> Texture {
+  dyes = gpu.Buffer.of(hollows.tints_of(round))
+  frame.render_to_texture(frame.width, frame.height, transparent, (edit pass) => {
+    pass.camera = camera
+    pass.fill(pixel => rock_at(pixel.position_2d()))
+    pass.draw_quads(
+      @tiles,
+      :alpha,
+      tile => Quad.square(tile.center, 0.5),
+      (pixel, tile) => {
+        (hollow, dye) = blend(tile, pixel.position_2d(), @cells, dyes)
+        channel_at(pixel.position_2d(), hollow, dye, tile.waterline, sky)
+      },
+    )
+  })
+}
+
+// Limestone lies in thin beds, which show as contours.
+fn rock_at(at: Vec2) -> Rgb {
+  height = rough_noise(at * 0.07 + 9)
+  bed = fract(height * 16)
+  ledge = smoothstep(0, 0.08, bed) * (1 - bed)
+  dark_rock.mix(pale_rock, height * 0.4 + ledge * 0.25 + noise(at * 5) * 0.1)
+}
+
+fn blend(
+  tile: Tile,
+  at: Vec2,
+  cells: gpu.Buffer<Hollow>,
+  dyes: gpu.Buffer<Rgba>,
+) -> (Hollow, Rgba) {
+  var hollow = Hollow {}, dye = transparent
+  for k in 0..9 {
+    center = tile.center + vec2(F32(k % 3 - 1), F32(k / 3 - 1))
+    weight = smoothstep(1.5, 0, (at - center).length())
+    hollow += cells.items()[tile.around[k]] * weight
+    dye += dyes.items()[tile.around[k]] * weight
+  }
+
+  total = max(hollow.openness, 1e-4)
+  (Hollow { ..hollow / total, openness: hollow.openness }, dye / total)
+}
+
+// From the outside in, there's a shadow, a wall that's lit by the dye, and then the water.
+fn channel_at(at: Vec2, hollow: Hollow, dye: Rgba, waterline: F32, sky: Weather) -> Rgba {
+  depth = hollow.openness * (0.8 + noise(at * 1.7) * 0.5) / waterline
+  lamplight = hue_of(dye) * cover_of(dye) + 0.45
+  wall = flowstone * lamplight * (0.5 + noise(at * 5) * 0.6) * smoothstep(0.3, 0.42, depth)
+
+  var water = water_at(at, hollow, dye, sky.time)
+  if hollow.gravel > 0.01 {
+    water = with_pebbles(water, at, hollow.gravel, lamplight, sky)
+  }
+
+  bank = wall * smoothstep(1.25, 0.5, depth)
+  bank.mix(water, smoothstep(0.9, 1, depth)).with_alpha(smoothstep(0, 0.3, depth))
+}
+
+fn water_at(at: Vec2, hollow: Hollow, dye: Rgba, time: F32) -> Rgb {
+  eddies = noise(at * 0.7 + shading.direction(noise(at * 0.35) * 9 + time * 0.5) * 0.9)
+  streaks = drifting_noise(at, vec2(hollow.east, hollow.south), time)
+  ripples = shading.mix(streaks, eddies, hollow.pool * 0.9)
+  glint = (1 - (eddies - 0.5).abs() * 2).powi(14) * hollow.pool
+  clear = running_water.mix(still_water, hollow.pool * 0.85) * (0.35 + ripples * 1.1 + glint)
+  swirled = dye * (0.3 + ripples * ripples * 2.4)
+  clear.mix(hue_of(dye) * (0.65 + ripples * 0.6), cover_of(swirled))
+}
+
+// Noise that's carried by a current would soon be stretched thin, so two layers take turns.
+fn drifting_noise(at: Vec2, current: Vec2, time: F32) -> F32 {
+  (first, second) = (fract(time * 1.5) - 0.5, fract(time * 1.5 + 0.5) - 0.5)
+  shading.mix(
+    noise((at - current * first) * 2.2),
+    noise((at - current * second) * 2.2 + 31),
+    first.abs() * 2,
+  )
+}
+
+// Small pebbles lie between large ones. Each size is on a grid of its own, turned and warped.
+fn with_pebbles(water: Rgb, at: Vec2, amount: F32, light: Rgb, sky: Weather) -> Rgb {
+  var color = water
+  for layer in 0..2 {
+    scale = 2.6 - F32(layer) * 1.2
+    place = at.rotate(shading.direction(scale)) * scale + noise(at * 1.3) * 0.5
+    luck = noise(place.map(shading.floor) * 7)
+    offset = place.map(fract) - 0.5
+    radius = (0.2 + luck * 0.27) * smoothstep(0.1, 0.7, amount)
+    shade = max(0.45 + fract(luck * 9) * 0.6 - offset.dot(shadow_direction) * 1.2, 0)
+    color = color.mix(
+      pebble_color * (light * 0.45 + 0.4) * shade,
+      sky.inside((offset.length() - radius) / scale),
+    )
+  }
+
+  color
+}
