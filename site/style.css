@@ -20,6 +20,11 @@ main {
 .dye-violet { --dye: #a070ff; }
 .dye-red { --dye: #ff4a2e; }
 
+/* These match the colors in src/picture/chalk.stet. */
+.chalk-passage { color: white; }
+.chalk-pool { color: #9ccbff; }
+.chalk-gravel { color: #ffd9a0; }
+
 /* On a narrow screen, the notebook goes under the meadow and the page scrolls. */
 @media (max-width: 56rem) {
   main {

@@ -3,8 +3,8 @@ import test_tabs { css, open_tab, wait }
 import ./picture/layout
 import ./picture/wildlife
 import ./playing {
-  brightness, click_at, is_green_dye, is_pink_dye, color_at, first_cave, is_clear_water, is_grass,
-  look, middle, open_meadow,
+  brightness, click_at, drag_through, is_green_dye, is_pink_dye, color_at, first_cave,
+  is_clear_water, is_grass, look, middle, open_meadow,
 }
 
 with test_tabs
@@ -118,6 +118,37 @@ test "a test hole shows dry rock, or the water and dye that are under it" {
   wait(6s)
   look(tab)
   expect is_green_dye(color_at(tab, over_pool))
+}
+
+test "a dragged line is drawn where it went, and can be changed and erased" {
+  set_time_limit(5m)
+  (tab, on_the_line) = (open_meadow(), vec2(20.5, 15.5))
+  tab.click("Passage")
+  drag_through(tab, [vec2(11, 7), vec2(20.5, 10), vec2(20.5, 24), vec2(10, 32)])
+  expect tab.texts(css(".marked")) == ["A to Willow"]
+  expect tab.is_visible("1 of 3 channels sketched")
+  look(tab)
+  expect brightness(color_at(tab, on_the_line)) > 235
+
+  tab.type("Kind of A to Willow", "pool")
+  look(tab)
+  blue_chalk = color_at(tab, on_the_line)
+  expect blue_chalk.b > blue_chalk.r + 60
+
+  tab.click("Erase A to Willow")
+  look(tab)
+  expect is_grass(color_at(tab, on_the_line))
+}
+
+test "the keyboard can pour a bottle and mark a connection" {
+  set_time_limit(5m)
+  tab = open_meadow()
+  tab.press_in("B 10 L/s", "enter")
+  tab.click("Pool")
+  tab.press_in("B 10 L/s", "enter")
+  tab.press_in("Mill 10 L/s", "enter")
+  expect tab.texts(css(".poured, .marked")) == ["Green into B", "B to Mill"]
+  expect tab.value("Kind of B to Mill") == "pool"
 }
 
 test "a bottle isn't wasted on the grass" {

@@ -1,6 +1,8 @@
 // The state of the game, and everything that the player can do to it.
 import router
 import widgets/toasts
+import ./rules/channel { Link }
+import ./rules/sketch as sketches { Mark, Sketch }
 import ./rules/geology
 import ./rules/levels { Level }
 import ./rules/round as rounds { Kit, Move, Round }
@@ -11,6 +13,7 @@ import ./rules/tracing { Dye }
 var seed = router.query("seed")?.to_int() else Random.below(1_000_000)
 pub var level = Level.from_name(router.query("meadow") else "") else Level.cowslip
 pub var round = begin(@level, @seed)
+pub var sketch = Sketch()
 
 pub var is_hurrying = false
 
@@ -25,6 +28,9 @@ fn begin(meadow: Level, cave_seed: Int) -> Round {
 pub fn play(move: Move) {
   @round.play(move) catch refusal { toasts.show(refusal.reason) }
 }
+
+pub fn add_mark(mark: Mark) { @sketch.add(mark) }
+pub fn erase_mark(link: Link) { @sketch.erase(link) }
 
 pub fn toggle_hurry() { @is_hurrying = not @is_hurrying }
 

@@ -5,6 +5,8 @@ import graphics
 import shading { Vec2, vec2 }
 import ./game
 import ./panels/pins { Pins }
+import ./picture/chalk
+import ./picture/dabs { Dab }
 import ./picture/layout
 import ./tools
 import ./picture/scene { Scene }
@@ -39,8 +41,18 @@ task animate {
     game.pass_time(seconds)
     picture.advance(F32(seconds), game.round)
     graphics.resize_to_display(canvas, most_pixels: 2_500_000)
-    picture.draw(canvas, game.round)
+    picture.draw(canvas, game.round, chalk_marks(F32(picture.time)))
   }
+}
+
+fn chalk_marks(time: F32) -> List<Dab> {
+  var marks = tools.targets().flat_map(target => chalk.ring(target, time))
+  for _, mark in game.sketch.marks { marks += chalk.line(mark.route, mark.kind, 0.24) }
+  if tools.unfinished is some(line) and tools.held is :pencil(kind) {
+    marks += chalk.line(line.route, kind, 0.24)
+  }
+
+  marks
 }
 
 fn place_of(event: PointerEvent) -> Vec2 {
@@ -55,6 +67,10 @@ pub view Meadow() {
       aria-label="A meadow, with sinkholes in the north and springs in the south."
       on.mount={@screen = element}
       on.pointerdown={if event.button == 0 { tools.press(place_of(event)) }}
+      on.pointermove={tools.move_to(place_of(event))}
+      on.pointerup={tools.release(place_of(event))}
+      on.pointerleave={tools.leave()}
+      on.pointercancel={tools.leave()}
     ></canvas>
     <Pins/>
     if @has_gpu == false { <p class="alert no-gpu">"This page needs WebGPU."</p> }

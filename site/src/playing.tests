@@ -64,3 +64,12 @@ pub fn click_at(tab: BrowserTab, at: Vec2) {
   tab.pointer_down()
   tab.pointer_up()
 }
+
+pub fn drag_through(tab: BrowserTab, places: [Vec2]) {
+  for k, at in places {
+    point_at(tab, at)
+    if k == 0 { tab.pointer_down() }
+  }
+
+  tab.pointer_up()
+}

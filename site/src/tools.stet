@@ -4,20 +4,42 @@ import widgets/toasts
 import ./aiming
 import ./game
 import ./picture/land
+import ./picture/layout { center_of }
+import ./rules/channel { Ground }
 import ./rules/round { hole_radius }
 import ./rules/tracing { Dye }
+import ./stroke { Stroke }
 
-pub type Tool = bottle(Dye) | dam | drill
+pub type Tool = bottle(Dye) | dam | drill | pencil(Ground)
 
 pub var held = Tool.bottle(:green)
+pub var unfinished: Stroke? = none
+var pointer: Vec2? = none
+var is_pressed = false
 
-pub fn pick_up(tool: Tool) { @held = tool }
+pub fn pick_up(tool: Tool) {
+  @held = tool
+  if tool is not :pencil(_) { drop_line() }
+}
+
+pub fn drop_line() { @unfinished = none }
 
 pub fn is_available(tool: Tool) -> Bool {
   match tool {
     :bottle(dye) => game.round.kit.bottles.has(dye)
     :dam => game.round.kit.dams > 0
     :drill => game.round.kit.borings > 0
+    :pencil(_) => true
+  }
+}
+
+// The places where the tool in hand could be used next.
+pub fn targets() -> List<Vec2> {
+  cave = game.round.cave
+  match @held {
+    :bottle(_) | :dam => cave.sinkholes.map(center_of)
+    :drill => if @pointer is some(at) { [at] } else { [] }
+    :pencil(_) => if @unfinished is some(line) { line.goals(cave).map(center_of) } else { [] }
   }
 }
 
@@ -26,13 +48,34 @@ pub fn press(at: Vec2) {
     :bottle(dye) => pour(dye, at)
     :dam => build_dam(at)
     :drill => bore(at)
+    :pencil(_) => put_pencil_down(at)
   }
 
   if not is_available(@held) { pick_up_next() }
 }
 
-fn pick_up_next() {
-  if game.round.kit.bottles.first() is some(dye) { @held = :bottle(dye) }
+pub fn move_to(at: Vec2) {
+  @pointer = at
+  if @is_pressed and edit @unfinished is some(line) { line.extend(at) }
+}
+
+// A line that's let go part way stays, so that it can be finished by clicks.
+pub fn release(at: Vec2) {
+  @is_pressed = false
+  _ = finish_line(at)
+}
+
+pub fn leave() { (@pointer, @is_pressed) = (none, false) }
+
+pub fn click(at: Vec2) {
+  press(at)
+  release(at)
+}
+
+pub fn pick_up_next() {
+  pick_up(
+    if game.round.kit.bottles.first() is some(dye) { :bottle(dye) } else { :pencil(:passage) }
+  )
 }
 
 fn pour(dye: Dye, at: Vec2) {
@@ -56,4 +99,24 @@ fn bore(at: Vec2) {
   }
 
   game.play(:bore(spot))
+}
+
+fn put_pencil_down(at: Vec2) {
+  if finish_line(at) { return }
+  if Stroke.begin(at, game.round.cave) is some(line) { @unfinished = line }
+  if @unfinished is none {
+    return toasts.show("Begin the line at a sinkhole or a spring.")
+  }
+
+  @is_pressed = true
+  move_to(at)
+}
+
+// Returns whether that made a mark.
+fn finish_line(at: Vec2) -> Bool {
+  :pencil(kind) = @held else return false
+  mark = @unfinished?.finish(at, kind, game.round.cave) else return false
+  game.add_mark(mark)
+  drop_line()
+  true
 }

@@ -1,4 +1,5 @@
 // The panel beside the meadow.
+import ./marks { Marks }
 import ./readings { FieldGuide, Readings }
 import ../game
 
@@ -13,6 +14,7 @@ pub view Notebook() {
     <div class="pages">
       <FieldGuide/>
       <Readings/>
+      <Marks/>
     </div>
   </aside>
 }

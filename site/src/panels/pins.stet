@@ -34,7 +34,7 @@ view Pin(spot: Spot, name: Str, flow: Str, is_spring: Bool) {
     class.spring={is_spring}
     style.left="{@place.x}%"
     style.top="{@place.y}%"
-    on.click={tools.press(center_of(spot))}
+    on.click={tools.click(center_of(spot))}
   >
     <b>{name}</b>
     " {flow} L/s"

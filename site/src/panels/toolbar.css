@@ -20,5 +20,6 @@
 
 .tool :global(svg) { width: 1.5rem; height: 1.5rem; }
 .tool[aria-pressed=true]:enabled { background: #ffffff1c; box-shadow: inset 0 0 0 1.5px #ffffffa0; }
-.flask { display: flex; color: var(--dye); }
+.tool span { display: flex; }
+.flask { color: var(--dye); }
 .tool:enabled .flask :global(svg) { fill: color-mix(in srgb, var(--dye) 55%, transparent); }

@@ -1,6 +1,7 @@
 // The row of tools under the meadow.
 import icons { Icon }
 import ../game
+import ../rules/channel { Ground }
 import ../rules/tracing { Dye }
 import ../tools { Tool }
 
@@ -21,11 +22,22 @@ pub view Toolbar() {
         <Icon name={icons.drill}/>
       </ToolButton>
     </div>
+    <div role="group" aria-label="Pencils">
+      <Pencil kind={:passage} label="Passage"/>
+      <Pencil kind={:pool} label="Pool"/>
+      <Pencil kind={:gravel} label="Gravel"/>
+    </div>
     <button class="ghost tool" aria-pressed={game.is_hurrying} on.click={game.toggle_hurry()}>
       <Icon name={icons.fast_forward}/>
       "Hurry"
     </button>
   </div>
+}
+
+view Pencil(kind: Ground, label: Str) {
+  <ToolButton tool={:pencil(kind)} label={label}>
+    <span class="chalk-{kind.name}"><Icon name={icons.pencil}/></span>
+  </ToolButton>
 }
 
 view ToolButton(tool: Tool, label: Str, children: view()) {

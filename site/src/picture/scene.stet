@@ -25,7 +25,7 @@ pub type Scene {
   woods: gpu.Buffer<Dab>,
   caverns: Caverns,
   holes: List<Hole> = [],
-  time: F64 = 0.0,
+  pub readonly time: F64 = 0.0,
 }
 
 pub fn Scene.new(round: Round, level: Level) -> Scene {
@@ -46,7 +46,7 @@ pub fn Scene.advance(edit self, seconds: F32, round: Round) {
   for edit hole in @holes { hole.radius += (hole_radius - hole.radius) * seconds * 4 }
 }
 
-pub fn Scene.draw(self, canvas: HTMLCanvasElement, round: Round) {
+pub fn Scene.draw(self, canvas: HTMLCanvasElement, round: Round, chalk: [Dab]) {
   var frame = Frame(canvas)
   camera = layout.camera_for(F32(frame.width), F32(frame.height))
   sky = Weather { season: @season, time: F32(@time), pixel: camera.size.y / F32(frame.height) }
@@ -60,6 +60,6 @@ pub fn Scene.draw(self, canvas: HTMLCanvasElement, round: Round) {
     dabs.paint(edit pass, gpu.Buffer.of(wildlife.animals(sky.time, @holes)), sky)
     dabs.paint(edit pass, @woods, sky)
     if below is some(texture) { cutaways.paint_holes(edit pass, @holes, texture, sky) }
-    dabs.paint(edit pass, gpu.Buffer.of(gear.in_use(round)), sky)
+    dabs.paint(edit pass, gpu.Buffer.of(chalk + gear.in_use(round)), sky)
   })
 }
