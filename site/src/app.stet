@@ -1,3 +1,4 @@
+import widgets/dialog
 import widgets/toasts
 import ./panels/notebook { Notebook }
 import ./meadow { Meadow }
@@ -8,6 +9,7 @@ view Page() {
     <Meadow/>
     <Toolbar/>
     <Notebook/>
+    <dialog.ConfirmDialog/>
     <toasts.ToastList/>
   </main>
 }

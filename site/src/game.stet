@@ -3,6 +3,7 @@ import router
 import widgets/toasts
 import ./rules/channel { Link }
 import ./rules/sketch as sketches { Mark, Sketch }
+import ./rules/replay as replays { Replay }
 import ./rules/geology
 import ./rules/levels { Level }
 import ./rules/round as rounds { Kit, Move, Round }
@@ -14,6 +15,10 @@ var seed = router.query("seed")?.to_int() else Random.below(1_000_000)
 pub var level = Level.from_name(router.query("meadow") else "") else Level.cowslip
 pub var round = begin(@level, @seed)
 pub var sketch = Sketch()
+
+// There's a replay once the ground has turned transparent, which ends the round.
+pub var replay: Replay? = none
+pub live is_revealed = @replay is not none
 
 pub var is_hurrying = false
 
@@ -32,12 +37,18 @@ pub fn play(move: Move) {
 pub fn add_mark(mark: Mark) { @sketch.add(mark) }
 pub fn erase_mark(link: Link) { @sketch.erase(link) }
 
+pub fn reveal_ground() { (@replay, @is_hurrying) = (Replay(@round), false) }
+
+pub fn pour_in_replay(sinkhole: Size) {
+  if edit @replay is some(showing) { showing.pour(sinkhole) }
+}
+
 pub fn toggle_hurry() { @is_hurrying = not @is_hurrying }
 
 pub fn pass_time(seconds: F64) {
   @unspent_ticks += seconds * F64(ticks_per_second) * (if @is_hurrying { 4.0 } else { 1.0 })
   while @unspent_ticks >= 1.0 {
     @unspent_ticks -= 1.0
-    @round.tick()
+    if edit @replay is some(showing) { showing.tick() } else { @round.tick() }
   }
 }

@@ -39,17 +39,20 @@ task animate {
     seconds = min(now - last_frame, 250.0) / 1000.0
     last_frame = now
     game.pass_time(seconds)
-    picture.advance(F32(seconds), game.round)
+    shown = if game.replay is some(replay) { replay.flow } else { game.round }
+    picture.advance(F32(seconds), shown, game.is_revealed)
     graphics.resize_to_display(canvas, most_pixels: 2_500_000)
-    picture.draw(canvas, game.round, chalk_marks(F32(picture.time)))
+    picture.draw(canvas, shown, chalk_marks(F32(picture.time)))
   }
 }
 
 fn chalk_marks(time: F32) -> List<Dab> {
+  // The lines get thinner once there are channels to see under them.
+  thickness: F32 = if game.is_revealed { 0.11 } else { 0.24 }
   var marks = tools.targets().flat_map(target => chalk.ring(target, time))
-  for _, mark in game.sketch.marks { marks += chalk.line(mark.route, mark.kind, 0.24) }
+  for _, mark in game.sketch.marks { marks += chalk.line(mark.route, mark.kind, thickness) }
   if tools.unfinished is some(line) and tools.held is :pencil(kind) {
-    marks += chalk.line(line.route, kind, 0.24)
+    marks += chalk.line(line.route, kind, thickness)
   }
 
   marks

@@ -24,7 +24,13 @@ pub fn pick_up(tool: Tool) {
 
 pub fn drop_line() { @unfinished = none }
 
+pub fn end_round() {
+  drop_line()
+  game.reveal_ground()
+}
+
 pub fn is_available(tool: Tool) -> Bool {
+  if game.is_revealed { return false }
   match tool {
     :bottle(dye) => game.round.kit.bottles.has(dye)
     :dam => game.round.kit.dams > 0
@@ -35,6 +41,7 @@ pub fn is_available(tool: Tool) -> Bool {
 
 // The places where the tool in hand could be used next.
 pub fn targets() -> List<Vec2> {
+  if game.is_revealed { return [] }
   cave = game.round.cave
   match @held {
     :bottle(_) | :dam => cave.sinkholes.map(center_of)
@@ -44,6 +51,14 @@ pub fn targets() -> List<Vec2> {
 }
 
 pub fn press(at: Vec2) {
+  if game.is_revealed {
+    if aiming.nearest(game.round.cave.sinkholes, at) is some(sinkhole) {
+      game.pour_in_replay(sinkhole)
+    }
+
+    return
+  }
+
   match @held {
     :bottle(dye) => pour(dye, at)
     :dam => build_dam(at)

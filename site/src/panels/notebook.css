@@ -12,3 +12,4 @@ h1 { font-size: 1.4rem; }
 h1 em { color: #62ff2e; text-shadow: 0 0 0.7em #62ff2e80; }
 
 .pages { flex: 1; display: grid; align-content: start; gap: 0.75rem; padding: 0 1rem 1rem; overflow-y: auto; }
+footer { display: grid; padding: 0.75rem 1rem 1rem; }

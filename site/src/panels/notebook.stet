@@ -1,7 +1,17 @@
 // The panel beside the meadow.
+import widgets/dialog
 import ./marks { Marks }
 import ./readings { FieldGuide, Readings }
 import ../game
+import ../tools
+
+fn reveal_if_sure() {
+  unmarked = game.round.cave.channels.size - game.sketch.marks.size
+  detail = "You have {unmarked.with_noun("channel", "channels")} left to sketch."
+  if unmarked <= 0 or await dialog.confirm("End the round?", detail: detail, accept: "End it") {
+    tools.end_round()
+  }
+}
 
 pub view Notebook() {
   <aside aria-label="Field notebook">
@@ -16,5 +26,12 @@ pub view Notebook() {
       <Readings/>
       <Marks/>
     </div>
+    <footer>
+      if not game.is_revealed {
+        <button class="primary" on.click={await reveal_if_sure()}>
+          "Turn the ground transparent"
+        </button>
+      }
+    </footer>
   </aside>
 }

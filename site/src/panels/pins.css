@@ -1,6 +1,7 @@
 /* This box covers the meadow's 56 by 40 cells, wherever the camera has put them. */
 .pins {
   --cell: min(100cqw / 56, 100cqh / 40);
+  --inward: calc(3.4 * var(--cell));
   position: absolute;
   inset: 0;
   margin: auto;
@@ -9,11 +10,15 @@
   pointer-events: none;
 }
 
+/* The labels move out of the way of the channels, once those can be seen. */
+.aside { --inward: calc(-3.4 * var(--cell)); }
+
 .pin {
   position: absolute;
   display: block;
   width: max-content;
-  translate: -50% calc(-50% + 3.4 * var(--cell));
+  translate: -50% calc(-50% + var(--inward));
+  transition: translate 1s;
   padding: 0.1em 0.6em;
   border-radius: 1em;
   font-size: clamp(9px, 0.72 * var(--cell), 15px);
@@ -21,5 +26,5 @@
   background: #0d1712d0;
 }
 
-.pin.spring { translate: -50% calc(-50% - 3.4 * var(--cell)); }
+.pin.spring { translate: -50% calc(-50% - var(--inward)); }
 .pin b { color: white; font-size: 1.1em; }

@@ -7,7 +7,7 @@ import ../rules/grid { Spot }
 import ../tools
 
 pub view Pins() {
-  <div class="pins">
+  <div class="pins" class.aside={game.is_revealed}>
     cave = game.round.cave
     dams = game.round.dams
     for k, spot in cave.sinkholes key k {

@@ -1,6 +1,6 @@
 // The picture of what's under the meadow: limestone, and the channels that run through it.
 import gpu
-import graphics { Frame, Texture }
+import graphics { Frame, RenderPass, Texture }
 import shading {
   Camera2d, Quad, Rgb, Rgba, Vec2, fract, noise, smoothstep, srgb, transparent, vec2,
 }
@@ -38,6 +38,7 @@ pub fn Caverns.render(
   frame.render_to_texture(frame.width, frame.height, transparent, (edit pass) => {
     pass.camera = camera
     pass.fill(pixel => rock_at(pixel.position_2d()))
+    @paint_glow(edit pass, dyes)
     pass.draw_quads(
       @tiles,
       :alpha,
@@ -48,6 +49,20 @@ pub fn Caverns.render(
       },
     )
   })
+}
+
+// Each dyed cell lights the rock around it.
+fn Caverns.paint_glow(self, edit pass: RenderPass, dyes: gpu.Buffer<Rgba>) {
+  pass.draw_quads(
+    @tiles,
+    :add,
+    tile => Quad.square(tile.center, if dyes.items()[tile.own_cell()].a > 0 { 3.5 } else { 0 }),
+    (pixel, tile) => {
+      dye = dyes.items()[tile.own_cell()]
+      nearness = smoothstep(0.5, 0, (pixel.uv - 0.5).length())
+      hue_of(dye).with_alpha(cover_of(dye) * nearness * nearness * 0.06)
+    },
+  )
 }
 
 // Limestone lies in thin beds, which show as contours.

@@ -2,9 +2,12 @@
 import gpu
 import graphics { RenderPass, Texture }
 import shading { Quad, Rgb, Rgba, Vec2, noise, sin, smoothstep, srgb }
+import ./land { Mouth }
+import ./layout { meadow_size }
 import ./weather { Weather, shadow_direction }
 
 const soil: Rgb = srgb(0x7a5a3a)
+const shimmer: Rgb = srgb(0xb8ffa0)
 
 pub data Hole { at: Vec2, radius: F32 }
 
@@ -33,4 +36,22 @@ fn Hole.color_at(self, at: Vec2, below: Rgb, sky: Weather) -> Rgba {
     .mix(wall, sky.inside(-past_floor))
     .mix(spoil, sky.inside(-past_lip))
     .with_alpha(smoothstep(0.36, 0.28, past_lip - crumbs * 0.3))
+}
+
+// The ground is transparent out to `reach` cells from the middle of the meadow. A ghost of it
+// stays, and so does all of the water on the surface.
+pub fn paint_transparency(
+  edit pass: RenderPass,
+  reach: F32,
+  below: Texture,
+  mouths: gpu.Buffer<Mouth>,
+) {
+  pass.fill_with_alpha(:alpha, pixel => {
+    at = pixel.position_2d()
+    behind_front = reach - (at - meadow_size / 2).length() - noise(at * 0.3) * 4
+    dryness = smoothstep(-0.15, 0.15, land.distance_to_water(at, mouths.items()))
+    color = below.load(pixel.column(), pixel.row()).rgb()
+      + shimmer * smoothstep(3, 0, behind_front).powi(4)
+    color.with_alpha(0.975 * dryness * smoothstep(0, 0.6, behind_front))
+  })
 }

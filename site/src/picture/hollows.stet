@@ -17,6 +17,8 @@ pub Hollow is vector
 // where the blended openness falls to `waterline`.
 pub data Tile { center: Vec2, around: [u32; 9], waterline: F32 }
 
+pub fn Tile.own_cell(self) -> u32 { @around[4] }
+
 // The first is solid rock, and then come the cells of each channel in turn.
 pub fn of_cave(cave: Cave) -> List<Hollow> { [Hollow {}] + cave.channels.flat_map(of_channel) }
 

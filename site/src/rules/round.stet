@@ -2,6 +2,7 @@
 import ./cave { Cave }
 import ./channel { Link }
 import ./grid { Spot }
+import ./plume { ticks_per_second }
 import ./tracing { Dye, Trace }
 
 pub data Kit { bottles: List<Dye>, dams: Size = 0, borings: Size = 0 }
@@ -78,24 +79,24 @@ pub fn Round.tick(edit self) {
   for edit poured in @traces { poured.tick(@cave, @dams.has(poured.sinkhole)) }
 }
 
+// Pours a bottle that isn't from the kit, as a replay does.
+pub fn Round.pour_free(edit self, dye: Dye, sinkhole: Size) {
+  claim identical(@cave, old @cave)
+
+  @traces.push(Trace(@cave, dye, sinkhole))
+}
+
+// Drops the bottles that have all come out and are a minute old, so that a replay can go on
+// forever.
+pub fn Round.forget_finished(edit self) {
+  claim identical(@cave, old @cave)
+
+  @traces.retain(poured => poured.underground() > 0 or poured.age < 60 * ticks_per_second)
+}
+
 // The dye never misleads: it only comes out of a spring that its sinkhole feeds.
 pub proof fn dye_tells_the_truth(round: Round, spring: Size) {
   claim every poured in round.traces {
     poured.emerged_at(spring) == 0 or round.cave.joins(Link { sinkhole: poured.sinkhole, spring })
   }
-}
-
-// The same cave from the start, with a different dye in every sinkhole. One that the player has
-// tried gets the dye that they first used there.
-pub fn Round.replay(self) -> Round {
-  claim identical(result.cave, @cave)
-
-  firsts =
-    List.filled_by(@cave.sinkholes.size, k => @traces.first_where(it => it.sinkhole == k)?.dye)
-  var spares = Dye.all.filter(dye => not firsts.has(dye)), traces = List<Trace>()
-  for sinkhole, first in firsts {
-    traces.push(Trace(@cave, first else spares.remove(0), sinkhole))
-  }
-
-  Round { cave: @cave, kit: Kit { bottles: [] }, traces }
 }

@@ -76,12 +76,3 @@ test "dye shows at just the connected springs, whenever a dam is built" (
     expect at_springs.sum() + poured.underground() == bottle
   }
 }
-
-test "the replay dyes every sinkhole, and keeps the player's colors" {
-  var round = small_round()
-  round.play(:pour(:green, 1))
-  round.play(:pour(:pink, 1))
-  round.tick()
-  expect round.replay().traces.map(it => (it.sinkhole, it.dye, it.age))
-    == [(0, :pink, 0), (1, :green, 0)]
-}

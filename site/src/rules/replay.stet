@@ -1,0 +1,43 @@
+// The whole flow of a cave, shown once its round has been scored. Every sinkhole has a dye of its
+// own, and gets a fresh bottle in turn for as long as the player watches.
+import ./plume { ticks_per_second }
+import ./round { Kit, Round }
+import ./tracing { Dye }
+
+const ticks_between_sinkholes = 2 * ticks_per_second
+const ticks_per_lap = 24 * ticks_per_second
+
+// This keeps the page quick, however eagerly the player pours.
+const most_traces = 60
+
+pub type Replay { pub readonly flow: Round, dyes: List<Dye>, ticks: Int = 0 }
+
+// A sinkhole that the player has tried keeps the dye that they first used there.
+pub fn Replay.new(played: Round) -> Replay {
+  // It shows the very cave that the round was played in.
+  claim identical(result.flow.cave, played.cave)
+
+  firsts = List.filled_by(
+    played.cave.sinkholes.size,
+    k => played.traces.first_where(it => it.sinkhole == k)?.dye,
+  )
+  var spares = Dye.all.filter(dye => not firsts.has(dye)), dyes = List<Dye>()
+  for first in firsts { dyes.push(first else spares.remove(0)) }
+  Replay { flow: Round(played.cave, Kit { bottles: [] }), dyes }
+}
+
+pub fn Replay.tick(edit self) {
+  claim identical(@flow.cave, old @flow.cave)
+
+  @flow.tick()
+  turn = @ticks % ticks_per_lap / ticks_between_sinkholes
+  @ticks += 1
+  if @ticks % ticks_between_sinkholes == 0 and turn < @dyes.size { @pour(turn) }
+}
+
+pub fn Replay.pour(edit self, sinkhole: Size) {
+  claim identical(@flow.cave, old @flow.cave)
+
+  @flow.forget_finished()
+  if @flow.traces.size < most_traces { @flow.pour_free(@dyes[sinkhole], sinkhole) }
+}
