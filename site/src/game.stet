@@ -4,6 +4,7 @@ import widgets/toasts
 import ./rules/channel { Link }
 import ./rules/sketch as sketches { Mark, Sketch }
 import ./rules/replay as replays { Replay }
+import ./rules/scoring
 import ./rules/geology
 import ./rules/levels { Level }
 import ./rules/round as rounds { Kit, Move, Round }
@@ -19,6 +20,17 @@ pub var sketch = Sketch()
 // There's a replay once the ground has turned transparent, which ends the round.
 pub var replay: Replay? = none
 pub live is_revealed = @replay is not none
+
+pub live verdicts: List<scoring.Verdict> = if @is_revealed {
+  scoring.judge(@round.cave, @sketch)
+} else {
+  []
+}
+
+pub live score = scoring.score(@verdicts)
+
+var earlier_points = 0
+pub live total_points = @earlier_points + @score
 
 pub var is_hurrying = false
 
@@ -41,6 +53,13 @@ pub fn reveal_ground() { (@replay, @is_hurrying) = (Replay(@round), false) }
 
 pub fn pour_in_replay(sinkhole: Size) {
   if edit @replay is some(showing) { showing.pour(sinkhole) }
+}
+
+pub fn next_meadow() {
+  @earlier_points += @score
+  @level = @level.next()
+  @seed = @seed +% 1
+  (@round, @sketch, @replay, @is_hurrying) = (begin(@level, @seed), Sketch(), none, false)
 }
 
 pub fn toggle_hurry() { @is_hurrying = not @is_hurrying }

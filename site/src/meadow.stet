@@ -29,6 +29,7 @@ task find_gpu {
 
 task animate {
   run while @has_gpu == true and @screen is some(canvas)
+  restart on game.level
 
   var picture = Scene(game.round, game.level)
   var last_frame = await Window.next_frame()

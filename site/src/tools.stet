@@ -29,6 +29,11 @@ pub fn end_round() {
   game.reveal_ground()
 }
 
+pub fn begin_round() {
+  game.next_meadow()
+  pick_up_next()
+}
+
 pub fn is_available(tool: Tool) -> Bool {
   if game.is_revealed { return false }
   match tool {
@@ -87,7 +92,7 @@ pub fn click(at: Vec2) {
   release(at)
 }
 
-pub fn pick_up_next() {
+fn pick_up_next() {
   pick_up(
     if game.round.kit.bottles.first() is some(dye) { :bottle(dye) } else { :pencil(:passage) }
   )

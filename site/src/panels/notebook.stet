@@ -1,5 +1,6 @@
 // The panel beside the meadow.
 import widgets/dialog
+import ./results { Results }
 import ./marks { Marks }
 import ./readings { FieldGuide, Readings }
 import ../game
@@ -18,16 +19,20 @@ pub view Notebook() {
     <header>
       <hgroup>
         <h1>"Follow the " <em>"Green"</em> " Dye"</h1>
-        <p class="muted">{game.level.title}</p>
+        <p class="muted">"{game.level.title} · {game.total_points.with_commas()} points"</p>
       </hgroup>
     </header>
-    <div class="pages">
-      <FieldGuide/>
+    <div class="pages" key={game.is_revealed}>
+      if game.is_revealed { <Results/> } else { <FieldGuide/> }
       <Readings/>
-      <Marks/>
+      if not game.is_revealed { <Marks/> }
     </div>
     <footer>
-      if not game.is_revealed {
+      if game.is_revealed {
+        <button class="primary" on.click={tools.begin_round()}>
+          "On to {game.level.next().title}"
+        </button>
+      } else {
         <button class="primary" on.click={await reveal_if_sure()}>
           "Turn the ground transparent"
         </button>
