@@ -203,6 +203,25 @@ test "the sketch is scored, and the next meadow starts afresh" {
   expect color_at(tab, vec2(22, 17)).g > 90
 }
 
+test "shortcuts pick up tools, and the page says what each one does" {
+  tab = open_tab("/?seed=1")
+  expect tab.is_visible("Click a sinkhole to pour in the green dye, then watch the springs.")
+  tab.press("d")
+
+  // There's no fourth bottle in the first meadow.
+  tab.press("4")
+  expect tab.is_visible("Dam a stream to halve its flow, and see which springs fall.")
+
+  tab.press("g")
+  tab.press_in("A 10 L/s", "enter")
+  expect tab.is_visible("End the line in one of the rings.")
+  tab.press("escape")
+  expect not tab.is_visible("End the line in one of the rings.")
+
+  tab.click("How to play")
+  expect tab.has_text(css("dialog"), "A true connection earns 100 points, its kind 50 more")
+}
+
 test "a bottle isn't wasted on the grass" {
   set_time_limit(5m)
   tab = open_meadow()

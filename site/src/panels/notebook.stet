@@ -1,5 +1,6 @@
 // The panel beside the meadow.
 import widgets/dialog
+import ./help { Help }
 import ./results { Results }
 import ./marks { Marks }
 import ./readings { FieldGuide, Readings }
@@ -21,6 +22,7 @@ pub view Notebook() {
         <h1>"Follow the " <em>"Green"</em> " Dye"</h1>
         <p class="muted">"{game.level.title} · {game.total_points.with_commas()} points"</p>
       </hgroup>
+      <Help/>
     </header>
     <div class="pages" key={game.is_revealed}>
       if game.is_revealed { <Results/> } else { <FieldGuide/> }

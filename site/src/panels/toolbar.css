@@ -7,6 +7,7 @@
   padding: 0.5rem;
 }
 
+.hint { flex-basis: 100%; text-align: center; color: #cfe8c4; }
 [role=group] { display: flex; gap: 2px; }
 
 .tool {

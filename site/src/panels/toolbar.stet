@@ -4,9 +4,11 @@ import ../game
 import ../rules/channel { Ground }
 import ../rules/tracing { Dye }
 import ../tools { Tool }
+import ./help
 
 pub view Toolbar() {
   <div class="toolbar">
+    <p class="hint">{help.next_step()}</p>
     <div role="group" aria-label="Dyes">
       for dye in Dye.all[..game.level.bottles] {
         <ToolButton tool={:bottle(dye)} label={dye.label}>

@@ -1,0 +1,60 @@
+// What the page says about how to play.
+import icons { Icon }
+import widgets/dialog
+import widgets/shortcuts
+import ../game
+import ../keys
+import ../rules/scoring { connection_points, false_mark_penalty, kind_points, route_points }
+import ../tools
+
+pub fn next_step() -> Text {
+  if game.is_revealed {
+    return "This is where the water goes. Click a sinkhole to pour in more dye."
+  }
+
+  match tools.held {
+    :bottle(dye) => "Click a sinkhole to pour in the {dye.name} dye, then watch the springs."
+    :dam => "Dam a stream to halve its flow, and see which springs fall."
+    :drill => "Bore a hole to look underground. Rushes and blue flowers grow over water."
+    :pencil(_) if tools.unfinished is not none => "End the line in one of the rings."
+    :pencil(_) => "Drag from a sinkhole to a spring, the way you think the water runs."
+  }
+}
+
+pub view Help() {
+  var is_open = false
+
+  <button
+    class="ghost icon"
+    aria-label="How to play"
+    data-tip="How to play"
+    on.click={@is_open = true}
+  >
+    <Icon name={icons.book_open}/>
+  </button>
+  if @is_open {
+    <dialog.Dialog aria-label="The rules" on.close={@is_open = false}>
+      <h2 tabindex="-1" autofocus>"Where does the water go?"</h2>
+      <p>
+        "Each sinkhole feeds one or two springs, by hidden channels that can cross without mixing."
+      </p>
+      <ul>
+        <li><b>"Dye"</b> " shows where a channel ends, and its plume shows what's on the way."</li>
+        <li><b>"The gauges"</b> " add up, since every liter that sinks comes out at a spring."</li>
+        <li><b>"A dam"</b> " halves a stream, and lowers just the springs that it feeds."</li>
+        <li>
+          <b>"A test hole"</b> " shows what's under it, and any dye that passes. Try the rushes."
+        </li>
+      </ul>
+      <p>
+        "A true connection earns {connection_points} points, its kind {kind_points} more, "
+        "and its course up to {route_points}. A false one costs {false_mark_penalty}."
+      </p>
+      <details>
+        <summary>"Keys"</summary>
+        <shortcuts.Sheet commands={keys.commands}/>
+      </details>
+      <footer><button on.click={@is_open = false}>"Back to the meadow"</button></footer>
+    </dialog.Dialog>
+  }
+}
