@@ -22,6 +22,9 @@ fn propose(level: Level, edit rng: Rng) -> Cave? {
   spans = links.map(link => (sinkholes[link.sinkhole].x - springs[link.spring].x).abs())
   if Set.of(links).size < links.size or spans.any(span => span > grid.width / 2) { return none }
 
+  // Without crossings, a player could just guess the nearest spring.
+  if crossings(links) < level.channels / 3 { return none }
+
   var kinds = List.filled_by(level.channels, k => Ground.all[k % Ground.all.size])
   rng.shuffle(edit kinds)
 
@@ -52,6 +55,12 @@ fn choose_links(level: Level, edit rng: Rng) -> List<Link> {
   List
     .filled_by(level.channels, k => Link { sinkhole: sinkholes[k], spring: springs[k] })
     .sorted_by(link => (link.sinkhole, link.spring))
+}
+
+fn crossings(links: [Link]) -> Int {
+  links.sum(
+    west => links.count(east => west.sinkhole < east.sinkhole and west.spring > east.spring)
+  )
 }
 
 fn deal(count: Size, faces: Size, edit rng: Rng) -> List<Size> {

@@ -24,6 +24,8 @@ test "a cave fits its level, and each channel's plume gives its kind away" (
   cave = invent(level, seed)
   expect (cave.sinkholes.size, cave.springs.size) == (level.sinkholes, level.springs)
   expect cave.channels.size == level.channels
+  springs_from_the_west = cave.channels.map(way => way.link.spring)
+  expect springs_from_the_west != springs_from_the_west.sorted()
   for spring in 0..level.springs { expect cave.spring_flow(spring, []) > 0 }
   for way in cave.channels {
     (first, most) = timing(way)
