@@ -1,5 +1,7 @@
 import shading { vec2 }
 import test_tabs { css, open_tab, wait }
+import ./picture/air
+import ./picture/weather { Weather }
 import ./picture/layout
 import ./picture/wildlife
 import ./playing {
@@ -220,6 +222,17 @@ test "shortcuts pick up tools, and the page says what each one does" {
 
   tab.click("How to play")
   expect tab.has_text(css("dialog"), "A true connection earns 100 points, its kind 50 more")
+}
+
+test "it's night on the moor, and the fireflies are out" {
+  set_time_limit(5m)
+  tab = open_meadow("/?seed=1&meadow=owl")
+  look(tab)
+  expect brightness(color_at(tab, vec2(13, 25))) < 90
+
+  sky = Weather { season: weather.season_of(:owl), time: 0.3, pixel: 0.1 }
+  sparks = air.drifters(sky, layout.camera_for(56, 40)).filter(dab => dab.opacity > 0.99)
+  for spark in sparks[..3] { expect brightness(color_at(tab, spark.at)) > 160 }
 }
 
 test "a bottle isn't wasted on the grass" {

@@ -10,13 +10,13 @@ import ./rules/grid { Spot }
 pub fn first_cave() -> Cave { geology.invent(:cowslip, 1) }
 
 // Drawing is slow without a real GPU, so it's only on while a test looks.
-pub fn open_meadow() -> BrowserTab {
+pub fn open_meadow(address: Str = "/?seed=1") -> BrowserTab {
   tab = open_blank_tab()
   tab.add_gpu()
   tab.resize(1000, 600)
   tab.set_frame_rate(10)
   tab.set_gpu_drawing(false)
-  tab.visit("/?seed=1")
+  tab.visit(address)
   wait(200ms)
   tab
 }

@@ -10,11 +10,11 @@ import ./weather { Weather, rough_noise, shadow_direction }
 import ../rules/cave { Cave }
 import ../rules/round { Round }
 
-const dark_rock: Rgb = srgb(0x14141e)
-const pale_rock: Rgb = srgb(0x34323f)
+const dark_rock: Rgb = srgb(0x0c0d14)
+const pale_rock: Rgb = srgb(0x2e2c3a)
 const flowstone: Rgb = srgb(0x857a70)
-const running_water: Rgb = srgb(0x2f6f8c)
-const still_water: Rgb = srgb(0x0d2c52)
+const running_water: Rgb = srgb(0x1f4c68)
+const still_water: Rgb = srgb(0x10305a)
 const pebble_color: Rgb = srgb(0xb09c7c)
 
 pub type Caverns { tiles: gpu.Buffer<Tile>, cells: gpu.Buffer<Hollow> }
@@ -60,7 +60,7 @@ fn Caverns.paint_glow(self, edit pass: RenderPass, dyes: gpu.Buffer<Rgba>) {
     (pixel, tile) => {
       dye = dyes.items()[tile.own_cell()]
       nearness = smoothstep(0.5, 0, (pixel.uv - 0.5).length())
-      hue_of(dye).with_alpha(cover_of(dye) * nearness * nearness * 0.06)
+      hue_of(dye).with_alpha(cover_of(dye) * nearness * nearness * 0.09)
     },
   )
 }
@@ -120,8 +120,8 @@ fn water_at(at: Vec2, hollow: Hollow, dye: Rgba, time: F32) -> Rgb {
 fn drifting_noise(at: Vec2, current: Vec2, time: F32) -> F32 {
   (first, second) = (fract(time * 1.5) - 0.5, fract(time * 1.5 + 0.5) - 0.5)
   shading.mix(
-    noise((at - current * first) * 2.2),
-    noise((at - current * second) * 2.2 + 31),
+    rough_noise((at - current * first) * 1.5),
+    rough_noise((at - current * second) * 1.5 + 31),
     first.abs() * 2,
   )
 }
@@ -137,7 +137,7 @@ fn with_pebbles(water: Rgb, at: Vec2, amount: F32, light: Rgb, sky: Weather) -> 
     radius = (0.2 + luck * 0.27) * smoothstep(0.1, 0.7, amount)
     shade = max(0.45 + fract(luck * 9) * 0.6 - offset.dot(shadow_direction) * 1.2, 0)
     color = color.mix(
-      pebble_color * (light * 0.45 + 0.4) * shade,
+      pebble_color * (light * 0.6 + 0.2) * shade,
       sky.inside((offset.length() - radius) / scale),
     )
   }

@@ -50,7 +50,7 @@ pub fn tiles_of(cave: Cave) -> List<Tile> {
     first += way.cells.size
 
     // A stronger flow has worn a wider passage.
-    waterline = 0.95 - F32(way.flow) * 0.028
+    waterline = 0.92 - F32(way.flow) * 0.018
     for spot in Set.of(way.cells.flat_map(cell => cell.spot.spots_within(2))) {
       tiles.push(Tile { center: center_of(spot), around: neighbors(spot, places), waterline })
     }
@@ -78,7 +78,7 @@ pub fn tints_of(round: Round) -> List<Rgba> {
     for poured in round.traces {
       for k, units in poured.plumes[number].held {
         if units > 0 {
-          tints[first + k] += tint(poured.dye, (F32(units) / 14_000).pow(0.7))
+          tints[first + k] += tint(poured.dye, (F32(units) / 17_000).pow(0.7))
         }
       }
     }

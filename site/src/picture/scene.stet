@@ -7,6 +7,7 @@ import random
 import shading { black }
 import ../rules/levels { Level }
 import ../rules/round { Round, hole_radius }
+import ./air
 import ./caverns { Caverns }
 import ./cutaways { Hole }
 import ./dabs { Dab }
@@ -63,8 +64,9 @@ pub fn Scene.draw(self, canvas: HTMLCanvasElement, round: Round, chalk: [Dab]) {
     pass.camera = camera
     pass.fill(pixel => land.color_at(pixel.position_2d(), mouths, dye, sky))
     dabs.paint(edit pass, @undergrowth, sky)
-    dabs.paint(edit pass, gpu.Buffer.of(wildlife.animals(sky.time, @holes)), sky)
+    dabs.paint(edit pass, gpu.Buffer.of(wildlife.flock(sky.time, @holes)), sky)
     dabs.paint(edit pass, @woods, sky)
+    dabs.paint(edit pass, gpu.Buffer.of(air.drifters(sky, camera)), sky)
     if below is some(texture) {
       cutaways.paint_holes(edit pass, @holes, texture, sky)
       if @transparency > 0 {

@@ -2,6 +2,8 @@
 import shading { Rgb, Vec2, noise, rgb, smoothstep, srgb, vec2 }
 import ../rules/levels { Level }
 
+pub type Air = butterflies | leaves | snow | fireflies
+
 pub data Season {
   deep_grass: Rgb,
   pale_grass: Rgb,
@@ -9,25 +11,30 @@ pub data Season {
   leaf_tips: Rgb,
   petals: Rgb,
   light: Rgb,
+  air: Air,
 }
 
-fn season(grass: (u32, u32), trees: (u32, u32), petals: u32, light: Rgb) -> Season {
+pub fn season_of(level: Level) -> Season {
+  colors = Palette.all[Int(level)]
   Season {
-    deep_grass: srgb(grass.0),
-    pale_grass: srgb(grass.1),
-    leaves: srgb(trees.0),
-    leaf_tips: srgb(trees.1),
-    petals: srgb(petals),
-    light,
+    deep_grass: srgb(colors.deep_grass),
+    pale_grass: srgb(colors.pale_grass),
+    leaves: srgb(colors.leaves),
+    leaf_tips: srgb(colors.tips),
+    petals: srgb(colors.petals),
+    light: srgb(colors.light) * 1.06,
+    air: colors.air,
   }
 }
 
-pub table season_of(level: Level) -> Season {
-  :cowslip => season((0x3b6f3f, 0x93ad58), (0x25573a, 0x7fae4c), 0xffd94a, rgb(1.06, 1.02, 0.92))
-  :hay     => season((0x66823b, 0xd2bc68), (0x224d30, 0x5f9440), 0xe8452c, rgb(1.08, 1, 0.88))
-  :bracken => season((0x56612f, 0xb58a48), (0x8a3420, 0xf0a030), 0xb57ad0, rgb(1.08, 0.94, 0.82))
-  :frost   => season((0x8aa5ab, 0xe9eff2), (0x27474a, 0xb9d0d4), 0xc23a3a, rgb(0.95, 0.96, 1))
-  :owl     => season((0x3b6f4f, 0x93ad78), (0x25573a, 0x7fae6c), 0xffffff, rgb(0.16, 0.24, 0.56))
+// There's a row for each level, in the same order.
+table Palette | deep_grass: u32 | pale_grass: u32 | leaves: u32 | tips: u32 | petals: u32
+    | light: u32 | air: Air {
+  spring | 0x3b6f3f | 0x93ad58 | 0x25573a | 0x7fae4c | 0xffd94a | 0xfffbf0 | :butterflies
+  summer | 0x66823b | 0xd2bc68 | 0x224d30 | 0x5f9440 | 0xe8452c | 0xfff8ea | :butterflies
+  autumn | 0x56612f | 0xb58a48 | 0x8a3420 | 0xf0a030 | 0xb57ad0 | 0xfff2e3 | :leaves
+  winter | 0x9db4c4 | 0xf2f6fa | 0x27474a | 0xb9d0d4 | 0xc23a3a | 0xf2f4f9 | :snow
+  night  | 0x3b6f4f | 0x93ad78 | 0x25573a | 0x7fae6c | 0xffffff | 0x7089c6 | :fireflies
 }
 
 // The way that shadows fall.

@@ -1,17 +1,14 @@
-// Sheep and butterflies. They have no state, since the time alone says where each one is.
-import shading { Rgb, Vec2, direction, fract, noise, random, sin, smoothstep, srgb, vec2 }
+// The sheep. They have no state, since the time alone says where each one is.
+import shading { Rgb, Vec2, direction, fract, random, sin, smoothstep, srgb, vec2 }
 import ./cutaways { Hole }
 import ./dabs { Dab }
-import ./layout { meadow_size }
 
 const wool: Rgb = srgb(0xeee8d8)
 const sheep_skin: Rgb = srgb(0x35302e)
-const wing_colors: [Rgb; 3] = [srgb(0xfff4c8), srgb(0xffa53c), srgb(0xffe45e)]
 
-pub fn animals(time: F32, holes: [Hole]) -> List<Dab> {
+pub fn flock(time: F32, holes: [Hole]) -> List<Dab> {
   var dabs = List<Dab>()
   for number in 0..6 { dabs += sheep(number, time, holes) }
-  for number in 0..12 { dabs += butterfly(number, time) }
   dabs
 }
 
@@ -55,18 +52,4 @@ fn sheep(number: Int, time: F32, holes: [Hole]) -> List<Dab> {
     Dab { ..fleece, at: at + forward * 0.24 },
     fleece,
   ]
-}
-
-fn butterfly(number: Int, time: F32) -> List<Dab> {
-  at = flight_path(number, time)
-  side = (flight_path(number, time + 0.3) - at).normalize_or_zero().perpendicular()
-  spread = side * (0.04 + sin(time * 11 + F32(number)).abs() * 0.13)
-  wing = Dab { at: at + spread, radius: 0.15, color: wing_colors[number % 3], glow: 0.8 }
-  [wing.shadow(0.7), wing, Dab { ..wing, at: at - spread }]
-}
-
-fn flight_path(number: Int, time: F32) -> Vec2 {
-  lane = F32(number) * 7
-  roaming = vec2(noise(vec2(time * 0.03 + lane, lane)), noise(vec2(lane + 3, time * 0.04)))
-  roaming * meadow_size + direction(time * 1.7 + lane) * 0.4
 }

@@ -5,7 +5,7 @@ import ./round { Kit, Round }
 import ./tracing { Dye }
 
 const ticks_between_sinkholes = 2 * ticks_per_second
-const ticks_per_lap = 24 * ticks_per_second
+const ticks_per_lap = 18 * ticks_per_second
 
 // This keeps the page quick, however eagerly the player pours.
 const most_traces = 60
