@@ -4,7 +4,7 @@ import ./picture/layout { along_brook, center_of }
 import ./rules/grid { Spot, spot_at }
 
 // This is generous enough for a finger, and takes in the label beside a sinkhole or a spring.
-const reach: F32 = 4.5
+const reach: F32 = 5
 
 pub fn spot_under(at: Vec2) -> Spot? {
   spot_at(try at.x.floor().to_int(), try at.y.floor().to_int())

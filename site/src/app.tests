@@ -1,5 +1,6 @@
 import shading { vec2 }
 import test_tabs { css, open_tab, wait }
+import ./rules/geology
 import ./picture/air
 import ./picture/weather { Weather }
 import ./picture/layout
@@ -233,6 +234,60 @@ test "it's night on the moor, and the fireflies are out" {
   sky = Weather { season: weather.season_of(:owl), time: 0.3, pixel: 0.1 }
   sparks = air.drifters(sky, layout.camera_for(56, 40)).filter(dab => dab.opacity > 0.99)
   for spark in sparks[..3] { expect brightness(color_at(tab, spark.at)) > 160 }
+}
+
+test "a stone lies on the grass, and a dashed ring shows where to pour" {
+  set_time_limit(5m)
+  tab = open_meadow()
+  look(tab)
+  stone = color_at(tab, vec2(19.4, 14.8))
+  expect stone.r >= stone.g > stone.b > 100
+
+  along_ring =
+    List.filled_by(5, k => middle(first_cave().sinkholes[1]) + shading.direction(F32(k) * 0.07) * 3)
+  expect 1 <= along_ring.count(at => color_at(tab, at).b > 130) <= 4
+}
+
+test "the woods are orange in autumn" {
+  set_time_limit(5m)
+  tab = open_meadow("/?seed=4&meadow=bracken")
+  look(tab)
+  for crown in [vec2(54.5, 11.3), vec2(1, 20)] {
+    expect color_at(tab, crown).r > color_at(tab, crown).g + 60
+  }
+}
+
+test "the round goes on after the browser takes the GPU away" {
+  set_time_limit(5m)
+  (tab, cave) = (open_meadow(), first_cave())
+  click_at(tab, middle(cave.sinkholes[1]))
+  tab.lose_gpu()
+  wait(12s)
+  look(tab)
+  expect is_green_dye(color_at(tab, middle(cave.springs[2])))
+}
+
+test "the busiest meadow fits a phone, with each label over its own place" {
+  set_time_limit(5m)
+  (tab, cave) = (open_meadow("/?seed=1&meadow=owl"), geology.invent(:owl, 1))
+  tab.resize(390, 800)
+  tab.click("Dam ×2")
+  click_at(tab, middle(cave.sinkholes[1]))
+  expect not tab.overflows_horizontally(css("html"))
+  labels = tab.bounding_boxes(css(".pin"))
+  for k, spot in cave.sinkholes + cave.springs {
+    (x, y) = playing.pixel_of(tab, middle(spot))
+    expect (labels[k].x + labels[k].width / 2.0 - x).abs() < 2.0
+    expect (labels[k].y + labels[k].height / 2.0 - y).abs() < 26.0
+    expect not labels[..k].any(other => other.overlaps(labels[k]))
+  }
+}
+
+test "random clicks and keys don't break the page" {
+  set_time_limit(5m)
+  tab = open_tab("/")
+  tab.run_random_steps(150)
+  expect tab.count(css("canvas")) == 1
 }
 
 test "a bottle isn't wasted on the grass" {

@@ -7,6 +7,11 @@ import ../rules/sketch { Mark }
 
 pub view Marks() {
   <h2>"{game.sketch.marks.size} of {game.round.cave.channels.size} channels sketched"</h2>
+  if game.sketch.marks.is_empty() {
+    <p class="muted">
+      "When you have an idea, take the pencil for that kind of channel and draw it."
+    </p>
+  }
   <ul>
     for mark in game.sketch.marks.values() key names.link(mark.link) {
       name = names.link(mark.link)

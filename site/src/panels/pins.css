@@ -28,3 +28,9 @@
 
 .pin.spring { translate: -50% calc(-50% - var(--inward)); }
 .pin b { color: white; font-size: 1.1em; }
+
+/* On a small map a label has to wrap, or it would run into the next one. */
+@container (max-width: 40rem) {
+  .pin { max-width: calc(6.4 * var(--cell)); padding: 0.2em 0.3em; border-radius: 0.5em; line-height: 1.1; text-align: center; white-space: normal; }
+  .pin b { display: block; }
+}

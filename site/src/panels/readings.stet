@@ -29,6 +29,12 @@ pub view FieldGuide() {
 }
 
 pub view Readings() {
+  if game.round.traces.is_empty() and not game.is_revealed {
+    <p class="trace">
+      "The streams vanish into the hill, and their water comes back at the springs. "
+      "But which goes where? Pour in a dye, and its plume will be charted here."
+    </p>
+  }
   for poured in game.round.traces key poured.dye {
     <article class="trace dye-{poured.dye.name}">
       <header>
