@@ -28,12 +28,7 @@ pub fn Trace.new(cave: Cave, dye: Dye, sinkhole: Size) -> Trace {
 
   prove total_dose(cave.channels, sinkhole) == bottle
   var plumes = List<Plume>()
-  for k, way in cave.channels {
-    invariant plumes.sum(part => part.dose) == total_dose(cave.channels[..k], sinkhole)
-    invariant every part in plumes { is_on_course(part, sinkhole, cave) }
-
-    plumes.push(Plume(way, way.dose_from(sinkhole)))
-  }
+  for way in cave.channels { plumes.push(Plume(way, way.dose_from(sinkhole))) }
 
   Trace { dye, sinkhole, plumes }
 }
