@@ -290,6 +290,16 @@ test "random clicks and keys don't break the page" {
   expect tab.count(css("canvas")) == 1
 }
 
+test "a double click doesn't waste a bottle, or skip the replay" {
+  tab = open_tab("/?seed=1")
+  for _ in 0..2 { tab.press_in("A 10 L/s", "enter") }
+  expect tab.texts(css(".poured")) == ["Green into A"]
+
+  tab.click("Turn the ground transparent")
+  tab.click("End it")
+  expect tab.is_disabled("On to The Long Hayfield")
+}
+
 test "a bottle isn't wasted on the grass" {
   set_time_limit(5m)
   tab = open_meadow()

@@ -6,6 +6,7 @@ import ./game
 import ./picture/land
 import ./picture/layout { center_of }
 import ./rules/channel { Ground }
+import ./rules/plume { ticks_per_second }
 import ./rules/round { hole_radius }
 import ./rules/tracing { Dye }
 import ./stroke { Stroke }
@@ -102,6 +103,8 @@ fn pour(dye: Dye, at: Vec2) {
   sinkhole = aiming.nearest(game.round.cave.sinkholes, at)
     else return toasts.show("Pour the dye into one of the lettered sinkholes.")
 
+  // A double click shouldn't empty two bottles.
+  if game.round.traces.any(it => it.sinkhole == sinkhole and it.age < ticks_per_second) { return }
   game.play(:pour(dye, sinkhole))
 }
 

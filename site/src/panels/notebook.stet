@@ -31,7 +31,13 @@ pub view Notebook() {
     </div>
     <footer>
       if game.is_revealed {
-        <button class="primary" on.click={tools.begin_round()}>
+        // This takes the other button's place, so it waits, or a double click would skip the
+        // replay.
+        <button
+          class="primary"
+          disabled={game.replay?.has_begun() != true}
+          on.click={tools.begin_round()}
+        >
           "On to {game.level.next().title}"
         </button>
       } else {
