@@ -19,9 +19,11 @@ pub fn color_of(dye: Dye) -> Rgb { colors[Int(dye)] }
 
 pub fn tint(dye: Dye, amount: F32) -> Rgba { color_of(dye).opaque() * amount }
 
-// The dyes are fluorescent, so a mixture is as bright as its parts.
+// The dyes are fluorescent, so a mixture is as bright as its parts. Most of its gray is taken out,
+// or several dyes together would look like milk.
 pub fn hue_of(mixture: Rgba) -> Rgb {
-  mixture.rgb() / max(max(mixture.r, mixture.g), max(mixture.b, 1e-4))
+  pure = mixture.rgb() - min(min(mixture.r, mixture.g), mixture.b) * 0.7
+  pure / max(max(pure.r, pure.g), max(pure.b, 1e-4))
 }
 
 // How much of the water's own color is hidden, from 0 to 1.
