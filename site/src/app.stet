@@ -3,8 +3,8 @@ import widgets/dialog
 import widgets/toasts
 import widgets/tooltips
 import ./keys
-import ./panels/notebook { Notebook }
 import ./meadow { Meadow }
+import ./panels/notebook { Notebook }
 import ./panels/toolbar { Toolbar }
 
 view Page() {

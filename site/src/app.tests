@@ -1,14 +1,14 @@
 import shading { vec2 }
 import test_tabs { css, open_tab, wait }
-import ./rules/geology
 import ./picture/air
-import ./picture/weather { Weather }
 import ./picture/layout
+import ./picture/weather { Weather }
 import ./picture/wildlife
 import ./playing {
   brightness, click_at, drag_through, is_green_dye, is_pink_dye, color_at, first_cave,
   is_clear_water, is_grass, look, middle, open_meadow,
 }
+import ./rules/geology
 
 with test_tabs
 

@@ -2,13 +2,13 @@
 import router
 import widgets/toasts
 import ./rules/channel { Link }
-import ./rules/sketch as sketches { Mark, Sketch }
-import ./rules/replay as replays { Replay }
-import ./rules/scoring
 import ./rules/geology
 import ./rules/levels { Level }
-import ./rules/round as rounds { Kit, Move, Round }
 import ./rules/plume { ticks_per_second }
+import ./rules/replay as replays { Replay }
+import ./rules/round as rounds { Kit, Move, Round }
+import ./rules/scoring
+import ./rules/sketch as sketches { Mark, Sketch }
 import ./rules/tracing { Dye }
 
 // An address such as /?seed=7&meadow=owl opens the same cave every time.

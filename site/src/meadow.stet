@@ -8,8 +8,8 @@ import ./panels/pins { Pins }
 import ./picture/chalk
 import ./picture/dabs { Dab }
 import ./picture/layout
-import ./tools
 import ./picture/scene { Scene }
+import ./tools
 
 var screen: HTMLCanvasElement? = none
 var has_gpu: Bool? = none

@@ -1,11 +1,11 @@
 // The panel beside the meadow.
 import widgets/dialog
-import ./help { Help }
-import ./results { Results }
-import ./marks { Marks }
-import ./readings { FieldGuide, Readings }
 import ../game
 import ../tools
+import ./help { Help }
+import ./marks { Marks }
+import ./readings { FieldGuide, Readings }
+import ./results { Results }
 
 fn reveal_if_sure() {
   unmarked = game.round.cave.channels.size - game.sketch.marks.size

@@ -1,10 +1,10 @@
 // What the springs have shown of each bottle, and how to read it.
-import ./curves
 import ../game
 import ../names
 import ../rules/channel { Ground, bottle }
 import ../rules/plume { ticks_per_second }
 import ../rules/tracing { Trace }
+import ./curves
 
 table signature(kind: Ground) -> Str {
   :passage => "quick and sharp"

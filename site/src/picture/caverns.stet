@@ -4,11 +4,11 @@ import graphics { Frame, RenderPass, Texture }
 import shading {
   Camera2d, Quad, Rgb, Rgba, Vec2, fract, noise, smoothstep, srgb, transparent, vec2,
 }
+import ../rules/cave { Cave }
+import ../rules/round { Round }
 import ./hollows { Hollow, Tile }
 import ./tints { cover_of, hue_of }
 import ./weather { Weather, rough_noise, shadow_direction }
-import ../rules/cave { Cave }
-import ../rules/round { Round }
 
 const dark_rock: Rgb = srgb(0x0c0d14)
 const pale_rock: Rgb = srgb(0x2e2c3a)

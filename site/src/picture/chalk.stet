@@ -1,11 +1,11 @@
 // What's drawn over the meadow: the player's lines, and rings around where a tool can be used.
 import math { tau }
 import shading { Rgb, Vec2, direction, srgb, white }
-import ./dabs { Dab }
-import ./layout { center_of }
 import ../rules/channel { Ground }
 import ../rules/grid { Spot }
 import ../rules/round { hole_radius }
+import ./dabs { Dab }
+import ./layout { center_of }
 
 // The classes in style.css have the same colors.
 table color_of(kind: Ground) -> Rgb {

@@ -1,10 +1,10 @@
 // The player's equipment, as it's seen on the meadow.
 import shading { Rgb, Vec2, direction, fract, smoothstep, srgb, vec2, white }
+import ../rules/round { Round }
 import ./dabs { Dab }
 import ./layout { center_of, dam_site }
 import ./stains { seconds_in }
 import ./tints
-import ../rules/round { Round }
 
 const glass: Rgb = srgb(0xdcefee)
 const timber: Rgb = srgb(0xa9743f)

@@ -1,12 +1,12 @@
 // Lays a cave out for the GPU. Each channel is drawn as square tiles, and a tile blends the nine
 // cells around it, so that a chain of cells looks like one smooth tunnel.
 import shading { Rgba, Vec2, transparent }
-import ./layout { center_of }
-import ./tints { tint }
 import ../rules/cave { Cave }
 import ../rules/channel { Channel }
 import ../rules/grid { Spot, spot_at }
 import ../rules/round { Round }
+import ./layout { center_of }
+import ./tints { tint }
 
 // What a cell is like. `openness` is 1 for any cell of a channel, and `pool` and `gravel` are 1 for
 // those kinds. The current is in cells a second.

@@ -1,11 +1,11 @@
 // The surface of the meadow: its grass, brooks, sinkholes, springs and river.
 import gpu
 import shading { Rgb, Vec2, noise, rgb, sin, smoothstep, srgb, vec2 }
+import ../rules/round { Round }
 import ./layout { along_brook, center_of, dam_site, river_radius, river_y }
 import ./stains { Stains }
 import ./tints { cover_of, hue_of }
 import ./weather { Weather, rough_noise, shadow_direction }
-import ../rules/round { Round }
 
 const earth: Rgb = srgb(0x5c4a35)
 const shingle: Rgb = srgb(0xc4b795)

@@ -2,11 +2,11 @@
 import math { tau }
 import random { Rng }
 import shading { Rgb, Vec2, direction, noise, srgb, vec2, white }
+import ../rules/cave { Cave }
 import ./dabs { Dab }
 import ./land { Mouth }
 import ./layout { center_of, meadow_size }
 import ./weather { Season, shadow_direction }
-import ../rules/cave { Cave }
 
 const limestone: Rgb = srgb(0xb4b2a4)
 const rush_green: Rgb = srgb(0x1f5647)

@@ -3,11 +3,11 @@
 import gpu
 import graphics { Frame, Texture }
 import shading { Camera2d, Quad, Rgba, Vec2, smoothstep, transparent, vec2 }
-import ./layout { along_brook, center_of, river_y }
-import ./tints { tint }
 import ../rules/plume { detection_limit, ticks_per_second }
 import ../rules/round { Round }
 import ../rules/tracing { Trace }
+import ./layout { along_brook, center_of, river_y }
+import ./tints { tint }
 
 const ticks_between_puffs = 4
 const puff_seconds = 32
