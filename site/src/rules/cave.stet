@@ -1,6 +1,6 @@
 // Everything that's hidden under one meadow. A Cave can only be made by Cave.of, which refuses any
 // that would be unfair to the player.
-import ./channel { Channel, Link, bottle, total_dose }
+import ./channel { Channel, Ground, Link, bottle, total_dose }
 import ./grid { Spot }
 import ./plume { is_traceable }
 
@@ -11,6 +11,7 @@ pub type Cave {
 }
   claim every way in @channels { runs_between(way, @sinkholes, @springs) }
   claim every way in @channels { way.is_unbroken() and is_traceable(way) }
+  claim every way in @channels { way.is_true_to_kind() }
   // No two channels join the same sinkhole and spring, so a mark has just one right answer.
   claim every way in @channels { @channels.count(other => other.link == way.link) == 1 }
   // The channels that leave a sinkhole take all of a bottle between them.
@@ -19,6 +20,7 @@ pub type Cave {
 pub fn Cave.of(sinkholes: [Spot], springs: [Spot], take channels: List<Channel>) -> Cave? {
   if not channels.all(way => runs_between(way, sinkholes, springs)) { return none }
   if not channels.all(way => way.is_unbroken() and is_traceable(way)) { return none }
+  if not channels.all(way => way.is_true_to_kind()) { return none }
   if not channels.all(way => channels.count(other => other.link == way.link) == 1) { return none }
   for sinkhole in 0..sinkholes.size {
     if total_dose(channels, sinkhole) != bottle { return none }
@@ -50,4 +52,16 @@ pub proof fn dams_tell_the_truth(cave: Cave, link: Link, before: [Size], after: 
 
   spec fall = cave.spring_flow(link.spring, before) - cave.spring_flow(link.spring, after)
   claim if cave.joins(link) { fall >= 2 } else { fall == 0 }
+}
+
+// A player who names the ground that a channel runs through is never told that it's something else.
+pub proof fn ground_tells_the_truth(cave: Cave, ground: Ground) {
+  claim every way in cave.channels {
+    (way.kind == ground)
+      == if ground == :passage {
+        every cell in way.cells { cell.ground == :passage }
+      } else {
+        any cell in way.cells { cell.ground == ground }
+      }
+  }
 }

@@ -23,3 +23,20 @@ test "an unfair cave is refused" (flaw: Flaw) {
 
   expect Cave.of(samples.sinkholes, samples.springs, channels) is none
 }
+
+test "a channel is refused unless its cells are of the kind that it's scored on" {
+  expect kinds_accepted_for([]) == [:passage]
+  expect kinds_accepted_for([:pool]) == [:pool]
+  expect kinds_accepted_for([:gravel, :gravel]) == [:gravel]
+  expect kinds_accepted_for([:pool, :gravel]) == []
+}
+
+// Puts these grounds in the middle of an open passage, and tries calling it each kind.
+fn kinds_accepted_for(middle: [Ground]) -> List<Ground> {
+  Ground.all.filter(kind => {
+    var channels = n_channels()
+    channels[0].kind = kind
+    for k, ground in middle { channels[0].cells[10 + k].ground = ground }
+    Cave.of(samples.sinkholes, samples.springs, channels) is not none
+  })
+}

@@ -59,6 +59,13 @@ pub fn Channel.flow_into(self, spring: Size, dams: [Size]) -> Int {
   if @link.spring == spring { @flow_with(dams) } else { 0 }
 }
 
+// An open passage is nothing else. A pool or gravel has some cells of its kind, and open passage
+// for the rest.
+pub fn Channel.is_true_to_kind(self) -> Bool {
+  @cells.any(cell => cell.ground == @kind)
+    and @cells.all(cell => cell.ground == @kind or cell.ground == :passage)
+}
+
 // Water only passes between cells that touch, and every cell has a way down toward the spring.
 pub fn Channel.is_unbroken(self) -> Bool {
   @seeps.all(seep => @joins_neighbors(seep)) and @has_no_dead_end()

@@ -23,15 +23,11 @@ pub fn joining(sinkhole: Size, spring: Size) -> Link { Link { sinkhole, spring }
 
 // They make the letter N: the first sinkhole feeds both springs, and the second feeds only one.
 pub fn n_channels() -> List<Channel> {
+  var slanting = straight_channel(21, 1024, slant: 1)
+  for k in 8..13 { slanting.cells[k].ground = :gravel }
   [
     Channel { ..straight_channel(21, 2048), flow: 12, dose: 750_000 },
-    Channel {
-      ..straight_channel(21, 1024, slant: 1),
-      link: joining(0, 1),
-      kind: :gravel,
-      flow: 4,
-      dose: 250_000,
-    },
+    Channel { ..slanting, link: joining(0, 1), kind: :gravel, flow: 4, dose: 250_000 },
     Channel { ..straight_channel(21, 2048, column: 30), link: joining(1, 1), flow: 10 },
   ]
 }
