@@ -30,14 +30,41 @@ pub type Round {
   pub readonly holes: List<Spot> = [],
 }
   claim every poured in @traces { poured.follows(@cave) }
+  // The channels never change during a round.
+  claim every method { identical(@cave, old @cave) }
 
 pub fn Round.new(take cave: Cave, take kit: Kit) -> Round { Round { cave, kit } }
 
+pub spec fn Round.allows(self, move: Move) -> Bool {
+  match move {
+    :pour(dye, sinkhole) => sinkhole < @cave.sinkholes.size and @kit.bottles.has(dye)
+    :dam(sinkhole) => sinkhole < @cave.sinkholes.size and @kit.dams > 0 and not @dams.has(sinkhole)
+    :bore(spot) => @kit.borings > 0 and every hole in @holes { not hole.is_within(2, spot) }
+  }
+}
+
+// The move was made at the place that it names and paid for from the kit, and nothing else changed.
+pub spec fn Round.is_after(self, before: Round, move: Move) -> Bool {
+  (kit, traces, dams, holes) = (before.kit, before.traces, before.dams, before.holes)
+  match move {
+    :pour(dye, sinkhole) => @traces.last() is some(poured)
+      and poured.is_fresh(dye, sinkhole)
+      and @traces == traces + [poured]
+      and is_permutation(kit.bottles, @kit.bottles + [dye])
+      and (@kit.dams, @kit.borings, @dams, @holes) == (kit.dams, kit.borings, dams, holes)
+    :dam(sinkhole) => @dams == dams + [sinkhole]
+      and @kit.dams == kit.dams - 1
+      and (@kit.bottles, @kit.borings, @traces, @holes) == (kit.bottles, kit.borings, traces, holes)
+    :bore(spot) => @holes == holes + [spot]
+      and @kit.borings == kit.borings - 1
+      and (@kit.bottles, @kit.dams, @traces, @dams) == (kit.bottles, kit.dams, traces, dams)
+  }
+}
+
 // Fails with a Refusal if the move can't be made.
 pub fn Round.play(edit self, move: Move) {
-  // The channels never change during a round.
-  claim identical(@cave, old @cave)
-  claim if fails { identical(self, old self) }
+  claim succeeds == old @allows(move)
+  claim if fails { identical(self, old self) } else { @is_after(old self, move) }
 
   // A bottle is either on the shelf or in the ground, and dye that's been poured stays poured.
   claim @kit.bottles.size + @traces.size == old (@kit.bottles.size + @traces.size)
@@ -81,15 +108,14 @@ pub fn Round.tick(edit self) {
 
 // Pours a bottle that isn't from the kit, as a replay does.
 pub fn Round.pour_free(edit self, dye: Dye, sinkhole: Size) {
-  claim identical(@cave, old @cave)
-
   @traces.push(Trace(@cave, dye, sinkhole))
 }
 
 // Drops the bottles that have all come out and are a minute old, so that a replay can go on
 // forever.
 pub fn Round.forget_finished(edit self) {
-  claim identical(@cave, old @cave)
+  // No dye is forgotten while it's underground.
+  claim every poured in old @traces { poured.underground() == 0 or @traces.has(poured) }
 
   @traces.retain(poured => poured.underground() > 0 or poured.age < 60 * ticks_per_second)
 }

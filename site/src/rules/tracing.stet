@@ -24,13 +24,19 @@ pub type Trace {
 
 pub fn Trace.new(cave: Cave, dye: Dye, sinkhole: Size) -> Trace {
   require sinkhole < cave.sinkholes.size
-  claim result.follows(cave) and result.dye == dye and result.sinkhole == sinkhole
+  claim result.follows(cave) and result.is_fresh(dye, sinkhole)
 
   prove total_dose(cave.channels, sinkhole) == bottle
   var plumes = List<Plume>()
   for way in cave.channels { plumes.push(Plume(way, way.dose_from(sinkhole))) }
 
   Trace { dye, sinkhole, plumes }
+}
+
+// It's this dye, just poured into this sinkhole.
+pub spec fn Trace.is_fresh(self, dye: Dye, sinkhole: Size) -> Bool {
+  (@dye, @sinkhole, @age) == (dye, sinkhole, 0)
+    and every part in @plumes { part.arrivals.is_empty() }
 }
 
 // All of its dye is bound for springs that its sinkhole really feeds.
