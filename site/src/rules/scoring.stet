@@ -22,6 +22,14 @@ pub type Outcome =
 pub data Verdict { link: Link, outcome: Outcome }
 
 pub fn Outcome.points(self) -> Int {
+  // These are the numbers that the player is promised.
+  claim match self {
+    :found(kind, guess, _) if kind == guess => 150 <= result <= 200
+    :found(_, _, _) => 100 <= result <= 150
+    :missed(_) => result == 0
+    :imagined => result == -100
+  }
+
   match self {
     :found(kind, guess, closeness) => connection_points
       + (if guess == kind { kind_points } else { 0 })
@@ -43,10 +51,25 @@ pub fn judge(cave: Cave, sketch: Sketch) -> List<Verdict> {
 
   claim result.size >= cave.channels.size
   claim every k in 0..cave.channels.size { result[k].link == cave.channels[k].link }
+  claim every k, way in cave.channels { result[k].outcome.describes(way, sketch) }
+
+  // Every false mark gets a verdict, and there are no more penalties than false marks.
+  spec false_marks = sketch.marks.keys().filter(link => not cave.joins(link))
+  claim every link in false_marks { result.has(Verdict { link, outcome: :imagined }) }
+  claim result.size == cave.channels.size + false_marks.size
 
   real = cave.channels.map(way => Verdict { link: way.link, outcome: outcome_of(way, sketch) })
   imagined = sketch.marks.keys().filter(link => not cave.joins(link))
   real + imagined.map(link => Verdict { link, outcome: :imagined })
+}
+
+// It has the channel's own kind, and the kind that the player gave it, if they marked it.
+spec fn Outcome.describes(self, way: Channel, sketch: Sketch) -> Bool {
+  match self {
+    :found(kind, guess, _) => kind == way.kind and sketch.marks.get(way.link)?.kind == guess
+    :missed(kind) => kind == way.kind and not sketch.marks.has(way.link)
+    :imagined => false
+  }
 }
 
 fn outcome_of(way: Channel, sketch: Sketch) -> Outcome {
@@ -75,4 +98,18 @@ pub fn score(verdicts: [Verdict]) -> Int {
 
 pub fn perfect_score(cave: Cave) -> Int {
   cave.channels.size * (connection_points + kind_points + route_points)
+}
+
+// Marking everything doesn't pay: however well the rest is drawn, each false mark takes 100 off the
+// most that a sketch can score.
+pub proof fn guessing_costs(cave: Cave, sketch: Sketch) {
+  spec false_marks = sketch.marks.keys().filter(link => not cave.joins(link))
+  claim 0 <= score(judge(cave, sketch)) <= max(perfect_score(cave) - 100 * false_marks.size, 0)
+
+  verdicts = judge(cave, sketch)
+  (real, imagined) = (verdicts[..cave.channels.size], verdicts[cave.channels.size..])
+  prove verdicts == real + imagined
+  sum_join(real, imagined, verdict => verdict.outcome.points())
+  sum_bounds(real, verdict => verdict.outcome.points(), 0, 200)
+  sum_bounds(imagined, verdict => verdict.outcome.points(), -100, -100)
 }

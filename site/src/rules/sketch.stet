@@ -11,9 +11,22 @@ pub type Sketch { pub readonly marks: Map<Link, Mark> = Map() }
 pub fn Sketch.new() -> Sketch { Sketch {} }
 
 // A new mark replaces any other between the same two places, so a player can't hedge.
-pub fn Sketch.add(edit self, take mark: Mark) { @marks[mark.link] = mark }
+pub fn Sketch.add(edit self, take mark: Mark) {
+  claim every link: Link {
+    @marks.get(link) == if link == old mark.link { some(old mark) } else { (old @marks).get(link) }
+  }
 
-pub fn Sketch.erase(edit self, link: Link) { @marks.retain((other, _) => other != link) }
+  @marks[mark.link] = mark
+}
+
+pub fn Sketch.erase(edit self, link: Link) {
+  claim not @marks.has(link)
+  claim every other: Link {
+    other == link or @marks.get(other) == (old @marks).get(other)
+  }
+
+  @marks.retain((other, _) => other != link)
+}
 
 // Continues a route to a spot in a straight line, since a quick pointer skips over cells.
 pub fn draw_to(edit route: List<Spot>, to: Spot) {
