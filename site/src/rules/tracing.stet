@@ -1,7 +1,9 @@
 // One bottle of dye, from the moment that it's poured into a sinkhole.
 import ./cave { Cave }
-import ./channel { Link, bottle, total_dose }
+import ./channel { Channel, Link, bottle, total_dose }
 import ./plume { Plume, detection_limit }
+
+part proofs/tracing
 
 pub table Dye | label: Str {
   green       | "Green"
@@ -39,13 +41,17 @@ pub spec fn Trace.is_fresh(self, dye: Dye, sinkhole: Size) -> Bool {
     and every part in @plumes { part.arrivals.is_empty() }
 }
 
-// All of its dye is bound for springs that its sinkhole really feeds.
+// Plume k has the spring, the dose and the cells of channel k.
 pub spec fn Trace.follows(self, cave: Cave) -> Bool {
-  every part in @plumes { is_on_course(part, @sinkhole, cave) }
+  @sinkhole < cave.sinkholes.size
+    and @plumes.size == cave.channels.size
+    and every k, way in cave.channels { runs_in(@plumes[k], way, @sinkhole) }
 }
 
-spec fn is_on_course(part: Plume, sinkhole: Size, cave: Cave) -> Bool {
-  part.dose == 0 or cave.joins(Link { sinkhole, spring: part.spring })
+spec fn runs_in(part: Plume, way: Channel, sinkhole: Size) -> Bool {
+  part.spring == way.link.spring
+    and part.dose == (if way.link.sinkhole == sinkhole { way.dose } else { 0 })
+    and part.held.size == way.cells.size
 }
 
 pub fn Trace.tick(edit self, cave: Cave, is_dammed: Bool) {
@@ -57,22 +63,14 @@ pub fn Trace.tick(edit self, cave: Cave, is_dammed: Bool) {
 
 pub fn Trace.underground(self) -> Int { @plumes.sum(part => part.held.sum()) }
 
-pub fn Trace.emerged(self) -> Int {
-  // Every unit of the bottle is underground or has come out.
-  claim result + @underground() == bottle
-
-  proof parts_add_up(@plumes)
-  @plumes.sum(part => part.arrivals.sum())
-}
-
-proof fn parts_add_up(plumes: [Plume]) {
-  claim plumes.sum(part => part.arrivals.sum()) + plumes.sum(part => part.held.sum())
-    == plumes.sum(part => part.dose)
-
-  if plumes.size > 0 { parts_add_up(plumes[1..]) }
+// What has come out of a spring. A claim can add this up, since it can't overflow.
+pub spec fn total_at(plumes: [Plume], spring: Int) -> Int {
+  plumes.sum(part => if part.spring == spring { part.arrivals.sum() } else { 0 })
 }
 
 pub fn Trace.emerged_at(self, spring: Size) -> Int {
+  claim result == total_at(@plumes, spring) and result >= 0
+
   @plumes.sum(part => if part.spring == spring { part.arrivals.sum() } else { 0 })
 }
 
@@ -88,4 +86,28 @@ pub fn Trace.readings(self, spring: Size) -> [Int] {
 // How many ticks the dye took to show at a spring, if it has.
 pub fn Trace.first_seen(self, spring: Size) -> Int? {
   @readings(spring).find_where(units => units >= detection_limit)
+}
+
+// Every unit of the bottle is underground or has come out of one of the cave's springs.
+pub proof fn every_unit_is_shown(poured: Trace, cave: Cave) {
+  require poured.follows(cave)
+
+  spec emerged = range_list(0, cave.springs.size).sum(spring => total_at(poured.plumes, spring))
+  claim emerged + poured.underground() == bottle
+
+  springs_add_up(poured.plumes, cave.springs.size)
+  parts_add_up(poured.plumes, cave.springs.size)
+}
+
+// A spring's readings add up to just the dye that has come out of it.
+pub proof fn readings_add_up(poured: Trace, cave: Cave, spring: Size) {
+  require poured.follows(cave)
+  claim poured.readings(spring).sum() == total_at(poured.plumes, spring)
+
+  if poured.plumes.find_where(part => part.spring == spring and part.dose > 0) is some(k) {
+    readings_come_from(poured, cave, k)
+  } else {
+    prove every part in poured.plumes { part.spring != spring or part.arrivals.sum() == 0 }
+    prove total_at(poured.plumes, spring) == 0
+  }
 }

@@ -1,0 +1,47 @@
+// The lemmas behind the claims in tracing.stet.
+part of tracing
+
+spec fn total_before(plumes: [Plume], spring: Int) -> Int {
+  plumes.sum(part => if part.spring < spring { part.arrivals.sum() } else { 0 })
+}
+
+proof fn one_more_spring(plumes: [Plume], spring: Int) {
+  claim total_before(plumes, spring + 1) == total_before(plumes, spring) + total_at(plumes, spring)
+
+  if plumes.size > 0 { one_more_spring(plumes[1..], spring) }
+}
+
+proof fn springs_add_up(plumes: [Plume], springs: Size) {
+  claim range_list(0, springs).sum(spring => total_at(plumes, spring))
+    == total_before(plumes, springs)
+
+  if springs > 0 {
+    springs_add_up(plumes, springs - 1)
+    one_more_spring(plumes, springs - 1)
+  }
+}
+
+proof fn parts_add_up(plumes: [Plume], springs: Size) {
+  require every part in plumes { part.spring < springs }
+  claim total_before(plumes, springs) + plumes.sum(part => part.held.sum())
+    == plumes.sum(part => part.dose)
+
+  if plumes.size > 0 { parts_add_up(plumes[1..], springs) }
+}
+
+// No other channel has the same two ends, so a connection's readings are those of its own plume.
+proof fn readings_come_from(poured: Trace, cave: Cave, k: Size) {
+  require poured.follows(cave) and k < cave.channels.size and poured.plumes[k].dose > 0
+
+  spec spring = cave.channels[k].link.spring
+  claim poured.readings(spring) == poured.plumes[k].arrivals
+  claim total_at(poured.plumes, spring) == poured.plumes[k].arrivals.sum()
+
+  prove every other, way in cave.channels { other == k or way.link != cave.channels[k].link }
+  sum_differs_at(
+    poured.plumes,
+    k,
+    part => if part.spring == spring { part.arrivals.sum() } else { 0 },
+    _ => 0,
+  )
+}
