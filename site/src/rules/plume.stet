@@ -34,6 +34,7 @@ pub fn Plume.underground(self) -> Int { @held.sum() }
 // time, and doesn't otherwise change it.
 pub fn Plume.tick(edit self, channel: Channel, is_dammed: Bool) {
   claim @dose == old @dose and @spring == old @spring
+  claim @arrivals.starts_with(old @arrivals)
 
   if @dose == 0 or @underground() == 0 { return }
   var arrived = step(edit @held, channel.seeps)

@@ -32,8 +32,17 @@ pub type Round {
   claim every poured in @traces { poured.follows(@cave) }
   // The channels never change during a round.
   claim every method { identical(@cave, old @cave) }
+  claim every method except [forget_finished] { @continues(old self) }
 
 pub fn Round.new(take cave: Cave, take kit: Kit) -> Round { Round { cave, kit } }
+
+// No bottle, reading, dam or hole has been taken back.
+pub spec fn Round.continues(self, before: Round) -> Bool {
+  @dams.starts_with(before.dams)
+    and @holes.starts_with(before.holes)
+    and @traces.size >= before.traces.size
+    and every k, was in before.traces { @traces[k].continues(was) }
+}
 
 pub spec fn Round.allows(self, move: Move) -> Bool {
   match move {
@@ -102,6 +111,7 @@ fn Round.bore(edit self, spot: Spot) {
 pub fn Round.tick(edit self) {
   // Time moves the dye, and changes nothing else.
   claim identical(self, Round { ..old self, traces: @traces }) and @traces.size == old @traces.size
+  claim every k, was in old @traces { @traces[k].age == was.age + 1 }
 
   for edit poured in @traces { poured.tick(@cave, @dams.has(poured.sinkhole)) }
 }

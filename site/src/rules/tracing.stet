@@ -23,6 +23,10 @@ pub type Trace {
   pub readonly plumes: List<Plume>,
 }
   claim @plumes.sum(part => part.dose) == bottle
+  // A plume has a reading for every tick, until it has drained.
+  claim every part in @plumes {
+    part.arrivals.size == @age or (part.arrivals.size < @age and part.held.sum() == 0)
+  }
 
 pub fn Trace.new(cave: Cave, dye: Dye, sinkhole: Size) -> Trace {
   require sinkhole < cave.sinkholes.size
@@ -54,7 +58,17 @@ spec fn runs_in(part: Plume, way: Channel, sinkhole: Size) -> Bool {
     and part.held.size == way.cells.size
 }
 
+// It's the same bottle, and its record of what has come out has only been added to.
+pub spec fn Trace.continues(self, before: Trace) -> Bool {
+  (@dye, @sinkhole, @plumes.size) == (before.dye, before.sinkhole, before.plumes.size)
+    and every k, was in before.plumes {
+      (@plumes[k].spring, @plumes[k].dose) == (was.spring, was.dose)
+        and @plumes[k].arrivals.starts_with(was.arrivals)
+    }
+}
+
 pub fn Trace.tick(edit self, cave: Cave, is_dammed: Bool) {
+  claim @continues(old self) and @age == old @age + 1
   claim if old @follows(cave) { @follows(cave) }
 
   @age += 1
@@ -110,4 +124,13 @@ pub proof fn readings_add_up(poured: Trace, cave: Cave, spring: Size) {
     prove every part in poured.plumes { part.spring != spring or part.arrivals.sum() == 0 }
     prove total_at(poured.plumes, spring) == 0
   }
+}
+
+// Dye that has come out stays out: no reading is changed, and no spring's total falls.
+pub proof fn dye_stays_out(before: Trace, after: Trace, spring: Size) {
+  require after.continues(before)
+  claim after.readings(spring).starts_with(before.readings(spring))
+  claim total_at(after.plumes, spring) >= total_at(before.plumes, spring)
+
+  totals_grow(before.plumes, after.plumes, spring)
 }

@@ -45,3 +45,19 @@ proof fn readings_come_from(poured: Trace, cave: Cave, k: Size) {
     _ => 0,
   )
 }
+
+proof fn totals_grow(before: [Plume], after: [Plume], spring: Size) {
+  require after.size == before.size
+  require every k, was in before {
+    after[k].spring == was.spring and after[k].arrivals.starts_with(was.arrivals)
+  }
+
+  claim total_at(after, spring) >= total_at(before, spring)
+
+  if before.size > 0 {
+    (was, now) = (before[0].arrivals, after[0].arrivals)
+    prove now == was + now[was.size..]
+    prove now.sum() >= was.sum()
+    totals_grow(before[1..], after[1..], spring)
+  }
+}
