@@ -2,7 +2,7 @@
 // that would be unfair to the player.
 import ./channel { Channel, Ground, Link, bottle, total_dose }
 import ./grid { Spot }
-import ./plume { is_traceable }
+import ./plume { is_traceable, will_show }
 
 pub type Cave {
   pub readonly sinkholes: List<Spot>,
@@ -10,7 +10,7 @@ pub type Cave {
   pub readonly channels: List<Channel>,
 }
   claim every way in @channels { runs_between(way, @sinkholes, @springs) }
-  claim every way in @channels { way.is_unbroken() and is_traceable(way) }
+  claim every way in @channels { way.is_unbroken() and will_show(way) }
   claim every way in @channels { way.is_true_to_kind() }
   // No two channels join the same sinkhole and spring, so a mark has just one right answer.
   claim every way in @channels { @channels.count(other => other.link == way.link) == 1 }

@@ -1,5 +1,6 @@
 // The dye from one bottle in one channel, counted in whole units.
 import ./channel { Channel, Dose, Seep, whole_share }
+import ./forecast
 
 pub const ticks_per_second = 20
 
@@ -22,10 +23,15 @@ pub type Plume {
 // The whole dose starts under the sinkhole.
 pub fn Plume.new(channel: Channel, dose: Dose) -> Plume {
   claim result.dose == dose and result.spring == channel.link.spring and result.arrivals.is_empty()
+  claim result.held == just_poured(channel, dose)
 
   var held = List.filled(channel.cells.size, 0)
   held[0] = dose
   Plume { spring: channel.link.spring, dose, held }
+}
+
+spec fn just_poured(channel: Channel, dose: Dose) -> [Int] {
+  range_list(0, channel.cells.size).map(cell => if cell == 0 { dose } else { 0 })
 }
 
 pub fn Plume.underground(self) -> Int { @held.sum() }
@@ -35,11 +41,18 @@ pub fn Plume.underground(self) -> Int { @held.sum() }
 pub fn Plume.tick(edit self, channel: Channel, is_dammed: Bool) {
   claim @dose == old @dose and @spring == old @spring
   claim @arrivals.starts_with(old @arrivals)
+  claim if old @is_on_time(channel, is_dammed) { @is_on_time(channel, is_dammed) }
 
   if @dose == 0 or @underground() == 0 { return }
   var arrived = step(edit @held, channel.seeps)
   if not is_dammed { arrived += step(edit @held, channel.seeps) }
   @arrivals.push(arrived)
+  proof forecast.more_time_does_no_harm(
+    @held,
+    channel.seeps,
+    detection_limit,
+    trial_steps - @arrivals.size - 1,
+  )
 }
 
 // Moves dye along every seep, and returns what leaves by the spring.
@@ -47,10 +60,13 @@ fn step(edit held: List<Int>, seeps: [Seep]) -> Int {
   proved require every units in held { units >= 0 }
   claim every units in held { units >= 0 }
   claim result >= 0 and held.sum() + result == old held.sum()
+  claim result == forecast.outflow(old held, seeps) and held == forecast.remainder(old held, seeps)
 
   // Shares are taken of what a cell began with, so that no dye moves twice in one step.
   before = copy held
-  for seep in seeps {
+  for done, seep in seeps {
+    invariant held == forecast.seeped(before, seeps[..done])
+
     moved = min(carried(seep, before[seep.from]), held[seep.from])
     held[seep.from] -= moved
     held[seep.to] += moved
@@ -68,14 +84,36 @@ fn carried(seep: Seep, units: Int) -> Int {
 
 // The longest that a player has to wait for a dye to show, or twice this below a dam.
 pub const longest_wait = 40 * ticks_per_second
+const trial_steps = 2 * longest_wait
 
 // Tries the channel with its share of a bottle. A single step has to reach the limit, since that's
 // all that a tick has below a dam.
 pub fn is_traceable(channel: Channel) -> Bool {
+  claim result == will_show(channel)
+
   var held = Plume(channel, channel.dose).held
-  for _ in 0..2 * longest_wait {
+  for done in 0..trial_steps {
+    invariant will_show(channel)
+      == forecast.reaches(held, channel.seeps, detection_limit, trial_steps - done)
+
     if step(edit held, channel.seeps) >= detection_limit { return true }
   }
 
   false
+}
+
+pub spec fn will_show(channel: Channel) -> Bool {
+  forecast.reaches(just_poured(channel, channel.dose), channel.seeps, detection_limit, trial_steps)
+}
+
+// A dam may be built at any time, so a plume always has to be on time at the slower pace.
+pub spec fn Plume.is_on_time(self, channel: Channel, is_dammed: Bool) -> Bool {
+  @is_due(channel, 1) and (is_dammed or @is_due(channel, 2))
+}
+
+// At `pace` steps a tick, it has shown within the steps of the trial, or will in those that are
+// left.
+spec fn Plume.is_due(self, channel: Channel, pace: Int) -> Bool {
+  forecast.reaches(@held, channel.seeps, detection_limit, trial_steps - pace * @arrivals.size)
+    or any tick, units in @arrivals { units >= detection_limit and pace * tick < trial_steps }
 }

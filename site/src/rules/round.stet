@@ -30,6 +30,7 @@ pub type Round {
   pub readonly holes: List<Spot> = [],
 }
   claim every poured in @traces { poured.follows(@cave) }
+  claim every poured in @traces { poured.is_on_time(@cave, @dams.has(poured.sinkhole)) }
   // The channels never change during a round.
   claim every method { identical(@cave, old @cave) }
   claim every method except [forget_finished] { @continues(old self) }
@@ -135,4 +136,19 @@ pub proof fn dye_tells_the_truth(round: Round, spring: Size) {
   claim every poured in round.traces {
     poured.emerged_at(spring) == 0 or round.cave.joins(Link { sinkhole: poured.sinkhole, spring })
   }
+}
+
+// The notebook shows a bottle at each spring that its sinkhole feeds within 40 seconds, or 80 below
+// a dam, whenever that was built. It never shows it at any other spring.
+pub proof fn every_connection_shows(round: Round, poured: Trace, spring: Size) {
+  require round.traces.has(poured)
+
+  spec wait = (if round.dams.has(poured.sinkhole) { 80 } else { 40 }) * ticks_per_second
+  spec is_connected = round.cave.joins(Link { sinkhole: poured.sinkhole, spring })
+  claim match poured.first_seen(spring) {
+    some(delay) => is_connected and delay < wait
+    none => not is_connected or poured.age < wait
+  }
+
+  tracing.shows_on_time(poured, round.cave, round.dams.has(poured.sinkhole), spring)
 }

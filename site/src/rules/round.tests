@@ -1,8 +1,8 @@
-import ./channel { bottle }
+import ./channel { bottle, whole_share }
 import ./geology
 import ./levels { Level }
 import ./plume { longest_wait }
-import ./samples { n_cave }
+import ./samples { n_cave, n_channels }
 
 fn small_round() -> Round {
   Round(n_cave(), Kit { bottles: [:green, :pink], dams: 1, borings: 2 })
@@ -43,6 +43,25 @@ test "the kit runs out, and a mistake costs nothing" {
   round.play(:bore(Spot { x: 12, y: 9 }))
   expect round.play(:bore(Spot { x: 30, y: 9 })) fails Refusal.no_borings
   expect round.kit == Kit { bottles: [:pink] }
+}
+
+// The slanting channel gets this many units, and they all arrive in the same step.
+fn cave_with_a_trickle(units: Int) -> Cave? {
+  var channels = n_channels()
+  (channels[0].dose, channels[1].dose) = (bottle - units, units)
+  for edit seep in channels[1].seeps { seep.share = whole_share }
+  Cave.of(samples.sinkholes, samples.springs, channels)
+}
+
+test "the faintest connection that's allowed has 80 units, and shows in a real round" {
+  expect cave_with_a_trickle(79) is none
+  cave = cave_with_a_trickle(80) else panic("80 units are enough")
+  var round = Round(cave, Kit { bottles: [:green], dams: 1 })
+  (is_dammed, delay) = each((false, 9), (true, 19))
+  if is_dammed { round.play(:dam(0)) }
+  round.play(:pour(:green, 0))
+  for _ in 0..20 { round.tick() }
+  expect round.traces[0].first_seen(1) == delay
 }
 
 fn has_shown(round: Round, link: Link) -> Bool {

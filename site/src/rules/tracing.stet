@@ -1,7 +1,7 @@
 // One bottle of dye, from the moment that it's poured into a sinkhole.
 import ./cave { Cave }
 import ./channel { Channel, Link, bottle, total_dose }
-import ./plume { Plume, detection_limit }
+import ./plume { Plume, detection_limit, longest_wait }
 
 part proofs/tracing
 
@@ -31,6 +31,7 @@ pub type Trace {
 pub fn Trace.new(cave: Cave, dye: Dye, sinkhole: Size) -> Trace {
   require sinkhole < cave.sinkholes.size
   claim result.follows(cave) and result.is_fresh(dye, sinkhole)
+  claim result.is_on_time(cave, false)
 
   prove total_dose(cave.channels, sinkhole) == bottle
   var plumes = List<Plume>()
@@ -58,6 +59,13 @@ spec fn runs_in(part: Plume, way: Channel, sinkhole: Size) -> Bool {
     and part.held.size == way.cells.size
 }
 
+// Its dye has shown at the end of each channel that its sinkhole feeds, or will do so in time.
+pub spec fn Trace.is_on_time(self, cave: Cave, is_dammed: Bool) -> Bool {
+  @plumes.size == cave.channels.size and every k, way in cave.channels {
+    way.link.sinkhole != @sinkhole or @plumes[k].is_on_time(way, is_dammed)
+  }
+}
+
 // It's the same bottle, and its record of what has come out has only been added to.
 pub spec fn Trace.continues(self, before: Trace) -> Bool {
   (@dye, @sinkhole, @plumes.size) == (before.dye, before.sinkhole, before.plumes.size)
@@ -70,6 +78,7 @@ pub spec fn Trace.continues(self, before: Trace) -> Bool {
 pub fn Trace.tick(edit self, cave: Cave, is_dammed: Bool) {
   claim @continues(old self) and @age == old @age + 1
   claim if old @follows(cave) { @follows(cave) }
+  claim if old @is_on_time(cave, is_dammed) { @is_on_time(cave, is_dammed) }
 
   @age += 1
   for k in 0..@plumes.size { @plumes[k].tick(cave.channels[k], is_dammed) }
@@ -133,4 +142,24 @@ pub proof fn dye_stays_out(before: Trace, after: Trace, spring: Size) {
   claim total_at(after.plumes, spring) >= total_at(before.plumes, spring)
 
   totals_grow(before.plumes, after.plumes, spring)
+}
+
+// A bottle that's on time is seen in time, at just the springs that its sinkhole feeds.
+pub proof fn shows_on_time(poured: Trace, cave: Cave, is_dammed: Bool, spring: Size) {
+  require poured.follows(cave) and poured.is_on_time(cave, is_dammed)
+
+  spec wait = if is_dammed { 2 * longest_wait } else { longest_wait }
+  spec link = Link { sinkhole: poured.sinkhole, spring }
+  claim match poured.first_seen(spring) {
+    some(delay) => cave.joins(link) and delay < wait
+    none => not cave.joins(link) or poured.age < wait
+  }
+
+  if cave.channels.find_where(way => way.link == link) is some(k) {
+    prove poured.plumes[k].is_on_time(cave.channels[k], is_dammed)
+    prove poured.plumes[k].dose > 0
+    readings_come_from(poured, cave, k)
+  } else {
+    prove poured.readings(spring).is_empty()
+  }
 }
