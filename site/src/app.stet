@@ -2,10 +2,15 @@
 import widgets/dialog
 import widgets/toasts
 import widgets/tooltips
+import ./game
 import ./keys
 import ./meadow { Meadow }
 import ./panels/notebook { Notebook }
 import ./panels/toolbar { Toolbar }
+import ./rules/expedition { Expedition }
+
+// The page makes one Expedition as it opens. No handler or task can make another to replace it.
+claim never uses Expedition.new except [game.expedition]
 
 view Page() {
   <main class="dark" on.keydown={keys.press(event)}>

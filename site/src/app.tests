@@ -206,6 +206,19 @@ test "the sketch is scored, and the next meadow starts afresh" {
   expect color_at(tab, vec2(22, 17)).g > 90
 }
 
+test "a line can't be finished or begun once the ground is transparent" {
+  tab = open_tab("/?seed=1")
+  tab.click("Pool")
+  for pin in ["B 10 L/s", "Mill 10 L/s", "A 10 L/s"] { tab.press_in(pin, "enter") }
+  tab.click("Turn the ground transparent")
+  tab.click("End it")
+  results = tab.texts(css(".score, .verdict"))
+  expect results.has("gravel, which you missed")
+
+  for pin in ["Willow 10 L/s", "C 12 L/s", "Otter 12 L/s"] { tab.press_in(pin, "enter") }
+  expect tab.texts(css(".score, .verdict")) == results
+}
+
 test "shortcuts pick up tools, and the page says what each one does" {
   tab = open_tab("/?seed=1")
   expect tab.is_visible("Click a sinkhole to pour in the green dye, then watch the springs.")

@@ -2,64 +2,49 @@
 import router
 import widgets/toasts
 import ./rules/channel { Link }
-import ./rules/geology
+import ./rules/expedition as expeditions { Expedition }
 import ./rules/levels { Level }
 import ./rules/plume { ticks_per_second }
-import ./rules/replay as replays { Replay }
-import ./rules/round as rounds { Kit, Move, Round }
+import ./rules/round as rounds { Move }
 import ./rules/scoring
-import ./rules/sketch as sketches { Mark, Sketch }
-import ./rules/tracing { Dye }
+import ./rules/sketch as sketches { Mark }
 
 // An address such as /?seed=7&meadow=owl opens the same cave every time.
-var seed = router.query("seed")?.to_int() else Random.below(1_000_000)
-pub var level = Level.from_name(router.query("meadow") else "") else Level.cowslip
-pub var round = begin(@level, @seed)
-pub var sketch = Sketch()
+var expedition = Expedition(
+  Level.from_name(router.query("meadow") else "") else Level.cowslip,
+  router.query("seed")?.to_int() else Random.below(1_000_000),
+)
 
-// There's a replay once the ground has turned transparent, which ends the round.
-pub var replay: Replay? = none
-pub live is_revealed = @replay is not none
-
-pub live verdicts: List<scoring.Verdict> = if @is_revealed {
-  scoring.judge(@round.cave, @sketch)
-} else {
-  []
-}
-
+pub live level = @expedition.level
+pub live round = @expedition.round
+pub live sketch = @expedition.sketch
+pub live replay = @expedition.replay
+pub live is_revealed = @expedition.is_revealed()
+pub live verdicts = @expedition.verdicts
 pub live score = scoring.score(@verdicts)
-
-var earlier_points = 0
-pub live total_points = @earlier_points + @score
+pub live total_points = @expedition.earlier_points + @score
 
 pub var is_hurrying = false
 
 // The part of a tick that's left over from the last frame.
 var unspent_ticks = 0.0
 
-fn begin(meadow: Level, cave_seed: Int) -> Round {
-  kit = Kit { bottles: Dye.all[..meadow.bottles], dams: meadow.dams, borings: meadow.borings }
-  Round(geology.invent(meadow, cave_seed), kit)
-}
-
 pub fn play(move: Move) {
-  @round.play(move) catch refusal { toasts.show(refusal.reason) }
+  @expedition.play(move) catch refusal { toasts.show(refusal.reason) }
 }
 
-pub fn add_mark(mark: Mark) { @sketch.add(mark) }
-pub fn erase_mark(link: Link) { @sketch.erase(link) }
+pub fn add_mark(mark: Mark) { @expedition.add_mark(mark) }
+pub fn erase_mark(link: Link) { @expedition.erase_mark(link) }
+pub fn pour_in_replay(sinkhole: Size) { @expedition.pour_in_replay(sinkhole) }
 
-pub fn reveal_ground() { (@replay, @is_hurrying) = (Replay(@round), false) }
-
-pub fn pour_in_replay(sinkhole: Size) {
-  if edit @replay is some(showing) { showing.pour(sinkhole) }
+pub fn reveal_ground() {
+  @expedition.reveal_ground()
+  @is_hurrying = false
 }
 
 pub fn next_meadow() {
-  @earlier_points += @score
-  @level = @level.next()
-  @seed = @seed +% 1
-  (@round, @sketch, @replay, @is_hurrying) = (begin(@level, @seed), Sketch(), none, false)
+  @expedition.next_meadow()
+  @is_hurrying = false
 }
 
 pub fn toggle_hurry() { @is_hurrying = not @is_hurrying }
@@ -68,6 +53,6 @@ pub fn pass_time(seconds: F64) {
   @unspent_ticks += seconds * F64(ticks_per_second) * (if @is_hurrying { 4.0 } else { 1.0 })
   while @unspent_ticks >= 1.0 {
     @unspent_ticks -= 1.0
-    if edit @replay is some(showing) { showing.tick() } else { @round.tick() }
+    @expedition.tick()
   }
 }

@@ -1,0 +1,107 @@
+// One visit to the meadows: the round in hand, its sketch, and the points so far. The page keeps
+// these in one value, so that its claims bind every handler.
+import ./channel { Link }
+import ./geology
+import ./levels { Level }
+import ./replay { Replay }
+import ./round { Kit, Move, Round }
+import ./scoring { Verdict, judge }
+import ./sketch { Mark, Sketch }
+import ./tracing { Dye }
+
+pub type Expedition {
+  seed: Int,
+  pub readonly level: Level,
+  pub readonly round: Round,
+  pub readonly sketch: Sketch = Sketch(),
+  // There's a replay once the ground has turned transparent, which ends the round.
+  pub readonly replay: Replay? = none,
+  pub readonly verdicts: List<Verdict> = [],
+  pub readonly earlier_points: Int = 0,
+}
+  // The replay shows the cave that was played in, and nothing is judged before it.
+  claim match @replay {
+    some(showing) => identical(showing.flow.cave, @round.cave)
+    none => @verdicts.is_empty()
+  }
+  // Nothing but going on to the next meadow replaces the round, or takes back any of it.
+  claim every method except [next_meadow] {
+    identical(@round.cave, old @round.cave)
+      and @round.continues(old @round)
+      and (@level, @earlier_points) == old (@level, @earlier_points)
+  }
+  claim every method except [reveal_ground, next_meadow] { @is_revealed() == old @is_revealed() }
+  // Every bottle in the ground came from the kit.
+  claim @round.kit.bottles.size + @round.traces.size == @level.bottles
+  // Once the player has seen the answer, their moves, their sketch and their score are final.
+  claim every method except [next_meadow] {
+    if old @is_revealed() {
+      @is_revealed() and identical((@round, @sketch, @verdicts), old (@round, @sketch, @verdicts))
+    }
+  }
+
+pub fn Expedition.new(level: Level, seed: Int) -> Expedition {
+  Expedition { seed, level, round: begin(level, seed) }
+}
+
+fn begin(level: Level, seed: Int) -> Round {
+  kit = Kit { bottles: Dye.all[..level.bottles], dams: level.dams, borings: level.borings }
+  Round(geology.invent(level, seed), kit)
+}
+
+pub fn Expedition.is_revealed(self) -> Bool { @replay is not none }
+
+// Fails with a Refusal if the round is still on, and the move can't be made.
+pub fn Expedition.play(edit self, move: Move) {
+  claim succeeds == old (@is_revealed() or @round.allows(move))
+  claim if succeeds and not @is_revealed() { @round.is_after(old @round, move) }
+
+  if not @is_revealed() { @round.play(move) }
+}
+
+pub fn Expedition.add_mark(edit self, mark: Mark) {
+  claim @is_revealed() or @sketch.marks.get(mark.link) == mark
+
+  if not @is_revealed() { @sketch.add(mark) }
+}
+
+pub fn Expedition.erase_mark(edit self, link: Link) {
+  claim @is_revealed() or not @sketch.marks.has(link)
+
+  if not @is_revealed() { @sketch.erase(link) }
+}
+
+pub fn Expedition.tick(edit self) {
+  claim @is_revealed() or every k, was in old @round.traces { @round.traces[k].age == was.age + 1 }
+
+  if edit @replay is some(showing) { showing.tick() } else { @round.tick() }
+}
+
+pub fn Expedition.reveal_ground(edit self) {
+  claim @is_revealed() and identical((@round, @sketch), old (@round, @sketch))
+  claim if not old @is_revealed() { @verdicts == judge(@round.cave, @sketch) }
+
+  if @is_revealed() { return }
+  (@replay, @verdicts) = (Replay(@round), judge(@round.cave, @sketch))
+}
+
+pub fn Expedition.pour_in_replay(edit self, sinkhole: Size) {
+  if edit @replay is some(showing) { showing.pour(sinkhole) }
+}
+
+pub fn Expedition.next_meadow(edit self) {
+  // A round is never replaced part way.
+  claim if not old @is_revealed() { identical(self, old self) }
+  claim if old @is_revealed() {
+    @earlier_points == old (@earlier_points + scoring.score(@verdicts))
+      and @level == old @level.next()
+      and not @is_revealed()
+      and @sketch.marks.is_empty()
+      and @round.traces.is_empty()
+  }
+
+  if not @is_revealed() { return }
+  (level, seed) = (@level.next(), @seed +% 1)
+  earlier_points = @earlier_points + scoring.score(@verdicts)
+  self = Expedition { seed, level, round: begin(level, seed), earlier_points }
+}
