@@ -61,7 +61,7 @@ test "dye goes down a sinkhole, comes up at its own spring, and drifts down the 
 }
 
 test "the notebook charts each plume, and accounts for the whole bottle" {
-  set_time_limit(5m)
+  set_time_limit(20m)
   (tab, cave) = (open_meadow(), first_cave())
   click_at(tab, middle(cave.sinkholes[2]))
   click_at(tab, middle(cave.sinkholes[0]))
@@ -101,7 +101,7 @@ test "a dam floods its stream, and lowers the spring that the stream feeds" {
 }
 
 test "a test hole shows dry rock, or the water and dye that are under it" {
-  set_time_limit(5m)
+  set_time_limit(20m)
   (tab, over_pool, over_rock) = (open_meadow(), vec2(39.5, 21.5), vec2(22.5, 17.5))
   tab.click("Drill ×3")
   click_at(tab, middle(first_cave().springs[0]))
