@@ -81,6 +81,18 @@ test "the notebook charts each plume, and accounts for the whole bottle" {
   expect tab.attribute(css(".dye-pink figure path"), "d")?.contains("L16 40.0") == true
 }
 
+// In this cave, five eighths of A's water goes to Willow, and three eighths to Otter.
+test "the two parts of a divided bottle add up to 100%" {
+  set_time_limit(10m)
+  tab = open_meadow("/?seed=17&meadow=hay")
+  click_at(tab, middle(geology.invent(:hay, 17).sinkholes[0]))
+  tab.click("Hurry")
+  wait(15s)
+  expect tab.texts(css("figcaption")).map(caption => Text(caption.cut(',').1 else ""))
+    == [" 62% so far", " 38% so far"]
+  expect tab.texts(css(".underground")) == ["0% underground"]
+}
+
 test "a dam floods its stream, and lowers the spring that the stream feeds" {
   set_time_limit(5m)
   tab = open_meadow()

@@ -1,7 +1,7 @@
 // What the springs have shown of each bottle, and how to read it.
 import ../game
 import ../names
-import ../rules/channel { Ground, bottle }
+import ../rules/channel { Ground, percent_of_bottle }
 import ../rules/plume { ticks_per_second }
 import ../rules/tracing { Trace }
 import ./curves
@@ -11,8 +11,6 @@ table signature(kind: Ground) -> Str {
   :pool    => "long and faint"
   :gravel  => "late and round"
 }
-
-fn percent_of_bottle(units: Int) -> Int { (units * 100 + bottle / 2) / bottle }
 
 pub view FieldGuide() {
   <ul class="guide" aria-label="How to read a plume">

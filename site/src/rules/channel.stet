@@ -18,6 +18,19 @@ pub type Flow = Int where 4 <= it <= 16
 pub const bottle = 1_000_000
 pub type Dose = Int where 0 <= it <= bottle
 
+// A tie goes to the even number, or 37.5% and 62.5% would make 101%.
+pub fn percent_of_bottle(units: Dose) -> Int {
+  claim (result * bottle - units * 100).abs() <= bottle / 2
+
+  (percent, rest) = (units * 100 / bottle, units * 100 % bottle)
+  is_nearer_the_next = if rest == bottle / 2 { percent % 2 == 1 } else { rest > bottle / 2 }
+  if is_nearer_the_next { percent + 1 } else { percent }
+}
+
+pub proof fn two_parts_make_a_whole(part: Dose) {
+  claim percent_of_bottle(part) + percent_of_bottle(bottle - part) == 100
+}
+
 pub const whole_share = 4096
 pub type Share = Int where 1 <= it <= whole_share
 
