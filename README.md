@@ -49,8 +49,9 @@ penalties, the limits of the kit, the readings that are charted, and all that th
 page's tests look in the picture for the water, dyes, bottle, dam, holes, channels, sketch and
 scenery. They use a software GPU, and the game hasn't been run on a real one.
 
-Any one connection can be detected, but a later meadow's kit may not be enough to settle them all.
-A last guess is part of the game.
+A meadow's kit is enough to settle every connection. That's tested on generated caves, by a player
+who pours from west to east, dams the next streams and adds up the gauges. What can be left to a
+guess is the kind and the course of a channel.
 
 ## The code
 

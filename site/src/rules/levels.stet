@@ -10,6 +10,10 @@ pub table Level | title: Str | sinkholes: Size | springs: Size | channels: Size 
   owl     | "Owl Moor"          | 6 | 5 | 8 | 4 | 2 | 4
 }
 
+// The kit leaves at most one sinkhole untried, so any water that's unaccounted for is from that
+// one.
+claim every level: Level { level.sinkholes - level.bottles - level.dams <= 1 }
+
 // After the last meadow, the year begins again.
 pub fn Level.next(self) -> Level { Level.all[(Int(self) + 1) % Level.all.size] }
 
