@@ -108,8 +108,8 @@ pub proof fn guessing_costs(cave: Cave, sketch: Sketch) {
 
   verdicts = judge(cave, sketch)
   (real, imagined) = (verdicts[..cave.channels.size], verdicts[cave.channels.size..])
-  prove verdicts == real + imagined
-  sum_join(real, imagined, verdict => verdict.outcome.points())
+
+  // A channel earns at most its part of a perfect score, and the other verdicts are all penalties.
   sum_bounds(real, verdict => verdict.outcome.points(), 0, 200)
   sum_bounds(imagined, verdict => verdict.outcome.points(), -100, -100)
 }

@@ -129,9 +129,6 @@ pub proof fn readings_add_up(poured: Trace, cave: Cave, spring: Size) {
 
   if poured.plumes.find_where(part => part.spring == spring and part.dose > 0) is some(k) {
     readings_come_from(poured, cave, k)
-  } else {
-    prove every part in poured.plumes { part.spring != spring or part.arrivals.sum() == 0 }
-    prove total_at(poured.plumes, spring) == 0
   }
 }
 
@@ -158,8 +155,8 @@ pub proof fn shows_on_time(poured: Trace, cave: Cave, is_dammed: Bool, spring: S
   if cave.channels.find_where(way => way.link == link) is some(k) {
     prove poured.plumes[k].is_on_time(cave.channels[k], is_dammed)
     prove poured.plumes[k].dose > 0
+
+    // So the plume that's on time is the one that the notebook reads.
     readings_come_from(poured, cave, k)
-  } else {
-    prove poured.readings(spring).is_empty()
   }
 }

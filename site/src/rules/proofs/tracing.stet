@@ -5,20 +5,11 @@ spec fn total_before(plumes: [Plume], spring: Int) -> Int {
   plumes.sum(part => if part.spring < spring { part.arrivals.sum() } else { 0 })
 }
 
-proof fn one_more_spring(plumes: [Plume], spring: Int) {
-  claim total_before(plumes, spring + 1) == total_before(plumes, spring) + total_at(plumes, spring)
-
-  if plumes.size > 0 { one_more_spring(plumes[1..], spring) }
-}
-
 proof fn springs_add_up(plumes: [Plume], springs: Size) {
   claim range_list(0, springs).sum(spring => total_at(plumes, spring))
     == total_before(plumes, springs)
 
-  if springs > 0 {
-    springs_add_up(plumes, springs - 1)
-    one_more_spring(plumes, springs - 1)
-  }
+  if springs > 0 { springs_add_up(plumes, springs - 1) }
 }
 
 proof fn parts_add_up(plumes: [Plume], springs: Size) {
@@ -36,14 +27,6 @@ proof fn readings_come_from(poured: Trace, cave: Cave, k: Size) {
   spec spring = cave.channels[k].link.spring
   claim poured.readings(spring) == poured.plumes[k].arrivals
   claim total_at(poured.plumes, spring) == poured.plumes[k].arrivals.sum()
-
-  prove every other, way in cave.channels { other == k or way.link != cave.channels[k].link }
-  sum_differs_at(
-    poured.plumes,
-    k,
-    part => if part.spring == spring { part.arrivals.sum() } else { 0 },
-    _ => 0,
-  )
 }
 
 proof fn totals_grow(before: [Plume], after: [Plume], spring: Size) {
@@ -57,7 +40,6 @@ proof fn totals_grow(before: [Plume], after: [Plume], spring: Size) {
   if before.size > 0 {
     (was, now) = (before[0].arrivals, after[0].arrivals)
     prove now == was + now[was.size..]
-    prove now.sum() >= was.sum()
     totals_grow(before[1..], after[1..], spring)
   }
 }
