@@ -108,6 +108,11 @@ pub fn Trace.readings(self, spring: Size) -> [Int] {
 
 // How many ticks the dye took to show at a spring, if it has.
 pub fn Trace.first_seen(self, spring: Size) -> Int? {
+  // It's the tick of the first reading of 80 units or more.
+  spec record = @readings(spring)
+  claim if result is some(tick) { 0 <= tick < record.size and record[tick] >= 80 }
+  claim every tick, units in record { units < 80 or (result is some(first) and first <= tick) }
+
   @readings(spring).find_where(units => units >= detection_limit)
 }
 
