@@ -21,44 +21,75 @@ cave. Nothing is saved between visits.
 
 ## The rules that it keeps
 
-**Every unit of dye is underground or has come out somewhere.** This is proved. Each bottle that's
-poured has a million units, and those in the cells and those recorded at the springs always add up
-to just that. No count is ever negative. Dye is only recorded at a spring that its sinkhole feeds.
-That it moves at all, and drains to the last unit, is only tested. A replay forgets old bottles
-once they have drained.
+**Every unit of dye is underground or has come out somewhere.** It's proved that:
+- A bottle has a million units, and those underground and those that have come out of the cave's
+  springs always add up to just that. No count is ever negative.
+- A spring's readings add up to its total. Dye only comes out of a spring that its sinkhole feeds.
+- Dye that has come out stays out: no reading changes, and no total falls. A replay forgets old
+  bottles, but only once they have drained.
+- A share of a bottle is rounded to the nearest percent, and two shares that make a whole bottle
+  come to 100%. Three may come to 99% or 101%, while a divided bottle is still draining.
 
-**Each connection that's scored carries enough flow to be detected.**
-- It's proved that every channel gets a verdict, that nothing else counts as found or missed, and
-  that a verdict gains points just when it's of a real channel that the player marked.
-- It's proved that a channel carries at least 2 liters a second, even when dammed. A new dam lowers
-  each spring that its stream feeds by at least that much, and leaves the others alone.
-- That dye shows is checked for every cave as it's made. Each channel is tried with its share of a
-  bottle, and the cave is thrown away unless the dye reaches the detection limit within 40 seconds.
-  It's proved that no cave escapes that check, or the check that water only passes between cells
-  that touch.
-- It's only tested that a real round agrees with that trial, taking up to twice as long below a
-  dam, and that the search for a fair cave ends.
+That a bottle divides as its water does, and drains to the last unit, is only tested.
 
-**The channels never change during a round.** It's proved that no move and no passing of time
-changes the cave, and that the replay has the same one. A refused move changes nothing.
+**Each connection that's scored carries enough flow to be detected.** It's proved that:
+- In a real round, a bottle is seen at each spring that its sinkhole feeds within 40 seconds of the
+  game's time, or 80 below a dam, whenever that was built. It's never seen at any other spring.
+  "Seen" means a reading of at least 80 units in one tick.
+- A channel carries at least 2 liters a second, even when dammed. A new dam lowers each spring that
+  its stream feeds by at least that much, and leaves the others alone.
+- A channel is scored as a pool or as gravel just when it has cells of that kind, and as an open
+  passage just when it has nothing else.
 
-The proofs are about calls that return, so they don't rule out a panic.
+Each cave is checked as it's made. It's thrown away unless a trial bottle shows in time, its
+channels are of their kinds, and water only passes between cells that touch. It's proved that no
+cave escapes those checks, and the proofs above build on that. It's only tested that the check of
+touching cells is right, and that the search for a fair cave ends.
 
-These are only tested: that a plume's timing gives its channel's kind away, the sizes of scores and
-penalties, the limits of the kit, the readings that are charted, and all that the page shows. The
-page's tests look in the picture for the water, dyes, bottle, dam, holes, channels, sketch and
-scenery. They use a software GPU, and the game hasn't been run on a real one.
+A meadow's kit is enough to settle every connection. It's proved that its bottles and dams can try
+all the sinkholes but one. The rest is tested on generated caves, by a player who pours from west to
+east, dams the next streams and adds up the gauges. What can be left to a guess is the kind and the
+course of a channel.
 
-A meadow's kit is enough to settle every connection. That's tested on generated caves, by a player
-who pours from west to east, dams the next streams and adds up the gauges. What can be left to a
-guess is the kind and the course of a channel.
+**The channels never change during a round.** It's proved that:
+- No move, mark or passing of time changes the cave, or takes back a bottle, a dam or a hole. The
+  replay has the same cave.
+- The next meadow can't begin until the ground is transparent. From then on the moves, the sketch
+  and the score are final, and the verdicts are those of that sketch and that cave.
+
+The page keeps all of that in one `Expedition`, and the compiler checks that no handler or task can
+make another. No claim would stop game.stet from saving a copy of it, and putting that back later.
+
+**A move does what the player asked.** It's proved that during a round a move is made just when the
+kit has what it needs, and its sinkhole exists, its stream has no dam yet or its hole is clear of the
+others. It's made at the place that it names, costs one item, and changes nothing else in the round.
+A refused move changes nothing. Turning a click into a move is only tested, and that includes
+refusing a hole near water and ignoring a double click.
+
+**The sketch is scored fairly.** It's proved that:
+- Every channel gets a verdict, with its own kind and the one that the player gave it. Nothing else
+  counts as found or missed.
+- A true mark earns 150 to 200 points with the right kind, and 100 to 150 with the wrong one. A
+  missed channel earns none.
+- Every false mark gets one verdict, which costs 100. A score is never negative, or above perfect.
+- Drawing or erasing one mark leaves the others alone.
+
+The points for a line's course, and the adding up of the exact score, are only tested.
+
+**Where the proofs stop.** They're about calls that return, so they don't rule out a panic. They end
+at the numbers that the rules hand to the page, so all that it draws is only tested, as are its
+clock and that a plume's timing gives its channel's kind away. Tests on generated caves check that
+each connection colors its spring and rises on its chart. The page's tests look in the picture for
+the water, dyes, bottle, dam, holes, channels, sketch and scenery. They use a software GPU, and the
+game hasn't been run on a real one.
 
 ## The code
 
 It's all in site/src.
 
 - rules/ has the cave, the dye and the score, with no page in them. Start with plume.stet,
-  cave.stet and round.stet. geology.stet invents the caves.
+  cave.stet and round.stet. geology.stet invents the caves, and expedition.stet joins a round to
+  its sketch and its score. forecast.stet and proofs/ are only for the prover.
 - picture/ has the shaders and shapes. Start with scene.stet.
 - game.stet and tools.stet hold the page's state, meadow.stet runs the frames, and panels/ has the
   notebook and the toolbar.
