@@ -32,3 +32,10 @@ test "a line is scored by how much of it is right, and a scribble gets little" {
   expect closeness_of(Mark { ..exact, route: exact.route[..5] }, way) == 33
   expect closeness_of(Mark { ..exact, route: exact.route[0].spots_within(99) }, way) == 5
 }
+
+test "wiggling the pencil on the sinkhole doesn't make up for a scribble" {
+  way = n_cave().channels[0]
+  exact = exact_mark(way)
+  wiggle = List.filled_by(20_000, k => exact.route[k % 2])
+  expect closeness_of(Mark { ..exact, route: wiggle + exact.route[0].spots_within(99) }, way) == 5
+}
