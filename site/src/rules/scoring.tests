@@ -1,4 +1,5 @@
 import ./samples { joining, n_cave }
+import ./sketch { draw_to }
 
 fn exact_mark(way: Channel) -> Mark {
   Mark { link: way.link, kind: way.kind, route: way.cells.map(cell => cell.spot) }
@@ -38,4 +39,18 @@ test "wiggling the pencil on the sinkhole doesn't make up for a scribble" {
   exact = exact_mark(way)
   wiggle = List.filled_by(20_000, k => exact.route[k % 2])
   expect closeness_of(Mark { ..exact, route: wiggle + exact.route[0].spots_within(99) }, way) == 5
+}
+
+test "a line is scored by where it goes, however often it goes there" (
+  stops: List<Spot>,
+  back: u8,
+) {
+  for way in n_cave().channels {
+    var mark = exact_mark(way)
+    for stop in stops { draw_to(edit mark.route, stop) }
+    once = closeness_of(mark, way)
+
+    mark.route += mark.route.reversed()[..min(back, mark.route.size)]
+    expect closeness_of(mark, way) == once
+  }
 }
