@@ -83,10 +83,11 @@ fn closeness_of(mark: Mark, way: Channel) -> Percent {
 
   // A single line can't be near every cell of a pool, so only the narrow parts have to be covered.
   narrows = way.cells.filter(cell => cell.ground == :passage).map(cell => cell.spot)
-  min(percent_near(narrows, mark.route), percent_near(mark.route, spots))
+  min(percent_near(Set.of(narrows), mark.route), percent_near(Set.of(mark.route), spots))
 }
 
-fn percent_near(spots: [Spot], others: [Spot]) -> Percent {
+// Each cell counts once, however often the pencil went over it.
+fn percent_near(spots: Set<Spot>, others: [Spot]) -> Percent {
   if spots.is_empty() { return 0 }
   100 * spots.count(spot => others.any(other => spot.is_within(route_tolerance, other)))
     / spots.size
