@@ -1,0 +1,46 @@
+// Tests that the pointer does just what the player meant.
+import shading { vec2 }
+import test_tabs { css, open_tab, wait }
+import ./playing { click_at, drag_through, first_cave, middle, open_meadow }
+
+with test_tabs
+
+test "a double click with the last dam doesn't pour a bottle" {
+  tab = open_tab("/?seed=1")
+  tab.click("Dam ×1")
+  for _ in 0..2 { click_at(tab, middle(first_cave().sinkholes[1])) }
+  expect tab.is_visible("B 10 → 5 L/s") and tab.texts(css(".poured")) == []
+}
+
+test "a double click with the last test hole doesn't pour a bottle" {
+  tab = open_tab("/?seed=1")
+  tab.click("Drill ×3")
+  for at in [vec2(20, 28), vec2(35, 28)] { click_at(tab, at) }
+  for _ in 0..2 {
+    click_at(tab, middle(first_cave().sinkholes[1]) + vec2(0, 4.8))
+  }
+
+  expect tab.is_disabled("Drill ×0") and tab.texts(css(".poured")) == []
+}
+
+test "a double click pours one bottle even in a hurry, and a later click pours another" {
+  set_time_limit(5m)
+  (tab, sinkhole) = (open_meadow(), middle(first_cave().sinkholes[1]))
+  tab.click("Hurry")
+  click_at(tab, sinkhole)
+  wait(400ms)
+  click_at(tab, sinkhole + vec2(1, 1))
+  expect tab.texts(css(".poured")) == ["Green into B"]
+
+  wait(1s)
+  click_at(tab, sinkhole)
+  expect tab.texts(css(".poured")) == ["Green into B", "Pink into B"]
+}
+
+test "a double click that ends a line doesn't spoil the next one" {
+  (tab, cave) = (open_tab("/?seed=1"), first_cave())
+  tab.click("Pool")
+  for spot in [cave.sinkholes[0], cave.springs[0], cave.springs[0]] { click_at(tab, middle(spot)) }
+  drag_through(tab, [middle(cave.sinkholes[1]), middle(cave.springs[2])])
+  expect tab.texts(css(".marked")) == ["A to Willow", "B to Mill"]
+}
