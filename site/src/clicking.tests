@@ -44,3 +44,37 @@ test "a double click that ends a line doesn't spoil the next one" {
   drag_through(tab, [middle(cave.sinkholes[1]), middle(cave.springs[2])])
   expect tab.texts(css(".marked")) == ["A to Willow", "B to Mill"]
 }
+
+// The player may press a tool's key, and then chooses one of the first meadow's six places.
+table ToolKey | key: Str {
+  green       | "1"
+  pink        | "2"
+  dam         | "d"
+  drill       | "b"
+  pool        | "p"
+}
+
+type Place = Int where 1 <= it <= 6
+type Turns = List<(ToolKey?, Place)> where it.size <= 8
+
+fn page_after(turns: Turns, presses: Int) -> List<Text> {
+  tab = open_tab("/?seed=1")
+  for (tool, place) in turns {
+    if tool is some(chosen) { tab.press(chosen.key) }
+    for _ in 0..presses {
+      tab.press_in(css(".pin:nth-of-type({place})"), "enter")
+      wait(300ms)
+    }
+
+    wait(2s)
+  }
+
+  shown = tab.texts(css(".pin, .hint, .tool, .poured, .marked"))
+  tab.close()
+  shown
+}
+
+test "with any tool, a double press does just what a single one does" (turns: Turns) {
+  set_time_limit(5m)
+  expect page_after(turns, 2) == page_after(turns, 1)
+}
