@@ -6,20 +6,29 @@ import ./game
 import ./picture/land
 import ./picture/layout { center_of }
 import ./rules/channel { Ground }
-import ./rules/plume { ticks_per_second }
 import ./rules/round { hole_radius }
 import ./rules/tracing { Dye }
 import ./stroke { Stroke }
 
 pub type Tool = bottle(Dye) | dam | drill | pencil(Ground)
 
+// Two presses are a double click if they're this near in time, and in cells.
+const double_click_time = 1s
+const double_click_reach: F32 = 4
+
+data Press { at: Vec2, time: MonotonicTime }
+
 pub var held = Tool.bottle(:green)
 pub var unfinished: Stroke? = none
 var pointer: Vec2? = none
 var is_pressed = false
 
+// The latest press that used something up or ended a line. The same press again would do something
+// else, such as pour the next bottle, so it's ignored unless the player has chosen a tool since.
+var last_use: Press? = none
+
 pub fn pick_up(tool: Tool) {
-  @held = tool
+  (@held, @last_use) = (tool, none)
   if tool is not :pencil(_) { drop_line() }
 }
 
@@ -65,6 +74,22 @@ pub fn press(at: Vec2) {
     return
   }
 
+  if is_double_click(at) { return }
+  if use_tool(at) {
+    if not is_available(@held) { pick_up_next() }
+    @last_use = Press { at, time: Clock.monotonic() }
+  }
+}
+
+fn is_double_click(at: Vec2) -> Bool {
+  first = @last_use else return false
+  Clock.monotonic() - first.time < double_click_time and (at - first.at).length() <= double_click_reach
+}
+
+// Returns whether that used something up or ended a line.
+fn use_tool(at: Vec2) -> Bool {
+  if finish_line(at) { return true }
+  kit = copy game.round.kit
   match @held {
     :bottle(dye) => pour(dye, at)
     :dam => build_dam(at)
@@ -72,7 +97,7 @@ pub fn press(at: Vec2) {
     :pencil(_) => put_pencil_down(at)
   }
 
-  if not is_available(@held) { pick_up_next() }
+  game.round.kit != kit
 }
 
 pub fn move_to(at: Vec2) {
@@ -103,8 +128,6 @@ fn pour(dye: Dye, at: Vec2) {
   sinkhole = aiming.nearest(game.round.cave.sinkholes, at)
     else return toasts.show("Pour the dye into one of the lettered sinkholes.")
 
-  // A double click shouldn't empty two bottles.
-  if game.round.traces.any(it => it.sinkhole == sinkhole and it.age < ticks_per_second) { return }
   game.play(:pour(dye, sinkhole))
 }
 
@@ -125,7 +148,6 @@ fn bore(at: Vec2) {
 }
 
 fn put_pencil_down(at: Vec2) {
-  if finish_line(at) { return }
   if Stroke.begin(at, game.round.cave) is some(line) { @unfinished = line }
   if @unfinished is none {
     return toasts.show("Begin the line at a sinkhole or a spring.")
