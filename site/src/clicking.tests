@@ -1,7 +1,7 @@
 // Tests that the pointer does just what the player meant.
 import shading { vec2 }
 import test_tabs { css, open_tab, wait }
-import ./playing { click_at, drag_through, first_cave, middle, open_meadow }
+import ./playing { click_at, drag_through, first_cave, middle, open_meadow, point_at, slide, touch }
 
 with test_tabs
 
@@ -77,4 +77,25 @@ fn page_after(turns: Turns, presses: Int) -> List<Text> {
 test "with any tool, a double press does just what a single one does" (turns: Turns) {
   set_time_limit(5m)
   expect page_after(turns, 2) == page_after(turns, 1)
+}
+
+test "a second finger on another spring doesn't end the line there" {
+  (tab, cave) = (open_tab("/?seed=1"), first_cave())
+  tab.click("Pool")
+  touch(tab, middle(cave.sinkholes[0]), 1)
+  touch(tab, middle(cave.springs[2]), 2)
+  tab.finger_up(finger: 2)
+  slide(tab, middle(cave.springs[0]), 1)
+  tab.finger_up(finger: 1)
+  expect tab.texts(css(".marked")) == ["A to Willow"]
+}
+
+test "a right click doesn't end a line" {
+  (tab, cave) = (open_tab("/?seed=1"), first_cave())
+  tab.click("Pool")
+  click_at(tab, middle(cave.sinkholes[0]))
+  point_at(tab, middle(cave.springs[2]))
+  tab.right_click(css("canvas"))
+  click_at(tab, middle(cave.springs[0]))
+  expect tab.texts(css(".marked")) == ["A to Willow"]
 }

@@ -73,3 +73,13 @@ pub fn drag_through(tab: BrowserTab, places: [Vec2]) {
 
   tab.pointer_up()
 }
+
+pub fn touch(tab: BrowserTab, at: Vec2, finger: Int) {
+  (x, y) = pixel_of(tab, at)
+  tab.finger_down(css("canvas"), x, y, finger: finger)
+}
+
+pub fn slide(tab: BrowserTab, to: Vec2, finger: Int) {
+  (x, y) = pixel_of(tab, to)
+  tab.finger_move(css("canvas"), x, y, finger: finger)
+}
