@@ -99,3 +99,24 @@ test "a right click doesn't end a line" {
   click_at(tab, middle(cave.springs[0]))
   expect tab.texts(css(".marked")) == ["A to Willow"]
 }
+
+test "whatever another finger does meanwhile, a true line gets every point" {
+  set_time_limit(5m)
+  (tab, cave) = (open_tab("/?seed=1"), first_cave())
+  stray = each(middle(cave.sinkholes[0]), middle(cave.springs[0]), vec2(3, 14))
+  is_lifted_early = each(true, false)
+  course = cave.channels[2].cells.chunks(3).map(part => middle(part[0].spot))
+
+  tab.click("Passage")
+  touch(tab, course[0], 1)
+  touch(tab, stray, 2)
+  slide(tab, stray + vec2(1, 1), 2)
+  if is_lifted_early { tab.finger_up(finger: 2) }
+  for at in course { slide(tab, at, 1) }
+  tab.finger_up(finger: 1)
+  if not is_lifted_early { tab.finger_up(finger: 2) }
+
+  tab.click("Turn the ground transparent")
+  tab.click("End it")
+  expect tab.texts(css(".score")) == ["200 of 600"]
+}
