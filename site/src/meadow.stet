@@ -14,6 +14,9 @@ import ./tools
 var screen: HTMLCanvasElement? = none
 var has_gpu: Bool? = none
 
+// The id of the pointer that's pressing on the meadow. Others are ignored until it lets go.
+var presser: Int? = none
+
 // A browser may take its GPU away, as after a long sleep, and then have none for a while.
 task find_gpu {
   loop {
@@ -64,17 +67,37 @@ fn place_of(event: PointerEvent) -> Vec2 {
   camera.top_left + vec2(F32(event.x), F32(event.y)) * (camera.size.x / F32(max(event.width, 1.0)))
 }
 
+fn is_stray(event: PointerEvent) -> Bool { @presser is some(id) and id != event.id }
+
+fn press(event: PointerEvent) {
+  if is_stray(event) or event.button != 0 { return }
+  @presser = event.id
+  tools.press(place_of(event))
+}
+
+fn release(event: PointerEvent) {
+  if @presser != event.id { return }
+  @presser = none
+  tools.release(place_of(event))
+}
+
+fn leave(event: PointerEvent) {
+  if is_stray(event) { return }
+  @presser = none
+  tools.leave()
+}
+
 pub view Meadow() {
   <div class="meadow">
     <canvas
       role="img"
       aria-label="A meadow, with sinkholes in the north and springs in the south."
       on.mount={@screen = element}
-      on.pointerdown={if event.button == 0 { tools.press(place_of(event)) }}
-      on.pointermove={tools.move_to(place_of(event))}
-      on.pointerup={tools.release(place_of(event))}
-      on.pointerleave={tools.leave()}
-      on.pointercancel={tools.leave()}
+      on.pointerdown={press(event)}
+      on.pointermove={if not is_stray(event) { tools.move_to(place_of(event)) }}
+      on.pointerup={release(event)}
+      on.pointerleave={leave(event)}
+      on.pointercancel={leave(event)}
     ></canvas>
     <Pins/>
     if @has_gpu == false { <p class="alert no-gpu">"This page needs WebGPU."</p> }
