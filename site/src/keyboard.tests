@@ -1,7 +1,9 @@
 // Tests that the keyboard can do all that the pointer can.
 import test_tabs { BrowserTab, css, open_tab }
 import ./playing { first_cave }
+import ./rules/geology
 import ./rules/grid { Spot }
+import ./rules/sketch { draw_to }
 
 with test_tabs
 
@@ -32,4 +34,22 @@ test "the keyboard can draw a channel's course" {
   tab.press("enter")
   for button in ["Turn the ground transparent", "End it"] { tab.press_in(button, "enter") }
   expect tab.texts(css(".score")) == ["200 of 600"]
+}
+
+test "the keyboard alone can earn a perfect score in any first meadow" (seed: Int) {
+  set_time_limit(5m)
+  tab = open_tab("/?seed={seed}")
+  for way in geology.invent(:cowslip, seed).channels {
+    var route = List<Spot>()
+    for cell in way.cells { draw_to(edit route, cell.spot) }
+
+    tab.press(way.kind.label.first_bytes(1))
+    tab.press_in(css(".pin:nth-of-type({way.link.sinkhole + 1})"), "enter")
+    for k in 1..route.size { walk(tab, route[k - 1], route[k]) }
+    tab.press("enter")
+  }
+
+  expect tab.count(css(".marked")) == 3
+  tab.press_in("Turn the ground transparent", "enter")
+  expect tab.texts(css(".score")) == ["600 of 600"]
 }
