@@ -53,3 +53,13 @@ test "the keyboard alone can earn a perfect score in any first meadow" (seed: In
   tab.press_in("Turn the ground transparent", "enter")
   expect tab.texts(css(".score")) == ["600 of 600"]
 }
+
+test "the cursor stops at the meadow's edge, and leaves the browser its own keys" {
+  tab = open_tab("/?seed=1")
+  tab.press_in("A 10 L/s", "ctrl+down")
+  expect tab.is_focused("A 10 L/s")
+
+  walk(tab, Spot { x: 55, y: 39 }, Spot { x: 0, y: 0 })
+  tab.press("down")
+  expect tab.is_focused("Column 1, row 2")
+}

@@ -101,8 +101,12 @@ fn use_tool(at: Vec2) -> Bool {
 }
 
 pub fn move_to(at: Vec2) {
+  if @is_pressed { drag_to(at) } else { @pointer = at }
+}
+
+pub fn drag_to(at: Vec2) {
   @pointer = at
-  if @is_pressed and edit @unfinished is some(line) { line.extend(at) }
+  if edit @unfinished is some(line) { line.extend(at) }
 }
 
 // A line that's let go part way stays, so that it can be finished by clicks.
@@ -154,7 +158,7 @@ fn put_pencil_down(at: Vec2) {
   }
 
   @is_pressed = true
-  move_to(at)
+  drag_to(at)
 }
 
 // Returns whether that made a mark.

@@ -52,6 +52,10 @@ pub view Help() {
       </p>
       <details>
         <summary>"Keys"</summary>
+        <p>
+          "Tab goes to each sinkhole and spring, and Enter uses the tool in hand. "
+          "From there, the arrow keys cross the meadow, to steer a line or aim the drill."
+        </p>
         <shortcuts.Sheet commands={keys.commands}/>
       </details>
       <footer><button on.click={@is_open = false}>"Back to the meadow"</button></footer>

@@ -29,6 +29,9 @@
 .pin.spring { translate: -50% calc(-50% - var(--inward)); }
 .pin b { color: white; font-size: 1.1em; }
 
+.cursor { position: absolute; display: flex; translate: -50% -50%; padding: 2px; border-radius: 50%; color: white; background: #0d1712d0; }
+.cursor:not(:focus) { opacity: 0; }
+
 /* On a small map a label has to wrap, or it would run into the next one. */
 @container (max-width: 40rem) {
   .pin { max-width: calc(6.4 * var(--cell)); padding: 0.2em 0.3em; border-radius: 0.5em; line-height: 1.1; text-align: center; white-space: normal; }

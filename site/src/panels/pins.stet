@@ -1,10 +1,33 @@
 // The labels on the sinkholes and springs. The pointer passes through them to the meadow, but they
-// are buttons so that the keyboard can reach each place too.
+// are buttons so that the keyboard can reach each place too. From any of them, the arrow keys move
+// a cursor over the rest of the meadow.
+import icons { Icon }
 import ../game
 import ../names
 import ../picture/layout { center_of, meadow_size }
-import ../rules/grid { Spot }
+import ../rules/grid { Spot, spot_at }
 import ../tools
+
+var cursor: Spot? = none
+
+table step_for(key: Str) -> (Int, Int)? {
+  "ArrowLeft" => (-1, 0)
+  "ArrowRight" => (1, 0)
+  "ArrowUp" => (0, -1)
+  "ArrowDown" => (0, 1)
+  else => none
+}
+
+fn move_cursor(from: Spot, event: KeyEvent) {
+  // With these keys held, an arrow belongs to the browser.
+  if event.alt or event.ctrl or event.meta { return }
+  (east, south) = step_for(event.key) else return
+  event.prevent_default()
+  to = spot_at(from.x + east, from.y + south) else return
+  @cursor = to
+  tools.drag_to(center_of(to))
+  Window.focus("cursor")
+}
 
 pub view Pins() {
   <div class="pins" class.aside={game.is_revealed}>
@@ -18,6 +41,16 @@ pub view Pins() {
       flow = gauge(cave.spring_flow(k, []), cave.spring_flow(k, dams))
       <Pin spot={spot} name={names.spring(k)} flow={flow} is_spring={true}/>
     }
+    if @cursor is some(spot) {
+      <Place
+        spot={spot}
+        id="cursor"
+        class="plain cursor"
+        aria-label="Column {spot.x + 1}, row {spot.y + 1}"
+      >
+        <Icon name={icons.crosshair}/>
+      </Place>
+    }
   </div>
 }
 
@@ -27,16 +60,23 @@ fn gauge(natural: Int, now: Int) -> Text {
 }
 
 view Pin(spot: Spot, name: Str, flow: Str, is_spring: Bool) {
-  live place = center_of(spot) / meadow_size * 100
-
-  <button
-    class="plain pin"
-    class.spring={is_spring}
-    style.left="{@place.x}%"
-    style.top="{@place.y}%"
-    on.click={tools.click(center_of(spot))}
-  >
+  <Place spot={spot} class="plain pin" class.spring={is_spring}>
     <b>{name}</b>
     " {flow} L/s"
+  </Place>
+}
+
+// Pressing this button is the same as clicking the meadow under it.
+view Place(spot: Spot, children: view(), ...button) {
+  live percents = center_of(spot) / meadow_size * 100
+
+  <button
+    ...
+    style.left="{@percents.x}%"
+    style.top="{@percents.y}%"
+    on.click={tools.click(center_of(spot))}
+    on.keydown={move_cursor(spot, event)}
+  >
+    children()
   </button>
 }
