@@ -93,6 +93,20 @@ test "the two parts of a divided bottle add up to 100%" {
   expect tab.texts(css(".underground")) == ["0% underground"]
 }
 
+test "the notebook's figures add up to 100% while a divided bottle drains" {
+  set_time_limit(10m)
+  tab = open_meadow("/?seed=17&meadow=hay")
+  click_at(tab, middle(geology.invent(:hay, 17).sinkholes[0]))
+  tab.click("Hurry")
+  for _ in 0..20 {
+    wait(200ms)
+    words = tab.texts(css(".underground, figcaption")).join(" ")
+    expect words.split(' ').list().filter_map(word => word.strip_suffix("%")?.to_int()).sum() == 100
+  }
+
+  expect tab.count(css("figcaption")) == 2
+}
+
 test "a dam floods its stream, and lowers the spring that the stream feeds" {
   set_time_limit(5m)
   tab = open_meadow()
