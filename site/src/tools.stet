@@ -83,7 +83,8 @@ pub fn press(at: Vec2) {
 
 fn is_double_click(at: Vec2) -> Bool {
   first = @last_use else return false
-  Clock.monotonic() - first.time < double_click_time and (at - first.at).length() <= double_click_reach
+  Clock.monotonic() - first.time < double_click_time
+    and (at - first.at).length() <= double_click_reach
 }
 
 // Returns whether that used something up or ended a line.

@@ -11,11 +11,11 @@ import ../tools
 var cursor: Spot? = none
 
 table step_for(key: Str) -> (Int, Int)? {
-  "ArrowLeft" => (-1, 0)
+  "ArrowLeft"  => (-1, 0)
   "ArrowRight" => (1, 0)
-  "ArrowUp" => (0, -1)
-  "ArrowDown" => (0, 1)
-  else => none
+  "ArrowUp"    => (0, -1)
+  "ArrowDown"  => (0, 1)
+  else         => none
 }
 
 fn move_cursor(from: Spot, event: KeyEvent) {
