@@ -1,7 +1,8 @@
 // What the springs have shown of each bottle, and how to read it.
 import ../game
 import ../names
-import ../rules/channel { Ground, percent_of_bottle }
+import ../rules/account { Account, Sighting }
+import ../rules/channel { Ground }
 import ../rules/plume { ticks_per_second }
 import ../rules/tracing { Trace }
 import ./curves
@@ -34,18 +35,13 @@ pub view Readings() {
     </p>
   }
   for poured in game.round.traces key poured.dye {
+    figures = Account(poured, game.round.cave)
     <article class="trace dye-{poured.dye.name}">
       <header>
         <b class="poured">"{poured.dye.label} into {names.sinkhole(poured.sinkhole)}"</b>
-        <small class="muted underground">
-          "{percent_of_bottle(poured.underground())}% underground"
-        </small>
+        <small class="muted underground">"{figures.underground}% underground"</small>
       </header>
-      for spring in 0..game.round.cave.springs.size {
-        if poured.first_seen(spring) is some(delay) {
-          <Plume poured={poured} spring={spring} delay={delay}/>
-        }
-      }
+      for seen in figures.sightings { <Plume poured={poured} seen={seen}/> }
       if game.round.dams.has(poured.sinkhole) {
         <small class="muted">"Below a dam, dye moves at half speed."</small>
       }
@@ -53,18 +49,18 @@ pub view Readings() {
   }
 }
 
-view Plume(poured: Trace, spring: Size, delay: Int) {
+view Plume(poured: Trace, seen: Sighting) {
   <figure>
     <figcaption>
-      <b>{names.spring(spring)}</b>
-      " after {delay / ticks_per_second} s, {percent_of_bottle(poured.emerged_at(spring))}% so far"
+      <b>{names.spring(seen.spring)}</b>
+      " after {seen.delay / ticks_per_second} s, {seen.percent}% so far"
     </figcaption>
     <svg
       viewBox="0 0 {curves.width} {curves.height}"
       role="img"
-      aria-label="The dye at {names.spring(spring)} in its first {curves.seconds} seconds"
+      aria-label="The dye at {names.spring(seen.spring)} in its first {curves.seconds} seconds"
     >
-      <path d={curves.outline(poured.readings(spring))}/>
+      <path d={curves.outline(poured.readings(seen.spring))}/>
     </svg>
   </figure>
 }
