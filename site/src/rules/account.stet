@@ -26,7 +26,8 @@ pub fn Account.new(poured: Trace, cave: Cave) -> Account {
     })
   }
 
-  Account { sightings, underground: percent_of_bottle(poured.underground()) }
+  // Dye that's too faint to have been seen counts as underground, since the player can't tell.
+  Account { sightings, underground: 100 - sightings.sum(seen => seen.percent) }
 }
 
 spec fn Sighting.is_true_of(self, poured: Trace) -> Bool {

@@ -1,5 +1,6 @@
 // Plays each meadow as a careful player would, going only by the figures that the page shows.
-import ./channel { Link, percent_of_bottle }
+import ./account { Account }
+import ./channel { Link }
 import ./expedition { Expedition }
 import ./plume { ticks_per_second }
 import ./round { Round }
@@ -15,16 +16,14 @@ fn spring_gauges(round: Round) -> List<Int> {
 fn learn_by_dye(edit round: Round, sinkhole: Size, edit found: Findings) {
   round.play(:pour(round.kit.bottles[0], sinkhole))
   newest = round.traces.size - 1
-  while percent_of_bottle(round.traces[newest].underground()) > 0 {
+  while Account(round.traces[newest], round.cave).underground > 0 {
     expect round.traces[newest].age < 600 * ticks_per_second
     round.tick()
   }
 
   (poured, stream) = (round.traces[newest], round.cave.stream_flow(sinkhole, round.dams))
-  for spring in 0..round.cave.springs.size {
-    if poured.first_seen(spring) is none { continue }
-    percent = percent_of_bottle(poured.emerged_at(spring))
-    found[Link { sinkhole, spring }] = (stream * percent + 50) / 100
+  for seen in Account(poured, round.cave).sightings {
+    found[Link { sinkhole, spring: seen.spring }] = (stream * seen.percent + 50) / 100
   }
 }
 
