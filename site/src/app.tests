@@ -126,6 +126,27 @@ test "a dam floods its stream, and lowers the spring that the stream feeds" {
   }
 }
 
+test "the notebook only blames a dam for the dye that it slowed" {
+  set_time_limit(5m)
+  (tab, sinkhole) = (open_meadow(), middle(first_cave().sinkholes[2]))
+  tab.click("Hurry")
+
+  // The green dye has all come out before the dam is built, and the pink is on its way.
+  click_at(tab, sinkhole)
+  wait(2s)
+  click_at(tab, sinkhole)
+  wait(600ms)
+  for tool in ["Dam ×1", "Blue"] {
+    tab.click(tool)
+    click_at(tab, sinkhole)
+  }
+
+  wait(200ms)
+  expect not tab.has_text(css(".trace.dye-green"), "dam")
+  expect tab.has_text(css(".trace.dye-pink"), "A dam slowed it to half speed after 2 s.")
+  expect tab.has_text(css(".trace.dye-blue"), "Below a dam, dye moves at half speed.")
+}
+
 test "a test hole shows dry rock, or the water and dye that are under it" {
   set_time_limit(20m)
   (tab, over_pool, over_rock) = (open_meadow(), vec2(39.5, 21.5), vec2(22.5, 17.5))
