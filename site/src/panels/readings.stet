@@ -42,7 +42,7 @@ pub view Readings() {
         <small class="muted underground">"{figures.underground}% underground"</small>
       </header>
       for seen in figures.sightings { <Plume poured={poured} seen={seen}/> }
-      if game.round.dams.has(poured.sinkhole) {
+      if game.round.slowed_from(poured) is not none {
         <small class="muted">"Below a dam, dye moves at half speed."</small>
       }
     </article>

@@ -27,6 +27,35 @@ test "a dam doubles the time that its own stream's dye takes, and no other's" {
   expect round.traces[1].first_seen(1) == 22
 }
 
+test "a bottle counts as slowed from just when it fell behind one with no dam" (
+  pour_at: u8,
+  dam_at: u8,
+  is_own_stream: Bool,
+) {
+  var free = small_round(), dammed = small_round()
+  var fell_behind: Int? = none
+  for tick in 0..300 {
+    if tick == dam_at {
+      dammed.play(:dam(if is_own_stream { 0 } else { 1 }))
+    }
+
+    if tick == pour_at {
+      free.play(:pour(:green, 0))
+      dammed.play(:pour(:green, 0))
+    }
+
+    free.tick()
+    dammed.tick()
+    if fell_behind is none
+        and tick >= pour_at
+        and dammed.traces[0].plumes != free.traces[0].plumes {
+      fell_behind = tick - pour_at
+    }
+  }
+
+  expect dammed.slowed_from(dammed.traces[0]) == fell_behind
+}
+
 test "the kit runs out, and a mistake costs nothing" {
   var round = small_round()
   expect round.play(:pour(:green, 2)) fails Refusal.no_sinkhole
