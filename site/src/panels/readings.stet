@@ -42,8 +42,14 @@ pub view Readings() {
         <small class="muted underground">"{figures.underground}% underground"</small>
       </header>
       for seen in figures.sightings { <Plume poured={poured} seen={seen}/> }
-      if game.round.slowed_from(poured) is not none {
-        <small class="muted">"Below a dam, dye moves at half speed."</small>
+      if poured.slowed_from is some(age) {
+        <small class="muted">
+          if age < ticks_per_second {
+            "Below a dam, dye moves at half speed."
+          } else {
+            "A dam slowed it to half speed after {age / ticks_per_second} s."
+          }
+        </small>
       }
     </article>
   }

@@ -117,11 +117,6 @@ pub fn Round.tick(edit self) {
   for edit poured in @traces { poured.tick(@cave, @dams.has(poured.sinkhole)) }
 }
 
-// The age at which a dam first slowed this bottle's dye, if one has.
-pub fn Round.slowed_from(self, poured: Trace) -> Int? {
-  if @dams.has(poured.sinkhole) { 0 } else { none }
-}
-
 // Pours a bottle that isn't from the kit, as a replay does.
 pub fn Round.pour_free(edit self, dye: Dye, sinkhole: Size) {
   @traces.push(Trace(@cave, dye, sinkhole))

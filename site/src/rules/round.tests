@@ -53,7 +53,7 @@ test "a bottle counts as slowed from just when it fell behind one with no dam" (
     }
   }
 
-  expect dammed.slowed_from(dammed.traces[0]) == fell_behind
+  expect dammed.traces[0].slowed_from == fell_behind
 }
 
 test "the kit runs out, and a mistake costs nothing" {

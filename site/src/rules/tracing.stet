@@ -19,6 +19,8 @@ pub type Trace {
   pub readonly sinkhole: Size,
   // The ticks since it was poured.
   pub readonly age: Int = 0,
+  // Its age when a dam first held it back, if one has.
+  pub readonly slowed_from: Int? = none,
   // There's one for each of the cave's channels. Those that other sinkholes feed are empty.
   pub readonly plumes: List<Plume>,
 }
@@ -82,6 +84,7 @@ pub fn Trace.tick(edit self, cave: Cave, is_dammed: Bool) {
 
   @age += 1
   for k in 0..@plumes.size { @plumes[k].tick(cave.channels[k], is_dammed) }
+  if is_dammed and @slowed_from is none and @underground() > 0 { @slowed_from = @age - 1 }
 }
 
 pub fn Trace.underground(self) -> Int { @plumes.sum(part => part.held.sum()) }
