@@ -251,6 +251,10 @@ test "the sketch is scored, and the next meadow starts afresh" {
     and tab.is_visible("0 of 5 channels sketched")
   expect tab.count(css(".pin")) == 7 and tab.attribute("Green", "aria-pressed") == "true"
   expect color_at(tab, vec2(22, 17)).g > 90
+
+  // Nothing has been done here yet, but there are points to lose.
+  tab.reload()
+  expect tab.browser_messages() == ["Leave site?"]
 }
 
 test "a line can't be finished or begun once the ground is transparent" {
@@ -366,6 +370,19 @@ test "a bottle isn't wasted on the grass" {
   click_at(tab, vec2(20, 20))
   expect tab.is_visible("Pour the dye into one of the lettered sinkholes.")
   expect not tab.is_disabled("Green")
+}
+
+test "the browser asks before a reload loses a bottle, a dam, a hole or a mark" {
+  tab = open_tab("/?seed=1")
+  tab.press("d")
+  tab.reload()
+  expect tab.browser_messages() == []
+
+  keys = each("enter", "d enter", "b down down down down down enter", "g enter tab tab tab enter")
+  tab.focus("A 10 L/s")
+  for key in keys.split(' ') { tab.press(key) }
+  tab.reload()
+  expect tab.browser_messages() == ["Leave site?"]
 }
 
 test "a browser with no GPU is told so" {
