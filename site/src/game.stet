@@ -29,6 +29,16 @@ pub var is_hurrying = false
 // The part of a tick that's left over from the last frame.
 var unspent_ticks = 0.0
 
+live has_work_to_lose = @total_points > 0
+  or @round.traces.size + @round.dams.size + @round.holes.size + @sketch.marks.size > 0
+
+// Nothing is saved, so leaving the page ends the game.
+task warn_of_loss {
+  run while @has_work_to_lose
+
+  await router.ask_before_leaving("Leave the meadow? Your sketch and your points will be lost.")
+}
+
 pub fn play(move: Move) {
   @expedition.play(move) catch refusal { toasts.show(refusal.reason) }
 }
