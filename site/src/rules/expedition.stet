@@ -31,8 +31,13 @@ pub type Expedition {
       and (@level, @earlier_points) == old (@level, @earlier_points)
   }
   claim every method except [reveal_ground, next_meadow] { @is_revealed() == old @is_revealed() }
-  // Every bottle in the ground came from the kit.
+  // The player has the meadow's whole kit, less what they've used.
   claim @round.kit.bottles.size + @round.traces.size == @level.bottles
+  claim @round.kit.dams + @round.dams.size == @level.dams
+  claim @round.kit.borings + @round.holes.size == @level.borings
+  // Only a move uses the kit, and only drawing or erasing changes the sketch.
+  claim every method except [play, next_meadow] { @round.kit == old @round.kit }
+  claim every method except [add_mark, erase_mark, next_meadow] { identical(@sketch, old @sketch) }
   // Once the player has seen the answer, their moves, their sketch and their score are final.
   claim every method except [next_meadow] {
     if old @is_revealed() {
@@ -55,18 +60,21 @@ pub fn Expedition.is_revealed(self) -> Bool { @replay is not none }
 pub fn Expedition.play(edit self, move: Move) {
   claim succeeds == old (@is_revealed() or @round.allows(move))
   claim if succeeds and not @is_revealed() { @round.is_after(old @round, move) }
+  claim if fails { identical(self, old self) }
 
   if not @is_revealed() { @round.play(move) }
 }
 
 pub fn Expedition.add_mark(edit self, mark: Mark) {
   claim @is_revealed() or @sketch.marks.get(mark.link) == mark
+  claim @sketch.differs_only_at(mark.link, old @sketch)
 
   if not @is_revealed() { @sketch.add(mark) }
 }
 
 pub fn Expedition.erase_mark(edit self, link: Link) {
   claim @is_revealed() or not @sketch.marks.has(link)
+  claim @sketch.differs_only_at(link, old @sketch)
 
   if not @is_revealed() { @sketch.erase(link) }
 }

@@ -10,6 +10,12 @@ pub type Sketch { pub readonly marks: Map<Link, Mark> = Map() }
 
 pub fn Sketch.new() -> Sketch { Sketch {} }
 
+pub spec fn Sketch.differs_only_at(self, link: Link, before: Sketch) -> Bool {
+  every other: Link {
+    other == link or @marks.get(other) == before.marks.get(other)
+  }
+}
+
 // A new mark replaces any other between the same two places, so a player can't hedge.
 pub fn Sketch.add(edit self, take mark: Mark) {
   claim every link: Link {
@@ -21,9 +27,7 @@ pub fn Sketch.add(edit self, take mark: Mark) {
 
 pub fn Sketch.erase(edit self, link: Link) {
   claim not @marks.has(link)
-  claim every other: Link {
-    other == link or @marks.get(other) == (old @marks).get(other)
-  }
+  claim @differs_only_at(link, old self)
 
   @marks.retain((other, _) => other != link)
 }
