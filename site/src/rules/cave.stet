@@ -1,6 +1,6 @@
 // Everything that's hidden under one meadow. A Cave can only be made by Cave.of, which refuses any
 // that would be unfair to the player.
-import ./channel { Channel, Ground, Link, bottle, total_dose }
+import ./channel { Channel, Ground, Link, Seep, bottle, total_dose }
 import ./grid { Spot }
 import ./plume { is_traceable, will_show }
 
@@ -64,4 +64,13 @@ pub proof fn ground_tells_the_truth(cave: Cave, ground: Ground) {
         any cell in way.cells { cell.ground == ground }
       }
   }
+}
+
+// Water passes cell by cell, and never jumps.
+pub proof fn water_takes_single_steps(cave: Cave, way: Channel, seep: Seep) {
+  require cave.channels.has(way) and way.seeps.has(seep)
+
+  spec from = way.cells[seep.from].spot
+  spec to = way.cells[seep.to].spot
+  claim max((to.x - from.x).abs(), (to.y - from.y).abs()) == 1
 }

@@ -43,6 +43,11 @@ pub fn Plume.tick(edit self, channel: Channel, is_dammed: Bool) {
   claim @arrivals.starts_with(old @arrivals)
   claim if old @is_on_time(channel, is_dammed) { @is_on_time(channel, is_dammed) }
 
+  spec stepped = forecast.remainder(old @held, channel.seeps)
+  claim if old @held.sum() > 0 {
+    @held == if is_dammed { stepped } else { forecast.remainder(stepped, channel.seeps) }
+  }
+
   if @dose == 0 or @underground() == 0 { return }
   var arrived = step(edit @held, channel.seeps)
   if not is_dammed { arrived += step(edit @held, channel.seeps) }

@@ -39,6 +39,7 @@ pub fn Replay.tick(edit self) {
 
 pub fn Replay.pour(edit self, sinkhole: Size) {
   claim identical(@flow.cave, old @flow.cave)
+  claim every poured in old @flow.traces { poured.underground() == 0 or @flow.traces.has(poured) }
 
   @flow.forget_finished()
   if @flow.traces.size < most_traces { @flow.pour_free(@dyes[sinkhole], sinkhole) }
