@@ -13,11 +13,26 @@ come back at its springs, through hidden passages, pools and gravel. Which goes 
 
 There are five meadows, from spring to winter and a moor at night, each with a new cave every time.
 After the first there are fewer bottles than sinkholes. `/?seed=7&meadow=owl` opens a particular
-cave. Nothing is saved between visits.
+cave. Nothing is saved, so the browser asks before leaving a game that has begun.
+
+With a keyboard, Tab goes to each sinkhole and spring, and Enter uses the tool in hand. From there
+the arrow keys cross the meadow, to steer a line or aim the drill. A double click counts once, and
+while one finger is down the others are ignored.
 
     stet run     # serves it at http://127.0.0.1:8080, for a browser that has WebGPU
     stet prove
     stet test    # takes a few minutes, since it draws the page in software
+
+## Questions for the owner
+
+- **Should a game outlast a reload?** Today it's lost, and a phone may close the tab without asking.
+  The seed, moves and sketch could be saved in the browser.
+- **Should a line's ends be harder to hit?** A click within five cells of a sinkhole or a spring
+  ends the line there, or begins it again, though the ring is only three. That suits a finger. But
+  about one channel in 13 passes so near another's end, and clicking along it there makes the wrong
+  mark. Dragging and the arrow keys are safe.
+- **Should a course be harder to score on?** A line is on course within two cells of its channel,
+  so a straight one averages 77%. One cell would make test holes and rushes matter more.
 
 ## The rules that it keeps
 
@@ -25,12 +40,14 @@ cave. Nothing is saved between visits.
 - A bottle has a million units, and those underground and those that have come out of the cave's
   springs always add up to just that. No count is ever negative.
 - A spring's readings add up to its total. Dye only comes out of a spring that its sinkhole feeds.
-- Dye that has come out stays out: no reading changes, and no total falls. A replay forgets old
-  bottles, but only once they have drained.
-- A share of a bottle is rounded to the nearest percent, and two shares that make a whole bottle
-  come to 100%. Three may come to 99% or 101%, while a divided bottle is still draining.
+- Dye that has come out stays out: no reading changes, and no total falls. A pour in the replay
+  forgets old bottles, but only once they have drained.
+- The notebook's figures for a bottle always come to 100%. It lists just the springs where the dye
+  has been seen, each to the nearest percent.
 
-That a bottle divides as its water does, and drains to the last unit, is only tested.
+The notebook calls the rest underground, including dye that's too faint to have been seen. It's only
+tested that this figure never rises or goes below 0, and is within 1.5 points of the truth. That a
+bottle divides as its water does, and drains to the last unit, is also only tested.
 
 **Each connection that's scored carries enough flow to be detected.** It's proved that:
 - In a real round, a bottle is seen at each spring that its sinkhole feeds within 40 seconds of the
@@ -38,18 +55,20 @@ That a bottle divides as its water does, and drains to the last unit, is only te
   "Seen" means a reading of at least 80 units in one tick.
 - A channel carries at least 2 liters a second, even when dammed. A new dam lowers each spring that
   its stream feeds by at least that much, and leaves the others alone.
+- Water only passes between cells that touch.
 - A channel is scored as a pool or as gravel just when it has cells of that kind, and as an open
   passage just when it has nothing else.
 
 Each cave is checked as it's made. It's thrown away unless a trial bottle shows in time, its
 channels are of their kinds, and water only passes between cells that touch. It's proved that no
-cave escapes those checks, and the proofs above build on that. It's only tested that the check of
-touching cells is right, and that the search for a fair cave ends.
+cave escapes those checks, and the proofs above build on that. It's only tested that the search for
+a fair cave ends. It's proved that dammed dye moves at half speed, but only tested that a dam slows
+just its own stream's dye, and that the notebook says from when.
 
-A meadow's kit is enough to settle every connection. It's proved that its bottles and dams can try
-all the sinkholes but one. The rest is tested on generated caves, by a player who pours from west to
-east, dams the next streams and adds up the gauges. What can be left to a guess is the kind and the
-course of a channel.
+A meadow's kit is enough to settle every connection. It's proved that the player gets the whole kit,
+and that its bottles and dams can try all the sinkholes but one. The rest is tested on generated
+caves, by a player who pours from west to east, dams the next streams and adds up the gauges. What
+can be left to a guess is the kind and the course of a channel.
 
 **The channels never change during a round.** It's proved that:
 - No move, mark or passing of time changes the cave, or takes back a bottle, a dam or a hole. The
@@ -72,16 +91,17 @@ refusing a hole near water and ignoring a double click.
 - A true mark earns 150 to 200 points with the right kind, and 100 to 150 with the wrong one. A
   missed channel earns none.
 - Every false mark gets one verdict, which costs 100. A score is never negative, or above perfect.
-- Drawing or erasing one mark leaves the others alone.
+- Drawing or erasing one mark leaves the others alone, and nothing else in a round changes a mark.
 
-The points for a line's course, and the adding up of the exact score, are only tested.
+The points for a line's course, and the adding up of the exact score, are only tested. Each cell of
+a line counts once, however often the pencil went over it.
 
 **Where the proofs stop.** They're about calls that return, so they don't rule out a panic. They end
 at the numbers that the rules hand to the page, so all that it draws is only tested, as are its
-clock and that a plume's timing gives its channel's kind away. Tests on generated caves check that
-each connection colors its spring and rises on its chart. The page's tests look in the picture for
-the water, dyes, bottle, dam, holes, channels, sketch and scenery. They use a software GPU, and the
-game hasn't been run on a real one.
+clock, the running of the replay, and that a plume's timing gives its channel's kind away. Tests on
+generated caves check that each connection colors its spring and rises on its chart. The page's
+tests look in the picture for the water, dyes, bottle, dam, holes, channels, sketch and scenery.
+They use a software GPU, and the game hasn't been run on a real one.
 
 ## The code
 
