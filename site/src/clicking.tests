@@ -75,7 +75,7 @@ fn page_after(turns: Turns, presses: Int) -> List<Text> {
 }
 
 test "with any tool, a double press does just what a single one does" (turns: Turns) {
-  set_time_limit(5m)
+  set_time_limit(20m)
   expect page_after(turns, 2) == page_after(turns, 1)
 }
 

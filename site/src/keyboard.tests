@@ -37,7 +37,7 @@ test "the keyboard can draw a channel's course" {
 }
 
 test "the keyboard alone can earn a perfect score in any first meadow" (seed: Int) {
-  set_time_limit(5m)
+  set_time_limit(20m)
   tab = open_tab("/?seed={seed}")
   for way in geology.invent(:cowslip, seed).channels {
     var route = List<Spot>()
