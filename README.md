@@ -33,6 +33,8 @@ while one finger is down the others are ignored.
   mark. Dragging and the arrow keys are safe.
 - **Should a course be harder to score on?** A line is on course within two cells of its channel,
   so a straight one averages 77%. One cell would make test holes and rushes matter more.
+- **May a round ever be undone?** Nothing undoes one today, but an Undo that's added to game.stet
+  would pass every proof, even if it let the player look at the answer first.
 
 ## The rules that it keeps
 
