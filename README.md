@@ -13,7 +13,7 @@ come back at its springs, through hidden passages, pools and gravel. Which goes 
 
 There are five meadows, from spring to winter and a moor at night, each with a new cave every time.
 After the first there are fewer bottles than sinkholes. `/?seed=7&meadow=owl` opens a particular
-cave. Nothing is saved, so the browser asks before leaving a game that has begun.
+cave.
 
 With a keyboard, Tab goes to each sinkhole and spring, and Enter uses the tool in hand. From there
 the arrow keys cross the meadow, to steer a line or aim the drill. A double click counts once, and
@@ -23,18 +23,12 @@ while one finger is down the others are ignored.
     stet prove
     stet test    # takes a few minutes, since it draws the page in software
 
-## Questions for the owner
+## The rules of play
 
-- **Should a game outlast a reload?** Today it's lost, and a phone may close the tab without asking.
-  The seed, moves and sketch could be saved in the browser.
-- **Should a line's ends be harder to hit?** A click within five cells of a sinkhole or a spring
-  ends the line there, or begins it again, though the ring is only three. That suits a finger. But
-  about one channel in 13 passes so near another's end, and clicking along it there makes the wrong
-  mark. Dragging and the arrow keys are safe.
-- **Should a course be harder to score on?** A line is on course within two cells of its channel,
-  so a straight one averages 77%. One cell would make test holes and rushes matter more.
-- **May a round ever be undone?** Nothing undoes one today, but an Undo that's added to game.stet
-  would pass every proof, even if it let the player look at the answer first.
+- **A round may never be undone.** Once the ground is transparent, no button or key brings that
+  round back.
+- **A game isn't saved.** The browser asks before leaving one that has begun, and that's enough.
+- **A line is on course within two cells** of its channel. One cell would punish a finger.
 
 ## The rules that it keeps
 
