@@ -1,21 +1,11 @@
 // Tests that the keyboard can do all that the pointer can.
-import test_tabs { BrowserTab, css, open_tab }
-import ./playing { first_cave }
+import test_tabs { css, open_tab }
+import ./playing { first_cave, walk }
 import ./rules/geology
 import ./rules/grid { Spot }
 import ./rules/sketch { draw_to }
 
 with test_tabs
-
-fn walk(tab: BrowserTab, from: Spot, to: Spot) {
-  for _ in 0..(to.x - from.x).abs() {
-    tab.press(if to.x > from.x { "right" } else { "left" })
-  }
-
-  for _ in 0..(to.y - from.y).abs() {
-    tab.press(if to.y > from.y { "down" } else { "up" })
-  }
-}
 
 test "the keyboard can bore a test hole" {
   tab = open_tab("/?seed=1")

@@ -83,3 +83,14 @@ pub fn slide(tab: BrowserTab, to: Vec2, finger: Int) {
   (x, y) = pixel_of(tab, to)
   tab.finger_move(css("canvas"), x, y, finger: finger)
 }
+
+// Moves the cursor with the arrow keys.
+pub fn walk(tab: BrowserTab, from: Spot, to: Spot) {
+  for _ in 0..(to.x - from.x).abs() {
+    tab.press(if to.x > from.x { "right" } else { "left" })
+  }
+
+  for _ in 0..(to.y - from.y).abs() {
+    tab.press(if to.y > from.y { "down" } else { "up" })
+  }
+}

@@ -1,0 +1,102 @@
+// Tests of which clicks end a line or begin it again, and which only steer it.
+import shading { Vec2, vec2 }
+import test_tabs { BrowserTab, css, open_tab }
+import ./playing {
+  click_at, color_at, drag_through, first_cave, look, middle, open_meadow, touch, walk,
+}
+import ./rules/geology
+import ./rules/grid { Spot }
+
+with test_tabs
+
+// Columns and rows count from 1, as the cursor names them.
+fn cell(column: Int, row: Int) -> Spot { Spot { x: column - 1, y: row - 1 } }
+
+fn marks(tab: BrowserTab) -> List<Text> { tab.texts(css(".marked")) }
+fn is_under_way(tab: BrowserTab) -> Bool { tab.is_visible("End the line in one of the rings.") }
+
+type Input = mouse | finger | keyboard
+
+fn tap_at(tab: BrowserTab, at: Vec2) {
+  touch(tab, at, 1)
+  tab.finger_up()
+}
+
+// Where a label is drawn, in cells.
+data Label { center: Vec2, half: Vec2 }
+
+// The sinkholes' labels come first, and then the springs'.
+fn labels_of(tab: BrowserTab) -> List<Label> {
+  map = tab.bounding_box(css(".pins"))
+  scale = F32(56.0 / map.width)
+  tab.bounding_boxes(css(".pin")).map(box => {
+    half = vec2(F32(box.width), F32(box.height)) * scale / 2
+    Label { center: vec2(F32(box.x - map.x), F32(box.y - map.y)) * scale + half, half }
+  })
+}
+
+test "a click on B's channel, four cells from C, steers the line through that cell" {
+  set_time_limit(5m)
+  (tab, cave) = (open_meadow("/?seed=7&meadow=bracken"), geology.invent(:bracken, 7))
+  tab.click("Pool")
+  for spot in [cave.sinkholes[1], cell(24, 11), cave.springs[3]] { click_at(tab, middle(spot)) }
+  expect marks(tab) == ["B to Heron"]
+
+  look(tab)
+  chalk = color_at(tab, middle(cell(24, 11)))
+  expect chalk.b > chalk.r + 60
+}
+
+test "a click, a tap or Enter four cells from Otter doesn't end the line there" {
+  (tab, cave) = (open_tab("/?seed=1"), first_cave())
+  stops = [cave.sinkholes[0], cell(24, 32), cave.springs[0]]
+  input = each(Input.mouse, :finger, :keyboard)
+  tab.click("Gravel")
+  tab.focus("A 10 L/s")
+  for k, spot in stops {
+    match input {
+      :mouse => click_at(tab, middle(spot))
+      :finger => tap_at(tab, middle(spot))
+      :keyboard => {
+        if k > 0 { walk(tab, stops[k - 1], spot) }
+        tab.press("enter")
+      }
+    }
+  }
+
+  expect marks(tab) == ["A to Willow"] and not is_under_way(tab)
+}
+
+test "a click two cells from Otter ends the line there" {
+  tab = open_tab("/?seed=1")
+  tab.click("Pool")
+  for spot in [first_cave().sinkholes[0], cell(26, 32)] { click_at(tab, middle(spot)) }
+  expect marks(tab) == ["A to Otter"]
+}
+
+test "a click on a label begins a line, begins it again or ends it" {
+  tab = open_tab("/?seed=1")
+  tab.click("Pool")
+  for k in [0, 1, 5] { click_at(tab, labels_of(tab)[k].center) }
+  expect marks(tab) == ["B to Mill"]
+}
+
+test "a drag that's let go four cells from Willow ends there" {
+  tab = open_tab("/?seed=1")
+  tab.click("Pool")
+  drag_through(tab, [middle(first_cave().sinkholes[0]), middle(cell(14, 33))])
+  expect marks(tab) == ["A to Willow"]
+}
+
+test "pouring, damming and beginning a line all reach five cells" {
+  (tab, cave) = (open_tab("/?seed=1"), first_cave())
+  for tool in ["Green", "Dam ×1", "Pool"] {
+    tab.click(tool)
+    click_at(tab, middle(cave.sinkholes[1]) + vec2(0, 5.2))
+    click_at(tab, middle(cave.sinkholes[0]) + vec2(0, 4.8))
+  }
+
+  click_at(tab, middle(cave.springs[0]))
+  expect tab.texts(css(".poured, .marked")) == ["Green into A", "A to Willow"]
+  expect tab.is_visible("A 10 → 5 L/s")
+}
