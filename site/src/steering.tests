@@ -1,11 +1,15 @@
 // Tests of which clicks end a line or begin it again, and which only steer it.
+import random
 import shading { Vec2, vec2 }
 import test_tabs { BrowserTab, css, open_tab }
+import ./names
 import ./playing {
   click_at, color_at, drag_through, first_cave, look, middle, open_meadow, touch, walk,
 }
+import ./rules/channel { Link }
 import ./rules/geology
-import ./rules/grid { Spot }
+import ./rules/grid { Spot, spot_at }
+import ./rules/levels { Level }
 
 with test_tabs
 
@@ -15,15 +19,32 @@ fn cell(column: Int, row: Int) -> Spot { Spot { x: column - 1, y: row - 1 } }
 fn marks(tab: BrowserTab) -> List<Text> { tab.texts(css(".marked")) }
 fn is_under_way(tab: BrowserTab) -> Bool { tab.is_visible("End the line in one of the rings.") }
 
-type Input = mouse | finger | keyboard
+// Each of these counts as a click.
+type Input = mouse | finger | shaky_hand | keyboard
 
-fn tap_at(tab: BrowserTab, at: Vec2) {
-  touch(tab, at, 1)
-  tab.finger_up()
+// The keyboard's cursor starts at `from`.
+fn click_by(tab: BrowserTab, input: Input, from: Spot, spot: Spot) {
+  match input {
+    :mouse => click_at(tab, middle(spot))
+    :finger => {
+      touch(tab, middle(spot), 1)
+      tab.finger_up()
+    }
+    :shaky_hand => drag_through(tab, [middle(spot), middle(spot) + vec2(0.6, 0.6)])
+    :keyboard => {
+      walk(tab, from, spot)
+      tab.press("enter")
+    }
+  }
 }
 
 // Where a label is drawn, in cells.
 data Label { center: Vec2, half: Vec2 }
+
+// How far a place is beyond the label's edge. It's negative on the label.
+fn Label.gap_to(self, at: Vec2) -> F32 {
+  max((at.x - @center.x).abs() - @half.x, (at.y - @center.y).abs() - @half.y)
+}
 
 // The sinkholes' labels come first, and then the springs'.
 fn labels_of(tab: BrowserTab) -> List<Label> {
@@ -50,20 +71,10 @@ test "a click on B's channel, four cells from C, steers the line through that ce
 test "a click, a tap or Enter four cells from Otter doesn't end the line there" {
   (tab, cave) = (open_tab("/?seed=1"), first_cave())
   stops = [cave.sinkholes[0], cell(24, 32), cave.springs[0]]
-  input = each(Input.mouse, :finger, :keyboard)
+  input = each(Input.all)
   tab.click("Gravel")
   tab.focus("A 10 L/s")
-  for k, spot in stops {
-    match input {
-      :mouse => click_at(tab, middle(spot))
-      :finger => tap_at(tab, middle(spot))
-      :keyboard => {
-        if k > 0 { walk(tab, stops[k - 1], spot) }
-        tab.press("enter")
-      }
-    }
-  }
-
+  for k, spot in stops { click_by(tab, input, stops[max(k - 1, 0)], spot) }
   expect marks(tab) == ["A to Willow"] and not is_under_way(tab)
 }
 
@@ -99,4 +110,41 @@ test "pouring, damming and beginning a line all reach five cells" {
   click_at(tab, middle(cave.springs[0]))
   expect tab.texts(css(".poured, .marked")) == ["Green into A", "A to Willow"]
   expect tab.is_visible("A 10 → 5 L/s")
+}
+
+// Places are numbered as their labels are.
+fn pin(place: Int) -> Text { css(".pin:nth-of-type({place + 1})") }
+
+test "only a click in a ring or on a label changes a line's ends" (level: Level, seed: Int) {
+  set_time_limit(20m)
+  (tab, cave) = (open_tab("/?seed={seed}&meadow={level.name}"), geology.invent(level, seed))
+  var rng = random.new(seed)
+  if rng.below(2) == 0 { tab.resize(390, 800) }
+  (spots, labels, first_spring) = (cave.sinkholes + cave.springs, labels_of(tab), level.sinkholes)
+
+  for input in Input.all {
+    (start, near) = (rng.below(spots.size), spots[rng.below(spots.size)])
+    spot = spot_at(near.x + rng.between(-4, 4), near.y + rng.between(-5, 5)) else continue
+    gaps = spots.map(other => (middle(other) - middle(spot)).length() - 3)
+      + labels.map(label => label.gap_to(middle(spot)))
+
+    // A pointer that's within a pixel of an edge could land on either side of it.
+    if input != :keyboard and gaps.any(gap => gap.abs() < 0.15) { continue }
+    hit = gaps.find_where(gap => gap <= 0).map(k => k % spots.size) else start
+
+    tab.press("p")
+    tab.press_in(pin(start), "enter")
+    click_by(tab, input, spots[start], spot)
+    var ends = [start, hit]
+    if (hit < first_spring) == (start < first_spring) {
+      expect marks(tab) == [] and is_under_way(tab)
+      ends[0] = if hit < first_spring { first_spring } else { 0 }
+      tab.press_in(pin(ends[0]), "enter")
+    }
+
+    ends.sort()
+    name = names.link(Link { sinkhole: ends[0], spring: ends[1] - first_spring })
+    expect marks(tab) == [name] and not is_under_way(tab)
+    tab.press_in("Erase {name}", "enter")
+  }
 }
