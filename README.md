@@ -25,6 +25,15 @@ while one finger is down the others are ignored.
 
 ## The rules of play
 
+- **While a line is under way, a click steers it.** It only ends the line, or begins it again,
+  within three cells of a sinkhole or spring, which is the ring's size, or on its label. A tap, Enter
+  on the cursor and a press that strays less than a cell are all clicks, and count where they began.
+  A drag that begins outside the rings and labels carries the line on.
+- **Everything else reaches five cells:** letting go of a drag, beginning a line when none is under
+  way, pouring and damming.
+- **The ring or the label always wins.** A few channels run right through another's ring or under
+  its label, and can't be steered by a click there. Click on either side, or cross it by dragging or
+  with the arrow keys. Where one place's label laps over another's ring, the ring wins.
 - **A round may never be undone.** Once the ground is transparent, no button or key brings that
   round back.
 - **A game isn't saved.** The browser asks before leaving one that has begun, and that's enough.
@@ -80,6 +89,12 @@ kit has what it needs, and its sinkhole exists, its stream has no dam yet or its
 others. It's made at the place that it names, costs one item, and changes nothing else in the round.
 A refused move changes nothing. Turning a click into a move is only tested, and that includes
 refusing a hole near water and ignoring a double click.
+
+**A click in the open only steers a line.** It's proved that a click is in a ring just when it's
+within three cells of that sinkhole or spring. It's also proved that if a click hits no ring or
+label, the line gives no mark, and keeps its start and its course so far. Finding the label under a
+click, telling a click from a drag and handing it to the line are only tested, as are where the
+course then goes and that a hit ends the line.
 
 **The sketch is scored fairly.** It's proved that:
 - Every channel gets a verdict, with its own kind and the one that the player gave it. Nothing else

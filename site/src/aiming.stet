@@ -2,6 +2,7 @@
 import shading { Vec2 }
 import ./picture/layout { along_brook, center_of }
 import ./rules/grid { Spot, spot_at }
+import ./rules/round { hole_radius }
 
 // This is generous enough for a finger, and takes in the label beside a sinkhole or a spring.
 const reach: F32 = 5
@@ -21,6 +22,16 @@ pub fn nearest_stream(sinkholes: [Spot], at: Vec2) -> Size? {
   closest(mouths.map(mouth => (along_brook(mouth, min(at.y - mouth.y, 0)) - at).length()))
 }
 
+// The spot whose ring has this place in it. A ring is drawn as wide as a test hole.
+pub fn ring_at(spots: [Spot], at: Vec2) -> Spot? {
+  claim match result {
+    some(spot) => spots.has(spot) and (center_of(spot) - at).length() <= 3
+    none => every spot in spots { not ((center_of(spot) - at).length() <= 3) }
+  }
+
+  spots.first_where(spot => (center_of(spot) - at).length() <= hole_radius)
+}
+
 fn closest(distances: [F32]) -> Size? {
   distances.find_where(distance => distance <= reach and distances.all(other => distance <= other))
 }
@@ -32,5 +43,7 @@ expect nearest(pair, shading.vec2(14, 11)) == 1
 expect nearest(pair, shading.vec2(13, 16)) is none
 expect nearest_stream(pair, shading.vec2(17, 1)) == 1
 expect nearest_stream(pair, shading.vec2(17, 20)) is none
+expect ring_at(pair, shading.vec2(16.5, 13.5)) == pair[1]
+expect ring_at(pair, shading.vec2(16.5, 13.6)) is none
 expect spot_under(shading.vec2(3.9, 0.2)) == Spot { x: 3, y: 0 }
 expect spot_under(shading.vec2(-0.2, 5)) is none

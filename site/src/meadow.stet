@@ -72,7 +72,8 @@ fn is_stray(event: PointerEvent) -> Bool { @presser is some(id) and id != event.
 fn press(event: PointerEvent) {
   if is_stray(event) or event.button != 0 { return }
   @presser = event.id
-  tools.press(place_of(event))
+  at = place_of(event)
+  tools.press(at, pins.hit_at(at))
 }
 
 fn release(event: PointerEvent) {

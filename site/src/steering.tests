@@ -8,7 +8,7 @@ import ./playing {
 }
 import ./rules/channel { Link }
 import ./rules/geology
-import ./rules/grid { Spot, spot_at }
+import ./rules/grid { Spot }
 import ./rules/levels { Level }
 
 with test_tabs
@@ -55,6 +55,9 @@ fn labels_of(tab: BrowserTab) -> List<Label> {
     Label { center: vec2(F32(box.x - map.x), F32(box.y - map.y)) * scale + half, half }
   })
 }
+
+// Places are numbered as their labels are.
+fn pin(place: Int) -> Text { css(".pin:nth-of-type({place + 1})") }
 
 test "a click on B's channel, four cells from C, steers the line through that cell" {
   set_time_limit(5m)
@@ -112,19 +115,66 @@ test "pouring, damming and beginning a line all reach five cells" {
   expect tab.is_visible("A 10 → 5 L/s")
 }
 
-// Places are numbered as their labels are.
-fn pin(place: Int) -> Text { css(".pin:nth-of-type({place + 1})") }
+test "the far corner of a label ends a line, though it's over five cells from its spring" {
+  tab = open_tab("/?seed=1")
+  tab.resize(390, 800)
+  willow = labels_of(tab)[3]
+  corner = willow.center - willow.half + vec2(0.3, 0.3)
+  expect (corner - middle(first_cave().springs[0])).length() > 5
 
-test "only a click in a ring or on a label changes a line's ends" (level: Level, seed: Int) {
-  set_time_limit(20m)
+  // A phone's page scrolls, which moves the labels in the window.
+  tab.click("Pool")
+  tab.scroll_by(css(".hint"), 0.0, 30.0)
+  for at in [middle(first_cave().sinkholes[0]), corner] { click_at(tab, at) }
+  expect marks(tab) == ["A to Willow"]
+}
+
+test "Enter on a label ends the line, as a click there does" {
+  tab = open_tab("/?seed=1")
+  tab.click("Pool")
+  tab.press_in("A 10 L/s", "enter")
+  click_by(tab, :keyboard, first_cave().sinkholes[0], cell(29, 29))
+  expect marks(tab) == ["A to Otter"]
+}
+
+test "a press that strays a cell is a drag, even if it comes back" {
+  (tab, at) = (open_tab("/?seed=1"), middle(cell(24, 32)))
+  tab.click("Pool")
+  click_at(tab, middle(first_cave().sinkholes[0]))
+  drag_through(tab, [at, at + vec2(0, 0.9), at - vec2(0, 0.9), at])
+  expect marks(tab) == []
+  drag_through(tab, [at, at + vec2(0, 1.1), at])
+  expect marks(tab) == ["A to Otter"]
+}
+
+test "a drag from outside the rings carries on the line that's under way" {
+  (tab, cave) = (open_tab("/?seed=7&meadow=bracken"), geology.invent(:bracken, 7))
+  tab.click("Pool")
+  click_at(tab, middle(cave.sinkholes[1]))
+  drag_through(tab, [middle(cell(24, 11)), middle(cave.springs[3])])
+  expect marks(tab) == ["B to Heron"]
+}
+
+test "two quick lines can end at the same spring" {
+  tab = open_tab("/?seed=1")
+  tab.click("Pool")
+  for place in [0, 3, 1, 3] { tab.press_in(pin(place), "enter") }
+  expect marks(tab) == ["A to Willow", "B to Willow"]
+}
+
+test "only a click in a ring or on a label changes a line's ends" {
+  set_time_limit(10m)
+  (level, width) = (each(Level.all), each(390, 1280))
+  seed = width + Int(level)
   (tab, cave) = (open_tab("/?seed={seed}&meadow={level.name}"), geology.invent(level, seed))
   var rng = random.new(seed)
-  if rng.below(2) == 0 { tab.resize(390, 800) }
+  tab.resize(width, 800)
   (spots, labels, first_spring) = (cave.sinkholes + cave.springs, labels_of(tab), level.sinkholes)
 
-  for input in Input.all {
-    (start, near) = (rng.below(spots.size), spots[rng.below(spots.size)])
-    spot = spot_at(near.x + rng.between(-4, 4), near.y + rng.between(-5, 5)) else continue
+  for turn in 0..24 {
+    input = Input.all[turn % Input.all.size]
+    (start, near) = (rng.below(spots.size), rng.below(spots.size))
+    spot = Spot { x: spots[near].x + rng.between(-4, 4), y: spots[near].y + rng.between(-5, 5) }
     gaps = spots.map(other => (middle(other) - middle(spot)).length() - 3)
       + labels.map(label => label.gap_to(middle(spot)))
 
@@ -134,7 +184,8 @@ test "only a click in a ring or on a label changes a line's ends" (level: Level,
 
     tab.press("p")
     tab.press_in(pin(start), "enter")
-    click_by(tab, input, spots[start], spot)
+    tab.focus(pin(near))
+    click_by(tab, input, spots[near], spot)
     var ends = [start, hit]
     if (hit < first_spring) == (start < first_spring) {
       expect marks(tab) == [] and is_under_way(tab)

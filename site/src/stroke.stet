@@ -1,6 +1,7 @@
 // A pencil line that has begun at a sinkhole or a spring, and hasn't yet reached its other end.
 import shading { Vec2 }
 import ./aiming
+import ./picture/layout { center_of }
 import ./rules/cave { Cave }
 import ./rules/channel { Ground, Link }
 import ./rules/grid { Spot }
@@ -28,6 +29,23 @@ pub fn Stroke.goals(self, cave: Cave) -> List<Spot> {
 
 pub fn Stroke.extend(edit self, at: Vec2) {
   if aiming.spot_under(at) is some(spot) { draw_to(edit @route, spot) }
+}
+
+// `hit` is the sinkhole or spring whose ring or label was clicked. The line ends there, and this
+// returns its mark, or else it begins again there.
+pub fn Stroke.click(edit self, at: Vec2, hit: Spot?, kind: Ground, cave: Cave) -> Mark? {
+  // Any other click changes only the line's course.
+  claim if hit is none {
+    result is none and @start == old @start and @route.starts_with(old @route)
+  }
+
+  if hit is some(spot) {
+    if @finish(center_of(spot), kind, cave) is some(mark) { return mark }
+    self = Stroke.begin(center_of(spot), cave) else panic("only an end has a ring or a label")
+  }
+
+  @extend(at)
+  none
 }
 
 // Returns none unless the line would then join a sinkhole to a spring.

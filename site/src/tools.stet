@@ -6,7 +6,9 @@ import ./game
 import ./picture/land
 import ./picture/layout { center_of }
 import ./rules/channel { Ground }
+import ./rules/grid { Spot }
 import ./rules/round { hole_radius }
+import ./rules/sketch { Mark }
 import ./rules/tracing { Dye }
 import ./stroke { Stroke }
 
@@ -18,13 +20,17 @@ const double_click_reach: F32 = 4
 
 data Press { at: Vec2, time: MonotonicTime }
 
+// A press is a click until it has strayed a whole cell, and from then on it's a drag.
+type Gesture = click(at: Vec2) | drag
+
 pub var held = Tool.bottle(:green)
 pub var unfinished: Stroke? = none
 var pointer: Vec2? = none
-var is_pressed = false
+var gesture: Gesture? = none
 
 // The latest press that used something up or ended a line. The same press again would do something
-// else, such as pour the next bottle, so it's ignored unless the player has chosen a tool since.
+// else, such as pour the next bottle, so it's ignored unless the player has chosen a tool since,
+// or a line is under way.
 var last_use: Press? = none
 
 pub fn pick_up(tool: Tool) {
@@ -65,7 +71,8 @@ pub fn targets() -> List<Vec2> {
   }
 }
 
-pub fn press(at: Vec2) {
+// `hit` is the sinkhole or spring whose ring or label is at that place.
+pub fn click(at: Vec2, hit: Spot?) {
   if game.is_revealed {
     if aiming.nearest(game.round.cave.sinkholes, at) is some(sinkhole) {
       game.pour_in_replay(sinkhole)
@@ -75,7 +82,7 @@ pub fn press(at: Vec2) {
   }
 
   if is_double_click(at) { return }
-  if use_tool(at) {
+  if use_tool(at, hit) {
     if not is_available(@held) { pick_up_next() }
     @last_use = Press { at, time: Clock.monotonic() }
   }
@@ -83,26 +90,32 @@ pub fn press(at: Vec2) {
 
 fn is_double_click(at: Vec2) -> Bool {
   first = @last_use else return false
-  Clock.monotonic() - first.time < double_click_time
+  @unfinished is none
+    and Clock.monotonic() - first.time < double_click_time
     and (at - first.at).length() <= double_click_reach
 }
 
 // Returns whether that used something up or ended a line.
-fn use_tool(at: Vec2) -> Bool {
-  if finish_line(at) { return true }
+fn use_tool(at: Vec2, hit: Spot?) -> Bool {
   kit = copy game.round.kit
   match @held {
     :bottle(dye) => pour(dye, at)
     :dam => build_dam(at)
     :drill => bore(at)
-    :pencil(_) => put_pencil_down(at)
+    :pencil(kind) => return put_pencil_down(kind, at, hit)
   }
 
   game.round.kit != kit
 }
 
+pub fn press(at: Vec2, hit: Spot?) {
+  @gesture = :click(at)
+  click(at, hit)
+}
+
 pub fn move_to(at: Vec2) {
-  if @is_pressed { drag_to(at) } else { @pointer = at }
+  if @gesture is :click(start) and (at - start).length() >= 1 { @gesture = :drag }
+  if @gesture is none { @pointer = at } else { drag_to(at) }
 }
 
 pub fn drag_to(at: Vec2) {
@@ -112,16 +125,13 @@ pub fn drag_to(at: Vec2) {
 
 // A line that's let go part way stays, so that it can be finished by clicks.
 pub fn release(at: Vec2) {
-  @is_pressed = false
-  _ = finish_line(at)
+  move_to(at)
+  if @gesture.take() is :drag and @held is :pencil(kind) {
+    if @unfinished?.finish(at, kind, game.round.cave) is some(mark) { end_line(mark) }
+  }
 }
 
-pub fn leave() { (@pointer, @is_pressed) = (none, false) }
-
-pub fn click(at: Vec2) {
-  press(at)
-  release(at)
-}
+pub fn leave() { (@pointer, @gesture) = (none, none) }
 
 fn pick_up_next() {
   pick_up(
@@ -152,21 +162,25 @@ fn bore(at: Vec2) {
   game.play(:bore(spot))
 }
 
-fn put_pencil_down(at: Vec2) {
-  if Stroke.begin(at, game.round.cave) is some(line) { @unfinished = line }
-  if @unfinished is none {
-    return toasts.show("Begin the line at a sinkhole or a spring.")
+// Returns whether that ended a line.
+fn put_pencil_down(kind: Ground, at: Vec2, hit: Spot?) -> Bool {
+  if edit @unfinished is some(line) {
+    end_line(line.click(at, hit, kind, game.round.cave) else return false)
+    return true
   }
 
-  @is_pressed = true
+  begin_line(at)
+  false
+}
+
+fn begin_line(at: Vec2) {
+  @unfinished = Stroke.begin(at, game.round.cave)
+    else return toasts.show("Begin the line at a sinkhole or a spring.")
+
   drag_to(at)
 }
 
-// Returns whether that made a mark.
-fn finish_line(at: Vec2) -> Bool {
-  :pencil(kind) = @held else return false
-  mark = @unfinished?.finish(at, kind, game.round.cave) else return false
+fn end_line(mark: Mark) {
   game.add_mark(mark)
   drop_line()
-  true
 }

@@ -2,6 +2,9 @@
 // are buttons so that the keyboard can reach each place too. From any of them, the arrow keys move
 // a cursor over the rest of the meadow.
 import icons { Icon }
+import page
+import shading { Vec2 }
+import ../aiming
 import ../game
 import ../names
 import ../picture/layout { center_of, meadow_size }
@@ -28,6 +31,26 @@ fn move_cursor(from: Spot, event: KeyEvent) {
   tools.drag_to(center_of(to))
   Window.focus("cursor")
 }
+
+// The sinkhole or spring whose ring, or else whose label, is at this place.
+pub fn hit_at(at: Vec2) -> Spot? {
+  spots = game.round.cave.sinkholes + game.round.cave.springs
+  aiming.ring_at(spots, at) else label_at(spots, at)
+}
+
+// A label's size goes by its text and by the screen, so it has to be measured.
+fn label_at(spots: [Spot], at: Vec2) -> Spot? {
+  (map, share) = (try page.rect(".pins"), at / meadow_size)
+  (x, y) = (map.x + map.width * F64(share.x), map.y + map.height * F64(share.y))
+  for spot in spots {
+    box = try page.rect("#{label_id(spot)}")
+    if box.x <= x < box.x + box.width and box.y <= y < box.y + box.height { return spot }
+  }
+
+  none
+}
+
+fn label_id(spot: Spot) -> HtmlName { "label-{spot.x}-{spot.y}" }
 
 pub view Pins() {
   <div class="pins" class.aside={game.is_revealed}>
@@ -60,7 +83,7 @@ fn gauge(natural: Int, now: Int) -> Text {
 }
 
 view Pin(spot: Spot, name: Str, flow: Str, is_spring: Bool) {
-  <Place spot={spot} class="plain pin" class.spring={is_spring}>
+  <Place spot={spot} id={label_id(spot)} class="plain pin" class.spring={is_spring}>
     <b>{name}</b>
     " {flow} L/s"
   </Place>
@@ -74,7 +97,7 @@ view Place(spot: Spot, children: view(), ...button) {
     ...
     style.left="{@percents.x}%"
     style.top="{@percents.y}%"
-    on.click={tools.click(center_of(spot))}
+    on.click={tools.click(center_of(spot), hit_at(center_of(spot)))}
     on.keydown={move_cursor(spot, event)}
   >
     children()
