@@ -1,6 +1,11 @@
 // Tests that the gauges give the flow of the water that's on show.
-import test_tabs { css, open_tab, wait }
-import ./playing { open_meadow }
+import shading { vec2 }
+import test_tabs { BrowserTab, css, open_tab, wait }
+import ./picture/layout
+import ./playing { color_at, first_cave, is_clear_water, is_grass, look, middle, open_meadow, pin }
+import ./rules/expedition { Expedition }
+import ./rules/levels { Level }
+import ./rules/round { Round }
 
 with test_tabs
 
@@ -20,4 +25,63 @@ test "the replay's gauges show no dam, and the notebook keeps its note of one" {
   expect tab.texts(css(".pin"))
     == ["A 10 L/s", "B 10 L/s", "C 12 L/s", "Willow 10 L/s", "Otter 12 L/s", "Mill 10 L/s"]
   expect tab.is_visible("Below a dam, dye moves at half speed.")
+}
+
+// What each gauge should read, going by the channels and the dams of this water.
+fn figures_for(water: Round) -> List<Text> {
+  all = water.cave.channels
+  places = List.filled_by(water.cave.sinkholes.size, k => all.filter(way => way.link.sinkhole == k))
+    + List.filled_by(water.cave.springs.size, k => all.filter(way => way.link.spring == k))
+
+  places.map(ways => {
+    natural = ways.sum(way => way.flow)
+    lost = ways.filter(way => water.dams.has(way.link.sinkhole)).sum(way => way.flow / 2)
+    if lost == 0 { "{natural} L/s" } else { "{natural} → {natural - lost} L/s" }
+  })
+}
+
+fn figures_on(tab: BrowserTab) -> List<Text> {
+  tab.texts(css(".pin")).map(label => Text(label.cut(' ').1 else ""))
+}
+
+test "whichever streams are dammed, the gauges follow the round, its replay and the next round" {
+  set_time_limit(5m)
+  level = each(Level.all)
+  first = each(0..level.sinkholes)
+  tab = open_meadow("/?seed={first}&meadow={level.name}")
+  var twin = Expedition(level, first)
+  for k in 0..level.dams {
+    sinkhole = (first + k) % level.sinkholes
+    tab.press("d")
+    tab.press_in(pin(sinkhole), "enter")
+    twin.play(:dam(sinkhole))
+    expect figures_on(tab) == figures_for(twin.round)
+  }
+
+  for button in ["Turn the ground transparent", "End it"] { tab.press_in(button, "enter") }
+  twin.reveal_ground()
+  expect figures_on(tab) == twin.replay.map(replay => figures_for(replay.flow))
+
+  wait(2500ms)
+  tab.click("On to {level.next().title}")
+  twin.next_meadow()
+  expect figures_on(tab) == figures_for(twin.round)
+}
+
+test "a dam's flood doesn't come back in the replay when the GPU does" {
+  set_time_limit(5m)
+  tab = open_meadow()
+  flood = layout.dam_site(middle(first_cave().sinkholes[2])) + vec2(1.6, -1.3)
+  tab.press("d")
+  tab.press_in("C 12 L/s", "enter")
+  wait(4s)
+  look(tab)
+  expect is_clear_water(color_at(tab, flood))
+
+  tab.click("Turn the ground transparent")
+  tab.click("End it")
+  tab.lose_gpu(missing_for: 1s)
+  wait(2s)
+  look(tab)
+  expect not is_clear_water(color_at(tab, flood)) and is_grass(color_at(tab, vec2(20, 30)))
 }

@@ -94,3 +94,6 @@ pub fn walk(tab: BrowserTab, from: Spot, to: Spot) {
     tab.press(if to.y > from.y { "down" } else { "up" })
   }
 }
+
+// A place's label. The sinkholes count from 0, and the springs come after them.
+pub fn pin(place: Int) -> Text { css(".pin:nth-of-type({place + 1})") }

@@ -4,7 +4,7 @@ import shading { Vec2, vec2 }
 import test_tabs { BrowserTab, css, open_tab }
 import ./names
 import ./playing {
-  click_at, color_at, drag_through, first_cave, look, middle, open_meadow, touch, walk,
+  click_at, color_at, drag_through, first_cave, look, middle, open_meadow, pin, touch, walk,
 }
 import ./rules/channel { Link }
 import ./rules/geology
@@ -46,7 +46,7 @@ fn Label.gap_to(self, at: Vec2) -> F32 {
   max((at.x - @center.x).abs() - @half.x, (at.y - @center.y).abs() - @half.y)
 }
 
-// The sinkholes' labels come first, and then the springs'.
+// They're in the order that `pin` numbers them.
 fn labels_of(tab: BrowserTab) -> List<Label> {
   map = tab.bounding_box(css(".pins"))
   scale = F32(56.0 / map.width)
@@ -55,9 +55,6 @@ fn labels_of(tab: BrowserTab) -> List<Label> {
     Label { center: vec2(F32(box.x - map.x), F32(box.y - map.y)) * scale + half, half }
   })
 }
-
-// Places are numbered as their labels are.
-fn pin(place: Int) -> Text { css(".pin:nth-of-type({place + 1})") }
 
 test "a click on B's channel, four cells from C, steers the line through that cell" {
   set_time_limit(5m)
