@@ -34,6 +34,9 @@ while one finger is down the others are ignored.
 - **The ring or the label always wins.** A few channels run right through another's ring or under
   its label, and can't be steered by a click there. Click on either side, or cross it by dragging or
   with the arrow keys. Where one place's label laps over another's ring, the ring wins.
+- **The gauges give the flow of the water that's on show.** The replay has no dams, so once the
+  ground is transparent they give the full flow. The notebook keeps its record of the round, with
+  its notes on dams.
 - **A round may never be undone.** Once the ground is transparent, no button or key brings that
   round back.
 - **A game isn't saved.** The browser asks before leaving one that has begun, and that's enough.
@@ -77,7 +80,7 @@ can be left to a guess is the kind and the course of a channel.
 
 **The channels never change during a round.** It's proved that:
 - No move, mark or passing of time changes the cave, or takes back a bottle, a dam or a hole. The
-  replay has the same cave.
+  replay has the same cave, and no dams.
 - The next meadow can't begin until the ground is transparent. From then on the moves, the sketch
   and the score are final, and the verdicts are those of that sketch and that cave.
 

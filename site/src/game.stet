@@ -24,6 +24,9 @@ pub live verdicts = @expedition.verdicts
 pub live score = scoring.score(@verdicts)
 pub live total_points = @expedition.earlier_points + @score
 
+// The water that's on show. The picture and the gauges go by this, and the notebook by `round`.
+pub live shown = if @replay is some(replay) { replay.flow } else { @round }
+
 pub var is_hurrying = false
 
 // The part of a tick that's left over from the last frame.

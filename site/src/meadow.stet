@@ -34,7 +34,7 @@ task animate {
   run while @has_gpu == true and @screen is some(canvas)
   restart on game.level
 
-  var picture = Scene(game.round, game.level)
+  var picture = Scene(game.shown, game.level)
   var last_frame = await Window.next_frame()
   loop {
     now = await Window.next_frame()
@@ -43,10 +43,9 @@ task animate {
     seconds = min(now - last_frame, 250.0) / 1000.0
     last_frame = now
     game.pass_time(seconds)
-    shown = if game.replay is some(replay) { replay.flow } else { game.round }
-    picture.advance(F32(seconds), shown, game.is_revealed)
+    picture.advance(F32(seconds), game.shown, game.is_revealed)
     graphics.resize_to_display(canvas, most_pixels: 2_500_000)
-    picture.draw(canvas, shown, chalk_marks(F32(picture.time)))
+    picture.draw(canvas, game.shown, chalk_marks(F32(picture.time)))
   }
 }
 

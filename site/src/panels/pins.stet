@@ -54,8 +54,8 @@ fn label_id(spot: Spot) -> HtmlName { "label-{spot.x}-{spot.y}" }
 
 pub view Pins() {
   <div class="pins" class.aside={game.is_revealed}>
-    cave = game.round.cave
-    dams = game.round.dams
+    cave = game.shown.cave
+    dams = game.shown.dams
     for k, spot in cave.sinkholes key k {
       flow = gauge(cave.stream_flow(k, []), cave.stream_flow(k, dams))
       <Pin spot={spot} name={names.sinkhole(k)} flow={flow} is_spring={false}/>

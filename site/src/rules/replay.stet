@@ -11,6 +11,8 @@ const ticks_per_lap = 18 * ticks_per_second
 const most_traces = 60
 
 pub type Replay { pub readonly flow: Round, dyes: List<Dye>, ticks: Int = 0 }
+  // Its streams run free, whichever ones the player dammed.
+  claim @flow.dams.is_empty()
 
 // A sinkhole that the player has tried keeps the dye that they first used there.
 pub fn Replay.new(played: Round) -> Replay {
