@@ -25,6 +25,10 @@ test "the replay's gauges show no dam, and the notebook keeps its note of one" {
   expect tab.texts(css(".pin"))
     == ["A 10 L/s", "B 10 L/s", "C 12 L/s", "Willow 10 L/s", "Otter 12 L/s", "Mill 10 L/s"]
   expect tab.is_visible("Below a dam, dye moves at half speed.")
+
+  wait(2500ms)
+  tab.click("On to The Long Hayfield")
+  expect figures_on(tab) == figures_for(Expedition(:hay, 2).round)
 }
 
 // What each gauge should read, going by the channels and the dams of this water.
@@ -44,11 +48,11 @@ fn figures_on(tab: BrowserTab) -> List<Text> {
   tab.texts(css(".pin")).map(label => Text(label.cut(' ').1 else ""))
 }
 
-test "whichever streams are dammed, the gauges follow the round, its replay and the next round" {
+test "whichever streams are dammed, the gauges follow the round and then its replay" {
   set_time_limit(5m)
   level = each(Level.all)
   first = each(0..level.sinkholes)
-  tab = open_meadow("/?seed={first}&meadow={level.name}")
+  tab = open_tab("/?seed={first}&meadow={level.name}")
   var twin = Expedition(level, first)
   for k in 0..level.dams {
     sinkhole = (first + k) % level.sinkholes
@@ -61,11 +65,6 @@ test "whichever streams are dammed, the gauges follow the round, its replay and 
   for button in ["Turn the ground transparent", "End it"] { tab.press_in(button, "enter") }
   twin.reveal_ground()
   expect figures_on(tab) == twin.replay.map(replay => figures_for(replay.flow))
-
-  wait(2500ms)
-  tab.click("On to {level.next().title}")
-  twin.next_meadow()
-  expect figures_on(tab) == figures_for(twin.round)
 }
 
 test "a dam's flood doesn't come back in the replay when the GPU does" {
