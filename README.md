@@ -85,7 +85,10 @@ can be left to a guess is the kind and the course of a channel.
   and the score are final, and the verdicts are those of that sketch and that cave.
 
 The page keeps all of that in one `Expedition`, and the compiler checks that no handler or task can
-make another. No claim would stop game.stet from saving a copy of it, and putting that back later.
+make another. No claim would stop game.stet from saving a copy of it, and putting that back later, so
+it's only tested that there's no Undo. finality.tests ends a round, and tries every button that it
+finds on the page or in a dialog, every shortcut that the help lists, and the usual keys besides. It
+does so again in the next meadow.
 
 **A move does what the player asked.** It's proved that during a round a move is made just when the
 kit has what it needs, and its sinkhole exists, its stream has no dam yet or its hole is clear of the

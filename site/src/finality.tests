@@ -1,0 +1,111 @@
+// Tests that a round is final. No claim stops the page from keeping a copy of its Expedition and
+// putting that back, so these find every button and shortcut on the page, and try it.
+import test_tabs { BrowserTab, css, wait }
+import ./playing { open_meadow, pin }
+
+with test_tabs
+
+// A shortcut's keys are pressed one after another.
+type Control = button(name: Text) | shortcut(keys: List<Text>)
+
+// The button for the next meadow only works once the replay has begun.
+type Stage = just_revealed | replaying | next_meadow
+
+// A round that was `played` has a bottle, a dam, a hole and a true mark for an Undo to take back.
+data Ending { was_played: Bool, stage: Stage }
+
+fn Ending.reach(self, tab: BrowserTab) {
+  tab.visit("/?seed=1")
+  if @was_played {
+    tab.focus(pin(0))
+    for key in "enter d enter b down down down down down enter g".split(' ') { tab.press(key) }
+    for place in [0, 3] { tab.press_in(pin(place), "enter") }
+  }
+
+  for name in ["Turn the ground transparent", "End it"] { tab.press_in(name, "enter") }
+  if @stage != :just_revealed { wait(2500ms) }
+  if @stage == :next_meadow { tab.press_in("On to The Long Hayfield", "enter") }
+}
+
+fn Ending.still_stands(self, tab: BrowserTab) -> Bool {
+  points = if @was_played { 200 } else { 0 }
+  shown = tab.texts(css("hgroup p, .score"))
+  shown[0] == "The Long Hayfield · {points} points"
+    or (@stage != :next_meadow and shown == ["Cowslip Meadow · {points} points", "{points} of 600"])
+}
+
+// The screen lists a button as [Hurry], [Hurry, on], [Hurry, disabled] or [Dismiss: ×].
+fn buttons_on(tab: BrowserTab) -> List<Control> {
+  tab.screen().split('[').list()[1..].filter_map(part => {
+    entry = part.cut(']').0
+    if entry.ends_with(", disabled") { return none }
+    Control.button((entry.strip_suffix(", on") else entry).cut_text(": ").0)
+  })
+}
+
+table key_for(cap: Str) -> Str? {
+  "esc" => "escape"
+  "←"   => "left"
+  "→"   => "right"
+  "↑"   => "up"
+  "↓"   => "down"
+  else  => none
+}
+
+// The help lists a shortcut as "H", "Ctrl Z" or "G then I".
+fn shortcuts_on(tab: BrowserTab) -> List<Control> {
+  for name in ["How to play", "Keys"] { tab.click(name) }
+  listed = tab.texts(css("dialog dd"))
+  tab.click("Back to the meadow")
+  listed.map(
+    caps => Control.shortcut(caps.lower_ascii().split_text(" then ").list().map(chord_for))
+  )
+}
+
+fn chord_for(caps: Str) -> Text {
+  caps.split(' ').list().map(cap => key_for(cap) else cap).join("+")
+}
+
+fn Control.use(self, tab: BrowserTab) {
+  match self {
+    :button(name) => tab.press_in(name, "enter")
+    :shortcut(keys) => for key in keys { tab.press(key) }
+  }
+}
+
+// Starts afresh and uses these controls. It goes on to each new button that they bring up, such as
+// a dialog's or a toast's.
+fn explore(tab: BrowserTab, ending: Ending, path: [Control], known: [Control]) {
+  ending.reach(tab)
+  for control in path { control.use(tab) }
+  expect ending.still_stands(tab)
+
+  // The next meadow's buttons are tried in a stage of their own.
+  if ending.stage != :next_meadow and not tab.is_visible(css(".score")) { return }
+  fresh = buttons_on(tab).filter(button => not known.has(button))
+  for button in fresh { explore(tab, ending, path + [button], known + fresh) }
+}
+
+test "no button or shortcut brings a round back once the ground is transparent" {
+  set_time_limit(20m)
+  (tab, was_played) = (open_meadow(), each(false, true))
+  ending = Ending { was_played, stage: if was_played { each(Stage.all) } else { :replaying } }
+  ending.reach(tab)
+  offered = buttons_on(tab) + shortcuts_on(tab)
+  expect offered.has(:button("Hurry")) and offered.has(:shortcut(["h"]))
+  for control in offered { explore(tab, ending, [control], offered) }
+}
+
+const other_keys: List<Text> = ["backspace", "delete", "escape", "left", "up", "home", "pageup"]
+
+test "nor does a key that the help doesn't list" {
+  set_time_limit(10m)
+  (tab, ending) = (open_meadow(), Ending { was_played: true, stage: each(Stage.all) })
+  ending.reach(tab)
+  for key in List.filled_by(26, k => "{Char(u8('a' + k))}") + other_keys {
+    for held in ["", "shift+", "ctrl+", "meta+", "alt+", "ctrl+shift+"] {
+      tab.press(held + key)
+      expect ending.still_stands(tab)
+    }
+  }
+}
