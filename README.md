@@ -4,7 +4,8 @@ A deduction game, written in Stet and drawn by WebGPU. Streams vanish into a mea
 come back at its springs, through hidden passages, pools and gravel. Which goes where?
 
 - **Pour** a bottle into a sinkhole, and watch the springs. A quick, sharp plume means an open
-  passage, a long, faint one a pool, and a late, round one gravel.
+  passage, a long, faint one a pool, and a late, round one gravel. A chart spans 60 seconds and the
+  guide's shapes 30, and both are labeled.
 - **Dam** a stream to halve it, and see which springs' gauges fall. A dam stays for the round.
 - **Bore** a test hole to see the water and dye under it. Rushes hint at where to try.
 - **Sketch** each channel, by dragging or clicking from a sinkhole to a spring.

@@ -26,7 +26,11 @@ pub fn outline(readings: [Int]) -> Text {
   path + "V{height}"
 }
 
-// The usual plume from each kind of channel, on the first half of a chart.
+// The guide's shapes are drawn on the first half of a chart.
+pub const guide_seconds = 30
+pub const guide_width = width * guide_seconds / seconds
+
+// The usual plume from each kind of channel.
 pub table typical(kind: Ground) -> Str {
   :passage => "M0 40H7C11 40 12 3 15 3S19 40 27 40H120"
   :pool    => "M0 40H9C16 40 16 28 30 29S80 33 120 35V40"

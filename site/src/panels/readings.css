@@ -33,3 +33,9 @@ figure svg {
   border-bottom: 1px solid #ffffff30;
   background: linear-gradient(90deg, #ffffff20 1px, transparent 0) 0 100% / calc(100% / 6) 50% repeat-x;
 }
+
+/* A label is centered on its time, but those at the ends keep within the drawing's width. */
+.axis { position: relative; height: 1.1rem; font-size: 0.75rem; white-space: nowrap; }
+.axis span { position: absolute; translate: -50%; }
+.axis span:first-child { translate: 0; }
+.axis span:last-child { translate: -100%; }

@@ -17,9 +17,10 @@ pub view FieldGuide() {
   <ul class="guide" aria-label="How to read a plume">
     for kind in Ground.all {
       <li>
-        <svg viewBox="0 0 {curves.width / 2} {curves.height}" aria-hidden="true">
+        <svg viewBox="0 0 {curves.guide_width} {curves.height}" aria-hidden="true">
           <path d={curves.typical(kind)}/>
         </svg>
+        <TimeAxis span={curves.guide_seconds} step={curves.guide_seconds}/>
         <b>{kind.label}</b>
         <small class="muted">{signature(kind)}</small>
       </li>
@@ -68,5 +69,15 @@ view Plume(poured: Trace, seen: Sighting) {
     >
       <path d={curves.outline(poured.readings(seen.spring))}/>
     </svg>
+    <TimeAxis span={curves.seconds} step={10}/>
   </figure>
+}
+
+// Labels the seconds under a drawing that spans so many.
+view TimeAxis(span: Int, step: Int) {
+  <div class="axis muted">
+    for k in 0..=span / step {
+      <span style.left="{F64(100 * k * step) / F64(span)}%">"{k * step} s"</span>
+    }
+  </div>
 }
