@@ -29,7 +29,8 @@ while one finger is down the others are ignored.
 - **While a line is under way, a click steers it.** It only ends the line, or begins it again,
   within three cells of a sinkhole or spring, which is the ring's size, or on its label. A tap, Enter
   on the cursor and a press that strays less than a cell are all clicks, and count where they began.
-  A drag that begins outside the rings and labels carries the line on.
+  A click back in the line's own ring, or on its label, begins it again there. A drag that begins
+  outside the rings and labels carries the line on.
 - **Everything else reaches five cells:** letting go of a drag, beginning a line when none is under
   way, pouring and damming.
 - **The ring or the label always wins.** A few channels run right through another's ring or under
@@ -116,10 +117,10 @@ a line counts once, however often the pencil went over it.
 
 **Where the proofs stop.** They're about calls that return, so they don't rule out a panic. They end
 at the numbers that the rules hand to the page, so all that it draws is only tested, as are its
-clock, the running of the replay, and that a plume's timing gives its channel's kind away. Tests on
-generated caves check that each connection colors its spring and rises on its chart. The page's
-tests look in the picture for the water, dyes, bottle, dam, holes, channels, sketch and scenery.
-They use a software GPU, and the game hasn't been run on a real one.
+clock, its gauges, the running of the replay, and that a plume's timing gives its channel's kind
+away. Tests on generated caves check that each connection colors its spring and rises on its chart.
+The page's tests look in the picture for the water, dyes, bottle, dam, holes, channels, sketch and
+scenery. They use a software GPU, and the game hasn't been run on a real one.
 
 ## The code
 
