@@ -7,18 +7,20 @@ come back at its springs, through hidden passages, pools and gravel. Which goes 
   passage, a long, faint one a pool, and a late, round one gravel. A chart spans 60 seconds and the
   guide's shapes 30, and both are labeled.
 - **Dam** a stream to halve it, and see which springs' gauges fall. A dam stays for the round.
-- **Bore** a test hole to see the water and dye under it. Rushes hint at where to try.
+- **Bore** a test hole to see the water and dye under it, which the notebook logs. Rushes hint at
+  where to try.
 - **Sketch** each channel, by dragging or clicking from a sinkhole to a spring.
-- **Turn the ground transparent.** The sketch is scored on its connections, their kinds and their
-  courses, and the whole flow is replayed with a color for every sinkhole.
+- **Pin** each junction, from Bracken Side on. Click a spring, and then where its channels meet.
+- **Turn the ground transparent.** The sketch is scored on its connections, their kinds, their
+  courses and its pins, and the whole flow is replayed with a color for every sinkhole.
 
 There are five meadows, from spring to winter and a moor at night, each with a new cave every time.
 After the first there are fewer bottles than sinkholes. `/?seed=7&meadow=owl` opens a particular
 cave.
 
 With a keyboard, Tab goes to each sinkhole and spring, and Enter uses the tool in hand. From there
-the arrow keys cross the meadow, to steer a line or aim the drill. A double click counts once, and
-while one finger is down the others are ignored.
+the arrow keys cross the meadow, to steer a line, aim the drill or place a pin. A double click counts
+once, and while one finger is down the others are ignored.
 
     stet run     # serves it at http://127.0.0.1:8080, for a browser that has WebGPU
     stet prove
@@ -43,6 +45,46 @@ while one finger is down the others are ignored.
   round back.
 - **A game isn't saved.** The browser asks before leaving one that has begun, and that's enough.
 - **A line is on course within two cells** of its channel. One cell would punish a finger.
+
+### Junctions
+
+- **From Bracken Side on, two channels that feed one spring may join,** and run on through the same
+  cells. Every such cave has a pair that joins and a pair that doesn't. Other channels cross without
+  mixing. The first two meadows have no junctions.
+- **The junction is their first shared cell.** It's at least eight cells from their spring, and a
+  hole can be bored right over it.
+- **The shared stretch carries both flows, and moves both dyes alike.** It may hold a pool, which
+  makes both channels pools. No channel meets both a pool and gravel. Each is still sketched and
+  scored from its sinkhole to its spring.
+- **A dam takes away only its own stream's water, but joined channels move as one.** A dam on either
+  stream halves the speed of dye in both, from end to end, and two dams slow it no further.
+- **The notebook says which spring's plume was slowed, and from when,** once the dye has been seen
+  there. Until then, a bottle in a dammed stream has a note that names no spring.
+- **The replay shows each junction and each pin.** It pours into joined streams at the same moment,
+  so that their colors meet.
+
+### The log
+
+- **Holes are numbered on the ground, and each has an entry in the notebook,** in every meadow. It
+  has a line for each stretch with a cell within three cells of the hole's center, or else says
+  "solid rock". A stretch is a whole channel or, where two join, either arm or the shared part.
+- **A line gives its ground there, its flow and its dyes.** The ground is pool or gravel if any of
+  those cells is. The flow has a dam's arrow, as on the gauges. A dye is listed if those cells have
+  together held 80 units of it at once, when the hole was bored or at any tick since.
+- **Lines go by undammed flow, largest first, and then open passage, pool, gravel.** They never name
+  a sinkhole or spring. Lines that still tie go by what else they say, so their order tells nothing.
+- **The log is kept as it stood when the ground turned transparent.**
+
+### Pins
+
+- **The Junction tool is on the key J, from Bracken Side on.** Click any spring, and then the place.
+  With no spring chosen, a click reaches five cells. A click on a spring's ring or label always
+  chooses that spring. Escape or another tool drops the choice.
+- **A spring has one pin at most,** and a new one replaces it. Pins are erased in the notebook.
+- **A pin for a spring whose channels join earns 100, and 50 more within three cells of the
+  junction,** whatever else is sketched. Any other pin costs 100, and a total never goes below 0.
+  The results list every junction, found or missed, and every false pin.
+- **A perfect score grows by 150 a junction,** so it isn't shown during the round.
 
 ## The rules that it keeps
 
