@@ -38,3 +38,24 @@ test "a seed decides the cave" {
   expect invent(:hay, 7) == invent(:hay, 7)
   expect invent(:hay, 7) != invent(:hay, 8)
 }
+
+// A checksum of every place, flow, cell and seep in the first 20 caves of a meadow.
+fn fingerprint(level: Level) -> Int {
+  var numbers = List<Int>()
+  for seed in 1..=20 {
+    for way in invent(level, seed).channels {
+      numbers += [way.link.sinkhole, way.link.spring, Int(way.kind), way.flow, way.dose]
+      for cell in way.cells { numbers += [cell.spot.x, cell.spot.y, Int(cell.ground)] }
+      for seep in way.seeps { numbers += [seep.from, seep.to, seep.share] }
+    }
+  }
+
+  var sum = 0
+  for number in numbers { sum = (sum * 8191 + number) % 1_000_000_007 }
+  sum
+}
+
+test "the first two meadows have the caves that they had before there were junctions" {
+  set_time_limit(2m)
+  expect (fingerprint(:cowslip), fingerprint(:hay)) == (406478664, 120357574)
+}
