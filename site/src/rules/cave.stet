@@ -2,12 +2,14 @@
 // that would be unfair to the player.
 import ./channel { Channel, Ground, Link, Seep, bottle, total_dose }
 import ./grid { Spot }
+import ./junction { Junction }
 import ./plume { is_traceable, will_show }
 
 pub type Cave {
   pub readonly sinkholes: List<Spot>,
   pub readonly springs: List<Spot>,
   pub readonly channels: List<Channel>,
+  pub readonly junctions: List<Junction>,
 }
   claim every way in @channels { runs_between(way, @sinkholes, @springs) }
   claim every way in @channels { way.is_unbroken() and will_show(way) }
@@ -16,8 +18,26 @@ pub type Cave {
   claim every way in @channels { @channels.count(other => other.link == way.link) == 1 }
   // The channels that leave a sinkhole take all of a bottle between them.
   claim every sinkhole in 0..@sinkholes.size { total_dose(@channels, sinkhole) == bottle }
+  claim every meeting in @junctions {
+    meeting.is_true_of(@channels) and meeting.is_in_the_open(@sinkholes, @springs)
+  }
+  // A spring has one junction at most, so a pin has just one right answer.
+  claim every meeting in @junctions {
+    @junctions.count(other => other.spring == meeting.spring) == 1
+  }
 
-pub fn Cave.of(sinkholes: [Spot], springs: [Spot], take channels: List<Channel>) -> Cave? {
+pub fn Cave.of(
+  sinkholes: [Spot],
+  springs: [Spot],
+  take channels: List<Channel>,
+  junctions: [Junction] = [],
+) -> Cave? {
+  if not junctions.all(it => it.is_true_of(channels)) { return none }
+  if not junctions.all(it => it.is_in_the_open(sinkholes, springs)) { return none }
+  if not junctions.all(it => junctions.count(other => other.spring == it.spring) == 1) {
+    return none
+  }
+
   if not channels.all(way => runs_between(way, sinkholes, springs)) { return none }
   if not channels.all(way => way.is_unbroken() and is_traceable(way)) { return none }
   if not channels.all(way => way.is_true_to_kind()) { return none }
@@ -26,7 +46,7 @@ pub fn Cave.of(sinkholes: [Spot], springs: [Spot], take channels: List<Channel>)
     if total_dose(channels, sinkhole) != bottle { return none }
   }
 
-  Cave { sinkholes, springs, channels }
+  Cave { sinkholes, springs, channels, junctions }
 }
 
 fn runs_between(way: Channel, sinkholes: [Spot], springs: [Spot]) -> Bool {

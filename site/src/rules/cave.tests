@@ -1,4 +1,4 @@
-import ./samples { joining, n_cave, n_channels }
+import ./samples { joining, n_cave, n_channels, y_cave, y_channels, y_junction }
 
 test "the gauges add up the channels, and a dam halves those below it" {
   cave = n_cave()
@@ -39,4 +39,51 @@ fn kinds_accepted_for(middle: [Ground]) -> List<Ground> {
     for k, ground in middle { channels[0].cells[10 + k].ground = ground }
     Cave.of(samples.sinkholes, samples.springs, channels) is not none
   })
+}
+
+test "a dam takes only its own stream's water from a spring whose channels join" {
+  cave = y_cave()
+  expect [cave.spring_flow(1, []), cave.spring_flow(1, [0]), cave.spring_flow(1, [1])]
+    == [14, 12, 9]
+  expect cave.stream_flow(0, [1]) == 16
+}
+
+type BadJunction =
+  | misplaced
+  | not_the_first_shared_cell
+  | other_spring
+  | one_channel
+  | no_such_channel
+  | twice
+  | unlike_ground
+  | unlike_speed
+  | backflow
+
+test "a junction is refused unless its channels really run as one from there" {
+  var channels = y_channels(), junctions: List<Junction> = [y_junction]
+  match each(BadJunction.all) {
+    :misplaced => junctions[0].spot.x += 1
+    :not_the_first_shared_cell =>
+      (junctions[0].spot, junctions[0].length) = (Spot { x: 21, y: 16 }, 10)
+    :other_spring => junctions[0].spring = 0
+    :one_channel => junctions[0].first = 2
+    :no_such_channel => junctions[0].second = 3
+    :twice => junctions.push(y_junction)
+    :unlike_ground => (channels[1].kind, channels[1].cells[15].ground) = (:pool, :pool)
+    :unlike_speed => channels[1].seeps[15].share = 2047
+    :backflow => for k in [1, 2] { channels[k].seeps.push(Seep { from: 10, to: 9, share: 9 }) }
+  }
+
+  expect Cave.of(samples.sinkholes, samples.springs, channels) is not none
+  expect Cave.of(samples.sinkholes, samples.springs, channels, junctions: junctions) is none
+}
+
+test "a junction has to be six rows below the sinkholes, and eight above the springs" {
+  rows = List.filled_by(40, y => y).filter(y => {
+    Junction { ..y_junction, spot: Spot { x: 20, y } }.is_in_the_open(
+      samples.sinkholes, samples.springs,
+    )
+  })
+
+  expect (rows.first(), rows.last()) == (11, 17)
 }

@@ -1,5 +1,5 @@
 // A hidden channel, which takes water from one sinkhole to one spring. Each lies at a depth of its
-// own, so two can cross without mixing.
+// own, so two can cross without mixing, unless the cave has a junction for them.
 import ./grid { Spot }
 
 pub table Ground | label: Str {
