@@ -145,6 +145,14 @@ test "the notebook only blames a dam for the dye that it slowed" {
   expect not tab.has_text(css(".trace.dye-green"), "dam")
   expect tab.has_text(css(".trace.dye-pink"), "A dam slowed it to half speed after 2 s.")
   expect tab.has_text(css(".trace.dye-blue"), "Below a dam, dye moves at half speed.")
+
+  // Once a slowed plume has been seen, the note names its spring.
+  wait(2s)
+  expect tab.texts(css(".slowed")) == [
+    "Otter's plume: A dam slowed it to half speed after 2 s.",
+    "Otter's plume: A dam slowed it to half speed from the start.",
+  ]
+  expect not tab.is_visible("Below a dam, dye moves at half speed.")
 }
 
 test "a test hole shows dry rock, or the water and dye that are under it" {

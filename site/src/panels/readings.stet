@@ -43,13 +43,12 @@ pub view Readings() {
         <small class="muted underground">"{figures.underground}% underground"</small>
       </header>
       for seen in figures.sightings { <Plume poured={poured} seen={seen}/> }
-      if poured.slowed_from is some(age) {
+
+      // A slowed plume says so itself, but its spring can't be named until the dye shows there.
+      is_told = figures.sightings.any(seen => seen.slowed_from is not none)
+      if game.round.dams.has(poured.sinkhole) and not is_told and poured.slowed_from() is some(age) {
         <small class="muted">
-          if age < ticks_per_second {
-            "Below a dam, dye moves at half speed."
-          } else {
-            "A dam slowed it to half speed after {age / ticks_per_second} s."
-          }
+          if age < ticks_per_second { "Below a dam, dye moves at half speed." } else { {slowing(age)} }
         </small>
       }
     </article>
@@ -71,6 +70,14 @@ view Plume(poured: Trace, seen: Sighting) {
     </svg>
     <TimeAxis span={curves.seconds} step={10}/>
   </figure>
+  if seen.slowed_from is some(age) {
+    <small class="muted slowed">"{names.spring(seen.spring)}'s plume: {slowing(age)}"</small>
+  }
+}
+
+fn slowing(age: Int) -> Text {
+  when = if age < ticks_per_second { "from the start" } else { "after {age / ticks_per_second} s" }
+  "A dam slowed it to half speed {when}."
 }
 
 // Labels the seconds under a drawing that spans so many.

@@ -3,8 +3,8 @@ import ./cave { Cave }
 import ./channel { bottle, percent_of_bottle }
 import ./tracing { Trace, total_at }
 
-// The dye showed at this spring after `delay` ticks.
-pub data Sighting { key spring: Size, delay: Int, percent: Int }
+// The dye showed at this spring after `delay` ticks. A dam slowed that plume after `slowed_from`.
+pub data Sighting { key spring: Size, delay: Int, percent: Int, slowed_from: Int? }
 
 pub type Account { pub readonly sightings: List<Sighting>, pub readonly underground: Int }
   claim @underground + @sightings.sum(seen => seen.percent) == 100
@@ -23,6 +23,7 @@ pub fn Account.new(poured: Trace, cave: Cave) -> Account {
       spring,
       delay,
       percent: percent_of_bottle(poured.emerged_at(spring)),
+      slowed_from: poured.slowed_toward(spring),
     })
   }
 

@@ -57,6 +57,15 @@ fn runs_between(way: Channel, sinkholes: [Spot], springs: [Spot]) -> Bool {
 
 pub fn Cave.joins(self, link: Link) -> Bool { @channels.any(way => way.link == link) }
 
+// Whether dye moves at half speed in this channel. A dam on either of two joined channels' streams
+// slows them both.
+pub fn Cave.is_slowed(self, link: Link, dams: [Size]) -> Bool {
+  dams.has(link.sinkhole) or @junctions.any(meeting => {
+    (one, other) = (@channels[meeting.first].link, @channels[meeting.second].link)
+    (link == one and dams.has(other.sinkhole)) or (link == other and dams.has(one.sinkhole))
+  })
+}
+
 // What the stream into a sinkhole carries, in liters a second. `dams` lists the dammed sinkholes.
 pub fn Cave.stream_flow(self, sinkhole: Size, dams: [Size]) -> Int {
   @channels.sum(way => if way.link.sinkhole == sinkhole { way.flow_with(dams) } else { 0 })
@@ -72,6 +81,20 @@ pub proof fn dams_tell_the_truth(cave: Cave, link: Link, before: [Size], after: 
 
   spec fall = cave.spring_flow(link.spring, before) - cave.spring_flow(link.spring, after)
   claim if cave.joins(link) { fall >= 2 } else { fall == 0 }
+}
+
+// Joined channels move as one, and a dam slows nothing but its own channels and those that join them.
+pub proof fn joined_channels_move_as_one(cave: Cave, dams: [Size]) {
+  claim every meeting in cave.junctions {
+    (one, other) = (cave.channels[meeting.first].link, cave.channels[meeting.second].link)
+    is_dammed = dams.has(one.sinkhole) or dams.has(other.sinkhole)
+    cave.is_slowed(one, dams) == is_dammed and cave.is_slowed(other, dams) == is_dammed
+  }
+
+  claim every k, way in cave.channels {
+    cave.junctions.any(meeting => meeting.has(k))
+      or cave.is_slowed(way.link, dams) == dams.has(way.link.sinkhole)
+  }
 }
 
 // A player who names the ground that a channel runs through is never told that it's something else.

@@ -14,6 +14,8 @@ pub type Plume {
   pub readonly held: List<Int>,
   // The units that left by the spring in each tick, until none were left.
   pub readonly arrivals: List<Int> = [],
+  // How many ticks it had run when a dam first held it back, if one has.
+  pub readonly slowed_from: Int? = none,
 }
   // Every unit is underground or has come out, and no place ever owes any.
   claim @held.sum() + @arrivals.sum() == @dose
@@ -36,21 +38,22 @@ spec fn just_poured(channel: Channel, dose: Dose) -> [Int] {
 
 pub fn Plume.underground(self) -> Int { @held.sum() }
 
-// The water takes two steps in a tick, or only one below a dam. So a dam stretches a plume out in
-// time, and doesn't otherwise change it.
-pub fn Plume.tick(edit self, channel: Channel, is_dammed: Bool) {
+// The water takes two steps in a tick, or only one if a dam slows it. So a dam stretches a plume out
+// in time, and doesn't otherwise change it.
+pub fn Plume.tick(edit self, channel: Channel, is_slowed: Bool) {
   claim @dose == old @dose and @spring == old @spring
   claim @arrivals.starts_with(old @arrivals)
-  claim if old @is_on_time(channel, is_dammed) { @is_on_time(channel, is_dammed) }
+  claim if old @is_on_time(channel, is_slowed) { @is_on_time(channel, is_slowed) }
 
   spec stepped = forecast.remainder(old @held, channel.seeps)
   claim if old @held.sum() > 0 {
-    @held == if is_dammed { stepped } else { forecast.remainder(stepped, channel.seeps) }
+    @held == if is_slowed { stepped } else { forecast.remainder(stepped, channel.seeps) }
   }
 
   if @dose == 0 or @underground() == 0 { return }
   var arrived = step(edit @held, channel.seeps)
-  if not is_dammed { arrived += step(edit @held, channel.seeps) }
+  if not is_slowed { arrived += step(edit @held, channel.seeps) }
+  if is_slowed and @slowed_from is none and @underground() > 0 { @slowed_from = @arrivals.size }
   @arrivals.push(arrived)
   proof forecast.more_time_does_no_harm(
     @held,
@@ -112,8 +115,8 @@ pub spec fn will_show(channel: Channel) -> Bool {
 }
 
 // A dam may be built at any time, so a plume always has to be on time at the slower pace.
-pub spec fn Plume.is_on_time(self, channel: Channel, is_dammed: Bool) -> Bool {
-  @is_due(channel, 1) and (is_dammed or @is_due(channel, 2))
+pub spec fn Plume.is_on_time(self, channel: Channel, is_slowed: Bool) -> Bool {
+  @is_due(channel, 1) and (is_slowed or @is_due(channel, 2))
 }
 
 // At `pace` steps a tick, it has shown within the steps of the trial, or will in those that are

@@ -30,7 +30,7 @@ pub type Round {
   pub readonly holes: List<Spot> = [],
 }
   claim every poured in @traces { poured.follows(@cave) }
-  claim every poured in @traces { poured.is_on_time(@cave, @dams.has(poured.sinkhole)) }
+  claim every poured in @traces { poured.is_on_time(@cave, @dams) }
   // The channels never change during a round.
   claim every method { identical(@cave, old @cave) }
   claim every method except [forget_finished] { @continues(old self) }
@@ -114,7 +114,7 @@ pub fn Round.tick(edit self) {
   claim identical(self, Round { ..old self, traces: @traces }) and @traces.size == old @traces.size
   claim every k, was in old @traces { @traces[k].age == was.age + 1 }
 
-  for edit poured in @traces { poured.tick(@cave, @dams.has(poured.sinkhole)) }
+  for edit poured in @traces { poured.tick(@cave, @dams) }
 }
 
 // Pours a bottle that isn't from the kit, as a replay does.
@@ -138,17 +138,18 @@ pub proof fn dye_tells_the_truth(round: Round, spring: Size) {
   }
 }
 
-// The notebook shows a bottle at each spring that its sinkhole feeds within 40 seconds, or 80 below
-// a dam, whenever that was built. It never shows it at any other spring.
+// The notebook shows a bottle at each spring that its sinkhole feeds within 40 seconds, or 80 if a
+// dam slows that channel, whenever it was built. It never shows it at any other spring.
 pub proof fn every_connection_shows(round: Round, poured: Trace, spring: Size) {
   require round.traces.has(poured)
 
-  spec wait = (if round.dams.has(poured.sinkhole) { 80 } else { 40 }) * ticks_per_second
-  spec is_connected = round.cave.joins(Link { sinkhole: poured.sinkhole, spring })
+  spec link = Link { sinkhole: poured.sinkhole, spring }
+  spec wait = (if round.cave.is_slowed(link, round.dams) { 80 } else { 40 }) * ticks_per_second
+  spec is_connected = round.cave.joins(link)
   claim match poured.first_seen(spring) {
     some(delay) => is_connected and delay < wait
     none => not is_connected or poured.age < wait
   }
 
-  tracing.shows_on_time(poured, round.cave, round.dams.has(poured.sinkhole), spring)
+  tracing.shows_on_time(poured, round.cave, round.dams, spring)
 }

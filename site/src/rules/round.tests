@@ -2,7 +2,7 @@ import ./channel { bottle, whole_share }
 import ./geology
 import ./levels { Level }
 import ./plume { longest_wait }
-import ./samples { n_cave, n_channels }
+import ./samples { n_cave, n_channels, y_cave }
 
 fn small_round() -> Round {
   Round(n_cave(), Kit { bottles: [:green, :pink], dams: 1, borings: 2 })
@@ -53,7 +53,43 @@ test "a bottle counts as slowed from just when it fell behind one with no dam" (
     }
   }
 
-  expect dammed.traces[0].slowed_from == fell_behind
+  expect dammed.traces[0].slowed_from() == fell_behind
+}
+
+// Green goes into the first sinkhole and pink into the second, and they run for ten seconds.
+fn after_dams_on(dams: [Size], dam_at: Int = 0) -> Round {
+  var round = Round(y_cave(), Kit { bottles: [:green, :pink], dams: 2 })
+  round.play(:pour(:green, 0))
+  round.play(:pour(:pink, 1))
+  for tick in 0..200 {
+    if tick == dam_at {
+      for sinkhole in dams { round.play(:dam(sinkhole)) }
+    }
+
+    round.tick()
+  }
+
+  round
+}
+
+// When the green showed by its own channel and by the joined one, and when the pink did.
+fn delays_with(dams: [Size]) -> List<Int?> {
+  [green, pink] = after_dams_on(dams).traces else panic("two were poured")
+  [green.first_seen(0), green.first_seen(1), pink.first_seen(1)]
+}
+
+test "a dam on either stream halves the speed of both joined channels, and two do no more" {
+  expect delays_with([]) == [11, 11, 11]
+  expect delays_with([1]) == [11, 23, 22]
+  expect delays_with([0]) == [22, 23, 22]
+  expect delays_with([0, 1]) == [22, 23, 22]
+}
+
+test "a dam on a joined stream leaves a sinkhole's other plume just as it was" {
+  green = after_dams_on([1], dam_at: 7).traces[0]
+  expect green.plumes[0] == after_dams_on([]).traces[0].plumes[0]
+  expect (green.slowed_toward(0), green.slowed_toward(1)) == (none, 7)
+  expect (green.emerged_at(0), green.emerged_at(1)) == (750_000, 250_000)
 }
 
 test "the kit runs out, and a mistake costs nothing" {

@@ -19,8 +19,6 @@ pub type Trace {
   pub readonly sinkhole: Size,
   // The ticks since it was poured.
   pub readonly age: Int = 0,
-  // Its age when a dam first held it back, if one has.
-  pub readonly slowed_from: Int? = none,
   // There's one for each of the cave's channels. Those that other sinkholes feed are empty.
   pub readonly plumes: List<Plume>,
 }
@@ -33,7 +31,7 @@ pub type Trace {
 pub fn Trace.new(cave: Cave, dye: Dye, sinkhole: Size) -> Trace {
   require sinkhole < cave.sinkholes.size
   claim result.follows(cave) and result.is_fresh(dye, sinkhole)
-  claim result.is_on_time(cave, false)
+  claim result.is_on_time(cave, [])
 
   prove total_dose(cave.channels, sinkhole) == bottle
   var plumes = List<Plume>()
@@ -62,9 +60,9 @@ spec fn runs_in(part: Plume, way: Channel, sinkhole: Size) -> Bool {
 }
 
 // Its dye has shown at the end of each channel that its sinkhole feeds, or will do so in time.
-pub spec fn Trace.is_on_time(self, cave: Cave, is_dammed: Bool) -> Bool {
+pub spec fn Trace.is_on_time(self, cave: Cave, dams: [Size]) -> Bool {
   @plumes.size == cave.channels.size and every k, way in cave.channels {
-    way.link.sinkhole != @sinkhole or @plumes[k].is_on_time(way, is_dammed)
+    way.link.sinkhole != @sinkhole or @plumes[k].is_on_time(way, cave.is_slowed(way.link, dams))
   }
 }
 
@@ -77,14 +75,25 @@ pub spec fn Trace.continues(self, before: Trace) -> Bool {
     }
 }
 
-pub fn Trace.tick(edit self, cave: Cave, is_dammed: Bool) {
+// `dams` lists the dammed sinkholes.
+pub fn Trace.tick(edit self, cave: Cave, dams: [Size]) {
   claim @continues(old self) and @age == old @age + 1
   claim if old @follows(cave) { @follows(cave) }
-  claim if old @is_on_time(cave, is_dammed) { @is_on_time(cave, is_dammed) }
+  claim if old @is_on_time(cave, dams) { @is_on_time(cave, dams) }
 
   @age += 1
-  for k in 0..@plumes.size { @plumes[k].tick(cave.channels[k], is_dammed) }
-  if is_dammed and @slowed_from is none and @underground() > 0 { @slowed_from = @age - 1 }
+  for k in 0..@plumes.size {
+    way = cave.channels[k]
+    @plumes[k].tick(way, cave.is_slowed(way.link, dams))
+  }
+}
+
+// Its age when a dam first held back any of it, if one has.
+pub fn Trace.slowed_from(self) -> Int? { @plumes.filter_map(part => part.slowed_from).min() }
+
+// The same, for just the plume that runs to this spring.
+pub fn Trace.slowed_toward(self, spring: Size) -> Int? {
+  @plumes.first_where(part => part.spring == spring and part.dose > 0)?.slowed_from
 }
 
 pub fn Trace.underground(self) -> Int { @plumes.sum(part => part.held.sum()) }
@@ -150,18 +159,18 @@ pub proof fn dye_stays_out(before: Trace, after: Trace, spring: Size) {
 }
 
 // A bottle that's on time is seen in time, at just the springs that its sinkhole feeds.
-pub proof fn shows_on_time(poured: Trace, cave: Cave, is_dammed: Bool, spring: Size) {
-  require poured.follows(cave) and poured.is_on_time(cave, is_dammed)
+pub proof fn shows_on_time(poured: Trace, cave: Cave, dams: [Size], spring: Size) {
+  require poured.follows(cave) and poured.is_on_time(cave, dams)
 
-  spec wait = if is_dammed { 2 * longest_wait } else { longest_wait }
   spec link = Link { sinkhole: poured.sinkhole, spring }
+  spec wait = if cave.is_slowed(link, dams) { 2 * longest_wait } else { longest_wait }
   claim match poured.first_seen(spring) {
     some(delay) => cave.joins(link) and delay < wait
     none => not cave.joins(link) or poured.age < wait
   }
 
   if cave.channels.find_where(way => way.link == link) is some(k) {
-    prove poured.plumes[k].is_on_time(cave.channels[k], is_dammed)
+    prove poured.plumes[k].is_on_time(cave.channels[k], cave.is_slowed(link, dams))
     prove poured.plumes[k].dose > 0
 
     // So the plume that's on time is the one that the notebook reads.
