@@ -1,7 +1,11 @@
+import random
 import shading { vec2 }
 import test_tabs { css, open_tab, wait }
+import ./aiming
 import ./picture/air
+import ./picture/land
 import ./picture/layout
+import ./picture/scenery
 import ./picture/weather { Weather }
 import ./picture/wildlife
 import ./playing {
@@ -9,6 +13,7 @@ import ./playing {
   is_clear_water, is_grass, look, middle, open_meadow,
 }
 import ./rules/geology
+import ./rules/levels { Level }
 
 with test_tabs
 
@@ -324,7 +329,15 @@ test "the woods are orange in autumn" {
   set_time_limit(5m)
   tab = open_meadow("/?seed=4&meadow=bracken")
   look(tab)
-  for crown in [vec2(54.5, 11.3), vec2(1, 20)] {
+
+  // Where the trees stand goes by the cave, so these are planted as the scene plants them.
+  round = Expedition(:bracken, 4).round
+  (mouths, season) = (land.mouths_of(round), weather.season_of(:bracken))
+  var rng = random.new(Int(Level.bracken))
+  _ = scenery.undergrowth(round.cave, mouths, season, edit rng)
+  trees =
+    scenery.woods(mouths, season, edit rng).filter(dab => dab.radius >= 1.5 and dab.opacity == 1)
+  for crown in trees.map(tree => tree.at).filter(at => aiming.spot_under(at) is not none)[..2] {
     expect color_at(tab, crown).r > color_at(tab, crown).g + 60
   }
 }

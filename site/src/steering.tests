@@ -60,11 +60,11 @@ test "a click on B's channel, four cells from C, steers the line through that ce
   set_time_limit(5m)
   (tab, cave) = (open_meadow("/?seed=7&meadow=bracken"), geology.invent(:bracken, 7))
   tab.click("Pool")
-  for spot in [cave.sinkholes[1], cell(24, 11), cave.springs[3]] { click_at(tab, middle(spot)) }
+  for spot in [cave.sinkholes[1], cell(24, 13), cave.springs[3]] { click_at(tab, middle(spot)) }
   expect marks(tab) == ["B to Heron"]
 
   look(tab)
-  chalk = color_at(tab, middle(cell(24, 11)))
+  chalk = color_at(tab, middle(cell(24, 13)))
   expect chalk.b > chalk.r + 60
 }
 
@@ -148,7 +148,7 @@ test "a drag from outside the rings carries on the line that's under way" {
   (tab, cave) = (open_tab("/?seed=7&meadow=bracken"), geology.invent(:bracken, 7))
   tab.click("Pool")
   click_at(tab, middle(cave.sinkholes[1]))
-  drag_through(tab, [middle(cell(24, 11)), middle(cave.springs[3])])
+  drag_through(tab, [middle(cell(24, 13)), middle(cave.springs[3])])
   expect marks(tab) == ["B to Heron"]
 }
 

@@ -46,9 +46,15 @@ pub view Readings() {
 
       // A slowed plume says so itself, but its spring can't be named until the dye shows there.
       is_told = figures.sightings.any(seen => seen.slowed_from is not none)
-      if game.round.dams.has(poured.sinkhole) and not is_told and poured.slowed_from() is some(age) {
+      if game.round.dams.has(poured.sinkhole)
+          and not is_told
+          and poured.slowed_from() is some(age) {
         <small class="muted">
-          if age < ticks_per_second { "Below a dam, dye moves at half speed." } else { {slowing(age)} }
+          if age < ticks_per_second {
+            "Below a dam, dye moves at half speed."
+          } else {
+            {slowing(age)}
+          }
         </small>
       }
     </article>

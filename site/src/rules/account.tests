@@ -13,7 +13,9 @@ test "the figure for what's underground follows the dye down, until the last uni
     var poured = Trace(cave, :green, sinkhole), shown = 100
     while poured.underground() > 0 {
       expect poured.age < 300 * ticks_per_second
-      for _ in 0..10 { poured.tick(cave, if is_dammed { [sinkhole] } else { [] }) }
+      for _ in 0..10 {
+        poured.tick(cave, if is_dammed { [sinkhole] } else { [] })
+      }
 
       figure = Account(poured, cave).underground
       expect 0 <= figure <= shown

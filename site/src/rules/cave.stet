@@ -83,7 +83,8 @@ pub proof fn dams_tell_the_truth(cave: Cave, link: Link, before: [Size], after: 
   claim if cave.joins(link) { fall >= 2 } else { fall == 0 }
 }
 
-// Joined channels move as one, and a dam slows nothing but its own channels and those that join them.
+// Joined channels move as one, and a dam slows nothing but its own channels and those that join
+// them.
 pub proof fn joined_channels_move_as_one(cave: Cave, dams: [Size]) {
   claim every meeting in cave.junctions {
     (one, other) = (cave.channels[meeting.first].link, cave.channels[meeting.second].link)

@@ -3,9 +3,11 @@ import random { Rng }
 import ./carving
 import ./cave { Cave }
 import ./channel { Cell, Channel, Flow, Ground, Link, bottle, total_dose }
+import ./forks { Fork, Source }
 import ./grid { Spot }
+import ./junction { Junction }
 import ./levels { Level }
-import ./seepage
+import ./seepage { Bed }
 
 // The same seed always gives the same cave.
 pub fn invent(level: Level, seed: Int) -> Cave {
@@ -28,16 +30,60 @@ fn propose(level: Level, edit rng: Rng) -> Cave? {
   var kinds = List.filled_by(level.channels, k => Ground.all[k % Ground.all.size])
   rng.shuffle(edit kinds)
 
-  var channels = List<Channel>()
-  for k, link in links {
-    (from, to) = (sinkholes[link.sinkhole], springs[link.spring])
-    (cells, seeps) = seepage.settle(try find_room(from, to, kinds[k], channels, edit rng), edit rng)
-    flow: Flow = 2 * rng.between(2, 8)
-    channels.push(Channel { link, kind: kinds[k], flow, dose: 0, cells, seeps })
+  // Channels that join are the hardest to fit in, so they go first.
+  var taken = Taken {}, junctions = List<Junction>(), beds = List.filled(links.size, List<Bed>())
+  sources = List.filled_by(links.size, k => Source {
+    sinkhole: sinkholes[links[k].sinkhole],
+    kind: kinds[k],
+  })
+
+  for (first, second) in choose_pairs(level, links, edit rng) {
+    spring = links[first].spring
+    fork = try find_fork(sources[first], sources[second], springs[spring], edit taken, edit rng)
+    shared = Bed(fork.shared, edit rng)
+    beds[first] = [Bed(fork.first, edit rng), copy shared]
+    beds[second] = [Bed(fork.second, edit rng), shared]
+    junctions.push(Junction {
+      spring,
+      spot: fork.junction,
+      first,
+      second,
+      length: fork.shared.size,
+    })
   }
 
+  var flows = List<Flow>()
+  for k, link in links {
+    if beds[k].is_empty() {
+      cells = try find_room(sources[k], springs[link.spring], edit taken, edit rng)
+      beds[k].push(Bed(cells, edit rng))
+    }
+
+    flows.push(2 * rng.between(2, 8))
+  }
+
+  // Settling is slow, so it waits until every channel has found room.
+  var channels = List.filled_by(links.size, k => {
+    (cells, seeps) = seepage.settle(beds[k])
+    Channel { link: links[k], kind: kinds[k], flow: flows[k], dose: 0, cells, seeps }
+  })
+
   share_bottles(edit channels)
-  Cave.of(sinkholes, springs, channels)
+  Cave.of(sinkholes, springs, channels, junctions: junctions)
+}
+
+// Of the pairs of channels that feed one spring, at least one joins and at least one doesn't.
+fn choose_pairs(level: Level, links: [Link], edit rng: Rng) -> List<(Size, Size)> {
+  if not level.has_junctions { return [] }
+  var pairs = List<(Size, Size)>()
+  for second, link in links {
+    if links[..second].find_where(other => other.spring == link.spring) is some(first) {
+      pairs.push((first, second))
+    }
+  }
+
+  count = rng.between(1, pairs.size - 1)
+  rng.sample(pairs, count)
 }
 
 // Places spots from west to east, each in a strip of its own.
@@ -70,13 +116,41 @@ fn deal(count: Size, faces: Size, edit rng: Rng) -> List<Size> {
   cards
 }
 
-// Carves a channel that keeps clear of the others' pools and gravel, so that each can be made out
+// What has been carved so far.
+data Taken { grounds: Map<Spot, Ground> = Map(), junctions: List<Spot> = [] }
+
+fn Taken.add(edit self, cells: [Cell]) {
+  for cell in cells { @grounds[cell.spot] = cell.ground }
+}
+
+// A channel keeps clear of the others' pools, gravel and junctions, so that each can be made out
 // when the ground turns transparent.
-fn find_room(from: Spot, to: Spot, kind: Ground, others: [Channel], edit rng: Rng) -> List<Cell>? {
-  taken = Map.of(others.flat_map(other => other.cells), cell => (cell.spot, cell.ground))
+fn Taken.has_room_for(self, cells: [Cell]) -> Bool {
+  cells.sum(cell => crowding(cell.ground, @grounds.get(cell.spot))) <= 10
+    and not cells.any(cell => @junctions.any(spot => spot.is_within(2, cell.spot)))
+}
+
+fn find_room(from: Source, to: Spot, edit taken: Taken, edit rng: Rng) -> List<Cell>? {
   for _ in 0..12 {
-    cells = carving.carve(from, to, kind, edit rng)
-    if cells.sum(cell => crowding(cell.ground, taken.get(cell.spot))) <= 10 { return cells }
+    cells = carving.carve(from.sinkhole, to, from.kind, edit rng)
+    if taken.has_room_for(cells) {
+      taken.add(cells)
+      return cells
+    }
+  }
+
+  none
+}
+
+fn find_fork(one: Source, other: Source, to: Spot, edit taken: Taken, edit rng: Rng) -> Fork? {
+  for _ in 0..20 {
+    fork = forks.carve(one, other, to, edit rng) else continue
+    is_clear = not fork.junction.spots_within(2).any(spot => taken.grounds.has(spot))
+    if is_clear and taken.has_room_for(fork.cells()) {
+      taken.add(fork.cells())
+      taken.junctions.push(fork.junction)
+      return fork
+    }
   }
 
   none

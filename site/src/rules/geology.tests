@@ -34,6 +34,57 @@ test "a cave fits its level, and each channel's plume gives its kind away" (
   }
 }
 
+// The pairs of channels that feed one spring, by their positions in the cave's list.
+fn pairs_in(cave: Cave) -> List<(Int, Int)> {
+  var pairs = List<(Int, Int)>()
+  for second, way in cave.channels {
+    for first in 0..second {
+      if cave.channels[first].link.spring == way.link.spring { pairs.push((first, second)) }
+    }
+  }
+
+  pairs
+}
+
+test "from Bracken Side on, a pair joins well above its spring, and another pair doesn't" (
+  level: Level,
+  seed: Int,
+) {
+  set_time_limit(2m)
+  cave = invent(level, seed)
+  if level is :cowslip | :hay {
+    expect cave.junctions.is_empty()
+    return
+  }
+
+  expect 1 <= cave.junctions.size < pairs_in(cave).size
+  for meeting in cave.junctions {
+    (one, other) = (cave.channels[meeting.first], cave.channels[meeting.second])
+    expect pairs_in(cave).has((meeting.first, meeting.second))
+    expect one.cells.first_where(cell => other.cells.any(it => it.spot == cell.spot))?.spot
+      == meeting.spot
+    expect cave.springs[one.link.spring].y - meeting.spot.y >= 8
+    if meeting.shared_by(one).any(cell => cell.ground != :passage) {
+      expect (one.kind, other.kind) == (:pool, :pool)
+    }
+  }
+}
+
+test "the first 20 caves of each later meadow have one or two junctions, some with a pool" {
+  set_time_limit(5m)
+  (level, counts) = each((Level.bracken, [1, 1]), (:frost, [1, 2]), (:owl, [1, 2]))
+  caves = List.filled_by(20, k => invent(level, k + 1))
+  sizes = caves.map(cave => cave.junctions.size)
+  expect (sizes.min(), sizes.max()) == (counts[0], counts[1])
+
+  pools = caves.flat_map(
+    cave => cave.junctions.map(
+      it => it.shared_by(cave.channels[it.first]).count(cell => cell.ground == :pool)
+    )
+  )
+  expect pools.has(0) and pools.any(size => size > 0)
+}
+
 test "a seed decides the cave" {
   expect invent(:hay, 7) == invent(:hay, 7)
   expect invent(:hay, 7) != invent(:hay, 8)

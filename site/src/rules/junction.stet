@@ -53,8 +53,7 @@ fn Junction.is_on(self, way: Channel) -> Bool {
 // Their cells are counted from the junction, since the arms' lengths differ.
 fn Junction.shared_seeps(self, way: Channel) -> List<Seep> {
   top = way.cells.size - @length
-  way
-    .seeps
+  way.seeps
     .filter(seep => seep.from >= top)
     .map(seep => Seep { ..seep, from: seep.from - top, to: seep.to - top })
 }

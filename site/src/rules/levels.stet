@@ -2,12 +2,12 @@
 // try every sinkhole, so the rest has to be deduced.
 
 pub table Level | title: Str | sinkholes: Size | springs: Size | channels: Size | bottles: Size
-    | dams: Size | borings: Size {
-  cowslip | "Cowslip Meadow"    | 3 | 3 | 3 | 3 | 1 | 3
-  hay     | "The Long Hayfield" | 4 | 3 | 5 | 3 | 1 | 4
-  bracken | "Bracken Side"      | 5 | 4 | 6 | 3 | 1 | 4
-  frost   | "Frost Hollow"      | 5 | 4 | 7 | 4 | 1 | 3
-  owl     | "Owl Moor"          | 6 | 5 | 8 | 4 | 2 | 4
+    | dams: Size | borings: Size | has_junctions: Bool {
+  cowslip | "Cowslip Meadow"    | 3 | 3 | 3 | 3 | 1 | 3 | false
+  hay     | "The Long Hayfield" | 4 | 3 | 5 | 3 | 1 | 4 | false
+  bracken | "Bracken Side"      | 5 | 4 | 6 | 3 | 1 | 4 | true
+  frost   | "Frost Hollow"      | 5 | 4 | 7 | 4 | 1 | 3 | true
+  owl     | "Owl Moor"          | 6 | 5 | 8 | 4 | 2 | 4 | true
 }
 
 // The kit leaves at most one sinkhole untried, so any water that's unaccounted for is from that

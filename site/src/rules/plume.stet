@@ -38,8 +38,8 @@ spec fn just_poured(channel: Channel, dose: Dose) -> [Int] {
 
 pub fn Plume.underground(self) -> Int { @held.sum() }
 
-// The water takes two steps in a tick, or only one if a dam slows it. So a dam stretches a plume out
-// in time, and doesn't otherwise change it.
+// The water takes two steps in a tick, or only one if a dam slows it. So a dam stretches a plume
+// out in time, and doesn't otherwise change it.
 pub fn Plume.tick(edit self, channel: Channel, is_slowed: Bool) {
   claim @dose == old @dose and @spring == old @spring
   claim @arrivals.starts_with(old @arrivals)

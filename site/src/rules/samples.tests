@@ -37,17 +37,30 @@ pub fn n_cave() -> Cave {
   Cave.of(sinkholes, springs, n_channels()) else panic("the sample is fair")
 }
 
-pub const y_junction = Junction { spring: 1, spot: Spot { x: 20, y: 15 }, first: 1, second: 2, length: 11 }
+pub const y_junction = Junction {
+  spring: 1,
+  spot: Spot { x: 20, y: 15 },
+  first: 1,
+  second: 2,
+  length: 11,
+}
 
 // The first sinkhole feeds the first spring, as in the N. Its other channel makes a Y with the
 // second sinkhole's: they meet half way down, and slant on together to the second spring.
 pub fn y_channels() -> List<Channel> {
   var channels = n_channels()
-  channels[1] = Channel { ..straight_channel(21, 2048, slant: 1), link: joining(0, 1), flow: 4, dose: 250_000 }
+  channels[1] = Channel {
+    ..straight_channel(21, 2048, slant: 1),
+    link: joining(0, 1),
+    flow: 4,
+    dose: 250_000,
+  }
+
   for k in 0..21 { channels[2].cells[k].spot.x = 20 + (k - 10).abs() }
   channels
 }
 
 pub fn y_cave() -> Cave {
-  Cave.of(sinkholes, springs, y_channels(), junctions: [y_junction]) else panic("the sample is fair")
+  Cave.of(sinkholes, springs, y_channels(), junctions: [y_junction])
+    else panic("the sample is fair")
 }

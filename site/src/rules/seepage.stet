@@ -15,10 +15,34 @@ const stirring: Share = 200
 // A way from one cell into another that it touches.
 data Opening { to: Size, width: F64 }
 
-// The first of `cells` is under the sinkhole, and the second is at the spring. They come back in
-// order from the highest to the lowest, with the seeps between them.
-pub fn settle(cells: [Cell], edit rng: Rng) -> (List<Cell>, List<Seep>) {
-  openings = openings_between(cells, edit rng)
+// Water enters by the first of `cells`, and leaves by the second. `widths` says how open each is.
+pub type Bed { cells: List<Cell>, widths: List<F64> }
+
+// Gravel is packed unevenly, so water pushes through it in fingers.
+pub fn Bed.new(cells: [Cell], edit rng: Rng) -> Bed {
+  widths = cells.map(cell => if cell.ground == :gravel { 0.4 + rng.float() * 0.8 } else { 1.0 })
+  Bed { cells, widths }
+}
+
+// Each bed begins in the cell where the one before it ends. Their cells come back in order from the
+// highest to the lowest, with the seeps between them.
+pub fn settle(beds: [Bed]) -> (List<Cell>, List<Seep>) {
+  var cells = List<Cell>(), seeps = List<Seep>()
+  for bed in beds {
+    _ = cells.pop()
+    (lower_cells, lower_seeps) = settle_bed(bed.cells, bed.widths)
+    for seep in lower_seeps {
+      seeps.push(Seep { ..seep, from: cells.size + seep.from, to: cells.size + seep.to })
+    }
+
+    cells += lower_cells
+  }
+
+  (cells, seeps)
+}
+
+fn settle_bed(cells: [Cell], widths: [F64]) -> (List<Cell>, List<Seep>) {
+  openings = openings_between(cells, widths)
   pressures = balance(openings)
   downhill = List.filled_by(cells.size, k => k).sorted_by(k => -pressures[k])
   var ranks = List<Size>.filled(cells.size, 0)
@@ -40,9 +64,7 @@ pub fn settle(cells: [Cell], edit rng: Rng) -> (List<Cell>, List<Seep>) {
   (downhill.map(k => cells[k]), seeps)
 }
 
-// Gravel is packed unevenly, so water pushes through it in fingers.
-fn openings_between(cells: [Cell], edit rng: Rng) -> List<List<Opening>> {
-  widths = cells.map(cell => if cell.ground == :gravel { 0.4 + rng.float() * 0.8 } else { 1.0 })
+fn openings_between(cells: [Cell], widths: [F64]) -> List<List<Opening>> {
   List.filled_by(cells.size, from => {
     var openings = List<Opening>()
     for to, other in cells {
