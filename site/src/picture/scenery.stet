@@ -3,6 +3,7 @@ import math { tau }
 import random { Rng }
 import shading { Rgb, Vec2, direction, noise, srgb, vec2, white }
 import ../rules/cave { Cave }
+import ../rules/stretch
 import ./dabs { Dab }
 import ./land { Mouth }
 import ./layout { center_of, meadow_size }
@@ -68,10 +69,11 @@ fn flower_in_drift(at: Vec2, season: Season, edit rng: Rng) -> List<Dab> {
   flower(at, between(edit rng, 0.1, 0.19), if patch > 0.5 { season.petals } else { white * 0.85 })
 }
 
-// Rushes like damp ground, so they hint at where the channels run.
+// Rushes like damp ground, so they hint at where the channels run. They're no thicker over a
+// shared stretch, which would give its junction away.
 fn rushes(cave: Cave, mouths: [Mouth], edit rng: Rng) -> List<Dab> {
   var dabs = List<Dab>()
-  for cell in cave.channels.flat_map(way => way.cells) {
+  for cell in stretch.all_in(cave).flat_map(part => part.cells(cave)) {
     at = center_of(cell.spot)
 
     // They're sparser over pools and gravel, so as not to give a channel's kind away.
