@@ -2,7 +2,7 @@
 import shading { Vec2 }
 import ./picture/layout { along_brook, center_of }
 import ./rules/grid { Spot, spot_at }
-import ./rules/round { hole_radius }
+import ./rules/hole { hole_radius }
 
 // This is generous enough for a finger, and takes in the label beside a sinkhole or a spring.
 const reach: F32 = 5

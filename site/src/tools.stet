@@ -7,7 +7,7 @@ import ./picture/land
 import ./picture/layout { center_of }
 import ./rules/channel { Ground }
 import ./rules/grid { Spot }
-import ./rules/round { hole_radius }
+import ./rules/hole { hole_radius }
 import ./rules/sketch { Mark }
 import ./rules/tracing { Dye }
 import ./stroke { Stroke }

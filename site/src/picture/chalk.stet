@@ -3,7 +3,7 @@ import math { tau }
 import shading { Rgb, Vec2, direction, srgb, white }
 import ../rules/channel { Ground }
 import ../rules/grid { Spot }
-import ../rules/round { hole_radius }
+import ../rules/hole { hole_radius }
 import ./dabs { Dab }
 import ./layout { center_of }
 

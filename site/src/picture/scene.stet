@@ -5,8 +5,9 @@ import gpu
 import graphics { Frame }
 import random
 import shading { black }
+import ../rules/hole { hole_radius }
 import ../rules/levels { Level }
-import ../rules/round { Round, hole_radius }
+import ../rules/round { Round }
 import ./air
 import ./caverns { Caverns }
 import ./cutaways { Hole }
@@ -43,8 +44,8 @@ pub fn Scene.advance(edit self, seconds: F32, round: Round, is_revealed: Bool) {
   @time += seconds
   if is_revealed { @transparency += seconds * 16 }
   for k, goal in land.mouths_of(round) { @mouths[k].ease_toward(goal, seconds) }
-  while round.holes.get(@holes.size) is some(spot) {
-    @holes.push(Hole { at: layout.center_of(spot), radius: 0 })
+  while round.holes.get(@holes.size) is some(bored) {
+    @holes.push(Hole { at: layout.center_of(bored.center), radius: 0 })
   }
 
   for edit hole in @holes { hole.radius += (hole_radius - hole.radius) * seconds * 4 }

@@ -2,15 +2,13 @@
 import ./cave { Cave }
 import ./channel { Link }
 import ./grid { Spot }
+import ./hole { Hole, hole_radius }
 import ./plume { ticks_per_second }
 import ./tracing { Dye, Trace }
 
 pub data Kit { bottles: List<Dye>, dams: Size = 0, borings: Size = 0 }
 
 pub type Move = pour(dye: Dye, sinkhole: Size) | dam(sinkhole: Size) | bore(Spot)
-
-// How many cells a test hole shows on each side of its center.
-pub const hole_radius = 3
 
 pub table Refusal | reason: Str {
   no_sinkhole     | "There's no sinkhole there."
@@ -27,20 +25,22 @@ pub type Round {
   pub readonly traces: List<Trace> = [],
   // The sinkholes whose streams are dammed.
   pub readonly dams: List<Size> = [],
-  pub readonly holes: List<Spot> = [],
+  pub readonly holes: List<Hole> = [],
 }
   claim every poured in @traces { poured.follows(@cave) }
   claim every poured in @traces { poured.is_on_time(@cave, @dams) }
+  claim every bored in @holes { bored.is_over(@cave) }
   // The channels never change during a round.
   claim every method { identical(@cave, old @cave) }
   claim every method except [forget_finished] { @continues(old self) }
 
 pub fn Round.new(take cave: Cave, take kit: Kit) -> Round { Round { cave, kit } }
 
-// No bottle, reading, dam or hole has been taken back.
+// No bottle, reading, dam, hole or logged dye has been taken back.
 pub spec fn Round.continues(self, before: Round) -> Bool {
   @dams.starts_with(before.dams)
-    and @holes.starts_with(before.holes)
+    and @holes.size >= before.holes.size
+    and (every k, was in before.holes { @holes[k].continues(was) })
     and @traces.size >= before.traces.size
     and every k, was in before.traces { @traces[k].continues(was) }
 }
@@ -49,7 +49,8 @@ pub spec fn Round.allows(self, move: Move) -> Bool {
   match move {
     :pour(dye, sinkhole) => sinkhole < @cave.sinkholes.size and @kit.bottles.has(dye)
     :dam(sinkhole) => sinkhole < @cave.sinkholes.size and @kit.dams > 0 and not @dams.has(sinkhole)
-    :bore(spot) => @kit.borings > 0 and every hole in @holes { not hole.is_within(2, spot) }
+    :bore(spot) => @kit.borings > 0
+      and every bored in @holes { not bored.center.is_within(2, spot) }
   }
 }
 
@@ -65,7 +66,9 @@ pub spec fn Round.is_after(self, before: Round, move: Move) -> Bool {
     :dam(sinkhole) => @dams == dams + [sinkhole]
       and @kit.dams == kit.dams - 1
       and (@kit.bottles, @kit.borings, @traces, @holes) == (kit.bottles, kit.borings, traces, holes)
-    :bore(spot) => @holes == holes + [spot]
+    :bore(spot) => @holes.last() is some(bored)
+      and bored.is_fresh(spot, @cave, traces)
+      and @holes == holes + [bored]
       and @kit.borings == kit.borings - 1
       and (@kit.bottles, @kit.dams, @traces, @dams) == (kit.bottles, kit.dams, traces, dams)
   }
@@ -103,18 +106,24 @@ fn Round.dam(edit self, sinkhole: Size) {
 }
 
 fn Round.bore(edit self, spot: Spot) {
-  if @holes.any(hole => hole.is_within(hole_radius - 1, spot)) { fail Refusal.already_bored }
+  if @holes.any(bored => bored.center.is_within(hole_radius - 1, spot)) {
+    fail Refusal.already_bored
+  }
+
   if @kit.borings == 0 { fail Refusal.no_borings }
   @kit.borings -= 1
-  @holes.push(spot)
+  @holes.push(Hole(spot, @cave, @traces))
 }
 
 pub fn Round.tick(edit self) {
-  // Time moves the dye, and changes nothing else.
-  claim identical(self, Round { ..old self, traces: @traces }) and @traces.size == old @traces.size
+  // Time moves the dye, the holes log it, and nothing else changes.
+  claim identical(self, Round { ..old self, traces: @traces, holes: @holes })
+  claim (@traces.size, @holes.size) == old (@traces.size, @holes.size)
+  claim every k, was in old @holes { @holes[k].has_watched(was, @cave, @traces) }
   claim every k, was in old @traces { @traces[k].age == was.age + 1 }
 
   for edit poured in @traces { poured.tick(@cave, @dams) }
+  for edit bored in @holes { bored.watch(@cave, @traces) }
 }
 
 // Pours a bottle that isn't from the kit, as a replay does.
