@@ -27,6 +27,9 @@ pub fn look(tab: BrowserTab) {
   tab.set_gpu_drawing(false)
 }
 
+// Columns and rows count from 1, as the cursor names them.
+pub fn cell(column: Int, row: Int) -> Spot { Spot { x: column - 1, y: row - 1 } }
+
 pub fn middle(spot: Spot) -> Vec2 { vec2(F32(spot.x) + 0.5, F32(spot.y) + 0.5) }
 
 // This is worked out afresh, so that a mistake in the page's own camera shows.

@@ -4,7 +4,7 @@ import shading { Vec2, vec2 }
 import test_tabs { BrowserTab, css, open_tab }
 import ./names
 import ./playing {
-  click_at, color_at, drag_through, first_cave, look, middle, open_meadow, pin, touch, walk,
+  cell, click_at, color_at, drag_through, first_cave, look, middle, open_meadow, pin, touch, walk,
 }
 import ./rules/channel { Link }
 import ./rules/geology
@@ -12,9 +12,6 @@ import ./rules/grid { Spot }
 import ./rules/levels { Level }
 
 with test_tabs
-
-// Columns and rows count from 1, as the cursor names them.
-fn cell(column: Int, row: Int) -> Spot { Spot { x: column - 1, y: row - 1 } }
 
 fn marks(tab: BrowserTab) -> List<Text> { tab.texts(css(".marked")) }
 fn is_under_way(tab: BrowserTab) -> Bool { tab.is_visible("End the line in one of the rings.") }

@@ -3,6 +3,7 @@ import widgets/dialog
 import ../game
 import ../tools
 import ./help { Help }
+import ./log { Log }
 import ./marks { Marks }
 import ./readings { FieldGuide, Readings }
 import ./results { Results }
@@ -27,6 +28,7 @@ pub view Notebook() {
     <div class="pages" key={game.is_revealed}>
       if game.is_revealed { <Results/> } else { <FieldGuide/> }
       <Readings/>
+      <Log/>
       if not game.is_revealed { <Marks/> }
     </div>
     <footer>

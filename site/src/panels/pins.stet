@@ -10,6 +10,7 @@ import ../names
 import ../picture/layout { center_of, meadow_size }
 import ../rules/grid { Spot, spot_at }
 import ../tools
+import ./markers { Markers }
 
 var cursor: Spot? = none
 
@@ -64,6 +65,7 @@ pub view Pins() {
       flow = gauge(cave.spring_flow(k, []), cave.spring_flow(k, dams))
       <Pin spot={spot} name={names.spring(k)} flow={flow} is_spring={true}/>
     }
+    <Markers/>
     if @cursor is some(spot) {
       <Place
         spot={spot}
@@ -78,7 +80,7 @@ pub view Pins() {
 }
 
 // Once a dam has lowered a flow, the gauge shows what it was before as well.
-fn gauge(natural: Int, now: Int) -> Text {
+pub fn gauge(natural: Int, now: Int) -> Text {
   if now == natural { "{now}" } else { "{natural} → {now}" }
 }
 
