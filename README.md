@@ -60,8 +60,8 @@ once, and while one finger is down the others are ignored.
   stream halves the speed of dye in both, from end to end, and two dams slow it no further.
 - **The notebook says which spring's plume was slowed, and from when,** once the dye has been seen
   there. Until then, a bottle in a dammed stream has a note that names no spring.
-- **The replay shows each junction and each pin.** It pours into joined streams at the same moment,
-  so that their colors meet.
+- **The replay shows each junction and each pin.** Where two joined channels' plumes could miss each
+  other, it pours an extra bottle so that their colors meet.
 
 ### The log
 

@@ -6,7 +6,7 @@ import shading {
 }
 import ../rules/cave { Cave }
 import ../rules/round { Round }
-import ./hollows { Hollow, Tile }
+import ./hollows { Dyes, Hollow, Tile }
 import ./tints { cover_of, hue_of }
 import ./weather { Weather, rough_noise, shadow_direction }
 
@@ -44,21 +44,22 @@ pub fn Caverns.render(
       :alpha,
       tile => Quad.square(tile.center, 0.5),
       (pixel, tile) => {
-        (hollow, dye) = blend(tile, pixel.position_2d(), @cells, dyes)
-        channel_at(pixel.position_2d(), hollow, dye, tile.waterline, sky)
+        (hollow, both) = blend(tile, pixel.position_2d(), @cells, dyes)
+        dye = mingled(both, pixel.position_2d(), hollow, sky.time)
+        channel_at(pixel.position_2d(), hollow, dye, sky)
       },
     )
   })
 }
 
 // Each dyed cell lights the rock around it.
-fn Caverns.paint_glow(self, edit pass: RenderPass, dyes: gpu.Buffer<Rgba>) {
+fn Caverns.paint_glow(self, edit pass: RenderPass, dyes: gpu.Buffer<Dyes>) {
   pass.draw_quads(
     @tiles,
     :add,
-    tile => Quad.square(tile.center, if dyes.items()[tile.own_cell()].a > 0 { 3.5 } else { 0 }),
+    tile => Quad.square(tile.center, if dyes.items()[tile.own_cell()].total().a > 0 { 3.5 } else { 0 }),
     (pixel, tile) => {
-      dye = dyes.items()[tile.own_cell()]
+      dye = dyes.items()[tile.own_cell()].total()
       nearness = smoothstep(0.5, 0, (pixel.uv - 0.5).length())
       hue_of(dye).with_alpha(cover_of(dye) * nearness * nearness * 0.09)
     },
@@ -77,22 +78,34 @@ fn blend(
   tile: Tile,
   at: Vec2,
   cells: gpu.Buffer<Hollow>,
-  dyes: gpu.Buffer<Rgba>,
-) -> (Hollow, Rgba) {
-  var hollow = Hollow {}, dye = transparent
+  dyes: gpu.Buffer<Dyes>,
+) -> (Hollow, Dyes) {
+  var hollow = Hollow {}, first = transparent, second = transparent
   for k in 0..9 {
     center = tile.center + vec2(F32(k % 3 - 1), F32(k / 3 - 1))
     weight = smoothstep(1.5, 0, (at - center).length())
     hollow += cells.items()[tile.around[k]] * weight
-    dye += dyes.items()[tile.around[k]] * weight
+    first += dyes.items()[tile.around[k]].first * weight
+    second += dyes.items()[tile.around[k]].second * weight
   }
 
   total = max(hollow.openness, 1e-4)
-  (Hollow { ..hollow / total, openness: hollow.openness }, dye / total)
+  (Hollow { ..hollow / total, openness: hollow.openness }, Dyes { first: first / total, second: second / total })
+}
+
+// Two streams' dyes run side by side in streaks. Evenly mixed, they would pass for a third dye.
+fn mingled(dyes: Dyes, at: Vec2, hollow: Hollow, time: F32) -> Rgba {
+  if dyes.first.a < 1e-3 or dyes.second.a < 1e-3 { return dyes.total() }
+  swirl = drifting_noise(at * 0.6 + 17, vec2(hollow.east, hollow.south) * 0.6, time)
+  share = 0.01 + smoothstep(0.42, 0.58, swirl) * 0.98
+  streak = dyes.first * (1 - share) + dyes.second * share
+  streak * (dyes.total().a / streak.a)
 }
 
 // From the outside in, there's a shadow, a wall that's lit by the dye, and then the water.
-fn channel_at(at: Vec2, hollow: Hollow, dye: Rgba, waterline: F32, sky: Weather) -> Rgba {
+fn channel_at(at: Vec2, hollow: Hollow, dye: Rgba, sky: Weather) -> Rgba {
+  // A stronger flow has worn a wider passage, so its water reaches to a lower openness.
+  waterline = 0.92 - hollow.flow * 0.018
   depth = hollow.openness * (0.8 + noise(at * 1.7) * 0.5) / waterline
   lamplight = hue_of(dye) * cover_of(dye) + 0.45
   wall = flowstone * lamplight * (0.5 + noise(at * 5) * 0.6) * smoothstep(0.3, 0.42, depth)

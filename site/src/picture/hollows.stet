@@ -1,26 +1,36 @@
 // Lays a cave out for the GPU. Each channel is drawn as square tiles, and a tile blends the nine
-// cells around it, so that a chain of cells looks like one smooth tunnel.
+// cells around it, so that a chain of cells looks like one smooth tunnel. Two that join share their
+// tiles, so there's no wall between them.
 import shading { Rgba, Vec2, transparent }
 import ../rules/cave { Cave }
 import ../rules/channel { Channel }
 import ../rules/grid { Spot, spot_at }
 import ../rules/round { Round }
+import ../rules/stretch as stretches { Stretch }
 import ./layout { center_of }
 import ./tints { tint }
 
 // What a cell is like. `openness` is 1 for any cell of a channel, and `pool` and `gravel` are 1 for
-// those kinds. The current is in cells a second.
-pub data Hollow { openness: F32 = 0, pool: F32 = 0, gravel: F32 = 0, east: F32 = 0, south: F32 = 0 }
+// those kinds. The current is in cells a second, and the flow in liters.
+pub data Hollow { openness: F32 = 0, pool: F32 = 0, gravel: F32 = 0, east: F32 = 0, south: F32 = 0, flow: F32 = 0 }
 pub Hollow is vector
 
-// `around` has positions in the list of hollows, in rows from the northwest. The water reaches to
-// where the blended openness falls to `waterline`.
-pub data Tile { center: Vec2, around: [u32; 9], waterline: F32 }
+// `around` has positions in the list of hollows, in rows from the northwest.
+pub data Tile { center: Vec2, around: [u32; 9] }
 
 pub fn Tile.own_cell(self) -> u32 { @around[4] }
 
-// The first is solid rock, and then come the cells of each channel in turn.
-pub fn of_cave(cave: Cave) -> List<Hollow> { [Hollow {}] + cave.channels.flat_map(of_channel) }
+// The first is solid rock, and then come the cells of each stretch in turn.
+pub fn of_cave(cave: Cave) -> List<Hollow> {
+  var hollows: List<Hollow> = [Hollow {}]
+  for stretch in stretches.all_in(cave) {
+    along = of_channel(cave.channels[stretch.channels[0]])
+    flow = F32(stretch.flow_with(cave, []))
+    hollows += stretch.part_of(along).map(hollow => Hollow { ..hollow, flow })
+  }
+
+  hollows
+}
 
 fn of_channel(way: Channel) -> List<Hollow> {
   var drifts = List.filled(way.cells.size, Vec2.zero())
@@ -43,20 +53,26 @@ fn of_channel(way: Channel) -> List<Hollow> {
 }
 
 pub fn tiles_of(cave: Cave) -> List<Tile> {
-  var tiles = List<Tile>(), first = 1
-  for way in cave.channels {
-    var places = Map<Spot, u32>()
-    for k, cell in way.cells { places[cell.spot] = u32(first + k) }
-    first += way.cells.size
+  var layers = List.filled(cave.channels.size, Map<Spot, u32>()), first = 1
+  for stretch in stretches.all_in(cave) {
+    edit places = layers[second_of(stretch, cave) else stretch.channels[0]]
+    for k, cell in stretch.cells(cave) { places[cell.spot] = u32(first + k) }
+    first += stretch.length
+  }
 
-    // A stronger flow has worn a wider passage.
-    waterline = 0.92 - F32(way.flow) * 0.018
-    for spot in Set.of(way.cells.flat_map(cell => cell.spot.spots_within(2))) {
-      tiles.push(Tile { center: center_of(spot), around: neighbors(spot, places), waterline })
+  var tiles = List<Tile>()
+  for places in layers {
+    for spot in Set.of(places.keys().flat_map(spot => spot.spots_within(2))) {
+      tiles.push(Tile { center: center_of(spot), around: neighbors(spot, places) })
     }
   }
 
   tiles
+}
+
+// The second of the two channels that join, if this is one of their stretches.
+fn second_of(stretch: Stretch, cave: Cave) -> Size? {
+  cave.junctions.first_where(meeting => meeting.has(stretch.channels[0]))?.second
 }
 
 fn neighbors(middle: Spot, places: Map<Spot, u32>) -> [u32; 9] {
@@ -69,16 +85,23 @@ fn neighbors(middle: Spot, places: Map<Spot, u32>) -> [u32; 9] {
   around
 }
 
+// Where two channels join, the second one's dye is kept apart, so that both colors can be drawn.
+pub data Dyes { first: Rgba = transparent, second: Rgba = transparent }
+
+pub fn Dyes.total(self) -> Rgba { @first + @second }
+
 // The dye in each hollow.
-pub fn tints_of(round: Round) -> List<Rgba> {
-  var tints: List<Rgba> = [transparent]
-  for number, way in round.cave.channels {
-    first = tints.size
-    tints.grow_by(way.cells.size, transparent)
-    for poured in round.traces {
-      for k, units in poured.plumes[number].held {
-        if units > 0 {
-          tints[first + k] += tint(poured.dye, (F32(units) / 17_000).pow(0.7))
+pub fn tints_of(round: Round) -> List<Dyes> {
+  var tints: List<Dyes> = [Dyes {}]
+  for stretch in stretches.all_in(round.cave) {
+    (top, second) = (tints.size, second_of(stretch, round.cave))
+    tints.grow_by(stretch.length, Dyes {})
+    for number in stretch.channels {
+      for poured in round.traces {
+        for k, units in stretch.part_of(poured.plumes[number].held) {
+          if units == 0 { continue }
+          color = tint(poured.dye, (F32(units) / 17_000).pow(0.7))
+          if number == second { tints[top + k].second += color } else { tints[top + k].first += color }
         }
       }
     }

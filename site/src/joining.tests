@@ -1,0 +1,55 @@
+// Tests that the picture shows joined channels as one.
+import test_tabs { BrowserTab, TestColor, wait }
+import ./playing { click_at, color_at, is_green_dye, is_pink_dye, look, middle, open_meadow, pin }
+import ./rules/channel { Cell }
+import ./rules/geology
+
+with test_tabs
+
+// The colors down the middle of some cells, at four places in each.
+fn colors_along(tab: BrowserTab, cells: [Cell]) -> List<TestColor> {
+  var colors = List<TestColor>()
+  for k in 1..cells.size {
+    (from, to) = (middle(cells[k - 1].spot), middle(cells[k].spot))
+    for step in 0..4 {
+      colors.push(color_at(tab, from + (to - from) * (F32(step) / 4)))
+    }
+  }
+
+  colors
+}
+
+// In this cave, B's channel joins E's at (27, 20), and C's passes under E's at (33, 17).
+test "no wall parts a junction's arms, as one does at a crossing" {
+  set_time_limit(10m)
+  (tab, cave) = (open_meadow("/?seed=7&meadow=bracken"), geology.invent(:bracken, 7))
+  for button in ["Turn the ground transparent", "End it"] { tab.click(button) }
+  wait(1500ms)
+  look(tab)
+  for k in [2, 5] {
+    near = cave.channels[k].cells.filter(cell => cell.spot.is_within(2, cave.junctions[0].spot))
+    expect colors_along(tab, near).all(color => color.b > color.r + 10)
+  }
+
+  crossing = cave.channels[3].cells.filter(cell => 14 <= cell.spot.y <= 19)
+  expect not colors_along(tab, crossing).all(color => color.b > color.r + 10)
+}
+
+test "a hole over a shared stretch shows both its dyes, side by side" {
+  set_time_limit(10m)
+  (tab, cave) = (open_meadow("/?seed=7&meadow=bracken"), geology.invent(:bracken, 7))
+  shared = cave.junctions[0].shared_by(cave.channels[2])
+  tab.press("b")
+  click_at(tab, middle(shared[3].spot))
+
+  // E's pool lets its dye out slowly, and B's overtakes it.
+  for (key, sinkhole, time) in [("1", 4, 7s), ("2", 1, 2200ms)] {
+    tab.press(key)
+    tab.press_in(pin(sinkhole), "enter")
+    wait(time)
+  }
+
+  look(tab)
+  colors = colors_along(tab, shared[1..6])
+  expect colors.any(is_green_dye) and colors.any(is_pink_dye)
+}
