@@ -6,7 +6,6 @@ import ./rules/expedition as expeditions { Expedition }
 import ./rules/levels { Level }
 import ./rules/plume { ticks_per_second }
 import ./rules/round as rounds { Move }
-import ./rules/scoring
 import ./rules/sketch as sketches { Mark }
 
 // An address such as /?seed=7&meadow=owl opens the same cave every time.
@@ -21,7 +20,8 @@ pub live sketch = @expedition.sketch
 pub live replay = @expedition.replay
 pub live is_revealed = @expedition.is_revealed()
 pub live verdicts = @expedition.verdicts
-pub live score = scoring.score(@verdicts)
+pub live pin_verdicts = @expedition.pin_verdicts
+pub live score = @expedition.score()
 pub live total_points = @expedition.earlier_points + @score
 
 // The water that's on show. The picture and the gauges go by this, and the notebook by `round`.

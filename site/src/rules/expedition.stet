@@ -2,10 +2,11 @@
 // these in one value, so that its claims bind every handler.
 import ./channel { Link }
 import ./geology
+import ./grid { Spot }
 import ./levels { Level }
 import ./replay { Replay }
 import ./round { Kit, Move, Round }
-import ./scoring { Verdict, judge }
+import ./scoring { PinVerdict, Verdict, judge, judge_pins }
 import ./sketch { Mark, Sketch }
 import ./tracing { Dye }
 
@@ -17,12 +18,13 @@ pub type Expedition {
   // There's a replay once the ground has turned transparent, which ends the round.
   pub readonly replay: Replay? = none,
   pub readonly verdicts: List<Verdict> = [],
+  pub readonly pin_verdicts: List<PinVerdict> = [],
   pub readonly earlier_points: Int = 0,
 }
   // The replay shows the cave that was played in, and nothing is judged before it.
   claim match @replay {
     some(showing) => identical(showing.flow.cave, @round.cave)
-    none => @verdicts.is_empty()
+    none => @verdicts.is_empty() and @pin_verdicts.is_empty()
   }
   // Nothing but going on to the next meadow replaces the round, or takes back any of it.
   claim every method except [next_meadow] {
@@ -35,13 +37,19 @@ pub type Expedition {
   claim @round.kit.bottles.size + @round.traces.size == @level.bottles
   claim @round.kit.dams + @round.dams.size == @level.dams
   claim @round.kit.borings + @round.holes.size == @level.borings
-  // Only a move uses the kit, and only drawing or erasing changes the sketch.
+  // Only a move uses the kit, and only drawing, pinning or erasing changes the sketch.
   claim every method except [play, next_meadow] { @round.kit == old @round.kit }
-  claim every method except [add_mark, erase_mark, next_meadow] { identical(@sketch, old @sketch) }
-  // Once the player has seen the answer, their moves, their sketch and their score are final.
+  claim every method except [add_mark, erase_mark, add_pin, erase_pin, next_meadow] {
+    identical(@sketch, old @sketch)
+  }
+  // Once the player has seen the answer, their moves, logs, sketch, pins and score are final.
   claim every method except [next_meadow] {
     if old @is_revealed() {
-      @is_revealed() and identical((@round, @sketch, @verdicts), old (@round, @sketch, @verdicts))
+      @is_revealed()
+        and identical(
+          (@round, @sketch, @verdicts, @pin_verdicts),
+          old (@round, @sketch, @verdicts, @pin_verdicts),
+        )
     }
   }
 
@@ -55,6 +63,8 @@ fn begin(level: Level, seed: Int) -> Round {
 }
 
 pub fn Expedition.is_revealed(self) -> Bool { @replay is not none }
+
+pub fn Expedition.score(self) -> Int { scoring.score(@verdicts, @pin_verdicts) }
 
 // Fails with a Refusal if the round is still on, and the move can't be made.
 pub fn Expedition.play(edit self, move: Move) {
@@ -79,6 +89,21 @@ pub fn Expedition.erase_mark(edit self, link: Link) {
   if not @is_revealed() { @sketch.erase(link) }
 }
 
+// Any spring can be pinned, so that a refusal gives nothing away.
+pub fn Expedition.add_pin(edit self, spring: Size, spot: Spot) {
+  claim @is_revealed() or @sketch.pins.get(spring) == spot
+  claim @sketch.differs_only_in_pin(spring, old @sketch)
+
+  if not @is_revealed() { @sketch.add_pin(spring, spot) }
+}
+
+pub fn Expedition.erase_pin(edit self, spring: Size) {
+  claim @is_revealed() or not @sketch.pins.has(spring)
+  claim @sketch.differs_only_in_pin(spring, old @sketch)
+
+  if not @is_revealed() { @sketch.erase_pin(spring) }
+}
+
 pub fn Expedition.tick(edit self) {
   claim @is_revealed() or every k, was in old @round.traces { @round.traces[k].age == was.age + 1 }
 
@@ -88,9 +113,11 @@ pub fn Expedition.tick(edit self) {
 pub fn Expedition.reveal_ground(edit self) {
   claim @is_revealed() and identical((@round, @sketch), old (@round, @sketch))
   claim if not old @is_revealed() { @verdicts == judge(@round.cave, @sketch) }
+  claim if not old @is_revealed() { @pin_verdicts == judge_pins(@round.cave, @sketch.pins) }
 
   if @is_revealed() { return }
   (@replay, @verdicts) = (Replay(@round), judge(@round.cave, @sketch))
+  @pin_verdicts = judge_pins(@round.cave, @sketch.pins)
 }
 
 pub fn Expedition.pour_in_replay(edit self, sinkhole: Size) {
@@ -101,15 +128,16 @@ pub fn Expedition.next_meadow(edit self) {
   // A round is never replaced part way.
   claim if not old @is_revealed() { identical(self, old self) }
   claim if old @is_revealed() {
-    @earlier_points == old (@earlier_points + scoring.score(@verdicts))
+    @earlier_points == old (@earlier_points + scoring.score(@verdicts, @pin_verdicts))
       and @level == old @level.next()
       and not @is_revealed()
       and @sketch.marks.is_empty()
+      and @sketch.pins.is_empty()
       and @round.traces.is_empty()
   }
 
   if not @is_revealed() { return }
   (level, seed) = (@level.next(), @seed +% 1)
-  earlier_points = @earlier_points + scoring.score(@verdicts)
+  earlier_points = @earlier_points + @score()
   self = Expedition { seed, level, round: begin(level, seed), earlier_points }
 }

@@ -2,12 +2,19 @@
 import ./cave { Cave }
 import ./channel { Channel, Ground, Link }
 import ./grid { Spot }
+import ./junction { Junction }
 import ./sketch { Mark, Sketch }
 
 pub const connection_points = 100
 pub const kind_points = 50
 pub const route_points = 50
 pub const false_mark_penalty = 100
+pub const junction_points = 100
+pub const place_points = 50
+pub const false_pin_penalty = 100
+
+// A pin is in the right place if it's within this many cells of its junction.
+pub const pin_tolerance = 3
 
 // A pencil line counts as being over a channel if it's within this many cells of it.
 const route_tolerance = 2
@@ -93,19 +100,64 @@ fn percent_near(spots: Set<Spot>, others: [Spot]) -> Percent {
     / spots.size
 }
 
-pub fn score(verdicts: [Verdict]) -> Int {
-  max(verdicts.sum(verdict => verdict.outcome.points()), 0)
+pub table PinOutcome | points: Int {
+  near               | junction_points + place_points
+  far                | junction_points
+  missed             | 0
+  imagined           | -false_pin_penalty
+}
+
+pub data PinVerdict { key spring: Size, outcome: PinOutcome }
+
+// There's a verdict on each junction, and then on each pin for a spring that has none. The marks
+// make no difference.
+pub fn judge_pins(cave: Cave, pins: Map<Size, Spot>) -> List<PinVerdict> {
+  spec false_pins = pins.keys().filter(spring => not cave.junctions.any(it => it.spring == spring))
+  claim result.size == cave.junctions.size + false_pins.size
+
+  // These are the numbers that the player is promised.
+  claim every k, meeting in cave.junctions {
+    result[k].spring == meeting.spring
+      and result[k].outcome.points == match pins.get(meeting.spring) {
+        some(pin) if (pin.x - meeting.spot.x).pow(2) + (pin.y - meeting.spot.y).pow(2) <= 9 => 150
+        some(_) => 100
+        none => 0
+      }
+  }
+
+  claim every k, spring in false_pins {
+    verdict = result[cave.junctions.size + k]
+    verdict.spring == spring and verdict.outcome.points == -100
+  }
+
+  real =
+    cave.junctions.map(it => PinVerdict { spring: it.spring, outcome: pin_outcome_of(it, pins) })
+  imagined = pins.keys().filter(spring => not cave.junctions.any(it => it.spring == spring))
+  real + imagined.map(spring => PinVerdict { spring, outcome: :imagined })
+}
+
+fn pin_outcome_of(meeting: Junction, pins: Map<Size, Spot>) -> PinOutcome {
+  pin = pins.get(meeting.spring) else return :missed
+  if pin.is_within(pin_tolerance, meeting.spot) { :near } else { :far }
+}
+
+pub fn score(verdicts: [Verdict], pin_verdicts: [PinVerdict]) -> Int {
+  max(verdicts.sum(it => it.outcome.points()) + pin_verdicts.sum(it => it.outcome.points), 0)
 }
 
 pub fn perfect_score(cave: Cave) -> Int {
   cave.channels.size * (connection_points + kind_points + route_points)
+    + cave.junctions.size * (junction_points + place_points)
 }
 
-// Marking everything doesn't pay: however well the rest is drawn, each false mark takes 100 off the
-// most that a sketch can score.
+// Marking everything doesn't pay: however well the rest is drawn, each false mark or pin takes 100
+// off the most that a sketch can score.
 pub proof fn guessing_costs(cave: Cave, sketch: Sketch) {
   spec false_marks = sketch.marks.keys().filter(link => not cave.joins(link))
-  claim 0 <= score(judge(cave, sketch)) <= max(perfect_score(cave) - 100 * false_marks.size, 0)
+  spec false_pins =
+    sketch.pins.keys().filter(spring => not cave.junctions.any(it => it.spring == spring))
+  spec most = perfect_score(cave) - 100 * (false_marks.size + false_pins.size)
+  claim 0 <= score(judge(cave, sketch), judge_pins(cave, sketch.pins)) <= max(most, 0)
 
   verdicts = judge(cave, sketch)
   (real, imagined) = (verdicts[..cave.channels.size], verdicts[cave.channels.size..])
@@ -113,4 +165,9 @@ pub proof fn guessing_costs(cave: Cave, sketch: Sketch) {
   // A channel earns at most its part of a perfect score, and the other verdicts are all penalties.
   sum_bounds(real, verdict => verdict.outcome.points(), 0, 200)
   sum_bounds(imagined, verdict => verdict.outcome.points(), -100, -100)
+
+  // And so for the junctions and the false pins.
+  pinned = judge_pins(cave, sketch.pins)
+  sum_bounds(pinned[..cave.junctions.size], verdict => verdict.outcome.points, 0, 150)
+  sum_bounds(pinned[cave.junctions.size..], verdict => verdict.outcome.points, -100, -100)
 }
