@@ -25,6 +25,8 @@ main {
 .chalk-pool { color: #9ccbff; }
 .chalk-gravel { color: #ffd9a0; }
 
+.chalk-pin { color: #ffe95c; }
+
 /* On a narrow screen, the notebook goes under the meadow and the page scrolls. */
 @media (max-width: 56rem) {
   main {

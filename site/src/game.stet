@@ -3,6 +3,7 @@ import router
 import widgets/toasts
 import ./rules/channel { Link }
 import ./rules/expedition as expeditions { Expedition }
+import ./rules/grid { Spot }
 import ./rules/levels { Level }
 import ./rules/plume { ticks_per_second }
 import ./rules/round as rounds { Move }
@@ -33,7 +34,8 @@ pub var is_hurrying = false
 var unspent_ticks = 0.0
 
 live has_work_to_lose = @total_points > 0
-  or @round.traces.size + @round.dams.size + @round.holes.size + @sketch.marks.size > 0
+  or @round.traces.size + @round.dams.size + @round.holes.size > 0
+  or @sketch.marks.size + @sketch.pins.size > 0
 
 // Nothing is saved, so leaving the page ends the game.
 task warn_of_loss {
@@ -48,6 +50,8 @@ pub fn play(move: Move) {
 
 pub fn add_mark(mark: Mark) { @expedition.add_mark(mark) }
 pub fn erase_mark(link: Link) { @expedition.erase_mark(link) }
+pub fn add_pin(spring: Size, spot: Spot) { @expedition.add_pin(spring, spot) }
+pub fn erase_pin(spring: Size) { @expedition.erase_pin(spring) }
 pub fn pour_in_replay(sinkhole: Size) { @expedition.pour_in_replay(sinkhole) }
 
 pub fn reveal_ground() {

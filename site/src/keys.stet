@@ -3,7 +3,7 @@ import widgets/shortcuts { Command }
 import ./game
 import ./tools { Tool }
 
-pub type Shortcut = pick_up(Tool) | drop_line | hurry
+pub type Shortcut = pick_up(Tool) | drop_unfinished | hurry
 
 pub live commands = all_commands().filter(command => applies(command.id))
 
@@ -20,7 +20,8 @@ fn all_commands() -> List<Command<Shortcut>> {
     Command { id: :pick_up(:pencil(:passage)), label: "Sketch an open passage", keys: "o" },
     Command { id: :pick_up(:pencil(:pool)), label: "Sketch a pool", keys: "p" },
     Command { id: :pick_up(:pencil(:gravel)), label: "Sketch gravel", keys: "g" },
-    Command { id: :drop_line, label: "Drop an unfinished line", keys: "escape" },
+    Command { id: :pick_up(:junction), label: "Pin a junction", keys: "j" },
+    Command { id: :drop_unfinished, label: "Drop an unfinished line or pin", keys: "escape" },
     Command { id: :hurry, label: "Hurry time along", keys: "h" },
   ]
 }
@@ -33,7 +34,7 @@ pub fn press(event: KeyEvent) {
   shortcut = @listener.press(event, @commands) else return
   match shortcut {
     :pick_up(tool) => tools.pick_up(tool)
-    :drop_line => tools.drop_line()
+    :drop_unfinished => tools.drop_unfinished()
     :hurry => game.toggle_hurry()
   }
 }

@@ -12,7 +12,7 @@ import ./rules/sketch { Mark }
 import ./rules/tracing { Dye }
 import ./stroke { Stroke }
 
-pub type Tool = bottle(Dye) | dam | drill | pencil(Ground)
+pub type Tool = bottle(Dye) | dam | drill | pencil(Ground) | junction
 
 // Two presses are a double click if they're this near in time, and in cells.
 const double_click_time = 1s
@@ -25,23 +25,26 @@ type Gesture = click(at: Vec2) | drag
 
 pub var held = Tool.bottle(:green)
 pub var unfinished: Stroke? = none
+// The spring that the next pin is for.
+pub var chosen_spring: Size? = none
 var pointer: Vec2? = none
 var gesture: Gesture? = none
 
-// The latest press that used something up or ended a line. The same press again would do something
-// else, such as pour the next bottle, so it's ignored unless the player has chosen a tool since,
-// or a line is under way.
+// The latest press that used something up, ended a line or took a step toward a pin. The same press
+// again would do something else, such as pour the next bottle, so it's ignored unless the player
+// has chosen a tool since, or a line is under way.
 var last_use: Press? = none
 
 pub fn pick_up(tool: Tool) {
   (@held, @last_use) = (tool, none)
-  if tool is not :pencil(_) { drop_line() }
+  if tool is not :pencil(_) { @unfinished = none }
+  if tool != :junction { @chosen_spring = none }
 }
 
-pub fn drop_line() { @unfinished = none }
+pub fn drop_unfinished() { (@unfinished, @chosen_spring) = (none, none) }
 
 pub fn end_round() {
-  drop_line()
+  drop_unfinished()
   game.reveal_ground()
 }
 
@@ -57,6 +60,7 @@ pub fn is_available(tool: Tool) -> Bool {
     :dam => game.round.kit.dams > 0
     :drill => game.round.kit.borings > 0
     :pencil(_) => true
+    :junction => game.level.has_junctions
   }
 }
 
@@ -64,10 +68,15 @@ pub fn is_available(tool: Tool) -> Bool {
 pub fn targets() -> List<Vec2> {
   if game.is_revealed { return [] }
   cave = game.round.cave
+  aim: List<Vec2> = if @pointer is some(at) { [at] } else { [] }
   match @held {
     :bottle(_) | :dam => cave.sinkholes.map(center_of)
-    :drill => if @pointer is some(at) { [at] } else { [] }
+    :drill => aim
     :pencil(_) => if @unfinished is some(line) { line.goals(cave).map(center_of) } else { [] }
+    :junction => match @chosen_spring {
+      some(spring) => [center_of(cave.springs[spring])] + aim
+      none => cave.springs.map(center_of)
+    }
   }
 }
 
@@ -78,6 +87,12 @@ pub fn click(at: Vec2, hit: Spot?) {
       game.pour_in_replay(sinkhole)
     }
 
+    return
+  }
+
+  // A spring's ring or label always chooses it, however soon after the last click.
+  if @held == :junction and hit is some(spot) and game.round.cave.springs.find(spot) is some(spring) {
+    (@chosen_spring, @last_use) = (spring, none)
     return
   }
 
@@ -95,7 +110,7 @@ fn is_double_click(at: Vec2) -> Bool {
     and (at - first.at).length() <= double_click_reach
 }
 
-// Returns whether that used something up or ended a line.
+// Returns whether that used something up, ended a line or took a step toward a pin.
 fn use_tool(at: Vec2, hit: Spot?) -> Bool {
   kit = copy game.round.kit
   match @held {
@@ -103,6 +118,7 @@ fn use_tool(at: Vec2, hit: Spot?) -> Bool {
     :dam => build_dam(at)
     :drill => bore(at)
     :pencil(kind) => return put_pencil_down(kind, at, hit)
+    :junction => return if @chosen_spring is some(spring) { pin(spring, at) } else { choose_spring(at) }
   }
 
   game.round.kit != kit
@@ -162,6 +178,25 @@ fn bore(at: Vec2) {
   game.play(:bore(spot))
 }
 
+// Returns whether there was one within reach.
+fn choose_spring(at: Vec2) -> Bool {
+  @chosen_spring = aiming.nearest(game.round.cave.springs, at)
+  if @chosen_spring is none { toasts.show("Click a spring first, and then where its channels meet.") }
+  @chosen_spring is not none
+}
+
+// Returns whether the pin went in.
+fn pin(spring: Size, at: Vec2) -> Bool {
+  spot = aiming.spot_under(at) else {
+    toasts.show("That's outside the meadow.")
+    return false
+  }
+
+  game.add_pin(spring, spot)
+  drop_unfinished()
+  true
+}
+
 // Returns whether that ended a line.
 fn put_pencil_down(kind: Ground, at: Vec2, hit: Spot?) -> Bool {
   if edit @unfinished is some(line) {
@@ -182,5 +217,5 @@ fn begin_line(at: Vec2) {
 
 fn end_line(mark: Mark) {
   game.add_mark(mark)
-  drop_line()
+  drop_unfinished()
 }

@@ -4,6 +4,7 @@ import widgets/dialog
 import widgets/shortcuts
 import ../game
 import ../keys
+import ../names
 import ../rules/scoring { connection_points, false_mark_penalty, kind_points, route_points }
 import ../tools
 
@@ -18,6 +19,10 @@ pub fn next_step() -> Text {
     :drill => "Bore a hole to look underground. Rushes and blue flowers grow over water."
     :pencil(_) if tools.unfinished is not none => "End the line in one of the rings."
     :pencil(_) => "Drag from a sinkhole to a spring, the way you think the water runs."
+    :junction => match tools.chosen_spring {
+      some(spring) => "Now click the place where {names.spring(spring)}'s channels meet."
+      none => "Click a spring whose channels you think join."
+    }
   }
 }
 

@@ -10,3 +10,14 @@ span { position: absolute; font-size: clamp(9px, 0.72 * var(--cell), 15px); font
   color: #2a1c0e;
   background: #f0dfbe;
 }
+
+/* A pin's point is on its cell. */
+.junction-pin {
+  display: grid;
+  justify-items: center;
+  translate: -50% -100%;
+  line-height: 1.1;
+  filter: drop-shadow(0 0 1px black) drop-shadow(0 0 1px black) drop-shadow(0 1px 1px black);
+}
+
+.junction-pin :global(svg) { width: 2em; height: 2em; margin-bottom: -0.15em; fill: #0d1712d0; }

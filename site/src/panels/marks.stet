@@ -1,4 +1,4 @@
-// The connections that the player has sketched, where each can be changed or erased.
+// The connections and junctions that the player has marked, where each can be changed or erased.
 import icons { Icon }
 import ../game
 import ../names
@@ -29,6 +29,25 @@ pub view Marks() {
           aria-label="Erase {name}"
           on.click={game.erase_mark(mark.link)}
         >
+          <Icon name={icons.eraser}/>
+        </button>
+      </li>
+    }
+  </ul>
+}
+
+pub view JunctionPins() {
+  <h2>"{game.sketch.pins.size.with_noun("junction", "junctions")} pinned"</h2>
+  if game.sketch.pins.is_empty() {
+    <p class="muted">"If two channels join on their way to a spring, pin the place with the Junction tool."</p>
+  }
+  <ul>
+    for spring, spot in game.sketch.pins key spring {
+      name = names.junction(spring)
+      <li>
+        <b class="pinned chalk-pin">{name}</b>
+        <small class="pinned muted">"column {spot.x + 1}, row {spot.y + 1}"</small>
+        <button class="ghost icon small" aria-label="Erase {name}" on.click={game.erase_pin(spring)}>
           <Icon name={icons.eraser}/>
         </button>
       </li>

@@ -4,7 +4,7 @@ import ../game
 import ../tools
 import ./help { Help }
 import ./log { Log }
-import ./marks { Marks }
+import ./marks { JunctionPins, Marks }
 import ./readings { FieldGuide, Readings }
 import ./results { Results }
 
@@ -30,6 +30,7 @@ pub view Notebook() {
       <Readings/>
       <Log/>
       if not game.is_revealed { <Marks/> }
+      if not game.is_revealed and game.level.has_junctions { <JunctionPins/> }
     </div>
     <footer>
       if game.is_revealed {

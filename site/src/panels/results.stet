@@ -2,7 +2,7 @@
 import icons { Icon }
 import ../game
 import ../names
-import ../rules/scoring { Outcome }
+import ../rules/scoring { Outcome, PinOutcome }
 
 pub view Results() {
   live perfect = scoring.perfect_score(game.round.cave)
@@ -26,6 +26,20 @@ pub view Results() {
         <b class="verdict">"{verdict.outcome.points()}"</b>
       </li>
     }
+    for verdict in game.pin_verdicts {
+      <li>
+        match verdict.outcome {
+          :near | :far => <span class="success"><Icon name={icons.check}/></span>
+          :missed => <span class="warning"><Icon name={icons.minus}/></span>
+          :imagined => <span class="danger"><Icon name={icons.x}/></span>
+        }
+        <div>
+          <b class="verdict">{names.junction(verdict.spring)}</b>
+          <small class="verdict muted">{explain_pin(verdict.outcome)}</small>
+        </div>
+        <b class="verdict">"{verdict.outcome.points}"</b>
+      </li>
+    }
   </ul>
 }
 
@@ -43,4 +57,11 @@ fn explain(outcome: Outcome) -> Text {
     :missed(kind) => "{kind.label}, which you missed"
     :imagined => "there's no such channel"
   }
+}
+
+table explain_pin(outcome: PinOutcome) -> Str {
+  :near     => "found, within three cells"
+  :far      => "found, but more than three cells off"
+  :missed   => "a junction, which you missed"
+  :imagined => "a false pin, as there's no such junction"
 }

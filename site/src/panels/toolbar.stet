@@ -28,6 +28,11 @@ pub view Toolbar() {
       <Pencil kind={:passage} label="Passage"/>
       <Pencil kind={:pool} label="Pool"/>
       <Pencil kind={:gravel} label="Gravel"/>
+      if game.level.has_junctions {
+        <ToolButton tool={:junction} label="Junction">
+          <span class="chalk-pin"><Icon name={icons.map_pin}/></span>
+        </ToolButton>
+      }
     </div>
     <button class="ghost tool" aria-pressed={game.is_hurrying} on.click={game.toggle_hurry()}>
       <Icon name={icons.fast_forward}/>

@@ -1,0 +1,159 @@
+// Tests of the Junction tool, and of what its pins score.
+import shading { vec2 }
+import test_tabs { BrowserTab, css, open_tab }
+import ./playing { click_at, middle, open_meadow, pin, pixel_of, touch, walk }
+import ./rules/grid { Spot }
+import ./rules/geology
+
+with test_tabs
+
+// Otter's channels join in this cave, and no other spring's do. The labels after E's are springs'.
+const address = "/?seed=7&meadow=bracken"
+const willow = Spot { x: 9, y: 32 }
+const otter = Spot { x: 22, y: 31 }
+const otter_label = 6
+const junction = Spot { x: 27, y: 20 }
+
+test "these are the places in that cave" {
+  cave = geology.invent(:bracken, 7)
+  expect cave.springs[..2] == [willow, otter]
+  expect cave.junctions.map(it => (it.spring, it.spot)) == [(1, junction)]
+}
+
+fn north(cells: Int) -> Spot { Spot { ..junction, y: junction.y - cells } }
+fn pinned(tab: BrowserTab) -> List<Text> { tab.texts(css(".pinned")) }
+
+fn is_chosen(tab: BrowserTab, name: Str) -> Bool {
+  tab.is_visible("Now click the place where {name}'s channels meet.")
+}
+
+fn with_the_tool() -> BrowserTab {
+  tab = open_tab(address)
+  tab.click("Junction")
+  tab
+}
+
+fn end_round(tab: BrowserTab) {
+  for button in ["Turn the ground transparent", "End it"] { tab.press_in(button, "enter") }
+}
+
+// The score, and then the results that come after the six channels'.
+fn results_for(clicks: [Spot]) -> List<Text> {
+  tab = with_the_tool()
+  for spot in clicks { click_at(tab, middle(spot)) }
+  expect not tab.has_text(css("main"), "1350")
+  end_round(tab)
+  results =
+    tab.texts(css(".score")) + tab.texts(css(".verdict")).chunks(3).map(row => row.join(": "))[6..]
+  tab.close()
+  results
+}
+
+test "a pin is scored by its spring and its place, and a false one costs 100" {
+  set_time_limit(5m)
+  found = "Otter's junction: found, within three cells: 150"
+  false_pin = "Willow's junction: a false pin, as there's no such junction: -100"
+  expect results_for([otter, north(3)]) == ["150 of 1350", found]
+  expect results_for([otter, north(4)])
+    == ["100 of 1350", "Otter's junction: found, but more than three cells off: 100"]
+  expect results_for([otter, north(3), willow, north(3)]) == ["50 of 1350", found, false_pin]
+  expect results_for([willow, north(3)])
+    == ["0 of 1350", "Otter's junction: a junction, which you missed: 0", false_pin]
+}
+
+fn pin_by_keys(tab: BrowserTab, label: Int, spring: Spot, spot: Spot) {
+  tab.press_in(pin(label), "enter")
+  walk(tab, spring, spot)
+  tab.press("enter")
+}
+
+test "the keyboard can put in a pin, move it and erase it, until the ground is transparent" {
+  set_time_limit(5m)
+  tab = open_tab(address)
+  tab.press("j")
+  for spot in [north(4), junction] { pin_by_keys(tab, otter_label, otter, spot) }
+  expect pinned(tab) == ["Otter's junction", "column 28, row 21"]
+
+  pin_by_keys(tab, otter_label - 1, willow, Spot { x: 9, y: 20 })
+  expect tab.texts(css(".junction-pin")) == ["Otter", "Willow"]
+    and tab.is_visible("2 junctions pinned")
+  tab.press_in("Erase Willow's junction", "enter")
+
+  // A spring that's chosen as the round ends can't be pinned afterward.
+  tab.press_in(pin(otter_label), "enter")
+  end_round(tab)
+  expect tab.texts(css(".score")) == ["150 of 1350"]
+  place = tab.bounding_box(css(".junction-pin"))
+  (x, y) = pixel_of(tab, middle(junction))
+  canvas = tab.bounding_box(css("canvas"))
+  expect (place.x + place.width / 2.0 - canvas.x - x).abs() < 1.0
+    and (place.y + place.height - canvas.y - y).abs() < 1.0
+
+  for spot in [north(9), otter, north(9)] { click_at(tab, middle(spot)) }
+  for key in ["j", "escape", "delete", "backspace", "ctrl+z"] { tab.press(key) }
+  pin_by_keys(tab, otter_label, otter, north(9))
+  expect tab.is_disabled("Junction") and not tab.is_visible("Erase Otter's junction")
+  expect tab.bounding_box(css(".junction-pin")) == place
+  expect tab.texts(css(".score")) == ["150 of 1350"]
+}
+
+test "a finger can put in a pin, on a phone" {
+  set_time_limit(5m)
+  tab = open_meadow(address)
+  tab.resize(each(320, 390), 800)
+  tab.tap("Junction")
+  for spot in [otter, junction] {
+    touch(tab, middle(spot), 1)
+    tab.finger_up()
+  }
+
+  expect pinned(tab) == ["Otter's junction", "column 28, row 21"]
+  expect not tab.overflows_horizontally(css("html"))
+}
+
+test "a spring's ring or label always chooses it, even just after a pin beside it" {
+  tab = with_the_tool()
+  click_at(tab, middle(willow))
+  click_at(tab, middle(otter) - vec2(0, 3.4))
+  expect is_chosen(tab, "Otter") and pinned(tab) == []
+
+  for east in [F32(4), 2] { click_at(tab, middle(otter) + vec2(east, 0)) }
+  expect is_chosen(tab, "Otter") and pinned(tab) == ["Otter's junction", "column 27, row 32"]
+
+  // A sinkhole's ring is just another place.
+  click_at(tab, vec2(27.5, 10.5))
+  expect not is_chosen(tab, "Otter") and pinned(tab) == ["Otter's junction", "column 28, row 11"]
+}
+
+test "Escape or another tool drops the chosen spring" {
+  tab = with_the_tool()
+  click_at(tab, middle(otter))
+  expect is_chosen(tab, "Otter")
+  for key in [each("escape", "p", "b"), "j"] { tab.press(key) }
+  click_at(tab, middle(north(4)))
+  expect pinned(tab) == []
+    and tab.is_visible("Click a spring first, and then where its channels meet.")
+}
+
+test "a double click beside a spring only chooses it, and one on the place only pins it" {
+  tab = with_the_tool()
+  for _ in 0..2 { click_at(tab, middle(otter) + vec2(4.5, 0)) }
+  expect is_chosen(tab, "Otter") and pinned(tab) == []
+  for _ in 0..2 { click_at(tab, middle(willow) + vec2(4.5, 0)) }
+  expect not is_chosen(tab, "Willow") and pinned(tab) == ["Otter's junction", "column 15, row 33"]
+}
+
+test "the browser asks before a reload loses a pin" {
+  tab = with_the_tool()
+  for spot in [otter, north(4)] { click_at(tab, middle(spot)) }
+  tab.reload()
+  expect tab.browser_messages() == ["Leave site?"]
+}
+
+test "the first two meadows have no Junction tool, and J does nothing there" {
+  (meadow, has_tool) = each(("cowslip", false), ("hay", false), ("bracken", true))
+  tab = open_tab("/?seed=7&meadow={meadow}")
+  before = tab.screen()
+  tab.press("j")
+  expect tab.is_visible("Junction") == has_tool and (tab.screen() != before) == has_tool
+}
