@@ -1,8 +1,10 @@
 // Tests that the picture shows joined channels as one.
-import test_tabs { BrowserTab, TestColor, wait }
+import shading
+import test_tabs { BrowserTab, TestColor, css, wait }
 import ./playing { click_at, color_at, is_green_dye, is_pink_dye, look, middle, open_meadow, pin }
 import ./rules/channel { Cell }
 import ./rules/geology
+import ./rules/grid { Spot }
 
 with test_tabs
 
@@ -52,4 +54,25 @@ test "a hole over a shared stretch shows both its dyes, side by side" {
   look(tab)
   colors = colors_along(tab, shared[1..6])
   expect colors.any(is_green_dye) and colors.any(is_pink_dye)
+}
+
+// Whether there's a white dash on the circle three cells from a place.
+fn has_ring(tab: BrowserTab, center: Spot) -> Bool {
+  List
+    .filled_by(10, k => color_at(tab, middle(center) + shading.direction(F32(k) * 0.07) * 3))
+    .any(color => min(color.r, min(color.g, color.b)) > 170)
+}
+
+test "each junction is ringed and named in the replay, and not before" {
+  set_time_limit(10m)
+  (tab, cave) = (open_meadow("/?seed=3&meadow=owl"), geology.invent(:owl, 3))
+  look(tab)
+  expect tab.count(css(".junction")) == 0 and not cave.junctions.any(it => has_ring(tab, it.spot))
+
+  for button in ["Turn the ground transparent", "End it"] { tab.click(button) }
+  wait(1500ms)
+  look(tab)
+  expect tab.texts(css(".junction")).sorted() == ["Otter's junction", "Trout's junction"]
+  expect cave.junctions.all(it => has_ring(tab, it.spot))
+  expect tab.texts(css(".score")) == ["0 of 1900"]
 }

@@ -21,3 +21,13 @@ span { position: absolute; font-size: clamp(9px, 0.72 * var(--cell), 15px); font
 }
 
 .junction-pin :global(svg) { width: 2em; height: 2em; margin-bottom: -0.15em; fill: #0d1712d0; }
+
+/* A junction's name hangs from its ring. */
+.junction {
+  width: max-content;
+  translate: -50% calc(3 * var(--cell) - 25%);
+  padding: 0.1em 0.6em;
+  border-radius: 1em;
+  color: white;
+  background: #0d1712d0;
+}

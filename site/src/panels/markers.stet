@@ -9,6 +9,11 @@ pub view Markers() {
   for k, hole in game.round.holes key k {
     <Marker spot={hole.center} class="hole-number" role="img" aria-label="Hole {k + 1}">"{k + 1}"</Marker>
   }
+  if game.is_revealed {
+    for meeting in game.round.cave.junctions key meeting.spring {
+      <Marker spot={meeting.spot} class="junction">{names.junction(meeting.spring)}</Marker>
+    }
+  }
   for spring, spot in game.sketch.pins key spring {
     <Marker spot={spot} class="junction-pin chalk-pin" role="img" aria-label="Pin for {names.junction(spring)}">
       {names.spring(spring)}

@@ -1,4 +1,5 @@
-// What's drawn over the meadow: the player's lines, and rings around where a tool can be used.
+// What's drawn over the meadow: the player's lines, and rings around where a tool can be used or,
+// in the replay, around each junction.
 import math { tau }
 import shading { Rgb, Vec2, direction, srgb, white }
 import ../rules/channel { Ground }
