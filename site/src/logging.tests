@@ -33,7 +33,8 @@ test "each hole is numbered and logged, and the log outlasts the round" {
   // A number is on its hole's rim, and leaves the floor clear.
   expect tab.texts(css(".hole-number")) == ["1", "2", "3"]
   for k, box in tab.bounding_boxes(css(".hole-number")) {
-    (x, y) = pixel_of(tab, middle(spots[k]) + shading.vec2(-2.3, -2.3))
+    (east, south) = [(2.3, 2.3), (-2.3, -2.3), (2.3, -2.3)][k]
+    (x, y) = pixel_of(tab, middle(spots[k]) + shading.vec2(F32(east), F32(south)))
     expect box.x < x < box.x + box.width and box.y < y < box.y + box.height
   }
 

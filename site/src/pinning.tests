@@ -157,3 +157,15 @@ test "the first two meadows have no Junction tool, and J does nothing there" {
   tab.press("j")
   expect tab.is_visible("Junction") == has_tool and (tab.screen() != before) == has_tool
 }
+
+test "a pin and a hole's number can be seen at the meadow's very top, on a phone" {
+  tab = with_the_tool()
+  tab.resize(390, 800)
+  for spot in [otter, Spot { x: 4, y: 0 }] { click_at(tab, middle(spot)) }
+  tab.press("b")
+  click_at(tab, vec2(0.5, 0.5))
+
+  meadow = tab.bounding_box(css("canvas"))
+  boxes = tab.bounding_boxes(css(".junction-pin, .hole-number"))
+  expect boxes.size == 2 and boxes.all(box => box.x >= meadow.x and box.y >= meadow.y)
+}

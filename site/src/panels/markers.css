@@ -1,8 +1,7 @@
 span { position: absolute; font-size: clamp(9px, 0.72 * var(--cell), 15px); font-weight: bold; }
 
-/* A number stands on the northwest rim of its hole. */
 .hole-number {
-  translate: calc(-50% - 2.3 * var(--cell)) calc(-50% - 2.3 * var(--cell));
+  translate: -50% -50%;
   width: 1.6em;
   line-height: 1.6;
   border-radius: 50%;
@@ -21,6 +20,10 @@ span { position: absolute; font-size: clamp(9px, 0.72 * var(--cell), 15px); font
 }
 
 .junction-pin :global(svg) { width: 2em; height: 2em; margin-bottom: -0.15em; fill: #0d1712d0; }
+
+/* At the top of the meadow there's no room above it, so it's turned over. */
+.hanging { translate: -50% 0; }
+.hanging :global(svg) { order: -1; rotate: 180deg; margin: -0.15em 0 0; }
 
 /* A junction's name hangs from its ring. */
 .junction {

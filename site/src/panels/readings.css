@@ -24,6 +24,7 @@ path {
 .trace { display: grid; gap: 0.4rem; padding: 0.6rem 0.75rem; border-radius: 0.5rem; background: #ffffff0a; }
 header { display: flex; justify-content: space-between; align-items: baseline; }
 .poured { color: var(--dye); }
+.slowed { text-wrap: balance; }
 
 figure { position: relative; margin: 0; }
 figcaption { position: absolute; top: 0; right: 0; margin: 0; font-size: 0.8rem; color: var(--foreground); }
