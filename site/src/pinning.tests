@@ -169,3 +169,17 @@ test "a pin and a hole's number can be seen at the meadow's very top, on a phone
   boxes = tab.bounding_boxes(css(".junction-pin, .hole-number"))
   expect boxes.size == 2 and boxes.all(box => box.x >= meadow.x and box.y >= meadow.y)
 }
+
+test "the help explains junctions, the log and pins, and lists the key" {
+  tab = open_tab(address)
+  for name in ["How to play", "Keys"] { tab.click(name) }
+  for words in [
+    "two channels that feed one spring may join",
+    "The notebook logs each stretch of water within three cells",
+    "A pin earns 100 points if its spring's channels join, and 50 more within three cells",
+    "Any other pin costs 100.",
+    "Pin a junction",
+  ] {
+    expect tab.has_text(css("dialog"), words)
+  }
+}

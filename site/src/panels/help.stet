@@ -5,7 +5,7 @@ import widgets/shortcuts
 import ../game
 import ../keys
 import ../names
-import ../rules/scoring { connection_points, false_mark_penalty, kind_points, route_points }
+import ../rules/scoring { connection_points, false_mark_penalty, false_pin_penalty, junction_points, kind_points, place_points, route_points }
 import ../tools
 
 pub fn next_step() -> Text {
@@ -48,18 +48,43 @@ pub view Help() {
         <li><b>"The gauges"</b> " add up, since every liter that sinks comes out at a spring."</li>
         <li><b>"A dam"</b> " halves a stream, and lowers just the springs that it feeds."</li>
         <li>
-          <b>"A test hole"</b> " shows what's under it, and any dye that passes. Try the rushes."
+          <b>"A test hole"</b> " shows what's under it, and any dye that passes. Try the rushes. "
+          "The notebook logs each stretch of water within three cells: its ground, its flow, "
+          "and the dyes that have passed since you bored. It can't say whose water that is."
         </li>
       </ul>
       <p>
         "A true connection earns {connection_points} points, its kind {kind_points} more, "
         "and its course up to {route_points}. A false one costs {false_mark_penalty}."
       </p>
+      <h3>"Junctions"</h3>
+      <p>
+        "From Bracken Side on, two channels that feed one spring may join, at least eight cells above it. "
+        "Every such cave has a pair that joins, and a pair that doesn't. Sketch each from end to end."
+      </p>
+      <ul>
+        <li>
+          <b>"The shared stretch"</b> " carries both flows and both dyes, so a hole over a junction "
+          "logs two arms and their sum. A pool in it makes both channels pools."
+        </li>
+        <li>
+          <b>"A dam"</b> " on either stream halves the speed of dye in both channels, though it only "
+          "takes its own water. The notebook says which spring's plume was slowed."
+        </li>
+        <li>
+          <b>"To pin one,"</b> " take the Junction tool, click a spring, and then click where its channels "
+          "meet. Escape drops the spring. A new pin replaces its old one, and the notebook erases it."
+        </li>
+      </ul>
+      <p>
+        "A pin earns {junction_points} points if its spring's channels join, and {place_points} more "
+        "within three cells of the junction. Any other pin costs {false_pin_penalty}."
+      </p>
       <details>
         <summary>"Keys"</summary>
         <p>
           "Tab goes to each sinkhole and spring, and Enter uses the tool in hand. "
-          "From there, the arrow keys cross the meadow, to steer a line or aim the drill."
+          "From there, the arrow keys cross the meadow, to steer a line, aim the drill or place a pin."
         </p>
         <shortcuts.Sheet commands={keys.commands}/>
       </details>
