@@ -54,7 +54,9 @@ fn chalk_marks(time: F32) -> List<Dab> {
   thickness: F32 = if game.is_revealed { 0.11 } else { 0.24 }
   var marks = tools.targets().flat_map(target => chalk.ring(target, time))
   if game.is_revealed {
-    for meeting in game.round.cave.junctions { marks += chalk.ring(layout.center_of(meeting.spot), time) }
+    for meeting in game.round.cave.junctions {
+      marks += chalk.ring(layout.center_of(meeting.spot), time)
+    }
   }
 
   for _, mark in game.sketch.marks { marks += chalk.line(mark.route, mark.kind, thickness) }

@@ -2,8 +2,9 @@
 import shading { vec2 }
 import test_tabs { BrowserTab, css, open_tab }
 import ./playing { click_at, middle, open_meadow, pin, pixel_of, touch, walk }
-import ./rules/grid { Spot }
 import ./rules/geology
+import ./rules/grid { Spot }
+import ./rules/junction as junctions { rows_above_springs }
 
 with test_tabs
 
@@ -181,5 +182,21 @@ test "the help explains junctions, the log and pins, and lists the key" {
     "Pin a junction",
   ] {
     expect tab.has_text(css("dialog"), words)
+  }
+}
+
+test "on the smallest phone, no spring's label reaches as far as a junction can be" {
+  tab = open_tab("/?seed=7&meadow=owl")
+  tab.resize(320, 800)
+
+  // A dam's arrow makes a label taller.
+  for sinkhole in [0, 3] {
+    tab.press("d")
+    tab.press_in(pin(sinkhole), "enter")
+  }
+
+  (map, labels) = (tab.bounding_box(css(".pins")), tab.bounding_boxes(css(".pin.spring")))
+  for k, spring in geology.invent(:owl, 7).springs {
+    expect (labels[k].y - map.y) * 40.0 / map.height > F64(spring.y - rows_above_springs + 1)
   }
 }

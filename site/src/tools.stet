@@ -25,6 +25,7 @@ type Gesture = click(at: Vec2) | drag
 
 pub var held = Tool.bottle(:green)
 pub var unfinished: Stroke? = none
+
 // The spring that the next pin is for.
 pub var chosen_spring: Size? = none
 var pointer: Vec2? = none
@@ -91,7 +92,9 @@ pub fn click(at: Vec2, hit: Spot?) {
   }
 
   // A spring's ring or label always chooses it, however soon after the last click.
-  if @held == :junction and hit is some(spot) and game.round.cave.springs.find(spot) is some(spring) {
+  if @held == :junction
+      and hit is some(spot)
+      and game.round.cave.springs.find(spot) is some(spring) {
     (@chosen_spring, @last_use) = (spring, none)
     return
   }
@@ -118,7 +121,11 @@ fn use_tool(at: Vec2, hit: Spot?) -> Bool {
     :dam => build_dam(at)
     :drill => bore(at)
     :pencil(kind) => return put_pencil_down(kind, at, hit)
-    :junction => return if @chosen_spring is some(spring) { pin(spring, at) } else { choose_spring(at) }
+    :junction => return if @chosen_spring is some(spring) {
+      pin(spring, at)
+    } else {
+      choose_spring(at)
+    }
   }
 
   game.round.kit != kit
@@ -181,7 +188,10 @@ fn bore(at: Vec2) {
 // Returns whether there was one within reach.
 fn choose_spring(at: Vec2) -> Bool {
   @chosen_spring = aiming.nearest(game.round.cave.springs, at)
-  if @chosen_spring is none { toasts.show("Click a spring first, and then where its channels meet.") }
+  if @chosen_spring is none {
+    toasts.show("Click a spring first, and then where its channels meet.")
+  }
+
   @chosen_spring is not none
 }
 

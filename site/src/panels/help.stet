@@ -5,7 +5,10 @@ import widgets/shortcuts
 import ../game
 import ../keys
 import ../names
-import ../rules/scoring { connection_points, false_mark_penalty, false_pin_penalty, junction_points, kind_points, place_points, route_points }
+import ../rules/scoring {
+  connection_points, false_mark_penalty, false_pin_penalty, junction_points, kind_points,
+  place_points, route_points,
+}
 import ../tools
 
 pub fn next_step() -> Text {
@@ -64,15 +67,18 @@ pub view Help() {
       </p>
       <ul>
         <li>
-          <b>"The shared stretch"</b> " carries both flows and both dyes, so a hole over a junction "
+          <b>"The shared stretch"</b>
+          " carries both flows and both dyes, so a hole over a junction "
           "logs two arms and their sum. A pool in it makes both channels pools."
         </li>
         <li>
-          <b>"A dam"</b> " on either stream halves the speed of dye in both channels, though it only "
+          <b>"A dam"</b>
+          " on either stream halves the speed of dye in both channels, though it only "
           "takes its own water. The notebook says which spring's plume was slowed."
         </li>
         <li>
-          <b>"To pin one,"</b> " take the Junction tool, click a spring, and then click where its channels "
+          <b>"To pin one,"</b>
+          " take the Junction tool, click a spring, and then click where its channels "
           "meet. Escape drops the spring. A new pin replaces its old one, and the notebook erases it."
         </li>
       </ul>

@@ -8,15 +8,25 @@ import ../rules/grid { Spot }
 
 pub view Markers() {
   for k, hole in game.round.holes key k {
-    <Marker at={rim_of(hole.center)} class="hole-number" role="img" aria-label="Hole {k + 1}">"{k + 1}"</Marker>
+    <Marker at={rim_of(hole.center)} class="hole-number" role="img" aria-label="Hole {k + 1}">
+      "{k + 1}"
+    </Marker>
   }
   if game.is_revealed {
     for meeting in game.round.cave.junctions key meeting.spring {
-      <Marker at={center_of(meeting.spot)} class="junction">{names.junction(meeting.spring)}</Marker>
+      <Marker at={center_of(meeting.spot)} class="junction">
+        {names.junction(meeting.spring)}
+      </Marker>
     }
   }
   for spring, spot in game.sketch.pins key spring {
-    <Marker at={center_of(spot)} class.hanging={spot.y < 6} class="junction-pin chalk-pin" role="img" aria-label="Pin for {names.junction(spring)}">
+    <Marker
+      at={center_of(spot)}
+      class.hanging={spot.y < 6}
+      class="junction-pin chalk-pin"
+      role="img"
+      aria-label="Pin for {names.junction(spring)}"
+    >
       {names.spring(spring)}
       <Icon name={icons.map_pin}/>
     </Marker>
@@ -26,7 +36,8 @@ pub view Markers() {
 // A number stands on the side of its hole that faces the middle of the meadow. That keeps it on the
 // screen, and away from the gauges.
 fn rim_of(hole: Spot) -> Vec2 {
-  center_of(hole) + (meadow_size / 2 - center_of(hole)).map(offset => if offset > 0 { 2.3 } else { -2.3 })
+  center_of(hole)
+    + (meadow_size / 2 - center_of(hole)).map(offset => if offset > 0 { 2.3 } else { -2.3 })
 }
 
 view Marker(at: Vec2, children: view(), ...span) {

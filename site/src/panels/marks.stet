@@ -39,7 +39,9 @@ pub view Marks() {
 pub view JunctionPins() {
   <h2>"{game.sketch.pins.size.with_noun("junction", "junctions")} pinned"</h2>
   if game.sketch.pins.is_empty() {
-    <p class="muted">"If two channels join on their way to a spring, pin the place with the Junction tool."</p>
+    <p class="muted">
+      "If two channels join on their way to a spring, pin the place with the Junction tool."
+    </p>
   }
   <ul>
     for spring, spot in game.sketch.pins key spring {
@@ -47,7 +49,11 @@ pub view JunctionPins() {
       <li>
         <b class="pinned chalk-pin">{name}</b>
         <small class="pinned muted">"column {spot.x + 1}, row {spot.y + 1}"</small>
-        <button class="ghost icon small" aria-label="Erase {name}" on.click={game.erase_pin(spring)}>
+        <button
+          class="ghost icon small"
+          aria-label="Erase {name}"
+          on.click={game.erase_pin(spring)}
+        >
           <Icon name={icons.eraser}/>
         </button>
       </li>

@@ -57,7 +57,10 @@ fn Caverns.paint_glow(self, edit pass: RenderPass, dyes: gpu.Buffer<Dyes>) {
   pass.draw_quads(
     @tiles,
     :add,
-    tile => Quad.square(tile.center, if dyes.items()[tile.own_cell()].total().a > 0 { 3.5 } else { 0 }),
+    tile => Quad.square(
+      tile.center,
+      if dyes.items()[tile.own_cell()].total().a > 0 { 3.5 } else { 0 },
+    ),
     (pixel, tile) => {
       dye = dyes.items()[tile.own_cell()].total()
       nearness = smoothstep(0.5, 0, (pixel.uv - 0.5).length())
@@ -90,7 +93,10 @@ fn blend(
   }
 
   total = max(hollow.openness, 1e-4)
-  (Hollow { ..hollow / total, openness: hollow.openness }, Dyes { first: first / total, second: second / total })
+  (
+    Hollow { ..hollow / total, openness: hollow.openness },
+    Dyes { first: first / total, second: second / total },
+  )
 }
 
 // Two streams' dyes run side by side in streaks. Evenly mixed, they would pass for a third dye.

@@ -12,7 +12,15 @@ import ./tints { tint }
 
 // What a cell is like. `openness` is 1 for any cell of a channel, and `pool` and `gravel` are 1 for
 // those kinds. The current is in cells a second, and the flow in liters.
-pub data Hollow { openness: F32 = 0, pool: F32 = 0, gravel: F32 = 0, east: F32 = 0, south: F32 = 0, flow: F32 = 0 }
+pub data Hollow {
+  openness: F32 = 0,
+  pool: F32 = 0,
+  gravel: F32 = 0,
+  east: F32 = 0,
+  south: F32 = 0,
+  flow: F32 = 0,
+}
+
 pub Hollow is vector
 
 // `around` has positions in the list of hollows, in rows from the northwest.
@@ -24,7 +32,7 @@ pub fn Tile.own_cell(self) -> u32 { @around[4] }
 pub fn of_cave(cave: Cave) -> List<Hollow> {
   var hollows: List<Hollow> = [Hollow {}]
   for stretch in stretches.all_in(cave) {
-    along = of_channel(cave.channels[stretch.channels[0]])
+    along = of_channel(cave.channels[stretch.channel])
     flow = F32(stretch.flow_with(cave, []))
     hollows += stretch.part_of(along).map(hollow => Hollow { ..hollow, flow })
   }
@@ -55,7 +63,7 @@ fn of_channel(way: Channel) -> List<Hollow> {
 pub fn tiles_of(cave: Cave) -> List<Tile> {
   var layers = List.filled(cave.channels.size, Map<Spot, u32>()), first = 1
   for stretch in stretches.all_in(cave) {
-    edit places = layers[second_of(stretch, cave) else stretch.channels[0]]
+    edit places = layers[second_of(stretch, cave) else stretch.channel]
     for k, cell in stretch.cells(cave) { places[cell.spot] = u32(first + k) }
     first += stretch.length
   }
@@ -72,7 +80,7 @@ pub fn tiles_of(cave: Cave) -> List<Tile> {
 
 // The second of the two channels that join, if this is one of their stretches.
 fn second_of(stretch: Stretch, cave: Cave) -> Size? {
-  cave.junctions.first_where(meeting => meeting.has(stretch.channels[0]))?.second
+  cave.junctions.first_where(meeting => meeting.has(stretch.channel))?.second
 }
 
 fn neighbors(middle: Spot, places: Map<Spot, u32>) -> [u32; 9] {
@@ -96,12 +104,16 @@ pub fn tints_of(round: Round) -> List<Dyes> {
   for stretch in stretches.all_in(round.cave) {
     (top, second) = (tints.size, second_of(stretch, round.cave))
     tints.grow_by(stretch.length, Dyes {})
-    for number in stretch.channels {
+    for number in [some(stretch.channel), stretch.partner].filter_map(it => it) {
       for poured in round.traces {
         for k, units in stretch.part_of(poured.plumes[number].held) {
           if units == 0 { continue }
           color = tint(poured.dye, (F32(units) / 17_000).pow(0.7))
-          if number == second { tints[top + k].second += color } else { tints[top + k].first += color }
+          if number == second {
+            tints[top + k].second += color
+          } else {
+            tints[top + k].first += color
+          }
         }
       }
     }

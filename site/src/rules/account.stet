@@ -33,5 +33,6 @@ pub fn Account.new(poured: Trace, cave: Cave) -> Account {
 
 spec fn Sighting.is_true_of(self, poured: Trace) -> Bool {
   poured.first_seen(@spring) == @delay
+    and poured.slowed_toward(@spring) == @slowed_from
     and (@percent * bottle - 100 * total_at(poured.plumes, @spring)).abs() <= bottle / 2
 }

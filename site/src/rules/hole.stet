@@ -2,9 +2,12 @@
 import ./cave { Cave }
 import ./channel { Cell, Ground }
 import ./grid { Spot }
+import ./junction { Junction }
 import ./plume { detection_limit }
 import ./stretch as stretches { Stretch }
 import ./tracing { Dye, Trace }
+
+part proofs/hole
 
 // How many cells a test hole shows on each side of its center.
 pub const hole_radius = 3
@@ -15,7 +18,7 @@ data Find { stretch: Stretch, dyes: Set<Dye> = Set() }
 pub type Hole { pub readonly center: Spot, finds: List<Find> }
 
 // What the log says of one stretch. `flow` is what it would carry with no dams.
-pub data Line { ground: Ground, flow: Int, flow_now: Int, dyes: List<Dye> }
+pub data Line { ground: Ground, flow: Size, flow_now: Size, dyes: List<Dye> }
 
 // It knows nothing of dye that has already gone by.
 pub fn Hole.new(center: Spot, cave: Cave, traces: [Trace]) -> Hole {
@@ -35,12 +38,22 @@ fn is_shown(cell: Cell, center: Spot) -> Bool {
 
 // What the hole's cells of a stretch hold of a bottle, all together.
 fn units_under(center: Spot, stretch: Stretch, cave: Cave, poured: Trace) -> Int {
+  claim result == held_under(center, stretch, stretch.cells(cave), poured)
+
   var units = 0
   for k, cell in stretch.cells(cave) {
+    invariant units == held_under(center, stretch, stretch.cells(cave)[..k], poured)
+
     if is_shown(cell, center) { units += stretch.units_in(k, poured) }
   }
 
   units
+}
+
+spec fn held_under(center: Spot, stretch: Stretch, cells: [Cell], poured: Trace) -> Int {
+  cell = cells.last() else return 0
+  held_under(center, stretch, cells[..cells.size - 1], poured)
+    + if is_shown(cell, center) { stretch.held_in(cells.size - 1, poured) } else { 0 }
 }
 
 // Notes the dyes that are under it now.
@@ -72,6 +85,17 @@ pub fn Hole.log(self, cave: Cave, dams: [Size]) -> List<Line> {
 }
 
 fn Find.line(self, center: Spot, cave: Cave, dams: [Size]) -> Line {
+  spec cells = @stretch.cells(cave)
+  claim if result.ground == :passage {
+    every cell in cells { not is_shown(cell, center) or cell.ground == :passage }
+  } else {
+    any cell in cells { is_shown(cell, center) and cell.ground == result.ground }
+  }
+
+  claim result.flow == @stretch.flow_with(cave, [])
+    and result.flow_now == @stretch.flow_with(cave, dams)
+  claim every dye: Dye { result.dyes.has(dye) == @dyes.has(dye) }
+
   wide =
     @stretch.cells(cave).first_where(cell => is_shown(cell, center) and cell.ground != :passage)
   Line {
@@ -118,4 +142,44 @@ spec fn is_passing(dye: Dye, center: Spot, stretch: Stretch, cave: Cave, traces:
   any poured in traces {
     poured.dye == dye and units_under(center, stretch, cave, poured) >= 80
   }
+}
+
+// A hole right over a junction finds both its arms, and its shared stretch.
+pub proof fn every_junction_can_be_found(cave: Cave, meeting: Junction, hole: Hole) {
+  require cave.junctions.has(meeting) and hole.center == meeting.spot and hole.is_over(cave)
+  require stretches.all_in(cave) returns _
+  claim any find in hole.finds { find.stretch == stretches.own(cave, meeting.first) }
+  claim any find in hole.finds { find.stretch == stretches.own(cave, meeting.second) }
+  claim any find in hole.finds { find.stretch == stretches.shared(meeting) }
+
+  // Each arm's last cell touches the junction, which is the shared stretch's first.
+  stretches.parts_meet(cave, meeting)
+  (one, other) = (stretches.own(cave, meeting.first), stretches.own(cave, meeting.second))
+  is_found(cave, hole, one, one.length - 1)
+  is_found(cave, hole, other, other.length - 1)
+  is_found(cave, hole, stretches.shared(meeting), 0)
+}
+
+// The log never misleads: a bottle never shows in a stretch that its sinkhole doesn't feed.
+pub proof fn only_fed_stretches_show_dye(
+  cave: Cave,
+  center: Spot,
+  stretch: Stretch,
+  poured: Trace,
+) {
+  require poured.follows(cave) and stretch.cells(cave) returns _
+  require every k, way in cave.channels {
+    way.link.sinkhole != poured.sinkhole or (k != stretch.channel and k != stretch.partner)
+  }
+
+  claim units_under(center, stretch, cave, poured) == 0
+
+  // A channel that another sinkhole feeds has none of it anywhere.
+  prove every k, way in cave.channels {
+    way.link.sinkhole == poured.sinkhole or every units in poured.plumes[k].held { units == 0 }
+  }
+
+  prove every cell: Int { stretch.held_in(cell, poured) == 0 }
+
+  nothing_adds_up(center, stretch, stretch.cells(cave), poured)
 }

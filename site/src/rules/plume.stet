@@ -50,10 +50,18 @@ pub fn Plume.tick(edit self, channel: Channel, is_slowed: Bool) {
     @held == if is_slowed { stepped } else { forecast.remainder(stepped, channel.seeps) }
   }
 
+  // It counts as slowed from the first slow tick that left any of it underground.
+  claim @slowed_from
+    == if is_slowed and old @slowed_from is none and @held.sum() > 0 {
+      some(old @arrivals.size)
+    } else {
+      old @slowed_from
+    }
+
   if @dose == 0 or @underground() == 0 { return }
   var arrived = step(edit @held, channel.seeps)
   if not is_slowed { arrived += step(edit @held, channel.seeps) }
-  if is_slowed and @slowed_from is none and @underground() > 0 { @slowed_from = @arrivals.size }
+  if is_slowed and @slowed_from is none and @held.sum() > 0 { @slowed_from = @arrivals.size }
   @arrivals.push(arrived)
   proof forecast.more_time_does_no_harm(
     @held,

@@ -1,0 +1,21 @@
+// The lemmas behind the claims in hole.stet.
+part of hole
+
+proof fn is_found(cave: Cave, hole: Hole, stretch: Stretch, cell: Int) {
+  require hole.is_over(cave) and stretches.all_in(cave).has(stretch)
+  require stretch.cells(cave).get(cell) is some(it)
+    and (it.spot == hole.center or it.spot.touches(hole.center))
+  claim any find in hole.finds { find.stretch == stretch }
+
+  prove is_shown(stretch.cells(cave)[cell], hole.center)
+  prove hole.finds.map(find => find.stretch).has(stretch)
+}
+
+proof fn nothing_adds_up(center: Spot, stretch: Stretch, cells: [Cell], poured: Trace) {
+  require every cell: Int { stretch.held_in(cell, poured) == 0 }
+  claim held_under(center, stretch, cells, poured) == 0
+
+  if cells.size > 0 {
+    nothing_adds_up(center, stretch, cells[..cells.size - 1], poured)
+  }
+}
