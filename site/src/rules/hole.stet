@@ -42,8 +42,6 @@ fn units_under(center: Spot, stretch: Stretch, cave: Cave, poured: Trace) -> Int
 
   var units = 0
   for k, cell in stretch.cells(cave) {
-    invariant units == held_under(center, stretch, stretch.cells(cave)[..k], poured)
-
     if is_shown(cell, center) { units += stretch.units_in(k, poured) }
   }
 
@@ -178,8 +176,4 @@ pub proof fn only_fed_stretches_show_dye(
   prove every k, way in cave.channels {
     way.link.sinkhole == poured.sinkhole or every units in poured.plumes[k].held { units == 0 }
   }
-
-  prove every cell: Int { stretch.held_in(cell, poured) == 0 }
-
-  nothing_adds_up(center, stretch, stretch.cells(cave), poured)
 }

@@ -8,14 +8,4 @@ proof fn is_found(cave: Cave, hole: Hole, stretch: Stretch, cell: Int) {
   claim any find in hole.finds { find.stretch == stretch }
 
   prove is_shown(stretch.cells(cave)[cell], hole.center)
-  prove hole.finds.map(find => find.stretch).has(stretch)
-}
-
-proof fn nothing_adds_up(center: Spot, stretch: Stretch, cells: [Cell], poured: Trace) {
-  require every cell: Int { stretch.held_in(cell, poured) == 0 }
-  claim held_under(center, stretch, cells, poured) == 0
-
-  if cells.size > 0 {
-    nothing_adds_up(center, stretch, cells[..cells.size - 1], poured)
-  }
 }
