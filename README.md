@@ -19,8 +19,8 @@ After the first there are fewer bottles than sinkholes. `/?seed=7&meadow=owl` op
 cave.
 
 With a keyboard, Tab goes to each sinkhole and spring, and Enter uses the tool in hand. From there
-the arrow keys cross the meadow, to steer a line, aim the drill or place a pin. A double click counts
-once, and while one finger is down the others are ignored.
+the arrow keys cross the meadow, to steer a line, aim the drill or place a pin. A double click
+counts once, and while one finger is down the others are ignored.
 
     stet run     # serves it at http://127.0.0.1:8080, for a browser that has WebGPU
     stet prove
@@ -29,10 +29,10 @@ once, and while one finger is down the others are ignored.
 ## The rules of play
 
 - **While a line is under way, a click steers it.** It only ends the line, or begins it again,
-  within three cells of a sinkhole or spring, which is the ring's size, or on its label. A tap, Enter
-  on the cursor and a press that strays less than a cell are all clicks, and count where they began.
-  A click back in the line's own ring, or on its label, begins it again there. A drag that begins
-  outside the rings and labels carries the line on.
+  within three cells of a sinkhole or spring, which is the ring's size, or on its label. A tap,
+  Enter on the cursor and a press that strays less than a cell are all clicks, and count where they
+  began. A click back in the line's own ring, or on its label, begins it again there. A drag that
+  begins outside the rings and labels carries the line on.
 - **Everything else reaches five cells:** letting go of a drag, beginning a line when none is under
   way, pouring and damming.
 - **The ring or the label always wins.** A few channels run right through another's ring or under
@@ -96,6 +96,10 @@ once, and while one finger is down the others are ignored.
   forgets old bottles, but only once they have drained.
 - The notebook's figures for a bottle always come to 100%. It lists just the springs where the dye
   has been seen, each to the nearest percent.
+- No dye is lost or doubled at a junction. What's underground in two joined channels is just what
+  their arms and their shared stretch hold.
+- A shared stretch carries just the sum of its arms' water, whatever is dammed. A dam halves only
+  its own stream's.
 
 The notebook calls the rest underground, including dye that's too faint to have been seen. It's only
 tested that this figure never rises or goes below 0, and is within 1.5 points of the truth. That a
@@ -103,41 +107,62 @@ bottle divides as its water does, and drains to the last unit, is also only test
 
 **Each connection that's scored carries enough flow to be detected.** It's proved that:
 - In a real round, a bottle is seen at each spring that its sinkhole feeds within 40 seconds of the
-  game's time, or 80 below a dam, whenever that was built. It's never seen at any other spring.
-  "Seen" means a reading of at least 80 units in one tick.
+  game's time, or 80 if a dam slows that channel, whenever it was built. It's never seen at any
+  other spring. "Seen" means a reading of at least 80 units in one tick.
 - A channel carries at least 2 liters a second, even when dammed. A new dam lowers each spring that
   its stream feeds by at least that much, and leaves the others alone.
 - Water only passes between cells that touch.
 - A channel is scored as a pool or as gravel just when it has cells of that kind, and as an open
   passage just when it has nothing else.
+- A hole right over a junction finds both arms and the shared stretch. A junction is at least six
+  rows from every sinkhole, and eight from every spring. It's only tested that this is dry enough
+  to bore, and clear of the springs' labels.
 
 Each cave is checked as it's made. It's thrown away unless a trial bottle shows in time, its
-channels are of their kinds, and water only passes between cells that touch. It's proved that no
-cave escapes those checks, and the proofs above build on that. It's only tested that the search for
-a fair cave ends. It's proved that dammed dye moves at half speed, but only tested that a dam slows
-just its own stream's dye, and that the notebook says from when.
+channels are of their kinds, and water only passes between cells that touch. Channels that join have
+to keep apart until their junction, and then have the same cells and pass water between them alike.
+It's proved that no cave escapes those checks, and the proofs above build on that. It's only tested
+that the search for a fair cave ends, that each later meadow has a pair that joins and a pair that
+doesn't, and that the first two have kept their caves.
+
+It's proved that a channel counts as slowed just when its own stream or one that it joins is dammed,
+and that slowed dye moves at half speed. It's only tested that a round slows just those channels'
+dye, and that the notebook says which and from when.
+
+**A hole's log tells the truth, and nothing more.** It's proved that:
+- It has one line for each stretch with a cell within three cells of the hole, and no other. They go
+  by undammed flow, and then by ground.
+- A line has that stretch's flow, with and without the dams. It says pool or gravel only if one of
+  those cells is, and open passage only if they all are.
+- A new hole has just the dyes of which those cells hold 80 units. Each tick adds just those that
+  they then hold, and none is ever taken off. A stretch holds none of a bottle that didn't go into
+  one of its own sinkholes.
+
+The 80 units are counted by the bottle, and a kit has one of each dye. The page is only given a
+line's ground, flows and dyes, and can't ask a hole which channel that is. It's only tested that the
+order of tied lines gives nothing away, and that the whole log agrees with a plain model of it.
 
 A meadow's kit is enough to settle every connection. It's proved that the player gets the whole kit,
 and that its bottles and dams can try all the sinkholes but one. The rest is tested on generated
 caves, by a player who pours from west to east, dams the next streams and adds up the gauges. What
-can be left to a guess is the kind and the course of a channel.
+can be left to a guess is the kind and the course of a channel, and the junctions.
 
 **The channels never change during a round.** It's proved that:
-- No move, mark or passing of time changes the cave, or takes back a bottle, a dam or a hole. The
-  replay has the same cave, and no dams.
-- The next meadow can't begin until the ground is transparent. From then on the moves, the sketch
-  and the score are final, and the verdicts are those of that sketch and that cave.
+- No move, mark or passing of time changes the cave or its junctions, or takes back a bottle, a dam,
+  a hole or a logged dye. The replay has the same cave, and no dams.
+- The next meadow can't begin until the ground is transparent. From then on the moves, the logs, the
+  sketch, the pins and the score are final, and the verdicts are those of that sketch and that cave.
 
 The page keeps all of that in one `Expedition`, and the compiler checks that no handler or task can
-make another. No claim would stop game.stet from saving a copy of it, and putting that back later, so
-it's only tested that there's no Undo. finality.tests ends a round, and tries every button that it
-finds on the page or in a dialog, every shortcut that the help lists, and the usual keys besides. It
-does so again in the next meadow.
+make another. No claim would stop game.stet from saving a copy of it, and putting that back later,
+so it's only tested that there's no Undo. finality.tests ends a round, and tries every button that
+it finds on the page or in a dialog, every shortcut that the help lists, and the usual keys besides.
+It does so again in the next meadow. pinning.tests tries clicks and keys on a finished round's pin.
 
 **A move does what the player asked.** It's proved that during a round a move is made just when the
-kit has what it needs, and its sinkhole exists, its stream has no dam yet or its hole is clear of the
-others. It's made at the place that it names, costs one item, and changes nothing else in the round.
-A refused move changes nothing. Turning a click into a move is only tested, and that includes
+kit has what it needs, and its sinkhole exists, its stream has no dam yet or its hole is clear of
+the others. It's made at the place that it names, costs one item, and changes nothing else in the
+round. A refused move changes nothing. Turning a click into a move is only tested, and that includes
 refusing a hole near water and ignoring a double click.
 
 **A click in the open only steers a line.** It's proved that a click is in a ring just when it's
@@ -152,17 +177,21 @@ course then goes and that a hit ends the line.
 - A true mark earns 150 to 200 points with the right kind, and 100 to 150 with the wrong one. A
   missed channel earns none.
 - Every false mark gets one verdict, which costs 100. A score is never negative, or above perfect.
-- Drawing or erasing one mark leaves the others alone, and nothing else in a round changes a mark.
+- Every junction gets a verdict: 150 for a pin within three cells, 100 for one farther off, and none
+  without one. Every other pin gets one that costs 100. The marks make no difference to those.
+- Adding or erasing one mark or pin leaves the others alone, and nothing else in a round changes
+  one.
 
-The points for a line's course, and the adding up of the exact score, are only tested. Each cell of
-a line counts once, however often the pencil went over it.
+The points for a line's course, the adding up of the exact score, and turning clicks into a pin are
+only tested. Each cell of a line counts once, however often the pencil went over it.
 
 **Where the proofs stop.** They're about calls that return, so they don't rule out a panic. They end
 at the numbers that the rules hand to the page, so all that it draws is only tested, as are its
 clock, its gauges, the running of the replay, and that a plume's timing gives its channel's kind
 away. Tests on generated caves check that each connection colors its spring and rises on its chart.
-The page's tests look in the picture for the water, dyes, bottle, dam, holes, channels, sketch and
-scenery. They use a software GPU, and the game hasn't been run on a real one.
+The page's tests look in the picture for the water, dyes, bottle, dam, holes, channels, junctions,
+mingled colors, sketch and scenery. They use a software GPU, and the game hasn't been run on a real
+one.
 
 ## The code
 
@@ -170,12 +199,14 @@ It's all in site/src.
 
 - rules/ has the cave, the dye and the score, with no page in them. Start with plume.stet,
   cave.stet and round.stet. geology.stet invents the caves, and expedition.stet joins a round to
-  its sketch and its score. forecast.stet and proofs/ are only for the prover.
+  its sketch and its score. Each channel is followed from end to end, even where it's joined, and
+  stretch.stet puts them together for the holes and the picture. forecast.stet and proofs/ are only
+  for the prover.
 - picture/ has the shaders and shapes. Start with scene.stet.
 - game.stet and tools.stet hold the page's state, meadow.stet runs the frames, and panels/ has the
   notebook and the toolbar.
 
 The page uses Stet's look, icons, dialog, toasts, tooltips and shortcuts. It leaves out data_table,
-since the marks and results are short lists with no columns to sort or search. It leaves out
+since the marks, logs and results are short lists with no columns to sort or search. It leaves out
 zoomable, since dragging draws, and panes and tabs, since the whole meadow and the charts are meant
 to be seen together.
