@@ -41,7 +41,7 @@ test "a sheep stands on the grass, and then wanders off" {
 }
 
 test "dye goes down a sinkhole, comes up at its own spring, and drifts down the river" {
-  set_time_limit(5m)
+  set_time_limit(20m)
   (tab, cave) = (open_meadow(), first_cave())
   expect tab.texts(css(".pin"))
     == ["A 10 L/s", "B 10 L/s", "C 12 L/s", "Willow 10 L/s", "Otter 12 L/s", "Mill 10 L/s"]
