@@ -138,6 +138,9 @@ dye, and that the notebook says which and from when.
   they then hold, and none is ever taken off. A stretch holds none of a bottle that didn't go into
   one of its own sinkholes.
 
+Those claims share the code's list of a cave's stretches. It's proved to have each junction's three,
+and only tested to have every other channel.
+
 The 80 units are counted by the bottle, and a kit has one of each dye. The page is only given a
 line's ground, flows and dyes, and can't ask a hole which channel that is. It's only tested that the
 order of tied lines gives nothing away, and that the whole log agrees with a plain model of it.
