@@ -15,8 +15,8 @@ come back at its springs, through hidden passages, pools and gravel. Which goes 
   courses and its pins, and the whole flow is replayed with a color for every sinkhole.
 
 There are five meadows, from spring to winter and a moor at night, each with a new cave every time.
-After the first there are fewer bottles than sinkholes. `/?seed=7&meadow=owl` opens a particular
-cave.
+After the first there are fewer bottles than sinkholes. The notebook's "Meadows" button goes straight
+to any of them, and `/?seed=7&meadow=owl` opens a particular cave.
 
 With a keyboard, Tab goes to each sinkhole and spring, and Enter uses the tool in hand. From there
 the arrow keys cross the meadow, to steer a line, aim the drill or place a pin. A double click
@@ -45,6 +45,21 @@ counts once, and while one finger is down the others are ignored.
   round back.
 - **A game isn't saved.** The browser asks before leaving one that has begun, and that's enough.
 - **A line is on course within two cells** of its channel. One cell would punish a finger.
+
+### Choosing a meadow
+
+- **"Meadows", in the notebook's heading, lists the five in order,** with the present one marked.
+  Each has its numbers of sinkholes and springs, and "junctions" if it has them. Escape, the list's
+  own button or a click outside closes it, and changes nothing.
+- **Any can be chosen at any time,** even the present one. It opens with its whole kit, an empty
+  notebook, the green bottle in hand and Hurry off. "On to" then leads to the one that follows it.
+- **The points so far stay,** with those of a round whose ground is transparent. A round that's left
+  part way isn't scored. The list says so, and asks no further question.
+- **A meadow that's chosen straight away has the same seed,** so choosing Owl Moor at `/?seed=7`
+  gives the cave of `/?seed=7&meadow=owl`. That lasts while the notebook is empty, the kit is whole
+  and the ground is solid. Otherwise the seed goes up by one, as it does for "On to", so a cave that
+  has been tried or seen never comes back with a fresh kit.
+- **The page goes back to its top** when the ground turns transparent, and whenever a meadow opens.
 
 ### Junctions
 
