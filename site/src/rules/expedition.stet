@@ -26,24 +26,30 @@ pub type Expedition {
     some(showing) => identical(showing.flow.cave, @round.cave)
     none => @verdicts.is_empty() and @pin_verdicts.is_empty()
   }
-  // Nothing but going on to the next meadow replaces the round, or takes back any of it.
-  claim every method except [next_meadow] {
+  // Nothing but opening a meadow replaces the round, or takes back any of it.
+  claim every method except [next_meadow, choose_meadow] {
     identical(@round.cave, old @round.cave)
       and @round.continues(old @round)
-      and (@level, @earlier_points) == old (@level, @earlier_points)
+      and (@level, @seed, @earlier_points) == old (@level, @seed, @earlier_points)
   }
-  claim every method except [reveal_ground, next_meadow] { @is_revealed() == old @is_revealed() }
+  claim every method except [reveal_ground, next_meadow, choose_meadow] {
+    @is_revealed() == old @is_revealed()
+  }
+  // Points that have been earned are never lost.
+  claim every method {
+    @earlier_points + @score() >= old (@earlier_points + @score())
+  }
   // The player has the meadow's whole kit, less what they've used.
   claim @round.kit.bottles.size + @round.traces.size == @level.bottles
   claim @round.kit.dams + @round.dams.size == @level.dams
   claim @round.kit.borings + @round.holes.size == @level.borings
   // Only a move uses the kit, and only drawing, pinning or erasing changes the sketch.
-  claim every method except [play, next_meadow] { @round.kit == old @round.kit }
-  claim every method except [add_mark, erase_mark, add_pin, erase_pin, next_meadow] {
+  claim every method except [play, next_meadow, choose_meadow] { @round.kit == old @round.kit }
+  claim every method except [add_mark, erase_mark, add_pin, erase_pin, next_meadow, choose_meadow] {
     identical(@sketch, old @sketch)
   }
   // Once the player has seen the answer, their moves, logs, sketch, pins and score are final.
-  claim every method except [next_meadow] {
+  claim every method except [next_meadow, choose_meadow] {
     if old @is_revealed() {
       @is_revealed()
         and identical(
@@ -63,6 +69,13 @@ fn begin(level: Level, seed: Int) -> Round {
 }
 
 pub fn Expedition.is_revealed(self) -> Bool { @replay is not none }
+
+// Whether anything has been used, sketched or seen in this round.
+pub fn Expedition.has_begun(self) -> Bool {
+  @is_revealed()
+    or @round.traces.size + @round.dams.size + @round.holes.size > 0
+    or @sketch.marks.size + @sketch.pins.size > 0
+}
 
 pub fn Expedition.score(self) -> Int { scoring.score(@verdicts, @pin_verdicts) }
 
@@ -125,19 +138,39 @@ pub fn Expedition.pour_in_replay(edit self, sinkhole: Size) {
 }
 
 pub fn Expedition.next_meadow(edit self) {
-  // A round is never replaced part way.
+  // Going on never cuts a round short.
   claim if not old @is_revealed() { identical(self, old self) }
   claim if old @is_revealed() {
     @earlier_points == old (@earlier_points + scoring.score(@verdicts, @pin_verdicts))
       and @level == old @level.next()
+      and @seed == old @seed +% 1
       and not @is_revealed()
       and @sketch.marks.is_empty()
       and @sketch.pins.is_empty()
       and @round.traces.is_empty()
   }
 
-  if not @is_revealed() { return }
-  (level, seed) = (@level.next(), @seed +% 1)
+  if @is_revealed() { @choose_meadow(@level.next()) }
+}
+
+// A round that's left part way isn't scored.
+pub fn Expedition.choose_meadow(edit self, level: Level) {
+  claim @level == level and @earlier_points + @score() == old (@earlier_points + @score())
+
+  // It begins with just its own kit, and nothing is left over from the last round.
+  claim @round.kit.bottles == Dye.all[..level.bottles]
+  claim (@round.kit.dams, @round.kit.borings) == (level.dams, level.borings)
+  claim @round.traces.is_empty() and @round.dams.is_empty() and @round.holes.is_empty()
+  claim @sketch.marks.is_empty() and @sketch.pins.is_empty()
+  claim not @is_revealed() and @score() == 0
+
+  // The seed is kept so that a cave can be shared, but not so that one can be played over.
+  claim @seed == if old @has_begun() { old @seed +% 1 } else { old @seed }
+  spec whole_kit = old (@level.bottles + @level.dams + @level.borings)
+  spec kit_left = old (@round.kit.bottles.size + @round.kit.dams + @round.kit.borings)
+  claim if old @is_revealed() or kit_left < whole_kit { @seed != old @seed }
+
+  seed = if @has_begun() { @seed +% 1 } else { @seed }
   earlier_points = @earlier_points + @score()
   self = Expedition { seed, level, round: begin(level, seed), earlier_points }
 }
