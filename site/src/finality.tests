@@ -2,6 +2,7 @@
 // putting that back, so these find every button and shortcut on the page, and try it.
 import test_tabs { BrowserTab, css, wait }
 import ./playing { open_meadow, pin }
+import ./rules/levels { Level }
 
 with test_tabs
 
@@ -9,7 +10,7 @@ with test_tabs
 type Control = button(name: Text) | shortcut(keys: List<Text>)
 
 // The button for the next meadow only works once the replay has begun.
-type Stage = just_revealed | replaying | next_meadow
+type Stage = just_revealed | replaying | next_meadow | chosen_again
 
 // A round that was `played` has a bottle, a dam, a hole and a true mark for an Undo to take back.
 data Ending { was_played: Bool, stage: Stage }
@@ -25,10 +26,25 @@ fn Ending.reach(self, tab: BrowserTab) {
   for name in ["Turn the ground transparent", "End it"] { tab.press_in(name, "enter") }
   if @stage != :just_revealed { wait(2500ms) }
   if @stage == :next_meadow { tab.press_in("On to The Long Hayfield", "enter") }
+  if @stage == :chosen_again {
+    for name in ["Meadows", "Cowslip Meadow"] { tab.press_in(name, "enter") }
+  }
+}
+
+fn Ending.points(self) -> Int {
+  if @was_played { 200 } else { 0 }
+}
+
+// The points have been carried to this meadow, and it doesn't have the gauges of the first cave.
+fn Ending.has_led_to(self, tab: BrowserTab, level: Level) -> Bool {
+  tab.texts(css("hgroup p")) == ["{level.title} · {@points()} points"]
+    and tab.texts(css(".pin"))
+      != ["A 10 L/s", "B 10 L/s", "C 12 L/s", "Willow 10 L/s", "Otter 12 L/s", "Mill 10 L/s"]
 }
 
 fn Ending.still_stands(self, tab: BrowserTab) -> Bool {
-  points = if @was_played { 200 } else { 0 }
+  if @stage == :chosen_again { return @has_led_to(tab, :cowslip) }
+  points = @points()
   shown = tab.texts(css("hgroup p, .score"))
   shown[0] == "The Long Hayfield · {points} points"
     or (@stage != :next_meadow and shown == ["Cowslip Meadow · {points} points", "{points} of 600"])
@@ -78,10 +94,15 @@ fn Control.use(self, tab: BrowserTab) {
 fn explore(tab: BrowserTab, ending: Ending, path: [Control], known: [Control]) {
   ending.reach(tab)
   for control in path { control.use(tab) }
-  expect ending.still_stands(tab)
 
-  // The next meadow's buttons are tried in a stage of their own.
-  if ending.stage != :next_meadow and not tab.is_visible(css(".score")) { return }
+  // A new meadow's buttons are tried in stages of their own.
+  if Level.all.first_where(it => path.has(:button(it.title))) is some(chosen) {
+    expect ending.has_led_to(tab, chosen) and not tab.is_visible(css(".score"))
+    return
+  }
+
+  expect ending.still_stands(tab)
+  if ending.stage is :just_revealed | :replaying and not tab.is_visible(css(".score")) { return }
   fresh = buttons_on(tab).filter(button => not known.has(button))
   for button in fresh { explore(tab, ending, path + [button], known + fresh) }
 }

@@ -30,6 +30,10 @@ pub live shown = if @replay is some(replay) { replay.flow } else { @round }
 
 pub var is_hurrying = false
 
+// What belongs to one round starts over when this changes. The level won't do for that, since the
+// present meadow can be chosen again.
+pub var meadows_opened = 1
+
 // The part of a tick that's left over from the last frame.
 var unspent_ticks = 0.0
 
@@ -61,7 +65,17 @@ pub fn reveal_ground() {
 
 pub fn next_meadow() {
   @expedition.next_meadow()
+  start_afresh()
+}
+
+pub fn choose_meadow(chosen: Level) {
+  @expedition.choose_meadow(chosen)
+  start_afresh()
+}
+
+fn start_afresh() {
   @is_hurrying = false
+  @meadows_opened += 1
 }
 
 pub fn toggle_hurry() { @is_hurrying = not @is_hurrying }

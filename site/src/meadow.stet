@@ -32,7 +32,7 @@ task find_gpu {
 
 task animate {
   run while @has_gpu == true and @screen is some(canvas)
-  restart on game.level
+  restart on game.meadows_opened
 
   var picture = Scene(game.shown, game.level)
   var last_frame = await Window.next_frame()

@@ -8,6 +8,7 @@ import ./picture/layout { center_of }
 import ./rules/channel { Ground }
 import ./rules/grid { Spot }
 import ./rules/hole { hole_radius }
+import ./rules/levels { Level }
 import ./rules/sketch { Mark }
 import ./rules/tracing { Dye }
 import ./stroke { Stroke }
@@ -51,6 +52,13 @@ pub fn end_round() {
 
 pub fn begin_round() {
   game.next_meadow()
+  pick_up_next()
+}
+
+// The last round may have been left part way, with a line or a pin under way.
+pub fn begin_round_in(level: Level) {
+  game.choose_meadow(level)
+  leave()
   pick_up_next()
 }
 

@@ -7,7 +7,8 @@ aside {
   font-variant-numeric: tabular-nums;
 }
 
-header { display: flex; justify-content: space-between; padding: 1rem 1rem 0.75rem; }
+header { display: flex; align-items: center; gap: 0.25rem; padding: 1rem 1rem 0.75rem; }
+hgroup { flex: 1; }
 h1 { font-size: 1.4rem; }
 h1 em { color: #62ff2e; text-shadow: 0 0 0.7em #62ff2e80; }
 

@@ -5,6 +5,7 @@ import ../tools
 import ./help { Help }
 import ./log { Log }
 import ./marks { JunctionPins, Marks }
+import ./meadows { Meadows }
 import ./readings { FieldGuide, Readings }
 import ./results { Results }
 
@@ -23,9 +24,10 @@ pub view Notebook() {
         <h1>"Follow the " <em>"Green"</em> " Dye"</h1>
         <p class="muted">"{game.level.title} · {game.total_points.with_commas()} points"</p>
       </hgroup>
+      <Meadows/>
       <Help/>
     </header>
-    <div class="pages" key={game.is_revealed}>
+    <div class="pages" key={(game.meadows_opened, game.is_revealed)}>
       if game.is_revealed { <Results/> } else { <FieldGuide/> }
       <Readings/>
       <Log/>

@@ -14,6 +14,12 @@ import ./markers { Markers }
 
 var cursor: Spot? = none
 
+task put_cursor_away {
+  restart on game.meadows_opened
+
+  @cursor = none
+}
+
 table step_for(key: Str) -> (Int, Int)? {
   "ArrowLeft"  => (-1, 0)
   "ArrowRight" => (1, 0)

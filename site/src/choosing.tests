@@ -1,0 +1,181 @@
+// Tests of the list of meadows, and of what choosing one does.
+import shading { vec2 }
+import test_tabs { BrowserTab, css, open_tab, wait }
+import ./playing { cell, click_at, color_at, is_grass, look, middle, open_meadow, pin, walk }
+import ./rules/geology
+import ./rules/levels { Level }
+
+with test_tabs
+
+const bracken = "/?seed=7&meadow=bracken"
+
+fn choose(tab: BrowserTab, title: Str) {
+  for name in ["Meadows", title] { tab.press_in(name, "enter") }
+}
+
+fn end_round(tab: BrowserTab) {
+  for name in ["Turn the ground transparent", "End it"] { tab.press_in(name, "enter") }
+}
+
+fn heading(tab: BrowserTab) -> Text { tab.texts(css("hgroup p")).join("") }
+
+fn gauges(tab: BrowserTab) -> Text { tab.texts(css(".pin")).join(", ").replace(" L/s", "") }
+
+// All that the page shows, but for its address.
+fn page_of(tab: BrowserTab) -> Text { tab.screen().cut('\n').1 else "" }
+
+test "the list has the five meadows in order, and marks the present one" {
+  tab = open_tab("/?seed=7")
+  tab.click("Meadows")
+  expect tab.texts(css(".choice b"))
+    == ["Cowslip Meadow", "The Long Hayfield", "Bracken Side", "Frost Hollow", "Owl Moor"]
+  expect tab.texts(css(".choice small")) == [
+    "3 sinkholes · 3 springs",
+    "4 sinkholes · 3 springs",
+    "5 sinkholes · 4 springs · junctions",
+    "5 sinkholes · 4 springs · junctions",
+    "6 sinkholes · 5 springs · junctions",
+  ]
+  marks = css(".choice[aria-current=true] b, .choice .badge")
+  expect tab.texts(marks) == ["Cowslip Meadow", "You're here"]
+
+  tab.press("escape")
+  expect tab.count(css("dialog")) == 0 and heading(tab) == "Cowslip Meadow · 0 points"
+  expect gauges(tab).starts_with("A 12, B 8, C 16, ")
+
+  choose(tab, "Frost Hollow")
+  tab.click("Meadows")
+  expect tab.texts(marks) == ["Frost Hollow", "You're here"]
+}
+
+test "closing the list changes nothing, and keeps a line that's under way" {
+  tab = open_tab("/?seed=7")
+  tab.focus(pin(0))
+  for key in ["enter", "h", "g", "enter"] { tab.press(key) }
+  before = tab.screen()
+  expect tab.is_visible("End the line in one of the rings.")
+
+  tab.click("Meadows")
+  for key in ["enter", "d", "h"] { tab.press(key) }
+  each(tab.press("escape"), tab.click("Back to the meadow"))
+  expect tab.screen() == before and tab.is_focused("Meadows")
+}
+
+test "the last meadow can be chosen first, and the year then begins again" {
+  tab = open_tab("/?seed=7")
+  for name in ["Meadows", "Owl Moor"] { tab.click(name) }
+  expect heading(tab) == "Owl Moor · 0 points"
+  expect gauges(tab)
+    == "A 4, B 6, C 16, D 20, E 10, F 16, Willow 14, Otter 16, Mill 22, Heron 10, Trout 10"
+  expect tab.texts(css(".tool:enabled")).join(", ")
+    == "Green, Pink, Blue, Amber, Dam ×2, Drill ×4, Passage, Pool, Gravel, Junction, Hurry"
+
+  end_round(tab)
+  expect tab.is_visible("On to Cowslip Meadow")
+}
+
+test "a meadow that's chosen straight away looks just as it does at its own address" {
+  set_time_limit(5m)
+  (tab, level) = (open_tab("/?seed=7"), each(Level.all))
+  choose(tab, level.title)
+  expect page_of(tab) == page_of(open_tab("/?seed=7&meadow={level.name}"))
+}
+
+fn tab_to(tab: BrowserTab, target: Str) {
+  for _ in 0..40 {
+    if tab.is_focused(target) { return }
+    tab.press("tab")
+  }
+
+  expect tab.is_focused(target)
+}
+
+fn use_by_keys(tab: BrowserTab, targets: [Text]) {
+  for target in targets {
+    tab_to(tab, target)
+    tab.press("enter")
+  }
+}
+
+test "the keyboard alone can choose a meadow, score in it and go on to the one that follows" {
+  set_time_limit(10m)
+  tab = open_meadow("/?seed=7")
+  use_by_keys(tab, ["Meadows", "Bracken Side", "Junction", pin(6)])
+  walk(tab, geology.invent(:bracken, 7).springs[1], cell(28, 21))
+  tab.press("enter")
+  use_by_keys(tab, ["Turn the ground transparent", "End it"])
+  expect tab.texts(css(".score")) == ["150 of 1350"]
+
+  wait(2500ms)
+  use_by_keys(tab, ["On to Frost Hollow"])
+  expect heading(tab) == "Frost Hollow · 150 points"
+  expect gauges(tab).starts_with("A 18, B 12, C 6, D 16, E 16, ")
+}
+
+// Pours green into A, dams E, and bores and pins over Otter's junction.
+fn survey_bracken(tab: BrowserTab) {
+  tab.press_in(pin(0), "enter")
+  tab.press("d")
+  tab.press_in(pin(4), "enter")
+  tab.press("b")
+  click_at(tab, middle(cell(28, 21)))
+  tab.press("j")
+  tab.press_in(pin(6), "enter")
+  click_at(tab, middle(cell(28, 21)))
+  expect tab.count(css(".poured, .hole, .hole-number, .junction-pin")) == 4
+    and gauges(tab).contains("→")
+}
+
+test "a finished round's points go to the chosen meadow, and nothing else does" {
+  set_time_limit(10m)
+  tab = open_meadow(bracken)
+  survey_bracken(tab)
+  end_round(tab)
+  tab.click("Hurry")
+  wait(2s)
+  choose(tab, "The Long Hayfield")
+  expect heading(tab) == "The Long Hayfield · 150 points" and not gauges(tab).contains("→")
+  expect tab.count(css(".poured, figure, .hole, .hole-number, .junction, .junction-pin, .score"))
+    == 0
+  expect tab.texts(css(".tool:enabled")).join(", ")
+    == "Green, Pink, Blue, Dam ×1, Drill ×4, Passage, Pool, Gravel, Hurry"
+  expect tab.texts(css(".tool[aria-pressed=true]")) == ["Green"]
+  look(tab)
+  expect is_grass(color_at(tab, middle(cell(28, 21))))
+
+  // Nor does leaving a round part way lose them.
+  tab.press_in(pin(0), "enter")
+  choose(tab, "Owl Moor")
+  expect heading(tab) == "Owl Moor · 150 points"
+}
+
+test "a round that's left part way earns nothing, and leaves no tool, line or cursor behind" {
+  set_time_limit(5m)
+  (tab, level) = (open_meadow(bracken), each(Level.bracken, :cowslip))
+  survey_bracken(tab)
+  for key in ["h", each("j", "g")] { tab.press(key) }
+  for key in ["enter", "up"] { tab.press_in(pin(8), key) }
+  expect tab.count(css(".cursor")) == 1
+
+  choose(tab, level.title)
+  expect tab.count(css(".cursor")) == 0
+  expect page_of(tab) == page_of(open_meadow("/?seed=8&meadow={level.name}"))
+}
+
+test "choosing the present meadow again draws a new one, on solid ground" {
+  set_time_limit(10m)
+  (tab, hole) = (open_meadow(), vec2(22.5, 17.5))
+  tab.press("b")
+  click_at(tab, hole)
+  end_round(tab)
+  wait(1500ms)
+  look(tab)
+  expect not is_grass(color_at(tab, hole))
+
+  choose(tab, "Cowslip Meadow")
+  look(tab)
+  expect is_grass(color_at(tab, hole))
+  for spot in geology.invent(:cowslip, 2).sinkholes {
+    expect playing.brightness(color_at(tab, middle(spot))) < 15
+  }
+}
