@@ -12,6 +12,13 @@ import ./rules/expedition { Expedition }
 // The page makes one Expedition as it opens. No handler or task can make another to replace it.
 claim never uses Expedition.new except [game.expedition]
 
+// On a phone, the buttons that end and begin a round are far below the meadow.
+task return_to_top {
+  restart on game.meadows_opened, game.is_revealed
+
+  Window.scroll("html", 0, 0)
+}
+
 view Page() {
   <main class="dark" on.keydown={keys.press(event)}>
     <Meadow/>

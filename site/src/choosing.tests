@@ -179,3 +179,64 @@ test "choosing the present meadow again draws a new one, on solid ground" {
     expect playing.brightness(color_at(tab, middle(spot))) < 15
   }
 }
+
+fn is_in_sight(tab: BrowserTab, target: Str, width: Int, height: Int) -> Bool {
+  box = tab.bounding_box(target)
+  box.x >= 0.0
+    and box.y >= 0.0
+    and box.x + box.width <= F64(width)
+    and box.y + box.height <= F64(height)
+}
+
+fn scroll_down(tab: BrowserTab) {
+  tab.scroll_by(css("hgroup"), 0.0, 5000.0)
+  expect tab.bounding_box(css("canvas")).y < 0.0
+}
+
+test "a phone goes back to the top for the replay and the score, and for the next meadow" {
+  set_time_limit(10m)
+  tab = open_meadow(bracken)
+  tab.resize(390, 800)
+  for sinkhole in 0..3 { tab.press_in(pin(sinkhole), "enter") }
+  wait(10s)
+  expect tab.count(css(".poured")) == 3
+
+  // The page stays where it is if the player thinks better of it.
+  scroll_down(tab)
+  for name in ["Turn the ground transparent", "Cancel"] { tab.tap(name) }
+  expect not is_in_sight(tab, css("canvas"), 390, 800)
+
+  for name in ["Turn the ground transparent", "End it"] { tab.tap(name) }
+  for part in ["canvas", ".score"] { expect is_in_sight(tab, css(part), 390, 800) }
+
+  wait(2500ms)
+  scroll_down(tab)
+  tab.tap("On to Frost Hollow")
+  expect heading(tab) == "Frost Hollow · 0 points" and is_in_sight(tab, css("canvas"), 390, 800)
+}
+
+test "the whole list fits the smallest phone, and the chosen meadow opens in sight" {
+  tab = open_tab("/?seed=7")
+  tab.resize(320, 800)
+  tab.tap("Meadows")
+  for part in ["html", "dialog"] { expect not tab.overflows_horizontally(css(part)) }
+  for level in Level.all {
+    expect is_in_sight(tab, level.title, 320, 800) and not tab.overflows_horizontally(level.title)
+  }
+
+  tab.tap("Frost Hollow")
+  expect is_in_sight(tab, css("canvas"), 320, 800)
+  expect gauges(tab).starts_with("A 10, B 20, C 14, D 30, E 16, ")
+}
+
+// The focus goes back to "Meadows", which is off the screen there.
+test "a phone on its side goes back to the top too, even for the same meadow" {
+  set_time_limit(5m)
+  tab = open_tab("/?seed=7")
+  tab.resize(800, 390)
+  scroll_down(tab)
+  title = each("Cowslip Meadow", "Owl Moor")
+  tab.tap("Meadows")
+  each(tab.tap(title), tab.press_in(title, "enter"))
+  expect heading(tab) == "{title} · 0 points" and is_in_sight(tab, css("canvas"), 800, 390)
+}
