@@ -19,6 +19,13 @@ task return_to_top {
   Window.scroll("html", 0, 0)
 }
 
+// A toast is about the meadow that it came up in. Only its own button can take it down early.
+task dismiss_toasts {
+  restart on game.meadows_opened
+
+  for k in reverse 0..Window.find(".toast button", "").size { Window.click_match(".toast button", k) }
+}
+
 view Page() {
   <main class="dark" on.keydown={keys.press(event)}>
     <Meadow/>

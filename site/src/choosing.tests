@@ -240,3 +240,43 @@ test "a phone on its side goes back to the top too, even for the same meadow" {
   each(tab.tap(title), tab.press_in(title, "enter"))
   expect heading(tab) == "{title} · 0 points" and is_in_sight(tab, css("canvas"), 800, 390)
 }
+
+test "a double click on Meadows doesn't choose the one that appears under it" {
+  tab = open_tab("/?seed=7")
+  tab.resize(390, 800)
+  tab.press_in(pin(0), "enter")
+  button = tab.bounding_box("Meadows")
+  tab.double_click("Meadows")
+  expect tab.bounding_boxes(css(".choice")).any(box => box.overlaps(button))
+  expect tab.texts(css(".poured")) == ["Green into A"]
+}
+
+test "a double click on a meadow doesn't pour a bottle there, and a later click does" {
+  set_time_limit(5m)
+  tab = open_meadow("/?seed=7")
+  sinkhole = middle(geology.invent(:cowslip, 7).sinkholes[1])
+  (x, y) = playing.pixel_of(tab, sinkhole + vec2(0, 4))
+  tab.click("Meadows")
+  row = tab.bounding_box("Cowslip Meadow")
+  tab.point_at("Cowslip Meadow", x - row.x, y - row.y)
+  tab.double_click("Cowslip Meadow")
+  expect tab.count(css("dialog")) == 0 and tab.texts(css(".poured")) == []
+
+  wait(1100ms)
+  click_at(tab, sinkhole + vec2(0, 4))
+  expect tab.texts(css(".poured")) == ["Green into B"]
+}
+
+test "a refusal isn't left over in the chosen meadow" {
+  tab = open_tab("/?seed=7&meadow=owl")
+  for _ in 0..2 {
+    tab.press("d")
+    tab.press_in(pin(0), "enter")
+  }
+
+  tab.press("b")
+  tab.press_in(pin(1), "enter")
+  expect tab.is_visible("That stream is already dammed.") and tab.count(css(".toast")) == 2
+  choose(tab, "Bracken Side")
+  expect tab.count(css(".toast")) == 0 and tab.is_focused("Meadows")
+}
