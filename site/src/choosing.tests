@@ -280,3 +280,11 @@ test "a refusal isn't left over in the chosen meadow" {
   choose(tab, "Bracken Side")
   expect tab.count(css(".toast")) == 0 and tab.is_focused("Meadows")
 }
+
+test "the help explains the list" {
+  tab = open_tab("/?seed=7")
+  tab.click("How to play")
+  for words in ["Meadows button lists all five", "You keep your points"] {
+    expect tab.has_text(css("dialog"), words)
+  }
+}

@@ -86,6 +86,12 @@ pub view Help() {
         "A pin earns {junction_points} points if its spring's channels join, and {place_points} more "
         "within three cells of the junction. Any other pin costs {false_pin_penalty}."
       </p>
+      <h3>"Choosing a meadow"</h3>
+      <p>
+        "The notebook's Meadows button lists all five, and you can go to any of them at any time. "
+        "It opens with its whole kit and an empty notebook. You keep your points, but a round "
+        "only scores if you turn its ground transparent before you leave."
+      </p>
       <details>
         <summary>"Keys"</summary>
         <p>
