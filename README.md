@@ -168,14 +168,27 @@ can be left to a guess is the kind and the course of a channel, and the junction
 **The channels never change during a round.** It's proved that:
 - No move, mark or passing of time changes the cave or its junctions, or takes back a bottle, a dam,
   a hole or a logged dye. The replay has the same cave, and no dams.
-- The next meadow can't begin until the ground is transparent. From then on the moves, the logs, the
-  sketch, the pins and the score are final, and the verdicts are those of that sketch and that cave.
+- Only choosing a meadow can cut a round short, and "On to" does nothing until the ground is
+  transparent. From then on the moves, the logs, the sketch, the pins and the score are final, and
+  the verdicts are those of that sketch and that cave.
 
 The page keeps all of that in one `Expedition`, and the compiler checks that no handler or task can
 make another. No claim would stop game.stet from saving a copy of it, and putting that back later,
 so it's only tested that there's no Undo. finality.tests ends a round, and tries every button that
 it finds on the page or in a dialog, every shortcut that the help lists, and the usual keys besides.
-It does so again in the next meadow. pinning.tests tries clicks and keys on a finished round's pin.
+It does so again in the next meadow, and after choosing the same one. pinning.tests tries clicks and
+keys on a finished round's pin.
+
+**A chosen meadow starts afresh, and no points are lost.** It's proved that:
+- The meadow that opens is the one that was chosen. It has just its own bottles, dams and borings,
+  solid ground, and no dye, dam, hole, mark, pin or score.
+- Choosing leaves the total of points exactly as it was, and nothing in a game ever lowers it.
+- The seed stays the same if nothing has been used, sketched or seen, and otherwise goes up by one.
+  "On to" always adds one, and nothing else changes it.
+
+It's only tested that the cave is the one at that seed's address, and that a new seed gives another
+cave. So is the page's part: the list, the tool in hand, Hurry, the picture, the cursor, the toasts
+and going back to the top.
 
 **A move does what the player asked.** It's proved that during a round a move is made just when the
 kit has what it needs, and its sinkhole exists, its stream has no dam yet or its hole is clear of
@@ -225,6 +238,7 @@ It's all in site/src.
   notebook and the toolbar.
 
 The page uses Stet's look, icons, dialog, toasts, tooltips and shortcuts. It leaves out data_table,
-since the marks, logs and results are short lists with no columns to sort or search. It leaves out
-zoomable, since dragging draws, and panes and tabs, since the whole meadow and the charts are meant
-to be seen together.
+since the marks, logs, results and meadows are short lists with no columns to sort or search. The
+meadows are in a dialog and not one of menus, since their list has a note and a button to close it.
+It leaves out zoomable, since dragging draws, and panes and tabs, since the whole meadow and the
+charts are meant to be seen together.
