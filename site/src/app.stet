@@ -23,7 +23,9 @@ task return_to_top {
 task dismiss_toasts {
   restart on game.meadows_opened
 
-  for k in reverse 0..Window.find(".toast button", "").size { Window.click_match(".toast button", k) }
+  for k in reverse 0..Window.find(".toast button", "").size {
+    Window.click_match(".toast button", k)
+  }
 }
 
 view Page() {

@@ -76,7 +76,12 @@ fn place_of(event: PointerEvent) -> Vec2 {
 // The place that will be under a click on something else, once the page is back at its top.
 pub fn place_behind(click: PointerEvent) -> Vec2? {
   box = try page.rect("canvas")
-  place_of(PointerEvent { x: click.client_x, y: click.client_y, width: box.width, height: box.height })
+  place_of(PointerEvent {
+    x: click.client_x,
+    y: click.client_y,
+    width: box.width,
+    height: box.height,
+  })
 }
 
 fn is_stray(event: PointerEvent) -> Bool { @presser is some(id) and id != event.id }
