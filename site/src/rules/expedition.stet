@@ -165,10 +165,12 @@ pub fn Expedition.choose_meadow(edit self, level: Level) {
   claim not @is_revealed() and @score() == 0
 
   // The seed is kept so that a cave can be shared, but not so that one can be played over.
-  claim @seed == if old @has_begun() { old @seed +% 1 } else { old @seed }
   spec whole_kit = old (@level.bottles + @level.dams + @level.borings)
   spec kit_left = old (@round.kit.bottles.size + @round.kit.dams + @round.kit.borings)
-  claim if old @is_revealed() or kit_left < whole_kit { @seed != old @seed }
+  spec was_probed = old @is_revealed() or kit_left < whole_kit
+  spec was_blank = old (@sketch.marks.is_empty() and @sketch.pins.is_empty())
+  claim @seed == if was_blank and not was_probed { old @seed } else { old @seed +% 1 }
+  claim if was_probed { @seed != old @seed }
 
   seed = if @has_begun() { @seed +% 1 } else { @seed }
   earlier_points = @earlier_points + @score()
