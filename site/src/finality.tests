@@ -1,6 +1,6 @@
 // Tests that a round is final. No claim stops the page from keeping a copy of its Expedition and
 // putting that back, so these find every button and shortcut on the page, and try it.
-import test_tabs { BrowserTab, css, wait }
+import test_tabs { BrowserTab, css, open_blank_tab, wait }
 import ./playing { open_meadow, pin }
 import ./rules/levels { Level }
 
@@ -24,7 +24,7 @@ fn Ending.reach(self, tab: BrowserTab) {
   }
 
   for name in ["Turn the ground transparent", "End it"] { tab.press_in(name, "enter") }
-  if @stage != :just_revealed { wait(2500ms) }
+  if @stage is :replaying | :next_meadow { wait(2500ms) }
   if @stage == :next_meadow { tab.press_in("On to The Long Hayfield", "enter") }
   if @stage == :chosen_again {
     for name in ["Meadows", "Cowslip Meadow"] { tab.press_in(name, "enter") }
@@ -107,14 +107,25 @@ fn explore(tab: BrowserTab, ending: Ending, path: [Control], known: [Control]) {
   for button in fresh { explore(tab, ending, path + [button], known + fresh) }
 }
 
-test "no button or shortcut brings a round back once the ground is transparent" {
-  set_time_limit(20m)
-  (tab, was_played) = (open_meadow(), each(false, true))
-  ending = Ending { was_played, stage: if was_played { each(Stage.all) } else { :replaying } }
+fn try_every_control(tab: BrowserTab, ending: Ending) {
   ending.reach(tab)
   offered = buttons_on(tab) + shortcuts_on(tab)
   expect offered.has(:button("Hurry")) and offered.has(:shortcut(["h"]))
   for control in offered { explore(tab, ending, [control], offered) }
+}
+
+test "no button or shortcut brings a round back once the ground is transparent" {
+  set_time_limit(80m)
+  (was_played, stage) =
+    each((false, Stage.replaying), (true, Stage.replaying), (true, Stage.next_meadow))
+  try_every_control(open_meadow(), Ending { was_played, stage })
+}
+
+// No time passes in these stages, so they do without the GPU, which makes each visit slow.
+test "nor does one before the replay begins, or when the same meadow has been chosen again" {
+  set_time_limit(20m)
+  stage = each(Stage.just_revealed, :chosen_again)
+  try_every_control(open_blank_tab(), Ending { was_played: true, stage })
 }
 
 const other_keys: List<Text> = ["backspace", "delete", "escape", "left", "up", "home", "pageup"]
