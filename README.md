@@ -103,6 +103,9 @@ counts once, and while one finger is down the others are ignored.
 
 ## The rules that it keeps
 
+The proofs are about the game's rules. How a click, a tap or a key becomes a move, a line, a pin or
+a choice of meadow is only tested, and REVIEWS.md has cases where it goes wrong.
+
 **Every unit of dye is underground or has come out somewhere.** It's proved that:
 - A bottle has a million units, and those underground and those that have come out of the cave's
   springs always add up to just that. No count is ever negative.
@@ -116,29 +119,31 @@ counts once, and while one finger is down the others are ignored.
 - A shared stretch carries just the sum of its arms' water, whatever is dammed. A dam halves only
   its own stream's.
 
-The notebook calls the rest underground, including dye that's too faint to have been seen. It's only
-tested that this figure never rises or goes below 0, and is within 1.5 points of the truth. That a
-bottle divides as its water does, and drains to the last unit, is also only tested.
+The notebook's "underground" is whatever its springs' figures leave of 100%, so it includes dye
+that's too faint to have been seen. It's only tested that this figure never rises or goes below 0,
+and is within 1.5 points of the truth. That a bottle divides as its water does, and drains to the
+last unit, is also only tested.
 
 **Each connection that's scored carries enough flow to be detected.** It's proved that:
-- In a real round, a bottle is seen at each spring that its sinkhole feeds within 40 seconds of the
-  game's time, or 80 if a dam slows that channel, whenever it was built. It's never seen at any
-  other spring. "Seen" means a reading of at least 80 units in one tick.
+- A bottle is seen at each spring that its sinkhole feeds within 40 seconds of the game's time, or
+  80 if a dam slows that channel. It's never seen at any other spring. "Seen" means that at least
+  80 units come out in one tick, which is a twentieth of a second.
 - A channel carries at least 2 liters a second, even when dammed. A new dam lowers each spring that
   its stream feeds by at least that much, and leaves the others alone.
 - Water only passes between cells that touch.
 - A channel is scored as a pool or as gravel just when it has cells of that kind, and as an open
   passage just when it has nothing else.
-- A hole right over a junction finds both arms and the shared stretch. A junction is at least six
-  rows from every sinkhole, and eight from every spring. It's only tested that this is dry enough
-  to bore, and clear of the springs' labels.
+- A hole right over a junction finds both arms and the shared stretch.
 
-Each cave is checked as it's made. It's thrown away unless a trial bottle shows in time, its
-channels are of their kinds, and water only passes between cells that touch. Channels that join have
-to keep apart until their junction, and then have the same cells and pass water between them alike.
-It's proved that no cave escapes those checks, and the proofs above build on that. It's only tested
-that the search for a fair cave ends, that each later meadow has a pair that joins and a pair that
-doesn't, and that the first two have kept their caves.
+Those proofs rest on checks that are made on every new cave, and it's proved that none escapes them.
+A cave is thrown away unless a trial bottle shows in time, its channels are of their kinds, and
+water only passes between cells that touch. Channels that join have to keep apart until their
+junction, and run as one from there. The junction has to be at least six rows from every sinkhole,
+and eight from every spring.
+
+It's only tested that a fair cave is always found, and that a junction is dry enough to bore and
+clear of the springs' labels. It's also only tested that each later meadow has a pair that joins and
+a pair that doesn't, and that the first two have the caves that they had before junctions were added.
 
 It's proved that a channel counts as slowed just when its own stream or one that it joins is dammed,
 and that slowed dye moves at half speed. It's only tested that a round slows just those channels'
@@ -149,16 +154,14 @@ dye, and that the notebook says which and from when.
   by undammed flow, and then by ground.
 - A line has that stretch's flow, with and without the dams. It says pool or gravel only if one of
   those cells is, and open passage only if they all are.
-- A new hole has just the dyes of which those cells hold 80 units. Each tick adds just those that
-  they then hold, and none is ever taken off. A stretch holds none of a bottle that didn't go into
-  one of its own sinkholes.
+- A line lists a dye just when those cells have held 80 units of a bottle at once, since the hole was
+  bored. No dye is ever taken off, and none is listed unless its sinkhole feeds that stretch.
 
-Those claims share the code's list of a cave's stretches. It's proved to have each junction's three,
-and only tested to have every other channel.
+Those proofs take the game's own list of stretches on trust. It's proved that the list has each
+junction's arms and shared part, but only tested that it leaves out no other channel.
 
-The 80 units are counted by the bottle, and a kit has one of each dye. The page is only given a
-line's ground, flows and dyes, and can't ask a hole which channel that is. It's only tested that the
-order of tied lines gives nothing away, and that the whole log agrees with a plain model of it.
+The page is only given a line's ground, flows and dyes, so it can't let on which channel that is.
+It's only tested that the order of tied lines gives nothing away.
 
 A meadow's kit is enough to settle every connection. It's proved that the player gets the whole kit,
 and that its bottles and dams can try all the sinkholes but one. The rest is tested on generated
@@ -170,51 +173,49 @@ can be left to a guess is the kind and the course of a channel, and the junction
   a hole or a logged dye. The replay has the same cave, and no dams.
 - Only choosing a meadow can cut a round short, and "On to" does nothing until the ground is
   transparent. From then on the moves, the logs, the sketch, the pins and the score are final, and
-  the verdicts are those of that sketch and that cave.
+  the results are those of that sketch and that cave.
 
-The page keeps all of that in one `Expedition`, and the compiler checks that no handler or task can
-make another. No claim would stop game.stet from saving a copy of it, and putting that back later,
-so it's only tested that there's no Undo. finality.tests ends a round, and tries every button that
-it finds on the page or in a dialog, every shortcut that the help lists, and the usual keys besides.
-It does so again in the next meadow, and after choosing the same one. pinning.tests tries clicks and
-keys on a finished round's pin.
+It's proved that the page starts only one game, but not that it never puts back an earlier copy of
+that game. So it's only tested that there's no Undo: finality.tests ends a round, and then tries
+every button and shortcut. Reloading the page starts a new game, with no points, and an address with
+a seed then gives the same cave again.
 
 **A chosen meadow starts afresh, and no points are lost.** It's proved that:
-- The meadow that opens is the one that was chosen. It has just its own bottles, dams and borings,
-  solid ground, and no dye, dam, hole, mark, pin or score.
-- Choosing leaves the total of points exactly as it was, and nothing in a game ever lowers it.
-- The seed stays the same if nothing has been used, sketched or seen, and otherwise goes up by one.
-  "On to" always adds one, and nothing else changes it.
+- The new round has the chosen meadow's name, and just its bottles, dams and borings. It has solid
+  ground, and no dye, dam, hole, mark, pin or score.
+- Choosing leaves the total of points exactly as it was, and nothing in a game ever lowers it. A
+  sketch has earned nothing until its ground is transparent.
+- Choosing keeps the seed if the kit is whole, the sketch is empty and the ground is solid, and
+  otherwise adds one. "On to" always adds one, and nothing else changes it.
 
-It's only tested that the cave is the one at that seed's address, and that a new seed gives another
-cave. So is the page's part: the list, the tool in hand, Hurry, the picture, the cursor, the toasts
-and going back to the top.
+The cave under the new round is only tested: that it has that meadow's sinkholes, springs and
+junctions, that it's the one at that seed's address, and that a new seed gives another. So is the
+page's part: the list, the tool in hand, Hurry, the picture, the cursor, the toasts and going back
+to the top.
 
-**A move does what the player asked.** It's proved that during a round a move is made just when the
-kit has what it needs, and its sinkhole exists, its stream has no dam yet or its hole is clear of
-the others. It's made at the place that it names, costs one item, and changes nothing else in the
-round. A refused move changes nothing. Turning a click into a move is only tested, and that includes
-refusing a hole near water and ignoring a double click.
+**A pour, a dam or a hole costs one item, and a refusal costs nothing.** It's proved that during a
+round such a move is refused if the kit lacks the item, there's no such sinkhole, the stream is
+already dammed, or there's a hole within two cells. Otherwise it's made at the place that the page
+asks for, and changes nothing else. The page also refuses a hole near water, which is only tested.
 
 **A click in the open only steers a line.** It's proved that a click is in a ring just when it's
-within three cells of that sinkhole or spring. It's also proved that if a click hits no ring or
-label, the line gives no mark, and keeps its start and its course so far. Finding the label under a
-click, telling a click from a drag and handing it to the line are only tested, as are where the
-course then goes and that a hit ends the line.
+within three cells of that sinkhole or spring. It's also proved that a click which hits no ring or
+label doesn't end the line, or change its start or its course so far. Where the course then goes,
+and that a click on a ring or label does end the line, are only tested.
 
 **The sketch is scored fairly.** It's proved that:
-- Every channel gets a verdict, with its own kind and the one that the player gave it. Nothing else
-  counts as found or missed.
+- The results list every channel as found or missed, with its true kind and any that the player
+  gave it. Nothing else counts as found or missed.
 - A true mark earns 150 to 200 points with the right kind, and 100 to 150 with the wrong one. A
   missed channel earns none.
-- Every false mark gets one verdict, which costs 100. A score is never negative, or above perfect.
-- Every junction gets a verdict: 150 for a pin within three cells, 100 for one farther off, and none
-  without one. Every other pin gets one that costs 100. The marks make no difference to those.
+- Each false mark costs 100, once. A round's score is never negative, or above perfect.
+- Each junction earns 150 for a pin within three cells, 100 for one farther off, and nothing without
+  one. Every other pin costs 100. The marks make no difference to those.
 - Adding or erasing one mark or pin leaves the others alone, and nothing else in a round changes
   one.
 
-The points for a line's course, the adding up of the exact score, and turning clicks into a pin are
-only tested. Each cell of a line counts once, however often the pencil went over it.
+The points for a line's course, and the adding up of the exact score, are only tested. Each cell of
+a line counts once, however often the pencil went over it.
 
 **Where the proofs stop.** They're about calls that return, so they don't rule out a panic. They end
 at the numbers that the rules hand to the page, so all that it draws is only tested, as are its
