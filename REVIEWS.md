@@ -57,3 +57,52 @@ Places are in pixels from the window's top left. The first two also show in Stet
   back to the top and shows the replay, but the score is below the screen's edge.
 - **Should O, P and G change a mark?** Just after picking a mark's kind in the notebook, G doesn't
   take up the gravel pencil. It changes that mark to gravel, since its list still has the focus.
+
+## 2027-01-08, a second look, at 6ff8207
+
+I looked where the review above didn't, on the built page in Chromium with a software GPU: the labels
+after a dam, phones on their side, holes close together, swipes and pinches, double clicks on the
+erasers and "On to", a held Enter, shortcuts inside the dialogs, a drag that leaves the meadow, a
+window shrunk to nothing and back, and a long, hurried replay with 70 extra bottles. Nothing panicked.
+
+I found nothing wrong in the rules. In 15,000 more caves, a sketch that followed each channel and
+pinned each junction got at least 99% of the points. In 20 caves of Owl Moor, the replay kept dyeing
+every sinkhole for 500 seconds. The code hasn't changed, so the three bugs above are still open.
+
+### Bugs
+
+Places are in pixels from the window's top left, and columns and rows count from 1. A screen of 844
+by 340 stands for a phone on its side, less the browser's bar.
+
+**4. On a phone on its side, a tap on one spring's name can mark its neighbor.**
+- Input: at `/?seed=19&meadow=owl`, on a screen of 844 by 340, dam D. Take the Passage pencil, tap
+  F, and tap the "Tr" of "Trout" (526, 180). That's in no ring, and Trout's label is the one on top.
+- Right: the mark is "F to Trout". README.md says that a click on a label ends the line there, and
+  that a click on a spring's label always chooses that spring.
+- Seen: the mark is "F to Heron". With the Junction tool, the same tap says "Now click the place
+  where Heron's channels meet." Unlike bug 2, this is the tap that ends a line.
+
+**5. On a phone on its side, one label can hide the gauge that a dam has just lowered.**
+- Input: at `/?seed=19&meadow=owl`, on a screen of 844 by 340, dam C and D.
+- Right: Heron reads "22 → 18 L/s". How far a spring falls is what a dam is spent to learn, and the
+  notebook doesn't give it.
+- Seen: it reads "Heron 22 → Trout 4 → 2 L/s", with the 18 under Trout's label.
+- In 8 of Owl Moor's seeds 1 to 20, a single dam can put a digit at least half under another label
+  at that size. None does at 844 by 390, 390 by 800, 320 by 568 or 1280 by 800.
+
+**6. One hole's number can hide another's.**
+- Input: at `/?seed=7&meadow=bracken`, at 1280 by 800 or 390 by 800, bore at column 26, row 19, and
+  then at column 31, row 19. Then bore at column 42, rows 18 and 23.
+- Right: each hole shows its own number. README.md says that holes are numbered on the ground, and
+  that's all that ties a hole to its entry in the log.
+- Seen: 2 covers 1, and 4 covers 3. Each number that's left stands just where its pair of holes
+  meet, so it could be either's. The log has "pool, 12 L/s" for Hole 3, and "solid rock" for Hole 4.
+
+### For the owner to decide
+
+- **Should a swipe or a pinch on the meadow use up the kit?** At `/?seed=7`, at 390 by 664 with Drill
+  in hand, a swipe up from (195, 160) bores a hole and doesn't scroll. A pinch, as if to enlarge the
+  labels, bores another and doesn't zoom. On a phone on its side, the meadow is most of the screen.
+- **Should a hole that's logged as "solid rock" show dye?** At `/?seed=7&meadow=bracken`, bore at
+  column 42, row 19, and pour pink into E. The hole's edge glows pink, from a pool that's just out of
+  the log's reach. The log keeps its rule, but the picture tells more than it does.
