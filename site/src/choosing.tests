@@ -288,3 +288,24 @@ test "the help explains the list" {
     expect tab.has_text(css("dialog"), words)
   }
 }
+
+fn is_asking(tab: BrowserTab) -> Bool {
+  tab.is_visible(css("dialog", showing: "round will be lost"))
+}
+
+test "choosing a meadow asks before it throws a round away, and no changes nothing" {
+  tab = open_tab(bracken)
+  tab.press_in(pin(0), "enter")
+  before = tab.screen()
+  for name in ["Meadows", "Bracken Side"] { tab.click(name) }
+  expect is_asking(tab)
+
+  each(tab.click("Cancel"), tab.press("escape"))
+  expect tab.screen() == before and tab.is_focused("Meadows")
+  expect tab.texts(css(".poured, .tool[aria-pressed=true]")) == ["Pink", "Green into A"]
+  expect gauges(tab).starts_with("A 8, B 22, C 8, D 16, E 12, ")
+
+  for name in ["Meadows", "Bracken Side", "Leave the round"] { tab.click(name) }
+  expect tab.texts(css("dialog, .poured, .tool[aria-pressed=true]")) == ["Green"]
+  expect gauges(tab).starts_with("A 10, B 12, C 26, D 14, E 10, ")
+}
