@@ -12,6 +12,13 @@ import ./rules/expedition { Expedition }
 // The page makes one Expedition as it opens. No handler or task can make another to replace it.
 claim never uses Expedition.new except [game.expedition]
 
+// A round that has begun is only thrown away after the player has said yes.
+claim before Expedition.choose_meadow(visit, _) {
+  spec used = visit.round.traces.size + visit.round.dams.size + visit.round.holes.size
+  spec sketched = visit.sketch.marks.size + visit.sketch.pins.size
+  visit.is_revealed() or used + sketched == 0 or dialog.confirm returned true
+}
+
 // On a phone, the buttons that end and begin a round are far below the meadow.
 task return_to_top {
   restart on game.meadows_opened, game.is_revealed
