@@ -54,7 +54,10 @@ counts once, and while one finger is down the others are ignored.
 - **Any can be chosen at any time,** even the present one. It opens with its whole kit, an empty
   notebook, the green bottle in hand and Hurry off. "On to" then leads to the one that follows it.
 - **The points so far stay,** with those of a round whose ground is transparent. A round that's left
-  part way isn't scored. The list says so, and asks no further question.
+  part way isn't scored.
+- **The game asks before it throws a round away,** once a bottle, dam or boring has been used, or
+  there's a mark or a pin. The question takes the list's place. "Cancel" or Escape changes nothing.
+  An untouched round, or one whose ground is transparent, needs no question.
 - **A meadow that's chosen straight away has the same seed,** so choosing Owl Moor at `/?seed=7`
   gives the cave of `/?seed=7&meadow=owl`. That lasts while the notebook is empty, the kit is whole
   and the ground is solid. Otherwise the seed goes up by one, as it does for "On to", so a cave that
@@ -179,6 +182,11 @@ It's proved that the page starts only one game, but not that it never puts back 
 that game. So it's only tested that there's no Undo: finality.tests ends a round, and then tries
 every button and shortcut. Reloading the page starts a new game, with no points, and an address with
 a seed then gives the same cave again.
+
+**A round that has begun is only thrown away after the player has said yes.** It's proved that the
+page never opens a meadow in place of a round with a bottle, dam, hole, mark or pin and solid
+ground, unless a question has just been answered yes. It's only tested that the question is the
+right one, that no changes nothing, and that other rounds are left without one.
 
 **A chosen meadow starts afresh, and no points are lost.** It's proved that:
 - The new round has the chosen meadow's name, and just its bottles, dams and borings. It has solid

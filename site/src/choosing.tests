@@ -13,6 +13,11 @@ fn choose(tab: BrowserTab, title: Str) {
   for name in ["Meadows", title] { tab.press_in(name, "enter") }
 }
 
+fn leave_round_for(tab: BrowserTab, title: Str) {
+  choose(tab, title)
+  tab.press_in("Leave the round", "enter")
+}
+
 fn end_round(tab: BrowserTab) {
   for name in ["Turn the ground transparent", "End it"] { tab.press_in(name, "enter") }
 }
@@ -145,7 +150,7 @@ test "a finished round's points go to the chosen meadow, and nothing else does" 
 
   // Nor does leaving a round part way lose them.
   tab.press_in(pin(0), "enter")
-  choose(tab, "Owl Moor")
+  leave_round_for(tab, "Owl Moor")
   expect heading(tab) == "Owl Moor · 150 points"
 }
 
@@ -157,7 +162,7 @@ test "a round that's left part way earns nothing, and leaves no tool, line or cu
   for key in ["enter", "up"] { tab.press_in(pin(8), key) }
   expect tab.count(css(".cursor")) == 1
 
-  choose(tab, level.title)
+  leave_round_for(tab, level.title)
   expect tab.count(css(".cursor")) == 0
   expect page_of(tab) == page_of(open_meadow("/?seed=8&meadow={level.name}"))
 }
@@ -277,14 +282,14 @@ test "a refusal isn't left over in the chosen meadow" {
   tab.press("b")
   tab.press_in(pin(1), "enter")
   expect tab.is_visible("That stream is already dammed.") and tab.count(css(".toast")) == 2
-  choose(tab, "Bracken Side")
+  leave_round_for(tab, "Bracken Side")
   expect tab.count(css(".toast")) == 0 and tab.is_focused("Meadows")
 }
 
 test "the help explains the list" {
   tab = open_tab("/?seed=7")
   tab.click("How to play")
-  for words in ["Meadows button lists all five", "You keep your points"] {
+  for words in ["Meadows button lists all five", "You keep your points", "The game asks first"] {
     expect tab.has_text(css("dialog"), words)
   }
 }
@@ -308,4 +313,37 @@ test "choosing a meadow asks before it throws a round away, and no changes nothi
   for name in ["Meadows", "Bracken Side", "Leave the round"] { tab.click(name) }
   expect tab.texts(css("dialog, .poured, .tool[aria-pressed=true]")) == ["Green"]
   expect gauges(tab).starts_with("A 10, B 12, C 26, D 14, E 10, ")
+}
+
+test "it asks after only a dam, a hole, a mark or a pin, and no keeps a line that's under way" {
+  set_time_limit(5m)
+  tab = open_tab(bracken)
+  tab.focus(pin(4))
+  keys = each(
+    "d enter",
+    "b down down down down down enter",
+    "g enter tab enter",
+    "j tab enter up up up up up up up up enter",
+  )
+  for key in keys.split(' ') { tab.press(key) }
+  for key in ["h", "p"] { tab.press(key) }
+  tab.press_in(pin(0), "enter")
+  before = tab.screen()
+  choose(tab, "Owl Moor")
+  expect is_asking(tab)
+
+  // The focus starts on Cancel, so a second Enter does no harm.
+  tab.press("enter")
+  expect tab.screen() == before and tab.is_visible("End the line in one of the rings.")
+}
+
+test "a round whose ground is transparent needs no question" {
+  tab = open_tab(bracken)
+  tab.press("j")
+  tab.press_in(pin(6), "enter")
+  walk(tab, geology.invent(:bracken, 7).springs[1], cell(28, 21))
+  tab.press("enter")
+  end_round(tab)
+  choose(tab, "The Long Hayfield")
+  expect tab.count(css("dialog")) == 0 and heading(tab) == "The Long Hayfield · 150 points"
 }

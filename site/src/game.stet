@@ -1,5 +1,6 @@
 // The state of the game, and everything that the player can do to it.
 import router
+import widgets/dialog
 import widgets/toasts
 import ./rules/channel { Link }
 import ./rules/expedition as expeditions { Expedition }
@@ -68,9 +69,21 @@ pub fn next_meadow() {
   start_afresh()
 }
 
-pub fn choose_meadow(chosen: Level) {
+// Returns false if the player would rather keep the round that they've begun.
+pub fn choose_meadow(chosen: Level) -> Bool {
+  if @expedition.has_begun() and not @expedition.is_revealed() {
+    is_sure = await dialog.confirm(
+      "Go to {chosen.title}?",
+      detail: "This round will be lost, with its cave, its notebook and its sketch.",
+      accept: "Leave the round",
+      is_destructive: true,
+    )
+    if not is_sure { return false }
+  }
+
   @expedition.choose_meadow(chosen)
   start_afresh()
+  true
 }
 
 fn start_afresh() {

@@ -57,7 +57,7 @@ pub fn begin_round() {
 
 // The last round may have been left part way, with a line or a pin under way.
 pub fn begin_round_in(level: Level) {
-  game.choose_meadow(level)
+  if not await game.choose_meadow(level) { return }
   leave()
   pick_up_next()
 }

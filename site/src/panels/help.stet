@@ -90,7 +90,8 @@ pub view Help() {
       <p>
         "The notebook's Meadows button lists all five, and you can go to any of them at any time. "
         "It opens with its whole kit and an empty notebook. You keep your points, but a round "
-        "only scores if you turn its ground transparent before you leave."
+        "only scores if you turn its ground transparent before you leave. The game asks first, "
+        "if that would lose a round that you've begun."
       </p>
       <details>
         <summary>"Keys"</summary>

@@ -10,7 +10,7 @@ pub view Meadows() {
 
   fn choose(level: Level, click: PointerEvent) {
     @is_open = false
-    tools.begin_round_in(level)
+    await tools.begin_round_in(level)
 
     // The rest of a double click would land on the new meadow, and could pour a bottle.
     if click.click_count > 0 and meadow.place_behind(click) is some(at) {
@@ -26,7 +26,7 @@ pub view Meadows() {
       <p class="muted">"Your points go with you. An unfinished round is lost, and isn't scored."</p>
       <ul>
         for level in Level.all {
-          <li><Choice level={level} on.click={choose(level, event)}/></li>
+          <li><Choice level={level} on.click={await choose(level, event)}/></li>
         }
       </ul>
       <footer><button on.click={@is_open = false}>"Back to the meadow"</button></footer>
