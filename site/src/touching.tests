@@ -1,6 +1,8 @@
 // Tests that only a tap uses the tool in hand, and that a swipe scrolls the page.
-import test_tabs { BrowserTab, css, open_blank_tab }
-import ./playing { middle, pixel_of }
+import random { Rng }
+import shading { vec2 }
+import test_tabs { BrowserTab, css, open_blank_tab, open_tab, wait }
+import ./playing { cell, click_at, color_at, is_pink_dye, look, middle, pin, pixel_of }
 import ./rules/geology
 
 with test_tabs
@@ -58,4 +60,107 @@ test "a tap that slides a little still pours, and a pencil draws without scrolli
   cave = geology.invent(:cowslip, 7)
   swipe(tab, pixel_of(tab, middle(cave.springs[0])), pixel_of(tab, middle(cave.sinkholes[0])))
   expect tab.texts(css(".marked")) == ["A to Willow"] and not has_scrolled(tab)
+}
+
+// The ways in which a touch can fail to be a tap.
+type Slip = strays | strays_and_returns | joined(by: Other, is_lifted_first: Bool) | interrupted
+
+// Where a second finger comes down, or was already resting.
+type Other = on_meadow | on_hint | resting_on_meadow | resting_on_hint
+
+fn every_slip() -> List<Slip> {
+  var slips: List<Slip> = [:strays, :strays, :strays, :strays_and_returns, :interrupted]
+  for other in Other.all { slips += [:joined(other, true), :joined(other, false)] }
+  slips
+}
+
+fn slide_from(tab: BrowserTab, start: (F64, F64), pixels: F64, edit rng: Rng) {
+  angle = rng.float() * 6.283
+  tab.finger_move(meadow(), start.0 + pixels * angle.cos(), start.1 + pixels * angle.sin())
+}
+
+fn Slip.make(self, tab: BrowserTab, start: (F64, F64), edit rng: Rng) {
+  if self is :joined(:resting_on_meadow, _) { tab.finger_down(meadow(), 20.0, 20.0, finger: 2) }
+  if self is :joined(:resting_on_hint, _) { tab.finger_down(css(".hint"), 9.0, 9.0, finger: 2) }
+  tab.finger_down(meadow(), start.0, start.1)
+  if self is :joined(:on_meadow, _) { tab.finger_down(meadow(), 20.0, 20.0, finger: 2) }
+  if self is :joined(:on_hint, _) { tab.finger_down(css(".hint"), 9.0, 9.0, finger: 2) }
+  match self {
+    :strays | :strays_and_returns => {
+      slide_from(tab, start, 15.1 + rng.float().pow(3.0) * 60.0, edit rng)
+      if self == :strays_and_returns { tab.finger_move(meadow(), start.0, start.1) }
+      tab.finger_up()
+    }
+    :joined(_, is_lifted_first) => for finger in (if is_lifted_first { [2, 1] } else { [1, 2] }) {
+      tab.finger_up(finger: finger)
+    }
+    :interrupted => tab.cancel_touch()
+  }
+
+  if has_scrolled(tab) { tab.scroll_by(css(".hint"), 0.0, -500.0) }
+}
+
+// Each is a tool's key, and a cell where that tool does something in the cave of `take_up`.
+table Use | key: Str | column: Int | row: Int {
+  pour    | "2"      | 28          | 11
+  dam     | "d"      | 28          | 11
+  bore    | "b"      | 22          | 16
+  choose  | "j"      | 23          | 32
+  pin     | "j"      | 22          | 16
+}
+
+fn Use.take_up(self, tab: BrowserTab) {
+  tab.visit("/?seed=7&meadow=bracken")
+  tab.press(@key)
+  if self == :pin { tab.press_in(pin(6), "enter") }
+}
+
+// All that the page says, and where it has put the gauges, the holes and the pins.
+fn state_of(tab: BrowserTab) -> Text {
+  "{tab.screen()} {tab.bounding_boxes(css(".pins > *")).map(box => "{box.x} {box.y}").join(", ")}"
+}
+
+test "with any tool but a pencil, a tap does what a click would where it began, and no other touch does anything" {
+  set_time_limit(10m)
+  (tab, use) = (open_tab("/"), each(Use.all))
+  var rng = random.new(Int(use))
+  tab.resize(390, 664)
+  use.take_up(tab)
+  (before, at) = (state_of(tab), middle(cell(use.column, use.row)))
+  click_at(tab, at)
+  (clicked, start) = (state_of(tab), pixel_of(tab, at))
+  expect clicked != before
+
+  use.take_up(tab)
+  for slip in every_slip() {
+    slip.make(tab, start, edit rng)
+    expect state_of(tab) == before
+  }
+
+  tab.finger_down(meadow(), start.0, start.1)
+  for _ in 0..3 { slide_from(tab, start, 8.0, edit rng) }
+  tab.finger_up()
+  expect state_of(tab) == clicked
+}
+
+// The replay doesn't pour into B by itself for four seconds.
+test "in the replay too, only a tap pours and a swipe scrolls, even if a pencil was in hand" {
+  set_time_limit(10m)
+  (tab, sinkhole) = (open_phone(), middle(geology.invent(:cowslip, 7).sinkholes[1]))
+  var rng = random.new(7)
+  tab.press("p")
+  for name in ["Turn the ground transparent", "End it"] { tab.press_in(name, "enter") }
+  (start, in_the_bottle) = (pixel_of(tab, sinkhole), sinkhole + vec2(2.4, -2.2))
+  for slip in every_slip() { slip.make(tab, start, edit rng) }
+  wait(400ms)
+  look(tab)
+  expect not is_pink_dye(color_at(tab, in_the_bottle))
+
+  swipe(tab, start, (start.0 + 8.0, start.1))
+  wait(400ms)
+  look(tab)
+  expect is_pink_dye(color_at(tab, in_the_bottle))
+
+  swipe(tab, start, (start.0, 5.0))
+  expect has_scrolled(tab)
 }
