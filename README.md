@@ -20,7 +20,7 @@ to any of them, and `/?seed=7&meadow=owl` opens a particular cave.
 
 With a keyboard, Tab goes to each sinkhole and spring, and Enter uses the tool in hand. From there
 the arrow keys cross the meadow, to steer a line, aim the drill or place a pin. A double click
-counts once, and while one finger is down the others are ignored.
+counts once.
 
     stet run     # serves it at http://127.0.0.1:8080, for a browser that has WebGPU
     stet prove
@@ -28,6 +28,13 @@ counts once, and while one finger is down the others are ignored.
 
 ## The rules of play
 
+- **On a touch screen, only a tap uses a bottle, Dam, Drill or Junction,** or pours in the replay.
+  It acts as the finger lifts, and counts where it began. A touch isn't a tap if it strays more than
+  12 pixels, is interrupted, or has another finger with it anywhere on the page. Nor is it if the
+  tool changes meanwhile. A stylus counts as a finger.
+- **A swipe up or down scrolls the page,** unless a pencil is in hand. A pencil draws from the moment
+  that it touches, and other fingers are ignored. A pinch on the meadow does nothing, and a swipe
+  down never reloads the page.
 - **While a line is under way, a click steers it.** It only ends the line, or begins it again,
   within three cells of a sinkhole or spring, which is the ring's size, or on its label. A tap,
   Enter on the cursor and a press that strays less than a cell are all clicks, and count where they
@@ -250,4 +257,5 @@ The page uses Stet's look, icons, dialog, toasts, tooltips and shortcuts. It lea
 since the marks, logs, results and meadows are short lists with no columns to sort or search. The
 meadows are in a dialog and not one of menus, since their list has a note and a button to close it.
 It leaves out zoomable, since dragging draws, and panes and tabs, since the whole meadow and the
-charts are meant to be seen together.
+charts are meant to be seen together. It leaves out gestures, whose guide doesn't say how far a tap
+may stray, and which wouldn't hear a second finger that's off the meadow.

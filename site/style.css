@@ -3,6 +3,9 @@
 
 :root { --font-heading: "Iowan Old Style", Palatino, Georgia, serif; }
 
+/* On a phone, a swipe down at the top of the page would otherwise reload it, and end the game. */
+:root { overscroll-behavior-y: contain; }
+
 main {
   background: #101814;
   display: grid;

@@ -26,6 +26,7 @@ type Gesture = click(at: Vec2) | drag
 
 pub var held = Tool.bottle(:green)
 pub var unfinished: Stroke? = none
+pub live is_drawing = @held is :pencil(_) and not game.is_revealed
 
 // The spring that the next pin is for.
 pub var chosen_spring: Size? = none

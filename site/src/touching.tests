@@ -62,6 +62,15 @@ test "a tap that slides a little still pours, and a pencil draws without scrolli
   expect tab.texts(css(".marked")) == ["A to Willow"] and not has_scrolled(tab)
 }
 
+test "a touch that began with one tool doesn't use another" {
+  tab = open_tab("/?seed=7")
+  tab.resize(390, 664)
+  tab.finger_down(meadow(), 205.0, 113.0)
+  tab.press("d")
+  tab.finger_up()
+  expect tab.is_visible("Dam ×1") and tab.texts(css(".poured")) == []
+}
+
 // The ways in which a touch can fail to be a tap.
 type Slip = strays | strays_and_returns | joined(by: Other, is_lifted_first: Bool) | interrupted
 
