@@ -1,7 +1,8 @@
 // Tests that the rest of a double click that closes a dialog does nothing.
-import test_tabs { css }
-import ./playing { click_at, middle, open_meadow }
+import test_tabs { BrowserTab, css, open_tab, wait }
+import ./playing { click_at, middle, open_meadow, pin }
 import ./rules/geology
+import ./rules/levels { Level }
 
 with test_tabs
 
@@ -34,4 +35,86 @@ test "a double click outside the list pours nothing, and a click elsewhere at on
   expect tab.count(css("dialog")) == 0 and tab.texts(css(".poured")) == []
   click_at(tab, middle(geology.invent(:bracken, 7).sinkholes[4]))
   expect tab.texts(css(".poured")) == ["Green into E"]
+}
+
+type Hand = mouse | finger
+
+// Presses whatever is at this place in the window.
+fn Hand.press(self, tab: BrowserTab, x: F64, y: F64) {
+  target = css(if tab.is_visible(css("dialog")) { "dialog" } else { "html" })
+  box = tab.bounding_box(target)
+  if self == :mouse {
+    tab.point_at(target, x - box.x, y - box.y)
+    tab.pointer_down()
+    tab.pointer_up()
+  } else {
+    tab.finger_down(target, x - box.x, y - box.y)
+    tab.finger_up()
+  }
+}
+
+// The buttons that lead to each dialog, in a round that has begun.
+const dialogs: List<List<Text>> = [
+  ["Meadows"],
+  ["Meadows", "Owl Moor"],
+  ["How to play"],
+  ["Turn the ground transparent"],
+]
+
+fn open_dialog(tab: BrowserTab, buttons: [Text]) {
+  tab.visit(bracken)
+  tab.press_in(pin(0), "enter")
+  tab.press("b")
+  for name in buttons { tab.press_in(name, "enter") }
+
+  // The help is longer than the window.
+  tab.scroll_by(css("dialog"), 0.0, 5000.0)
+}
+
+test "however a dialog is closed, a second press there changes nothing" {
+  set_time_limit(10m)
+  (tab, hand, buttons) = (open_tab("/"), each(Hand.all), each(dialogs))
+  open_dialog(tab, buttons)
+  inside = tab.bounding_boxes(css("dialog button"))
+  outside = (215.0, 250.0)
+  for (x, y) in inside.map(box => (box.x + box.width * 0.75, box.y + box.height * 0.8))
+      + [outside] {
+    open_dialog(tab, buttons)
+    hand.press(tab, x, y)
+    once = tab.screen()
+    for (pause, slip) in [(0ms, 0.0), (800ms, 15.0)] {
+      wait(pause)
+      hand.press(tab, x - slip, y - slip)
+      expect tab.screen() == once
+    }
+  }
+}
+
+test "a double click on any row leaves the question open, and the round as it was" {
+  set_time_limit(5m)
+  tab = open_tab(bracken)
+  tab.press_in(pin(0), "enter")
+  for level in Level.all {
+    tab.click("Meadows")
+    tab.double_click(level.title)
+    expect tab.is_visible("Go to {level.title}?")
+    tab.press("escape")
+    expect tab.texts(css(".poured")) == ["Green into A"]
+  }
+}
+
+test "a second press doesn't give the answer that appears under it, and a later one does" {
+  set_time_limit(5m)
+  (tab, hand, answer) = (open_tab("/"), each(Hand.all), each("Cancel", "Leave the round"))
+  open_dialog(tab, ["Meadows", "Bracken Side"])
+  box = tab.bounding_box(answer)
+  open_dialog(tab, ["Meadows"])
+  for pause in [800ms, 300ms] {
+    hand.press(tab, box.x + 9.0, box.y + 9.0)
+    expect tab.is_visible("Go to Bracken Side?") and tab.is_focused("Cancel")
+    wait(pause)
+  }
+
+  hand.press(tab, box.x + 9.0, box.y + 9.0)
+  expect tab.count(css("dialog")) == 0 and tab.is_visible("Green into A") == (answer == "Cancel")
 }
