@@ -35,6 +35,9 @@ counts once.
 - **A swipe up or down scrolls the page,** unless a pencil is in hand. A pencil draws from the moment
   that it touches, and other fingers are ignored. A pinch on the meadow does nothing, and a swipe
   down never reloads the page.
+- **The rest of a double click or tap that closes a dialog does nothing,** whether it lands on the
+  meadow, a button or the next question. That's any press within a second and 30 pixels of the one
+  that closed it. A press elsewhere works at once.
 - **While a line is under way, a click steers it.** It only ends the line, or begins it again,
   within three cells of a sinkhole or spring, which is the ring's size, or on its label. A tap,
   Enter on the cursor and a press that strays less than a cell are all clicks, and count where they
@@ -251,7 +254,7 @@ It's all in site/src.
   for the prover.
 - picture/ has the shaders and shapes. Start with scene.stet.
 - game.stet and tools.stet hold the page's state, meadow.stet runs the frames, and panels/ has the
-  notebook and the toolbar.
+  notebook and the toolbar. closing.stet drops the second click after a dialog, for the whole page.
 
 The page uses Stet's look, icons, dialog, toasts, tooltips and shortcuts. It leaves out data_table,
 since the marks, logs, results and meadows are short lists with no columns to sort or search. The

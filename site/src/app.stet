@@ -2,6 +2,7 @@
 import widgets/dialog
 import widgets/toasts
 import widgets/tooltips
+import ./closing
 import ./game
 import ./keys
 import ./meadow { Meadow }

@@ -2,7 +2,6 @@
 import browser
 import gpu
 import graphics
-import page
 import shading { Vec2, vec2 }
 import ./game
 import ./panels/pins { Pins }
@@ -90,17 +89,6 @@ fn chalk_marks(time: F32) -> List<Dab> {
 fn place_of(event: PointerEvent) -> Vec2 {
   camera = layout.camera_for(F32(event.width), F32(event.height))
   camera.top_left + vec2(F32(event.x), F32(event.y)) * (camera.size.x / F32(max(event.width, 1.0)))
-}
-
-// The place that will be under a click on something else, once the page is back at its top.
-pub fn place_behind(click: PointerEvent) -> Vec2? {
-  box = try page.rect("canvas")
-  place_of(PointerEvent {
-    x: click.client_x,
-    y: click.client_y,
-    width: box.width,
-    height: box.height,
-  })
 }
 
 fn is_stray(event: PointerEvent) -> Bool { @presser is some(id) and id != event.id }

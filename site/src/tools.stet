@@ -33,9 +33,9 @@ pub var chosen_spring: Size? = none
 var pointer: Vec2? = none
 var gesture: Gesture? = none
 
-// The latest press that used something up, ended a line, took a step toward a pin or chose a
-// meadow. The same press again would do something else, such as pour the next bottle, so it's
-// ignored unless the player has chosen a tool since, or a line is under way.
+// The latest press that used something up, ended a line or took a step toward a pin. The same press
+// again would do something else, such as pour the next bottle, so it's ignored unless the player
+// has chosen a tool since, or a line is under way.
 var last_use: Press? = none
 
 pub fn pick_up(tool: Tool) {
@@ -111,11 +111,9 @@ pub fn click(at: Vec2, hit: Spot?) {
   if is_double_click(at) { return }
   if use_tool(at, hit) {
     if not is_available(@held) { pick_up_next() }
-    ignore_second_click(at)
+    @last_use = Press { at, time: Clock.monotonic() }
   }
 }
-
-pub fn ignore_second_click(at: Vec2) { @last_use = Press { at, time: Clock.monotonic() } }
 
 fn is_double_click(at: Vec2) -> Bool {
   first = @last_use else return false

@@ -1,21 +1,15 @@
 // The list from which the player can go straight to any meadow.
 import widgets/dialog
 import ../game
-import ../meadow
 import ../rules/levels { Level }
 import ../tools
 
 pub view Meadows() {
   var is_open = false
 
-  fn choose(level: Level, click: PointerEvent) {
+  fn choose(level: Level) {
     @is_open = false
     await tools.begin_round_in(level)
-
-    // The rest of a double click would land on the new meadow, and could pour a bottle.
-    if click.click_count > 0 and meadow.place_behind(click) is some(at) {
-      tools.ignore_second_click(at)
-    }
   }
 
   <button class="small" aria-haspopup="dialog" on.click={@is_open = true}>"Meadows"</button>
@@ -26,7 +20,7 @@ pub view Meadows() {
       <p class="muted">"Your points go with you. An unfinished round is lost, and isn't scored."</p>
       <ul>
         for level in Level.all {
-          <li><Choice level={level} on.click={await choose(level, event)}/></li>
+          <li><Choice level={level} on.click={await choose(level)}/></li>
         }
       </ul>
       <footer><button on.click={@is_open = false}>"Back to the meadow"</button></footer>
