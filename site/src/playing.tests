@@ -21,6 +21,18 @@ pub fn open_meadow(address: Str = "/?seed=1") -> BrowserTab {
   tab
 }
 
+// The meadow is at the window's top left, so its pixels are the window's until the page scrolls.
+pub fn open_phone(address: Str, width: Int, height: Int) -> BrowserTab {
+  tab = open_blank_tab()
+  tab.add_touch_screen()
+  tab.add_gpu()
+  tab.resize(width, height)
+  tab.set_frame_rate(10)
+  tab.set_gpu_drawing(false)
+  tab.visit(address)
+  tab
+}
+
 pub fn look(tab: BrowserTab) {
   tab.set_gpu_drawing(true)
   wait(200ms)

@@ -1,23 +1,11 @@
 // Tests that only a tap uses the tool in hand, and that a swipe scrolls the page.
 import random { Rng }
 import shading { vec2 }
-import test_tabs { BrowserTab, css, open_blank_tab, open_tab, wait }
-import ./playing { cell, click_at, color_at, is_pink_dye, look, middle, pin, pixel_of }
+import test_tabs { BrowserTab, css, open_tab, wait }
+import ./playing { cell, click_at, color_at, is_pink_dye, look, middle, open_phone, pin, pixel_of }
 import ./rules/geology
 
 with test_tabs
-
-// The meadow is at the window's top left, so its pixels are the window's until the page scrolls.
-fn open_phone(address: Str = "/?seed=7") -> BrowserTab {
-  tab = open_blank_tab()
-  tab.add_touch_screen()
-  tab.add_gpu()
-  tab.resize(390, 664)
-  tab.set_frame_rate(10)
-  tab.set_gpu_drawing(false)
-  tab.visit(address)
-  tab
-}
 
 fn meadow() -> Text { css("canvas") }
 fn has_scrolled(tab: BrowserTab) -> Bool { tab.bounding_box(meadow()).y < 0.0 }
@@ -30,14 +18,14 @@ fn swipe(tab: BrowserTab, from: (F64, F64), to: (F64, F64)) {
 
 test "a swipe up from a sinkhole's label scrolls the page, and pours nothing" {
   set_time_limit(5m)
-  tab = open_phone()
+  tab = open_phone("/?seed=7", 390, 664)
   swipe(tab, (205.0, 113.0), (205.0, 5.0))
   expect tab.texts(css(".poured")) == [] and has_scrolled(tab)
 }
 
 test "neither a swipe nor a pinch bores a hole" {
   set_time_limit(5m)
-  tab = open_phone()
+  tab = open_phone("/?seed=7", 390, 664)
   tab.tap("Drill ×3")
   if each(true, false) {
     swipe(tab, (195.0, 160.0), (195.0, 40.0))
@@ -52,7 +40,7 @@ test "neither a swipe nor a pinch bores a hole" {
 
 test "a tap that slides a little still pours, and a pencil draws without scrolling" {
   set_time_limit(5m)
-  tab = open_phone()
+  tab = open_phone("/?seed=7", 390, 664)
   swipe(tab, (205.0, 113.0), (211.0, 113.0))
   expect tab.texts(css(".poured")) == ["Green into B"]
 
@@ -155,7 +143,7 @@ test "with any tool but a pencil, a tap does what a click would where it began, 
 // The replay doesn't pour into B by itself for four seconds.
 test "in the replay too, only a tap pours and a swipe scrolls, even if a pencil was in hand" {
   set_time_limit(10m)
-  (tab, sinkhole) = (open_phone(), middle(geology.invent(:cowslip, 7).sinkholes[1]))
+  (tab, sinkhole) = (open_phone("/?seed=7", 390, 664), middle(geology.invent(:cowslip, 7).sinkholes[1]))
   var rng = random.new(7)
   tab.press("p")
   for name in ["Turn the ground transparent", "End it"] { tab.press_in(name, "enter") }
