@@ -1,6 +1,10 @@
 // Tests that all of a label means its own place.
-import test_tabs { BrowserTab, css }
-import ./playing { open_phone, pin }
+import shading { Vec2, vec2 }
+import test_tabs { BrowserTab, css, wait }
+import ./names
+import ./playing { click_at, color_at, drag_through, is_pink_dye, look, middle, open_phone, pin }
+import ./rules/geology
+import ./rules/grid { Spot }
 
 with test_tabs
 
@@ -32,4 +36,72 @@ test "the 16 of F's label means F, though E is nearer, and the corner of A's mea
   tap_at(tab, 327.0, 93.0)
   tap_middle(tab, 10)
   expect tab.texts(css(".marked")) == ["F to Trout"]
+}
+
+// A point that's just inside one of a label's four corners, in cells.
+fn corner_of(tab: BrowserTab, place: Int, corner: Int) -> Vec2 {
+  (map, box) = (tab.bounding_box(css(".pins")), tab.bounding_box(pin(place)))
+  x = box.x + (if corner % 2 == 0 { 1.5 } else { box.width - 1.5 })
+  y = box.y + (if corner < 2 { 1.5 } else { box.height - 1.5 })
+  vec2(F32(x - map.x), F32(y - map.y)) * F32(56.0 / map.width)
+}
+
+// The place that a point on this label stands for. It's another only in that one's ring.
+fn meant_by(spots: [Spot], at: Vec2, place: Size) -> Size {
+  spots.find_where(spot => (middle(spot) - at).length() <= 3) else place
+}
+
+test "any corner of any label is its own place, for a bottle, a dam and either end of a line" {
+  set_time_limit(20m)
+  (width, height) = each((320, 568), (844, 340))
+  tab = open_phone(moor, width, height)
+  for turn in 0..12 {
+    (cave, corner) = (geology.invent(:owl, 19 + turn), turn % 4)
+    spots = cave.sinkholes + cave.springs
+    for label in [turn % 3, turn % 3 + 3] {
+      at = corner_of(tab, label, corner)
+      sinkhole = meant_by(spots, at, label)
+      name = names.sinkhole(sinkhole)
+      tab.press(if label < 3 { "1" } else { "2" })
+      click_at(tab, at)
+      expect tab.texts(css(".poured")).last()?.ends_with(" into {name}") == true
+
+      spring_label = 6 + (turn + label) % 5
+      below = corner_of(tab, spring_label, corner)
+      link = "{name} to {names.spring(meant_by(spots, below, spring_label) - 6)}"
+      for k, ends in [[at, below], [below, at], [at, below], [below, at]] {
+        tab.press("o")
+        if k < 2 {
+          drag_through(tab, ends)
+        } else {
+          for end in ends { click_at(tab, end) }
+        }
+
+        expect tab.texts(css(".marked")) == [link]
+        tab.press_in("Erase {link}", "enter")
+        tab.scroll_by(css("hgroup"), 0.0, -5000.0)
+      }
+
+      tab.press("d")
+      click_at(tab, at)
+      expect tab.has_text(pin(sinkhole), "→")
+    }
+
+    for button in ["Meadows", "Owl Moor", "Leave the round"] { tab.press_in(button, "enter") }
+  }
+}
+
+// The replay doesn't pour into B by itself for four seconds.
+test "in the replay, the far corner of a label pours into its sinkhole" {
+  set_time_limit(5m)
+  (tab, sinkhole) =
+    (open_phone("/?seed=7", 320, 568), middle(geology.invent(:cowslip, 7).sinkholes[1]))
+  for name in ["Turn the ground transparent", "End it"] { tab.press_in(name, "enter") }
+  wait(1100ms)
+  corner = corner_of(tab, 1, 0)
+  expect corner.y < sinkhole.y and (corner - sinkhole).length() > 5
+  click_at(tab, corner)
+  wait(400ms)
+  look(tab)
+  expect is_pink_dye(color_at(tab, sinkhole + vec2(2.4, -2.2)))
 }
