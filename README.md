@@ -43,8 +43,10 @@ counts once.
   Enter on the cursor and a press that strays less than a cell are all clicks, and count where they
   began. A click back in the line's own ring, or on its label, begins it again there. A drag that
   begins outside the rings and labels carries the line on.
-- **Everything else reaches five cells:** letting go of a drag, beginning a line when none is under
-  way, pouring and damming.
+- **All of a ring or a label means its own place:** for pouring, in the replay too, for damming, and
+  for beginning or ending a line, by a click or a drag.
+- **Away from those, everything else reaches five cells:** letting go of a drag, beginning a line
+  when none is under way, pouring and damming.
 - **The ring or the label always wins.** A few channels run right through another's ring or under
   its label, and can't be steered by a click there. Click on either side, or cross it by dragging or
   with the arrow keys. Where one place's label laps over another's ring, the ring wins.

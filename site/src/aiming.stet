@@ -4,12 +4,15 @@ import ./picture/layout { along_brook, center_of }
 import ./rules/grid { Spot, spot_at }
 import ./rules/hole { hole_radius }
 
-// This is generous enough for a finger, and takes in the label beside a sinkhole or a spring.
+// This is generous enough for a finger.
 const reach: F32 = 5
 
 pub fn spot_under(at: Vec2) -> Spot? {
   spot_at(try at.x.floor().to_int(), try at.y.floor().to_int())
 }
+
+// Pointing at any part of a ring or a label is pointing at the middle of its place, which is `hit`.
+pub fn snap(at: Vec2, hit: Spot?) -> Vec2 { hit.map(center_of) else at }
 
 // The position in `spots` of the nearest one that's within reach.
 pub fn nearest(spots: [Spot], at: Vec2) -> Size? {

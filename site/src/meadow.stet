@@ -119,7 +119,8 @@ fn release(event: PointerEvent) {
   if @presser != event.id { return }
   @presser = none
   if @tap.take() is some(touch) and touch.is_near(event) { tools.click(touch.at, touch.hit) }
-  tools.release(place_of(event))
+  at = place_of(event)
+  tools.release(at, pins.hit_at(at))
 }
 
 fn leave(event: PointerEvent) {

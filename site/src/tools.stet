@@ -93,7 +93,7 @@ pub fn targets() -> List<Vec2> {
 // `hit` is the sinkhole or spring whose ring or label is at that place.
 pub fn click(at: Vec2, hit: Spot?) {
   if game.is_revealed {
-    if aiming.nearest(game.round.cave.sinkholes, at) is some(sinkhole) {
+    if aiming.nearest(game.round.cave.sinkholes, aiming.snap(at, hit)) is some(sinkhole) {
       game.pour_in_replay(sinkhole)
     }
 
@@ -126,8 +126,8 @@ fn is_double_click(at: Vec2) -> Bool {
 fn use_tool(at: Vec2, hit: Spot?) -> Bool {
   kit = copy game.round.kit
   match @held {
-    :bottle(dye) => pour(dye, at)
-    :dam => build_dam(at)
+    :bottle(dye) => pour(dye, aiming.snap(at, hit))
+    :dam => build_dam(aiming.snap(at, hit))
     :drill => bore(at)
     :pencil(kind) => return put_pencil_down(kind, at, hit)
     :junction => return if @chosen_spring is some(spring) {
@@ -156,10 +156,11 @@ pub fn drag_to(at: Vec2) {
 }
 
 // A line that's let go part way stays, so that it can be finished by clicks.
-pub fn release(at: Vec2) {
+pub fn release(at: Vec2, hit: Spot?) {
   move_to(at)
   if @gesture.take() is :drag and @held is :pencil(kind) {
-    if @unfinished?.finish(at, kind, game.round.cave) is some(mark) { end_line(mark) }
+    end = aiming.snap(at, hit)
+    if @unfinished?.finish(end, kind, game.round.cave) is some(mark) { end_line(mark) }
   }
 }
 
@@ -223,12 +224,12 @@ fn put_pencil_down(kind: Ground, at: Vec2, hit: Spot?) -> Bool {
     return true
   }
 
-  begin_line(at)
+  begin_line(at, hit)
   false
 }
 
-fn begin_line(at: Vec2) {
-  @unfinished = Stroke.begin(at, game.round.cave)
+fn begin_line(at: Vec2, hit: Spot?) {
+  @unfinished = Stroke.begin(aiming.snap(at, hit), game.round.cave)
     else return toasts.show("Begin the line at a sinkhole or a spring.")
 
   drag_to(at)
