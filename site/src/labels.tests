@@ -1,4 +1,4 @@
-// Tests that all of a label means its own place.
+// Tests that all of a label means its own place, and that no label hides another.
 import shading { Vec2, vec2 }
 import test_tabs { BrowserTab, css, wait }
 import ./names
@@ -104,4 +104,40 @@ test "in the replay, the far corner of a label pours into its sinkhole" {
   wait(400ms)
   look(tab)
   expect is_pink_dye(color_at(tab, sinkhole + vec2(2.4, -2.2)))
+}
+
+fn dam(tab: BrowserTab, sinkholes: [Int]) {
+  for sinkhole in sinkholes {
+    tab.press("d")
+    tab.press_in(pin(sinkhole), "enter")
+  }
+}
+
+// Each label is wholly in the meadow, has all of its text inside it, and is clear of the others.
+fn expect_all_readable(tab: BrowserTab) {
+  (meadow, boxes) = (tab.bounding_box(css("canvas")), tab.bounding_boxes(css(".pin")))
+  expect not tab.overflows_horizontally(css(".pin"))
+  for k, box in boxes {
+    expect boxes[..k].filter(other => other.overlaps(box)) == []
+    expect meadow.x <= box.x and box.x + box.width <= meadow.x + meadow.width
+    expect meadow.y <= box.y and box.y + box.height <= meadow.y + meadow.height
+  }
+}
+
+test "on a phone on its side, Trout's label doesn't hide Heron's gauge, or mean Heron" {
+  set_time_limit(5m)
+  tab = open_phone(moor, 844, 340)
+  dam(tab, [2, 3])
+  expect tab.texts(css(".pin", showing: "→"))
+    == ["C 8 → 4 L/s", "D 4 → 2 L/s", "Heron 22 → 18 L/s", "Trout 4 → 2 L/s"]
+  for (width, height) in [(568, 320), (320, 568), (844, 340)] {
+    tab.resize(width, height)
+    expect_all_readable(tab)
+  }
+
+  tab.press("o")
+  tap_middle(tab, 5)
+  trout = tab.bounding_box(css(".pin b", text: "Trout"))
+  tap_at(tab, trout.x + 4.0, trout.y + trout.height / 2.0)
+  expect tab.texts(css(".marked")) == ["F to Trout"]
 }
