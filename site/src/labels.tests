@@ -1,6 +1,7 @@
 // Tests that all of a label means its own place, and that no label hides another.
+import random
 import shading { Vec2, vec2 }
-import test_tabs { BrowserTab, css, wait }
+import test_tabs { BrowserTab, css, open_tab, wait }
 import ./names
 import ./playing { click_at, color_at, drag_through, is_pink_dye, look, middle, open_phone, pin }
 import ./rules/geology
@@ -140,4 +141,42 @@ test "on a phone on its side, Trout's label doesn't hide Heron's gauge, or mean 
   trout = tab.bounding_box(css(".pin b", text: "Trout"))
   tap_at(tab, trout.x + 4.0, trout.y + trout.height / 2.0)
   expect tab.texts(css(".marked")) == ["F to Trout"]
+}
+
+// The smallest screens, and those on either side of each change of layout.
+const widths = [320, 390, 568, 640, 641, 844, 896, 897, 993, 1280]
+const heights = [320, 340, 400, 528, 530, 568, 626, 800]
+
+test "on any screen of 320 pixels or more, every label can be read, whatever is dammed" {
+  set_time_limit(20m)
+  seed = each(1..=12)
+  (tab, cave) = (open_tab("/?seed={seed}&meadow=owl"), geology.invent(:owl, seed))
+  var rng = random.new(seed)
+
+  // The dams lengthen the labels that are closest together, of the sinkholes or of the springs.
+  row = if seed % 2 == 0 { cave.sinkholes } else { cave.springs }
+  west = List<Size>.filled_by(row.size - 1, k => k).sorted_by(k => row[k + 1].x - row[k].x)[0]
+  dam(tab, [west, west + 1].map(k => if seed % 2 == 0 {
+    Int(k)
+  } else {
+    cave.channels.filter(way => way.link.spring == k)[0].link.sinkhole
+  }))
+
+  var screens: List<(Int, Int)> = [(320, 320), (897, 320)]
+  for width in widths { screens.push((width, heights[rng.below(heights.size)])) }
+  for _ in 0..4 {
+    screens.push((rng.between(320, 1400), rng.between(320, 700)))
+  }
+
+  for (width, height) in screens {
+    tab.resize(width, height)
+    expect_all_readable(tab)
+  }
+
+  // The labels move for the replay.
+  for name in ["Turn the ground transparent", "End it"] { tab.press_in(name, "enter") }
+  for (width, height) in screens[..4] {
+    tab.resize(width, height)
+    expect_all_readable(tab)
+  }
 }
