@@ -50,6 +50,8 @@ counts once.
 - **The ring or the label always wins.** A few channels run right through another's ring or under
   its label, and can't be steered by a click there. Click on either side, or cross it by dragging or
   with the arrow keys. Where one place's label laps over another's ring, the ring wins.
+- **On any screen of at least 320 pixels each way, no label hides any of another's text,** whatever
+  is dammed. A label wraps before it could reach its neighbor, and a very short window scrolls.
 - **The gauges give the flow of the water that's on show.** The replay has no dams, so once the
   ground is transparent they give the full flow. The notebook keeps its record of the round, with
   its notes on dams.

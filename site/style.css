@@ -11,6 +11,9 @@ main {
   display: grid;
   grid-template: "meadow notebook" minmax(0, 1fr) "toolbar notebook" auto / minmax(0, 1fr) 22rem;
   height: 100dvh;
+
+  /* A shorter window scrolls, or the tools would leave the meadow too small for its labels. */
+  min-height: 24rem;
 }
 
 .toasts { --toasts-inset: auto 1rem 5rem auto; }

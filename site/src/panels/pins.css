@@ -17,6 +17,8 @@
   position: absolute;
   display: block;
   width: max-content;
+  white-space: normal;
+  text-align: center;
   translate: -50% calc(-50% + var(--inward));
   transition: translate 1s;
   padding: 0.1em 0.6em;
@@ -32,8 +34,8 @@
 .cursor { position: absolute; display: flex; translate: -50% -50%; padding: 2px; border-radius: 50%; color: white; background: #0d1712d0; }
 .cursor:not(:focus) { opacity: 0; }
 
-/* On a small map a label has to wrap, or it would run into the next one. */
-@container (max-width: 40rem) {
-  .pin { max-width: calc(6.4 * var(--cell)); padding: 0.2em 0.3em; border-radius: 0.5em; line-height: 1.1; text-align: center; white-space: normal; }
+/* A map is small if it's narrow or short. There a name goes above its gauge, to save room. */
+@container (max-width: 40rem) or (max-height: 28.5rem) {
+  .pin { padding: 0.2em 0.3em; border-radius: 0.5em; line-height: 1.1; }
   .pin b { display: block; }
 }

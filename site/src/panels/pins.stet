@@ -65,11 +65,11 @@ pub view Pins() {
     dams = game.shown.dams
     for k, spot in cave.sinkholes key k {
       flow = gauge(cave.stream_flow(k, []), cave.stream_flow(k, dams))
-      <Pin spot={spot} name={names.sinkhole(k)} flow={flow} is_spring={false}/>
+      <Pin spot={spot} row={cave.sinkholes} name={names.sinkhole(k)} flow={flow} is_spring={false}/>
     }
     for k, spot in cave.springs key k {
       flow = gauge(cave.spring_flow(k, []), cave.spring_flow(k, dams))
-      <Pin spot={spot} name={names.spring(k)} flow={flow} is_spring={true}/>
+      <Pin spot={spot} row={cave.springs} name={names.spring(k)} flow={flow} is_spring={true}/>
     }
     <Markers/>
     if @cursor is some(spot) {
@@ -90,8 +90,15 @@ pub fn gauge(natural: Int, now: Int) -> Text {
   if now == natural { "{now}" } else { "{natural} → {now}" }
 }
 
-view Pin(spot: Spot, name: Str, flow: Str, is_spring: Bool) {
-  <Place spot={spot} id={label_id(spot)} class="plain pin" class.spring={is_spring}>
+// How many cells wide a label may be. Each one takes less than half of the way to the next in its
+// row, so no two can meet, whatever their text and font.
+fn room_for(spot: Spot, row: [Spot]) -> F32 {
+  gaps = row.filter(other => other != spot).map(other => (other.x - spot.x).abs())
+  F32(gaps.min() else grid.width) - 0.2
+}
+
+view Pin(spot: Spot, row: [Spot], name: Str, flow: Str, is_spring: Bool) {
+  <Place spot={spot} id={label_id(spot)} class="plain pin" class.spring={is_spring} style.max-width="{room_for(spot, row) / meadow_size.x * 100}%">
     <b>{name}</b>
     " {flow} L/s"
   </Place>
