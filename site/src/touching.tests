@@ -143,7 +143,8 @@ test "with any tool but a pencil, a tap does what a click would where it began, 
 // The replay doesn't pour into B by itself for four seconds.
 test "in the replay too, only a tap pours and a swipe scrolls, even if a pencil was in hand" {
   set_time_limit(10m)
-  (tab, sinkhole) = (open_phone("/?seed=7", 390, 664), middle(geology.invent(:cowslip, 7).sinkholes[1]))
+  (tab, sinkhole) =
+    (open_phone("/?seed=7", 390, 664), middle(geology.invent(:cowslip, 7).sinkholes[1]))
   var rng = random.new(7)
   tab.press("p")
   for name in ["Turn the ground transparent", "End it"] { tab.press_in(name, "enter") }

@@ -90,15 +90,21 @@ pub fn gauge(natural: Int, now: Int) -> Text {
   if now == natural { "{now}" } else { "{natural} → {now}" }
 }
 
-// How many cells wide a label may be. Each one takes less than half of the way to the next in its
-// row, so no two can meet, whatever their text and font.
+// How many cells wide a label may be. It reaches less than halfway to the next place in its row, so
+// no two labels there can meet, whatever their text and font.
 fn room_for(spot: Spot, row: [Spot]) -> F32 {
   gaps = row.filter(other => other != spot).map(other => (other.x - spot.x).abs())
   F32(gaps.min() else grid.width) - 0.2
 }
 
 view Pin(spot: Spot, row: [Spot], name: Str, flow: Str, is_spring: Bool) {
-  <Place spot={spot} id={label_id(spot)} class="plain pin" class.spring={is_spring} style.max-width="{room_for(spot, row) / meadow_size.x * 100}%">
+  <Place
+    spot={spot}
+    id={label_id(spot)}
+    class="plain pin"
+    class.spring={is_spring}
+    style.max-width="{room_for(spot, row) / meadow_size.x * 100}%"
+  >
     <b>{name}</b>
     " {flow} L/s"
   </Place>
