@@ -58,6 +58,9 @@ counts once.
 - **A round may never be undone.** Once the ground is transparent, no button or key brings that
   round back.
 - **A game isn't saved.** The browser asks before leaving one that has begun, and that's enough.
+- **Four things are meant to be as they are.** The address doesn't follow the meadow, a short screen
+  has to be scrolled to the score, a focused list keeps its letter keys, and dye may glow at the
+  edge of a hole in solid rock.
 - **A line is on course within two cells** of its channel. One cell would punish a finger.
 
 ### Choosing a meadow
@@ -121,7 +124,9 @@ counts once.
 ## The rules that it keeps
 
 The proofs are about the game's rules. How a click, a tap or a key becomes a move, a line, a pin or
-a choice of meadow is only tested, and REVIEWS.md has cases where it goes wrong.
+a choice of meadow is only tested. So it's only tested, in Chromium with emulated touch, that a
+swipe, a pinch or the closing of a dialog costs no kit, that all of a label means its own place, and
+that no label hides another. The rule against reloading by a swipe hasn't been tried on a phone.
 
 **Every unit of dye is underground or has come out somewhere.** It's proved that:
 - A bottle has a million units, and those underground and those that have come out of the cave's
@@ -199,8 +204,8 @@ a seed then gives the same cave again.
 
 **A round that has begun is only thrown away after the player has said yes.** It's proved that the
 page never opens a meadow in place of a round with a bottle, dam, hole, mark or pin and solid
-ground, unless a question has just been answered yes. It's only tested that the question is the
-right one, that no changes nothing, and that other rounds are left without one.
+ground, unless that same choice has led to a question that was answered yes. It's only tested that
+the question is the right one, that no changes nothing, and that other rounds need no question.
 
 **A chosen meadow starts afresh, and no points are lost.** It's proved that:
 - The new round has the chosen meadow's name, and just its bottles, dams and borings. It has solid

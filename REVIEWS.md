@@ -1,5 +1,8 @@
 # Reviews
 
+Bugs 1 to 5 below have been fixed, and the owner's answers to the questions are in README.md's rules
+of play. Bug 6, where one hole's number hides another's, is still open.
+
 ## 2027-01-08, at 923399e
 
 I played the built page in Chromium, with a software GPU, by mouse, touch and keyboard, on screens
