@@ -7,6 +7,7 @@
   margin: auto;
   width: calc(56 * var(--cell));
   height: calc(40 * var(--cell));
+  container-type: inline-size;
   pointer-events: none;
 }
 
@@ -34,8 +35,9 @@
 .cursor { position: absolute; display: flex; translate: -50% -50%; padding: 2px; border-radius: 50%; color: white; background: #0d1712d0; }
 .cursor:not(:focus) { opacity: 0; }
 
-/* A map is small if it's narrow or short. There a name goes above its gauge, to save room. */
-@container (max-width: 40rem) or (max-height: 28.5rem) {
+/* On a small map a name goes above its gauge, to save room. This goes by the width of the map
+   itself, which a short screen also makes narrow. */
+@container (max-width: 40rem) {
   .pin { padding: 0.2em 0.3em; border-radius: 0.5em; line-height: 1.1; }
   .pin b { display: block; }
 }
