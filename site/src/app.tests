@@ -411,3 +411,13 @@ test "a browser with no GPU is told so" {
   wait(100ms)
   expect tab.is_visible("This page needs WebGPU.")
 }
+
+test "an address can do without a known meadow, or without a seed that's a number" {
+  tab = open_tab("/?seed=7&meadow=nowhere")
+  expect tab.is_visible("Cowslip Meadow · 0 points")
+  expect tab.texts(css(".pin"))[..3] == ["A 12 L/s", "B 8 L/s", "C 16 L/s"]
+
+  tab.visit("/?seed=abc&meadow=owl")
+  expect tab.is_visible("Owl Moor · 0 points")
+  expect (tab.count(css(".pin:not(.spring)")), tab.count(css(".pin.spring"))) == (6, 5)
+}

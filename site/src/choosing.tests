@@ -1,7 +1,9 @@
 // Tests of the list of meadows, and of what choosing one does.
 import shading { vec2 }
 import test_tabs { BrowserTab, css, open_tab, wait }
-import ./playing { cell, click_at, color_at, is_grass, look, middle, open_meadow, pin, walk }
+import ./playing {
+  cell, click_at, color_at, first_cave, has_ring, is_grass, look, middle, open_meadow, pin, walk,
+}
 import ./rules/geology
 import ./rules/levels { Level }
 
@@ -346,4 +348,52 @@ test "a round whose ground is transparent needs no question" {
   end_round(tab)
   choose(tab, "The Long Hayfield")
   expect tab.count(css("dialog")) == 0 and heading(tab) == "The Long Hayfield · 150 points"
+}
+
+test "a mark that has been erased leaves nothing to ask about, and the seed is kept" {
+  tab = open_tab("/?seed=7")
+  tab.press("o")
+  for place in [0, 3] { tab.press_in(pin(place), "enter") }
+  tab.click("Erase A to Willow")
+  if each(true, false) {
+    choose(tab, "Owl Moor")
+    expect tab.count(css("dialog")) == 0
+    expect gauges(tab).starts_with("A 4, B 6, C 16, D 20, E 10, F 16, ")
+  } else {
+    tab.reload()
+    expect tab.browser_messages() == []
+  }
+}
+
+test "a round that has only been seen leaves nothing to ask about, but the seed goes up" {
+  tab = open_tab("/?seed=7")
+  tab.click("Hurry")
+  end_round(tab)
+  expect tab.attribute("Hurry", "aria-pressed") == "false"
+  expect tab.texts(css(".score, .praise")) == ["0 of 600", "The water kept its secrets."]
+  tab.reload()
+  expect tab.browser_messages() == []
+
+  end_round(tab)
+  choose(tab, "Owl Moor")
+  expect tab.count(css("dialog")) == 0
+  expect gauges(tab).starts_with("A 8, B 20, C 6, D 4, E 16, F 26, ")
+}
+
+test "the drill's aim outlasts going on to the next meadow, but not choosing one" {
+  set_time_limit(10m)
+  (tab, aim, is_chosen) = (open_meadow(), cell(22, 18), each(true, false))
+  end_round(tab)
+  tab.focus(pin(0))
+  walk(tab, first_cave().sinkholes[0], aim)
+  wait(2500ms)
+  if is_chosen {
+    choose(tab, "The Long Hayfield")
+  } else {
+    tab.press_in("On to The Long Hayfield", "enter")
+  }
+
+  tab.press("b")
+  look(tab)
+  expect has_ring(tab, aim) == not is_chosen
 }

@@ -1,10 +1,10 @@
 // Tests that the picture shows joined channels as one.
-import shading
 import test_tabs { BrowserTab, TestColor, css, wait }
-import ./playing { click_at, color_at, is_green_dye, is_pink_dye, look, middle, open_meadow, pin }
+import ./playing {
+  click_at, color_at, has_ring, is_green_dye, is_pink_dye, look, middle, open_meadow, pin,
+}
 import ./rules/channel { Cell }
 import ./rules/geology
-import ./rules/grid { Spot }
 
 with test_tabs
 
@@ -54,13 +54,6 @@ test "a hole over a shared stretch shows both its dyes, side by side" {
   look(tab)
   colors = colors_along(tab, shared[1..6])
   expect colors.any(is_green_dye) and colors.any(is_pink_dye)
-}
-
-// Whether there's a white dash on the circle three cells from a place.
-fn has_ring(tab: BrowserTab, center: Spot) -> Bool {
-  List
-    .filled_by(10, k => color_at(tab, middle(center) + shading.direction(F32(k) * 0.07) * 3))
-    .any(color => min(color.r, min(color.g, color.b)) > 170)
 }
 
 test "each junction is ringed and named in the replay, and not before" {

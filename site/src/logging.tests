@@ -130,3 +130,16 @@ test "a dam on a joined stream slows one of a sinkhole's plumes, and the noteboo
   expect tab.texts(css(".trace > small"))
     == ["Otter's plume: A dam slowed it to half speed from the start."]
 }
+
+test "a line lists its dyes in the bottles' order, whichever was poured first" {
+  set_time_limit(10m)
+  tab = open_meadow("/?seed=7&meadow=bracken")
+  bore(tab, cell(28, 21))
+  for (key, sinkhole) in [("3", 1), ("2", 4), ("1", 1)] { use_on(tab, key, sinkhole) }
+  wait(30s)
+  expect entries(tab)[1..] == [
+    "open passage, 22 L/s, with green, pink and blue",
+    "open passage, 12 L/s, with pink",
+    "open passage, 10 L/s, with green and blue",
+  ]
+}

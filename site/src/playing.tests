@@ -69,6 +69,13 @@ pub fn is_green_dye(color: TestColor) -> Bool {
 
 pub fn is_pink_dye(color: TestColor) -> Bool { color.r > color.b > color.g + 30 }
 
+// Whether there's a white dash on the circle three cells from a place.
+pub fn has_ring(tab: BrowserTab, center: Spot) -> Bool {
+  List
+    .filled_by(10, k => color_at(tab, middle(center) + shading.direction(F32(k) * 0.07) * 3))
+    .any(color => min(color.r, min(color.g, color.b)) > 170)
+}
+
 pub fn point_at(tab: BrowserTab, at: Vec2) {
   (x, y) = pixel_of(tab, at)
   tab.point_at(css("canvas"), x, y)

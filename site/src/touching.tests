@@ -162,3 +162,24 @@ test "in the replay too, only a tap pours and a swipe scrolls, even if a pencil 
   swipe(tab, start, (start.0, 5.0))
   expect has_scrolled(tab)
 }
+
+test "a tap strays at most 12 pixels, pours as it lifts, and counts once if it's doubled" {
+  set_time_limit(5m)
+  tab = open_phone("/?seed=7", 390, 664)
+  swipe(tab, (205.0, 113.0), (218.0, 113.0))
+  expect tab.texts(css(".poured")) == []
+  swipe(tab, (205.0, 113.0), (216.0, 113.0))
+  expect tab.texts(css(".poured")) == ["Green into B"]
+
+  wait(2s)
+  tab.finger_down(meadow(), 205.0, 113.0)
+  wait(3s)
+  expect tab.texts(css(".poured")) == ["Green into B"]
+  tab.finger_up()
+  expect tab.texts(css(".poured")) == ["Green into B", "Pink into B"]
+
+  wait(200ms)
+  tab.finger_down(meadow(), 205.0, 113.0)
+  tab.finger_up()
+  expect tab.texts(css(".poured")) == ["Green into B", "Pink into B"]
+}

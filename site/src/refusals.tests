@@ -1,0 +1,31 @@
+// Tests that a tool says why it can't be used at a place, and that this costs nothing.
+import shading { vec2 }
+import test_tabs { css, wait }
+import ./playing { cell, click_at, middle, open_meadow }
+
+with test_tabs
+
+test "a dam, a pencil and the drill each say why they're refused, and the kit is kept" {
+  set_time_limit(5m)
+  (tab, at) = (open_meadow("/?seed=7&meadow=bracken"), middle(cell(28, 21)))
+  tab.resize(1920, 800)
+  for (tool, place, reason) in [
+    ("Dam ×1", at, "Build the dam on a stream that runs into a sinkhole."),
+    ("Passage", at, "Begin the line at a sinkhole or a spring."),
+    ("Drill ×4", vec2(-3, at.y), "That's outside the meadow."),
+  ] {
+    tab.click(tool)
+    click_at(tab, place)
+    expect tab.is_visible(reason)
+  }
+
+  click_at(tab, at)
+  wait(1100ms)
+  click_at(tab, middle(cell(30, 21)))
+  expect tab.is_visible("There's a test hole there already.")
+  expect tab.texts(css("[aria-label=Earthworks] button")) == ["Dam ×1", "Drill ×3"]
+
+  // A refusal isn't the first half of a double click.
+  click_at(tab, middle(cell(31, 21)))
+  expect tab.texts(css("[aria-label=Earthworks] button")) == ["Dam ×1", "Drill ×2"]
+}
