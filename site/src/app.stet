@@ -2,7 +2,6 @@
 import widgets/dialog
 import widgets/toasts
 import widgets/tooltips
-import ./closing
 import ./game
 import ./keys
 import ./meadow { Meadow }

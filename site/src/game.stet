@@ -49,8 +49,14 @@ task warn_of_loss {
   await router.ask_before_leaving("Leave the meadow? Your sketch and your points will be lost.")
 }
 
-pub fn play(move: Move) {
-  @expedition.play(move) catch refusal { toasts.show(refusal.reason) }
+// Returns false if the move is refused, and tells the player why.
+pub fn play(move: Move) -> Bool {
+  @expedition.play(move) catch refusal {
+    toasts.show(refusal.reason)
+    return false
+  }
+
+  true
 }
 
 pub fn add_mark(mark: Mark) { @expedition.add_mark(mark) }

@@ -2,39 +2,17 @@
 import browser
 import gpu
 import graphics
-import shading { Vec2, vec2 }
 import ./game
 import ./panels/pins { Pins }
 import ./picture/chalk
 import ./picture/dabs { Dab }
 import ./picture/layout
 import ./picture/scene { Scene }
-import ./rules/grid { Spot }
+import ./pointer
 import ./tools
-
-// A touch that strays more than this many pixels isn't a tap.
-const tap_slack = 12.0
-
-// Where a touch began, in the window and on the meadow.
-data Tap { client_x: F64, client_y: F64, at: Vec2, hit: Spot? }
 
 var screen: HTMLCanvasElement? = none
 var has_gpu: Bool? = none
-
-// The id of the pointer that's pressing on the meadow. Others are ignored until it lets go.
-var presser: Int? = none
-
-// The touch that will use the tool in hand when it lifts, unless it's called off first.
-var tap: Tap? = none
-
-// A second finger calls it off, wherever on the page that is. So does a change of tool or of round.
-task call_off_taps {
-  restart on tools.held, game.meadows_opened, game.is_revealed
-
-  @tap = none
-  document.on_pointerdown(event => if not event.is_primary { @tap = none })
-  await sleep(forever)
-}
 
 // A browser may take its GPU away, as after a long sleep, and then have none for a while.
 task find_gpu {
@@ -86,49 +64,6 @@ fn chalk_marks(time: F32) -> List<Dab> {
   marks
 }
 
-fn place_of(event: PointerEvent) -> Vec2 {
-  camera = layout.camera_for(F32(event.width), F32(event.height))
-  camera.top_left + vec2(F32(event.x), F32(event.y)) * (camera.size.x / F32(max(event.width, 1.0)))
-}
-
-fn is_stray(event: PointerEvent) -> Bool { @presser is some(id) and id != event.id }
-
-fn press(event: PointerEvent) {
-  if is_stray(event) or event.button != 0 { return }
-  @presser = event.id
-  at = place_of(event)
-  hit = pins.hit_at(at)
-  if (event.touch or event.pen) and not tools.is_drawing {
-    @tap = Tap { client_x: event.client_x, client_y: event.client_y, at, hit }
-  } else {
-    tools.press(at, hit)
-  }
-}
-
-fn follow(event: PointerEvent) {
-  if is_stray(event) { return }
-  if @tap?.is_near(event) == false { @tap = none }
-  tools.move_to(place_of(event))
-}
-
-fn Tap.is_near(self, event: PointerEvent) -> Bool {
-  (event.client_x - @client_x).hypot(event.client_y - @client_y) <= tap_slack
-}
-
-fn release(event: PointerEvent) {
-  if @presser != event.id { return }
-  @presser = none
-  if @tap.take() is some(touch) and touch.is_near(event) { tools.click(touch.at, touch.hit) }
-  at = place_of(event)
-  tools.release(at, pins.hit_at(at))
-}
-
-fn leave(event: PointerEvent) {
-  if is_stray(event) { return }
-  (@presser, @tap) = (none, none)
-  tools.leave()
-}
-
 pub view Meadow() {
   <div class="meadow">
     <canvas
@@ -136,11 +71,11 @@ pub view Meadow() {
       role="img"
       aria-label="A meadow, with sinkholes in the north and springs in the south."
       on.mount={@screen = element}
-      on.pointerdown={press(event)}
-      on.pointermove={follow(event)}
-      on.pointerup={release(event)}
-      on.pointerleave={leave(event)}
-      on.pointercancel={leave(event)}
+      on.pointerdown={pointer.come_down(event)}
+      on.pointermove={pointer.move(event)}
+      on.pointerup={pointer.lift(event)}
+      on.pointerleave={pointer.leave(event)}
+      on.pointercancel={pointer.leave(event)}
     ></canvas>
     <Pins/>
     if @has_gpu == false { <p class="alert no-gpu">"This page needs WebGPU."</p> }

@@ -1,28 +1,26 @@
-// The tool in the player's hand, and what the pointer does with it.
+// The tool in the player's hand, and what it does. pointer.stet and the keyboard say when and
+// where.
 import shading { Vec2 }
 import widgets/toasts
 import ./aiming
+import ./double_clicks
 import ./game
 import ./picture/land
 import ./picture/layout { center_of }
+import ./pointer
 import ./rules/channel { Ground }
 import ./rules/grid { Spot }
 import ./rules/hole { hole_radius }
 import ./rules/levels { Level }
+import ./rules/round { Move }
 import ./rules/sketch { Mark }
 import ./rules/tracing { Dye }
 import ./stroke { Stroke }
 
 pub type Tool = bottle(Dye) | dam | drill | pencil(Ground) | junction
 
-// Two presses are a double click if they're this near in time, and in cells.
-const double_click_time = 1s
-const double_click_reach: F32 = 4
-
-data Press { at: Vec2, time: MonotonicTime }
-
-// A press is a click until it has strayed a whole cell, and from then on it's a drag.
-type Gesture = click(at: Vec2) | drag
+// What came of using the tool in hand.
+type Outcome = refused | spent_item | began_or_steered_line | ended_line | chose_spring | pinned
 
 pub var held = Tool.bottle(:green)
 pub var unfinished: Stroke? = none
@@ -30,16 +28,13 @@ pub live is_drawing = @held is :pencil(_) and not game.is_revealed
 
 // The spring that the next pin is for.
 pub var chosen_spring: Size? = none
-var pointer: Vec2? = none
-var gesture: Gesture? = none
 
-// The latest press that used something up, ended a line or took a step toward a pin. The same press
-// again would do something else, such as pour the next bottle, so it's ignored unless the player
-// has chosen a tool since, or a line is under way.
-var last_use: Press? = none
+// Where the pointer or the keyboard's cursor last was.
+var aim: Vec2? = none
 
 pub fn pick_up(tool: Tool) {
-  (@held, @last_use) = (tool, none)
+  @held = tool
+  double_clicks.forget_tool_use()
   if tool is not :pencil(_) { @unfinished = none }
   if tool != :junction { @chosen_spring = none }
 }
@@ -59,7 +54,8 @@ pub fn begin_round() {
 // The last round may have been left part way, with a line or a pin under way.
 pub fn begin_round_in(level: Level) {
   if not await game.choose_meadow(level) { return }
-  leave()
+  pointer.call_off_press()
+  aim_at(none)
   pick_up_next()
 }
 
@@ -78,20 +74,20 @@ pub fn is_available(tool: Tool) -> Bool {
 pub fn targets() -> List<Vec2> {
   if game.is_revealed { return [] }
   cave = game.round.cave
-  aim: List<Vec2> = if @pointer is some(at) { [at] } else { [] }
+  aimed: List<Vec2> = if @aim is some(at) { [at] } else { [] }
   match @held {
     :bottle(_) | :dam => cave.sinkholes.map(center_of)
-    :drill => aim
+    :drill => aimed
     :pencil(_) => if @unfinished is some(line) { line.goals(cave).map(center_of) } else { [] }
     :junction => match @chosen_spring {
-      some(spring) => [center_of(cave.springs[spring])] + aim
+      some(spring) => [center_of(cave.springs[spring])] + aimed
       none => cave.springs.map(center_of)
     }
   }
 }
 
 // `hit` is the sinkhole or spring whose ring or label is at that place.
-pub fn click(at: Vec2, hit: Spot?) {
+pub fn use(at: Vec2, hit: Spot?) {
   if game.is_revealed {
     if aiming.nearest(game.round.cave.sinkholes, aiming.snap(at, hit)) is some(sinkhole) {
       game.pour_in_replay(sinkhole)
@@ -104,67 +100,43 @@ pub fn click(at: Vec2, hit: Spot?) {
   if @held == :junction
       and hit is some(spot)
       and game.round.cave.springs.find(spot) is some(spring) {
-    (@chosen_spring, @last_use) = (spring, none)
+    @chosen_spring = spring
+    double_clicks.forget_tool_use()
     return
   }
 
-  if is_double_click(at) { return }
-  if use_tool(at, hit) {
-    if not is_available(@held) { pick_up_next() }
-    @last_use = Press { at, time: Clock.monotonic() }
+  // A line that's under way takes every click, however quick.
+  if @unfinished is none and double_clicks.repeats_tool_use(at) { return }
+  outcome = use_held(at, hit)
+  if outcome == :spent_item and not is_available(@held) { pick_up_next() }
+  if outcome is :spent_item | :ended_line | :chose_spring | :pinned {
+    double_clicks.note_tool_use(at)
   }
 }
 
-fn is_double_click(at: Vec2) -> Bool {
-  first = @last_use else return false
-  @unfinished is none
-    and Clock.monotonic() - first.time < double_click_time
-    and (at - first.at).length() <= double_click_reach
-}
-
-// Returns whether that used something up, ended a line or took a step toward a pin.
-fn use_tool(at: Vec2, hit: Spot?) -> Bool {
-  kit = copy game.round.kit
+fn use_held(at: Vec2, hit: Spot?) -> Outcome {
   match @held {
     :bottle(dye) => pour(dye, aiming.snap(at, hit))
     :dam => build_dam(aiming.snap(at, hit))
     :drill => bore(at)
-    :pencil(kind) => return put_pencil_down(kind, at, hit)
-    :junction => return if @chosen_spring is some(spring) {
-      pin(spring, at)
-    } else {
-      choose_spring(at)
-    }
+    :pencil(kind) => put_pencil_down(kind, at, hit)
+    :junction => if @chosen_spring is some(spring) { pin(spring, at) } else { choose_spring(at) }
   }
-
-  game.round.kit != kit
 }
 
-pub fn press(at: Vec2, hit: Spot?) {
-  @gesture = :click(at)
-  click(at, hit)
-}
-
-pub fn move_to(at: Vec2) {
-  if @gesture is :click(start) and (at - start).length() >= 1 { @gesture = :drag }
-  if @gesture is none { @pointer = at } else { drag_to(at) }
-}
+pub fn aim_at(at: Vec2?) { @aim = at }
 
 pub fn drag_to(at: Vec2) {
-  @pointer = at
+  @aim = at
   if edit @unfinished is some(line) { line.extend(at) }
 }
 
 // A line that's let go part way stays, so that it can be finished by clicks.
-pub fn release(at: Vec2, hit: Spot?) {
-  move_to(at)
-  if @gesture.take() is :drag and @held is :pencil(kind) {
-    end = aiming.snap(at, hit)
-    if @unfinished?.finish(end, kind, game.round.cave) is some(mark) { end_line(mark) }
-  }
+pub fn end_drag(at: Vec2, hit: Spot?) {
+  :pencil(kind) = @held else return
+  end = aiming.snap(at, hit)
+  if @unfinished?.finish(end, kind, game.round.cave) is some(mark) { end_line(mark) }
 }
-
-pub fn leave() { (@pointer, @gesture) = (none, none) }
 
 fn pick_up_next() {
   pick_up(
@@ -172,67 +144,63 @@ fn pick_up_next() {
   )
 }
 
-fn pour(dye: Dye, at: Vec2) {
+fn refuse(reason: Str) -> Outcome {
+  toasts.show(reason)
+  :refused
+}
+
+fn spend_on(move: Move) -> Outcome {
+  if game.play(move) { :spent_item } else { :refused }
+}
+
+fn pour(dye: Dye, at: Vec2) -> Outcome {
   sinkhole = aiming.nearest(game.round.cave.sinkholes, at)
-    else return toasts.show("Pour the dye into one of the lettered sinkholes.")
+    else return refuse("Pour the dye into one of the lettered sinkholes.")
 
-  game.play(:pour(dye, sinkhole))
+  spend_on(:pour(dye, sinkhole))
 }
 
-fn build_dam(at: Vec2) {
+fn build_dam(at: Vec2) -> Outcome {
   sinkhole = aiming.nearest_stream(game.round.cave.sinkholes, at)
-    else return toasts.show("Build the dam on a stream that runs into a sinkhole.")
+    else return refuse("Build the dam on a stream that runs into a sinkhole.")
 
-  game.play(:dam(sinkhole))
+  spend_on(:dam(sinkhole))
 }
 
-fn bore(at: Vec2) {
-  spot = aiming.spot_under(at) else return toasts.show("That's outside the meadow.")
+fn bore(at: Vec2) -> Outcome {
+  spot = aiming.spot_under(at) else return refuse("That's outside the meadow.")
   if land.distance_to_water(at, land.mouths_of(game.round)) < hole_radius {
-    return toasts.show("A hole so near the water would flood.")
+    return refuse("A hole so near the water would flood.")
   }
 
-  game.play(:bore(spot))
+  spend_on(:bore(spot))
 }
 
-// Returns whether there was one within reach.
-fn choose_spring(at: Vec2) -> Bool {
+fn choose_spring(at: Vec2) -> Outcome {
   @chosen_spring = aiming.nearest(game.round.cave.springs, at)
-  if @chosen_spring is none {
-    toasts.show("Click a spring first, and then where its channels meet.")
-  }
+    else return refuse("Click a spring first, and then where its channels meet.")
 
-  @chosen_spring is not none
+  :chose_spring
 }
 
-// Returns whether the pin went in.
-fn pin(spring: Size, at: Vec2) -> Bool {
-  spot = aiming.spot_under(at) else {
-    toasts.show("That's outside the meadow.")
-    return false
-  }
-
+fn pin(spring: Size, at: Vec2) -> Outcome {
+  spot = aiming.spot_under(at) else return refuse("That's outside the meadow.")
   game.add_pin(spring, spot)
   drop_unfinished()
-  true
+  :pinned
 }
 
-// Returns whether that ended a line.
-fn put_pencil_down(kind: Ground, at: Vec2, hit: Spot?) -> Bool {
+fn put_pencil_down(kind: Ground, at: Vec2, hit: Spot?) -> Outcome {
   if edit @unfinished is some(line) {
-    end_line(line.click(at, hit, kind, game.round.cave) else return false)
-    return true
+    end_line(line.click(at, hit, kind, game.round.cave) else return :began_or_steered_line)
+    return :ended_line
   }
 
-  begin_line(at, hit)
-  false
-}
-
-fn begin_line(at: Vec2, hit: Spot?) {
   @unfinished = Stroke.begin(aiming.snap(at, hit), game.round.cave)
-    else return toasts.show("Begin the line at a sinkhole or a spring.")
+    else return refuse("Begin the line at a sinkhole or a spring.")
 
   drag_to(at)
+  :began_or_steered_line
 }
 
 fn end_line(mark: Mark) {

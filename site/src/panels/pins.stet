@@ -118,7 +118,7 @@ view Place(spot: Spot, children: view(), ...button) {
     ...
     style.left="{@percents.x}%"
     style.top="{@percents.y}%"
-    on.click={tools.click(center_of(spot), hit_at(center_of(spot)))}
+    on.click={tools.use(center_of(spot), hit_at(center_of(spot)))}
     on.keydown={move_cursor(spot, event)}
   >
     children()
