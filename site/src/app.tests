@@ -43,7 +43,7 @@ test "a sheep stands on the grass, and then wanders off" {
 test "dye goes down a sinkhole, comes up at its own spring, and drifts down the river" {
   set_time_limit(20m)
   (tab, cave) = (open_meadow(), first_cave())
-  expect tab.texts(css(".pin"))
+  expect tab.texts(css(".label"))
     == ["A 10 L/s", "B 10 L/s", "C 12 L/s", "Willow 10 L/s", "Otter 12 L/s", "Mill 10 L/s"]
 
   tab.click("Pink")
@@ -119,7 +119,7 @@ test "a dam floods its stream, and lowers the spring that the stream feeds" {
   tab.click("Dam ×1")
   click_at(tab, site - vec2(0, 4))
   expect tab.is_disabled("Dam ×0")
-  expect tab.texts(css(".pin")).filter(text => text.contains("→"))
+  expect tab.texts(css(".label")).filter(text => text.contains("→"))
     == ["B 10 → 5 L/s", "Mill 10 → 5 L/s"]
 
   wait(4s)
@@ -262,7 +262,7 @@ test "the sketch is scored, and the next meadow starts afresh" {
   look(tab)
   expect tab.is_visible("The Long Hayfield · 250 points")
     and tab.is_visible("0 of 5 channels sketched")
-  expect tab.count(css(".pin")) == 7 and tab.attribute("Green", "aria-pressed") == "true"
+  expect tab.count(css(".label")) == 7 and tab.attribute("Green", "aria-pressed") == "true"
   expect color_at(tab, vec2(22, 17)).g > 90
 
   // Nothing has been done here yet, but there are points to lose.
@@ -273,13 +273,13 @@ test "the sketch is scored, and the next meadow starts afresh" {
 test "a line can't be finished or begun once the ground is transparent" {
   tab = open_tab("/?seed=1")
   tab.click("Pool")
-  for pin in ["B 10 L/s", "Mill 10 L/s", "A 10 L/s"] { tab.press_in(pin, "enter") }
+  for label in ["B 10 L/s", "Mill 10 L/s", "A 10 L/s"] { tab.press_in(label, "enter") }
   tab.click("Turn the ground transparent")
   tab.click("End it")
   results = tab.texts(css(".score, .verdict"))
   expect results.has("gravel, which you missed")
 
-  for pin in ["Willow 10 L/s", "C 12 L/s", "Otter 12 L/s"] { tab.press_in(pin, "enter") }
+  for label in ["Willow 10 L/s", "C 12 L/s", "Otter 12 L/s"] { tab.press_in(label, "enter") }
   expect tab.texts(css(".score, .verdict")) == results
 }
 
@@ -359,7 +359,7 @@ test "the busiest meadow fits a phone, with each label over its own place" {
   tab.click("Dam ×2")
   click_at(tab, middle(cave.sinkholes[1]))
   expect not tab.overflows_horizontally(css("html"))
-  labels = tab.bounding_boxes(css(".pin"))
+  labels = tab.bounding_boxes(css(".label"))
   for k, spot in cave.sinkholes + cave.springs {
     (x, y) = playing.pixel_of(tab, middle(spot))
     expect (labels[k].x + labels[k].width / 2.0 - x).abs() < 2.0
@@ -415,9 +415,9 @@ test "a browser with no GPU is told so" {
 test "an address can do without a known meadow, or without a seed that's a number" {
   tab = open_tab("/?seed=7&meadow=nowhere")
   expect tab.is_visible("Cowslip Meadow · 0 points")
-  expect tab.texts(css(".pin"))[..3] == ["A 12 L/s", "B 8 L/s", "C 16 L/s"]
+  expect tab.texts(css(".label"))[..3] == ["A 12 L/s", "B 8 L/s", "C 16 L/s"]
 
   tab.visit("/?seed=abc&meadow=owl")
   expect tab.is_visible("Owl Moor · 0 points")
-  expect (tab.count(css(".pin:not(.spring)")), tab.count(css(".pin.spring"))) == (6, 5)
+  expect (tab.count(css(".label:not(.spring)")), tab.count(css(".label.spring"))) == (6, 5)
 }

@@ -2,7 +2,8 @@
 import shading { vec2 }
 import test_tabs { BrowserTab, css, open_tab, wait }
 import ./playing {
-  cell, click_at, color_at, first_cave, has_ring, is_grass, look, middle, open_meadow, pin, walk,
+  cell, click_at, color_at, first_cave, has_ring, is_grass, look, middle, open_meadow, nth_label,
+  walk,
 }
 import ./rules/geology
 import ./rules/levels { Level }
@@ -26,7 +27,7 @@ fn end_round(tab: BrowserTab) {
 
 fn heading(tab: BrowserTab) -> Text { tab.texts(css("hgroup p")).join("") }
 
-fn gauges(tab: BrowserTab) -> Text { tab.texts(css(".pin")).join(", ").replace(" L/s", "") }
+fn gauges(tab: BrowserTab) -> Text { tab.texts(css(".label")).join(", ").replace(" L/s", "") }
 
 // All that the page shows, but for its address.
 fn page_of(tab: BrowserTab) -> Text { tab.screen().cut('\n').1 else "" }
@@ -57,7 +58,7 @@ test "the list has the five meadows in order, and marks the present one" {
 
 test "closing the list changes nothing, and keeps a line that's under way" {
   tab = open_tab("/?seed=7")
-  tab.focus(pin(0))
+  tab.focus(nth_label(0))
   for key in ["enter", "h", "g", "enter"] { tab.press(key) }
   before = tab.screen()
   expect tab.is_visible("End the line in one of the rings.")
@@ -107,7 +108,7 @@ fn use_by_keys(tab: BrowserTab, targets: [Text]) {
 test "the keyboard alone can choose a meadow, score in it and go on to the one that follows" {
   set_time_limit(10m)
   tab = open_meadow("/?seed=7")
-  use_by_keys(tab, ["Meadows", "Bracken Side", "Junction", pin(6)])
+  use_by_keys(tab, ["Meadows", "Bracken Side", "Junction", nth_label(6)])
   walk(tab, geology.invent(:bracken, 7).springs[1], cell(28, 21))
   tab.press("enter")
   use_by_keys(tab, ["Turn the ground transparent", "End it"])
@@ -121,13 +122,13 @@ test "the keyboard alone can choose a meadow, score in it and go on to the one t
 
 // Pours green into A, dams E, and bores and pins over Otter's junction.
 fn survey_bracken(tab: BrowserTab) {
-  tab.press_in(pin(0), "enter")
+  tab.press_in(nth_label(0), "enter")
   tab.press("d")
-  tab.press_in(pin(4), "enter")
+  tab.press_in(nth_label(4), "enter")
   tab.press("b")
   click_at(tab, middle(cell(28, 21)))
   tab.press("j")
-  tab.press_in(pin(6), "enter")
+  tab.press_in(nth_label(6), "enter")
   click_at(tab, middle(cell(28, 21)))
   expect tab.count(css(".poured, .hole, .hole-number, .junction-pin")) == 4
     and gauges(tab).contains("→")
@@ -151,7 +152,7 @@ test "a finished round's points go to the chosen meadow, and nothing else does" 
   expect is_grass(color_at(tab, middle(cell(28, 21))))
 
   // Nor does leaving a round part way lose them.
-  tab.press_in(pin(0), "enter")
+  tab.press_in(nth_label(0), "enter")
   leave_round_for(tab, "Owl Moor")
   expect heading(tab) == "Owl Moor · 150 points"
 }
@@ -161,7 +162,7 @@ test "a round that's left part way earns nothing, and leaves no tool, line or cu
   (tab, level) = (open_meadow(bracken), each(Level.bracken, :cowslip))
   survey_bracken(tab)
   for key in ["h", each("j", "g")] { tab.press(key) }
-  for key in ["enter", "up"] { tab.press_in(pin(8), key) }
+  for key in ["enter", "up"] { tab.press_in(nth_label(8), key) }
   expect tab.count(css(".cursor")) == 1
 
   leave_round_for(tab, level.title)
@@ -204,7 +205,7 @@ test "a phone goes back to the top for the replay and the score, and for the nex
   set_time_limit(10m)
   tab = open_meadow(bracken)
   tab.resize(390, 800)
-  for sinkhole in 0..3 { tab.press_in(pin(sinkhole), "enter") }
+  for sinkhole in 0..3 { tab.press_in(nth_label(sinkhole), "enter") }
   wait(10s)
   expect tab.count(css(".poured")) == 3
 
@@ -251,7 +252,7 @@ test "a phone on its side goes back to the top too, even for the same meadow" {
 test "a double click on Meadows doesn't choose the one that appears under it" {
   tab = open_tab("/?seed=7")
   tab.resize(390, 800)
-  tab.press_in(pin(0), "enter")
+  tab.press_in(nth_label(0), "enter")
   button = tab.bounding_box("Meadows")
   tab.double_click("Meadows")
   expect tab.bounding_boxes(css(".choice")).any(box => box.overlaps(button))
@@ -278,11 +279,11 @@ test "a refusal isn't left over in the chosen meadow" {
   tab = open_tab("/?seed=7&meadow=owl")
   for _ in 0..2 {
     tab.press("d")
-    tab.press_in(pin(0), "enter")
+    tab.press_in(nth_label(0), "enter")
   }
 
   tab.press("b")
-  tab.press_in(pin(1), "enter")
+  tab.press_in(nth_label(1), "enter")
   expect tab.is_visible("That stream is already dammed.") and tab.count(css(".toast")) == 2
   leave_round_for(tab, "Bracken Side")
   expect tab.count(css(".toast")) == 0 and tab.is_focused("Meadows")
@@ -302,7 +303,7 @@ fn is_asking(tab: BrowserTab) -> Bool {
 
 test "choosing a meadow asks before it throws a round away, and no changes nothing" {
   tab = open_tab(bracken)
-  tab.press_in(pin(0), "enter")
+  tab.press_in(nth_label(0), "enter")
   before = tab.screen()
   for name in ["Meadows", "Bracken Side"] { tab.click(name) }
   expect is_asking(tab)
@@ -320,7 +321,7 @@ test "choosing a meadow asks before it throws a round away, and no changes nothi
 test "it asks after only a dam, a hole, a mark or a pin, and no keeps a line that's under way" {
   set_time_limit(5m)
   tab = open_tab(bracken)
-  tab.focus(pin(4))
+  tab.focus(nth_label(4))
   keys = each(
     "d enter",
     "b down down down down down enter",
@@ -329,7 +330,7 @@ test "it asks after only a dam, a hole, a mark or a pin, and no keeps a line tha
   )
   for key in keys.split(' ') { tab.press(key) }
   for key in ["h", "p"] { tab.press(key) }
-  tab.press_in(pin(0), "enter")
+  tab.press_in(nth_label(0), "enter")
   before = tab.screen()
   choose(tab, "Owl Moor")
   expect is_asking(tab)
@@ -342,7 +343,7 @@ test "it asks after only a dam, a hole, a mark or a pin, and no keeps a line tha
 test "a round whose ground is transparent needs no question" {
   tab = open_tab(bracken)
   tab.press("j")
-  tab.press_in(pin(6), "enter")
+  tab.press_in(nth_label(6), "enter")
   walk(tab, geology.invent(:bracken, 7).springs[1], cell(28, 21))
   tab.press("enter")
   end_round(tab)
@@ -353,7 +354,7 @@ test "a round whose ground is transparent needs no question" {
 test "a mark that has been erased leaves nothing to ask about, and the seed is kept" {
   tab = open_tab("/?seed=7")
   tab.press("o")
-  for place in [0, 3] { tab.press_in(pin(place), "enter") }
+  for place in [0, 3] { tab.press_in(nth_label(place), "enter") }
   tab.click("Erase A to Willow")
   if each(true, false) {
     choose(tab, "Owl Moor")
@@ -384,7 +385,7 @@ test "the drill's aim outlasts going on to the next meadow, but not choosing one
   set_time_limit(10m)
   (tab, aim, is_chosen) = (open_meadow(), cell(22, 18), each(true, false))
   end_round(tab)
-  tab.focus(pin(0))
+  tab.focus(nth_label(0))
   walk(tab, first_cave().sinkholes[0], aim)
   wait(2500ms)
   if is_chosen {

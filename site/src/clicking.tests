@@ -62,14 +62,14 @@ fn page_after(turns: Turns, presses: Int) -> List<Text> {
   for (tool, place) in turns {
     if tool is some(chosen) { tab.press(chosen.key) }
     for _ in 0..presses {
-      tab.press_in(css(".pin:nth-of-type({place})"), "enter")
+      tab.press_in(css(".label:nth-of-type({place})"), "enter")
       wait(300ms)
     }
 
     wait(2s)
   }
 
-  shown = tab.texts(css(".pin, .hint, .tool, .poured, .marked"))
+  shown = tab.texts(css(".label, .hint, .tool, .poured, .marked"))
   tab.close()
   shown
 }

@@ -1,6 +1,6 @@
 // Tests that the rest of a double click that closes a dialog does nothing.
 import test_tabs { BrowserTab, css, open_tab, wait }
-import ./playing { click_at, middle, open_meadow, pin }
+import ./playing { click_at, middle, open_meadow, nth_label }
 import ./rules/geology
 import ./rules/levels { Level }
 
@@ -63,7 +63,7 @@ const dialogs: List<List<Text>> = [
 
 fn open_dialog(tab: BrowserTab, buttons: [Text]) {
   tab.visit(bracken)
-  tab.press_in(pin(0), "enter")
+  tab.press_in(nth_label(0), "enter")
   tab.press("b")
   for name in buttons { tab.press_in(name, "enter") }
 
@@ -93,7 +93,7 @@ test "however a dialog is closed, a second press there changes nothing" {
 test "a double click on any row leaves the question open, and the round as it was" {
   set_time_limit(5m)
   tab = open_tab(bracken)
-  tab.press_in(pin(0), "enter")
+  tab.press_in(nth_label(0), "enter")
   for level in Level.all {
     tab.click("Meadows")
     tab.double_click(level.title)

@@ -1,7 +1,7 @@
 // Tests that a round is final. No claim stops the page from keeping a copy of its Expedition and
 // putting that back, so these find every button and shortcut on the page, and try it.
 import test_tabs { BrowserTab, css, open_blank_tab, wait }
-import ./playing { open_meadow, pin }
+import ./playing { open_meadow, nth_label }
 import ./rules/levels { Level }
 
 with test_tabs
@@ -18,9 +18,9 @@ data Ending { was_played: Bool, stage: Stage }
 fn Ending.reach(self, tab: BrowserTab) {
   tab.visit("/?seed=1")
   if @was_played {
-    tab.focus(pin(0))
+    tab.focus(nth_label(0))
     for key in "enter d enter b down down down down down enter g".split(' ') { tab.press(key) }
-    for place in [0, 3] { tab.press_in(pin(place), "enter") }
+    for place in [0, 3] { tab.press_in(nth_label(place), "enter") }
   }
 
   for name in ["Turn the ground transparent", "End it"] { tab.press_in(name, "enter") }
@@ -38,7 +38,7 @@ fn Ending.points(self) -> Int {
 // The points have been carried to this meadow, and it doesn't have the gauges of the first cave.
 fn Ending.has_led_to(self, tab: BrowserTab, level: Level) -> Bool {
   tab.texts(css("hgroup p")) == ["{level.title} · {@points()} points"]
-    and tab.texts(css(".pin"))
+    and tab.texts(css(".label"))
       != ["A 10 L/s", "B 10 L/s", "C 12 L/s", "Willow 10 L/s", "Otter 12 L/s", "Mill 10 L/s"]
 }
 

@@ -2,7 +2,9 @@
 import shading { vec2 }
 import test_tabs { BrowserTab, css, open_tab, wait }
 import ./picture/layout
-import ./playing { color_at, first_cave, is_clear_water, is_grass, look, middle, open_meadow, pin }
+import ./playing {
+  color_at, first_cave, is_clear_water, is_grass, look, middle, open_meadow, nth_label,
+}
 import ./rules/expedition { Expedition }
 import ./rules/levels { Level }
 import ./rules/round { Round }
@@ -14,15 +16,15 @@ test "the replay's gauges show no dam, and the notebook keeps its note of one" {
   tab = open_meadow()
   for tool in ["Dam ×1", "Green"] {
     tab.click(tool)
-    tab.press_in(css(".pin", showing: "C"), "enter")
+    tab.press_in(css(".label", showing: "C"), "enter")
   }
 
   wait(200ms)
-  expect tab.texts(css(".pin", showing: "→")) == ["C 12 → 6 L/s", "Otter 12 → 6 L/s"]
+  expect tab.texts(css(".label", showing: "→")) == ["C 12 → 6 L/s", "Otter 12 → 6 L/s"]
 
   tab.click("Turn the ground transparent")
   tab.click("End it")
-  expect tab.texts(css(".pin"))
+  expect tab.texts(css(".label"))
     == ["A 10 L/s", "B 10 L/s", "C 12 L/s", "Willow 10 L/s", "Otter 12 L/s", "Mill 10 L/s"]
   expect tab.is_visible("Below a dam, dye moves at half speed.")
 
@@ -45,7 +47,7 @@ fn figures_for(water: Round) -> List<Text> {
 }
 
 fn figures_on(tab: BrowserTab) -> List<Text> {
-  tab.texts(css(".pin")).map(label => Text(label.cut(' ').1 else ""))
+  tab.texts(css(".label")).map(label => Text(label.cut(' ').1 else ""))
 }
 
 test "whichever streams are dammed, the gauges follow the round and then its replay" {
@@ -57,7 +59,7 @@ test "whichever streams are dammed, the gauges follow the round and then its rep
   for k in 0..level.dams {
     sinkhole = (first + k) % level.sinkholes
     tab.press("d")
-    tab.press_in(pin(sinkhole), "enter")
+    tab.press_in(nth_label(sinkhole), "enter")
     twin.play(:dam(sinkhole))
     expect figures_on(tab) == figures_for(twin.round)
   }

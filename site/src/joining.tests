@@ -1,7 +1,7 @@
 // Tests that the picture shows joined channels as one.
 import test_tabs { BrowserTab, TestColor, css, wait }
 import ./playing {
-  click_at, color_at, has_ring, is_green_dye, is_pink_dye, look, middle, open_meadow, pin,
+  click_at, color_at, has_ring, is_green_dye, is_pink_dye, look, middle, open_meadow, nth_label,
 }
 import ./rules/channel { Cell }
 import ./rules/geology
@@ -47,7 +47,7 @@ test "a hole over a shared stretch shows both its dyes, side by side" {
   // E's pool lets its dye out slowly, and B's overtakes it.
   for (key, sinkhole, time) in [("1", 4, 7s), ("2", 1, 2200ms)] {
     tab.press(key)
-    tab.press_in(pin(sinkhole), "enter")
+    tab.press_in(nth_label(sinkhole), "enter")
     wait(time)
   }
 

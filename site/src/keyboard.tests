@@ -34,7 +34,7 @@ test "the keyboard alone can earn a perfect score in any first meadow" (seed: In
     for cell in way.cells { draw_to(edit route, cell.spot) }
 
     tab.press(way.kind.label.first_bytes(1))
-    tab.press_in(css(".pin:nth-of-type({way.link.sinkhole + 1})"), "enter")
+    tab.press_in(css(".label:nth-of-type({way.link.sinkhole + 1})"), "enter")
     for k in 1..route.size { walk(tab, route[k - 1], route[k]) }
     tab.press("enter")
   }

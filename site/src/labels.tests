@@ -3,7 +3,9 @@ import random
 import shading { Vec2, vec2 }
 import test_tabs { BrowserTab, css, open_tab, wait }
 import ./names
-import ./playing { click_at, color_at, drag_through, is_pink_dye, look, middle, open_phone, pin }
+import ./playing {
+  click_at, color_at, drag_through, is_pink_dye, look, middle, open_phone, nth_label,
+}
 import ./rules/geology
 import ./rules/grid { Spot }
 
@@ -17,7 +19,7 @@ fn tap_at(tab: BrowserTab, x: F64, y: F64) {
 }
 
 fn tap_middle(tab: BrowserTab, place: Int) {
-  box = tab.bounding_box(pin(place))
+  box = tab.bounding_box(nth_label(place))
   tap_at(tab, box.x + box.width / 2.0, box.y + box.height / 2.0)
 }
 
@@ -30,7 +32,7 @@ test "the 16 of F's label means F, though E is nearer, and the corner of A's mea
 
   tab.tap("Dam ×2")
   tap_at(tab, 327.0, 93.0)
-  expect tab.texts(css(".pin", showing: "→")) == ["F 16 → 8 L/s", "Mill 24 → 16 L/s"]
+  expect tab.texts(css(".label", showing: "→")) == ["F 16 → 8 L/s", "Mill 24 → 16 L/s"]
   expect tab.is_visible("E 14 L/s")
 
   tab.tap("Passage")
@@ -41,7 +43,7 @@ test "the 16 of F's label means F, though E is nearer, and the corner of A's mea
 
 // A point that's just inside one of a label's four corners, in cells.
 fn corner_of(tab: BrowserTab, place: Int, corner: Int) -> Vec2 {
-  (map, box) = (tab.bounding_box(css(".pins")), tab.bounding_box(pin(place)))
+  (map, box) = (tab.bounding_box(css(".map")), tab.bounding_box(nth_label(place)))
   x = box.x + (if corner % 2 == 0 { 1.5 } else { box.width - 1.5 })
   y = box.y + (if corner < 2 { 1.5 } else { box.height - 1.5 })
   vec2(F32(x - map.x), F32(y - map.y)) * F32(56.0 / map.width)
@@ -85,7 +87,7 @@ test "any corner of any label is its own place, for a bottle, a dam and either e
 
       tab.press("d")
       click_at(tab, at)
-      expect tab.has_text(pin(sinkhole), "→")
+      expect tab.has_text(nth_label(sinkhole), "→")
     }
 
     for button in ["Meadows", "Owl Moor", "Leave the round"] { tab.press_in(button, "enter") }
@@ -110,14 +112,14 @@ test "in the replay, the far corner of a label pours into its sinkhole" {
 fn dam(tab: BrowserTab, sinkholes: [Int]) {
   for sinkhole in sinkholes {
     tab.press("d")
-    tab.press_in(pin(sinkhole), "enter")
+    tab.press_in(nth_label(sinkhole), "enter")
   }
 }
 
 // Each label is wholly in the meadow, has all of its text inside it, and is clear of the others.
 fn expect_all_readable(tab: BrowserTab) {
-  (meadow, boxes) = (tab.bounding_box(css("canvas")), tab.bounding_boxes(css(".pin")))
-  expect not tab.overflows_horizontally(css(".pin"))
+  (meadow, boxes) = (tab.bounding_box(css("canvas")), tab.bounding_boxes(css(".label")))
+  expect not tab.overflows_horizontally(css(".label"))
   for k, box in boxes {
     expect boxes[..k].filter(other => other.overlaps(box)) == []
     expect meadow.x <= box.x and box.x + box.width <= meadow.x + meadow.width
@@ -129,7 +131,7 @@ test "on a phone on its side, Trout's label doesn't hide Heron's gauge, or mean 
   set_time_limit(5m)
   tab = open_phone(moor, 844, 340)
   dam(tab, [2, 3])
-  expect tab.texts(css(".pin", showing: "→"))
+  expect tab.texts(css(".label", showing: "→"))
     == ["C 8 → 4 L/s", "D 4 → 2 L/s", "Heron 22 → 18 L/s", "Trout 4 → 2 L/s"]
   for (width, height) in [(568, 320), (320, 568), (844, 340)] {
     tab.resize(width, height)
@@ -138,7 +140,7 @@ test "on a phone on its side, Trout's label doesn't hide Heron's gauge, or mean 
 
   tab.press("o")
   tap_middle(tab, 5)
-  trout = tab.bounding_box(css(".pin b", text: "Trout"))
+  trout = tab.bounding_box(css(".label b", text: "Trout"))
   tap_at(tab, trout.x + 4.0, trout.y + trout.height / 2.0)
   expect tab.texts(css(".marked")) == ["F to Trout"]
 }

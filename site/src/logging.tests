@@ -1,7 +1,7 @@
 // Tests of what the notebook says about the test holes.
 import shading
 import test_tabs { BrowserTab, css, wait }
-import ./playing { cell, click_at, middle, open_meadow, pin, pixel_of }
+import ./playing { cell, click_at, middle, open_meadow, nth_label, pixel_of }
 import ./rules/geology
 import ./rules/grid { Spot }
 
@@ -14,7 +14,7 @@ fn bore(tab: BrowserTab, spot: Spot) {
 
 fn use_on(tab: BrowserTab, key: Str, sinkhole: Int) {
   tab.press(key)
-  tab.press_in(pin(sinkhole), "enter")
+  tab.press_in(nth_label(sinkhole), "enter")
 }
 
 fn entries(tab: BrowserTab) -> List<Text> { tab.texts(css(".hole > b, .hole li")) }
@@ -117,7 +117,7 @@ test "a dam on a joined stream slows one of a sinkhole's plumes, and the noteboo
   tab.visit("/?seed=7&meadow=bracken")
   wait(200ms)
   use_on(tab, "d", 4)
-  expect tab.texts(css(".pin", showing: "→")) == ["E 12 → 6 L/s", "Otter 22 → 16 L/s"]
+  expect tab.texts(css(".label", showing: "→")) == ["E 12 → 6 L/s", "Otter 22 → 16 L/s"]
   use_on(tab, "1", 1)
   wait(1s)
   expect not tab.has_text(css(".trace"), "dam") and not tab.has_text(css(".trace"), "Otter")

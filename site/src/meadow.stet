@@ -3,7 +3,9 @@ import browser
 import gpu
 import graphics
 import ./game
-import ./panels/pins { Pins }
+import ./panels/cursor { Cursor }
+import ./panels/labels { Labels }
+import ./panels/markers { Markers }
 import ./picture/chalk
 import ./picture/dabs { Dab }
 import ./picture/layout
@@ -77,7 +79,11 @@ pub view Meadow() {
       on.pointerleave={pointer.leave(event)}
       on.pointercancel={pointer.leave(event)}
     ></canvas>
-    <Pins/>
+    <div class="map">
+      <Labels/>
+      <Markers/>
+      <Cursor/>
+    </div>
     if @has_gpu == false { <p class="alert no-gpu">"This page needs WebGPU."</p> }
   </div>
 }

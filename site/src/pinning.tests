@@ -1,7 +1,7 @@
 // Tests of the Junction tool, and of what its pins score.
 import shading { vec2 }
 import test_tabs { BrowserTab, css, open_tab }
-import ./playing { click_at, middle, open_meadow, pin, pixel_of, touch, walk }
+import ./playing { click_at, middle, open_meadow, nth_label, pixel_of, touch, walk }
 import ./rules/geology
 import ./rules/grid { Spot }
 import ./rules/junction as junctions { rows_above_springs }
@@ -63,7 +63,7 @@ test "a pin is scored by its spring and its place, and a false one costs 100" {
 }
 
 fn pin_by_keys(tab: BrowserTab, label: Int, spring: Spot, spot: Spot) {
-  tab.press_in(pin(label), "enter")
+  tab.press_in(nth_label(label), "enter")
   walk(tab, spring, spot)
   tab.press("enter")
 }
@@ -81,7 +81,7 @@ test "the keyboard can put in a pin, move it and erase it, until the ground is t
   tab.press_in("Erase Willow's junction", "enter")
 
   // A spring that's chosen as the round ends can't be pinned afterward.
-  tab.press_in(pin(otter_label), "enter")
+  tab.press_in(nth_label(otter_label), "enter")
   end_round(tab)
   expect tab.texts(css(".score")) == ["150 of 1350"]
   place = tab.bounding_box(css(".junction-pin"))
@@ -192,10 +192,10 @@ test "on the smallest phone, no spring's label reaches as far as a junction can 
   // A dam's arrow makes a label taller.
   for sinkhole in [0, 3] {
     tab.press("d")
-    tab.press_in(pin(sinkhole), "enter")
+    tab.press_in(nth_label(sinkhole), "enter")
   }
 
-  (map, labels) = (tab.bounding_box(css(".pins")), tab.bounding_boxes(css(".pin.spring")))
+  (map, labels) = (tab.bounding_box(css(".map")), tab.bounding_boxes(css(".label.spring")))
   for k, spring in geology.invent(:owl, 7).springs {
     expect (labels[k].y - map.y) * 40.0 / map.height > F64(spring.y - rows_above_springs + 1)
   }

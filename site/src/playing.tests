@@ -118,4 +118,4 @@ pub fn walk(tab: BrowserTab, from: Spot, to: Spot) {
 }
 
 // A place's label. The sinkholes count from 0, and the springs come after them.
-pub fn pin(place: Int) -> Text { css(".pin:nth-of-type({place + 1})") }
+pub fn nth_label(place: Int) -> Text { css(".label:nth-of-type({place + 1})") }

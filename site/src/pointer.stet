@@ -3,8 +3,9 @@
 // press of a double click is dropped by double_clicks.stet.
 import browser
 import shading { Vec2, vec2 }
+import ./aiming
 import ./game
-import ./panels/pins
+import ./panels/labels
 import ./picture/layout
 import ./rules/grid { Spot }
 import ./tools
@@ -35,7 +36,7 @@ pub fn come_down(event: PointerEvent) {
   if is_another_pointer(event) or event.button != 0 { return }
   @presser_id = event.id
   at = place_of(event)
-  hit = pins.hit_at(at)
+  hit = hit_at(at)
   if (event.touch or event.pen) and not tools.is_drawing {
     @press = :tap(TapStart { client_x: event.client_x, client_y: event.client_y, at, hit })
   } else {
@@ -64,7 +65,7 @@ pub fn lift(event: PointerEvent) {
   at = place_of(event)
   match @press.take() {
     some(:tap(start)) => tools.use(start.at, start.hit)
-    some(:drag) => tools.end_drag(at, pins.hit_at(at))
+    some(:drag) => tools.end_drag(at, hit_at(at))
     else => {}
   }
 }
@@ -105,4 +106,10 @@ fn TapStart.is_near(self, event: PointerEvent) -> Bool {
 fn place_of(event: PointerEvent) -> Vec2 {
   camera = layout.camera_for(F32(event.width), F32(event.height))
   camera.top_left + vec2(F32(event.x), F32(event.y)) * (camera.size.x / F32(max(event.width, 1.0)))
+}
+
+// The sinkhole or spring whose ring, or else whose label, is at this place.
+pub fn hit_at(at: Vec2) -> Spot? {
+  spots = game.round.cave.sinkholes + game.round.cave.springs
+  aiming.ring_at(spots, at) else labels.label_at(spots, at)
 }

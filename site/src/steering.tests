@@ -4,7 +4,8 @@ import shading { Vec2, vec2 }
 import test_tabs { BrowserTab, css, open_tab }
 import ./names
 import ./playing {
-  cell, click_at, color_at, drag_through, first_cave, look, middle, open_meadow, pin, touch, walk,
+  cell, click_at, color_at, drag_through, first_cave, look, middle, open_meadow, nth_label, touch,
+  walk,
 }
 import ./rules/channel { Link }
 import ./rules/geology
@@ -43,11 +44,11 @@ fn Label.gap_to(self, at: Vec2) -> F32 {
   max((at.x - @center.x).abs() - @half.x, (at.y - @center.y).abs() - @half.y)
 }
 
-// They're in the order that `pin` numbers them.
+// They're in the order that `nth_label` numbers them.
 fn labels_of(tab: BrowserTab) -> List<Label> {
-  map = tab.bounding_box(css(".pins"))
+  map = tab.bounding_box(css(".map"))
   scale = F32(56.0 / map.width)
-  tab.bounding_boxes(css(".pin")).map(box => {
+  tab.bounding_boxes(css(".label")).map(box => {
     half = vec2(F32(box.width), F32(box.height)) * scale / 2
     Label { center: vec2(F32(box.x - map.x), F32(box.y - map.y)) * scale + half, half }
   })
@@ -152,7 +153,7 @@ test "a drag from outside the rings carries on the line that's under way" {
 test "two quick lines can end at the same spring" {
   tab = open_tab("/?seed=1")
   tab.click("Pool")
-  for place in [0, 3, 1, 3] { tab.press_in(pin(place), "enter") }
+  for place in [0, 3, 1, 3] { tab.press_in(nth_label(place), "enter") }
   expect marks(tab) == ["A to Willow", "B to Willow"]
 }
 
@@ -177,14 +178,14 @@ test "only a click in a ring or on a label changes a line's ends" {
     hit = gaps.find_where(gap => gap <= 0).map(k => k % spots.size) else start
 
     tab.press("p")
-    tab.press_in(pin(start), "enter")
-    tab.focus(pin(near))
+    tab.press_in(nth_label(start), "enter")
+    tab.focus(nth_label(near))
     click_by(tab, input, spots[near], spot)
     var ends = [start, hit]
     if (hit < first_spring) == (start < first_spring) {
       expect marks(tab) == [] and is_under_way(tab)
       ends[0] = if hit < first_spring { first_spring } else { 0 }
-      tab.press_in(pin(ends[0]), "enter")
+      tab.press_in(nth_label(ends[0]), "enter")
     }
 
     ends.sort()

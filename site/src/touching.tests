@@ -2,7 +2,9 @@
 import random { Rng }
 import shading { vec2 }
 import test_tabs { BrowserTab, css, open_tab, wait }
-import ./playing { cell, click_at, color_at, is_pink_dye, look, middle, open_phone, pin, pixel_of }
+import ./playing {
+  cell, click_at, color_at, is_pink_dye, look, middle, open_phone, nth_label, pixel_of,
+}
 import ./rules/geology
 
 with test_tabs
@@ -109,12 +111,12 @@ table Use | key: Str | column: Int | row: Int {
 fn Use.take_up(self, tab: BrowserTab) {
   tab.visit("/?seed=7&meadow=bracken")
   tab.press(@key)
-  if self == :pin { tab.press_in(pin(6), "enter") }
+  if self == :pin { tab.press_in(nth_label(6), "enter") }
 }
 
 // All that the page says, and where it has put the gauges, the holes and the pins.
 fn state_of(tab: BrowserTab) -> Text {
-  "{tab.screen()} {tab.bounding_boxes(css(".pins > *")).map(box => "{box.x} {box.y}").join(", ")}"
+  "{tab.screen()} {tab.bounding_boxes(css(".map > *")).map(box => "{box.x} {box.y}").join(", ")}"
 }
 
 test "with any tool but a pencil, a tap does what a click would where it began, and no other touch does anything" {

@@ -1,6 +1,6 @@
 // What each test hole has found.
 import ../game
-import ./pins { gauge }
+import ./gauge
 
 pub view Log() {
   for k, hole in game.round.holes key k {
@@ -11,7 +11,7 @@ pub view Log() {
         if lines.is_empty() { <li class="muted">"solid rock"</li> }
         for place, line in lines key place {
           <li>
-            "{line.ground.label}, {gauge(line.flow, line.flow_now)} L/s"
+            "{line.ground.label}, {gauge.reading(line.flow, line.flow_now)}"
             for n, dye in line.dyes key n {
               if n == 0 { ", with " } else if n == line.dyes.size - 1 { " and " } else { ", " }
               <b class="dye dye-{dye.name}">{dye.name}</b>
