@@ -9,9 +9,11 @@ import ./picture/scenery
 import ./picture/weather { Weather }
 import ./picture/wildlife
 import ./playing {
-  brightness, click_at, drag_through, is_green_dye, is_pink_dye, color_at, first_cave,
-  is_clear_water, is_grass, look, middle, open_meadow,
+  brightness, color_at, first_cave, is_clear_water, is_grass, is_green_dye, is_pink_dye, look,
+  open_meadow,
 }
+import ./pointing { click_at, drag_through, middle, pixel_of }
+import ./rules/expedition { Expedition }
 import ./rules/geology
 import ./rules/levels { Level }
 
@@ -361,7 +363,7 @@ test "the busiest meadow fits a phone, with each label over its own place" {
   expect not tab.overflows_horizontally(css("html"))
   labels = tab.bounding_boxes(css(".label"))
   for k, spot in cave.sinkholes + cave.springs {
-    (x, y) = playing.pixel_of(tab, middle(spot))
+    (x, y) = pixel_of(tab, middle(spot))
     expect (labels[k].x + labels[k].width / 2.0 - x).abs() < 2.0
     expect (labels[k].y + labels[k].height / 2.0 - y).abs() < 26.0
     expect not labels[..k].any(other => other.overlaps(labels[k]))

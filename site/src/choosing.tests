@@ -2,9 +2,9 @@
 import shading { vec2 }
 import test_tabs { BrowserTab, css, open_tab, wait }
 import ./playing {
-  cell, click_at, color_at, first_cave, has_ring, is_grass, look, middle, open_meadow, nth_label,
-  walk,
+  brightness, color_at, first_cave, has_ring, is_grass, look, nth_label, open_meadow, walk,
 }
+import ./pointing { cell, click_at, middle, pixel_of }
 import ./rules/geology
 import ./rules/levels { Level }
 
@@ -184,7 +184,7 @@ test "choosing the present meadow again draws a new one, on solid ground" {
   look(tab)
   expect is_grass(color_at(tab, hole))
   for spot in geology.invent(:cowslip, 2).sinkholes {
-    expect playing.brightness(color_at(tab, middle(spot))) < 15
+    expect brightness(color_at(tab, middle(spot))) < 15
   }
 }
 
@@ -263,7 +263,7 @@ test "a double click on a meadow doesn't pour a bottle there, and a later click 
   set_time_limit(5m)
   tab = open_meadow("/?seed=7")
   sinkhole = middle(geology.invent(:cowslip, 7).sinkholes[1])
-  (x, y) = playing.pixel_of(tab, sinkhole + vec2(0, 4))
+  (x, y) = pixel_of(tab, sinkhole + vec2(0, 4))
   tab.click("Meadows")
   row = tab.bounding_box("Cowslip Meadow")
   tab.point_at("Cowslip Meadow", x - row.x, y - row.y)

@@ -1,7 +1,8 @@
 // Tests that the pointer does just what the player meant.
 import shading { vec2 }
 import test_tabs { css, open_tab, wait }
-import ./playing { click_at, drag_through, first_cave, middle, open_meadow, point_at, slide, touch }
+import ./playing { first_cave, open_meadow }
+import ./pointing { click_at, drag_through, middle, point_at, slide, touch }
 
 with test_tabs
 

@@ -1,6 +1,7 @@
 // Tests that the rest of a double click that closes a dialog does nothing.
 import test_tabs { BrowserTab, css, open_tab, wait }
-import ./playing { click_at, middle, open_meadow, nth_label }
+import ./playing { nth_label, open_meadow }
+import ./pointing { Hand, click_at, middle }
 import ./rules/geology
 import ./rules/levels { Level }
 
@@ -37,20 +38,11 @@ test "a double click outside the list pours nothing, and a click elsewhere at on
   expect tab.texts(css(".poured")) == ["Green into E"]
 }
 
-type Hand = mouse | finger
-
 // Presses whatever is at this place in the window.
-fn Hand.press(self, tab: BrowserTab, x: F64, y: F64) {
-  target = css(if tab.is_visible(css("dialog")) { "dialog" } else { "html" })
-  box = tab.bounding_box(target)
-  if self == :mouse {
-    tab.point_at(target, x - box.x, y - box.y)
-    tab.pointer_down()
-    tab.pointer_up()
-  } else {
-    tab.finger_down(target, x - box.x, y - box.y)
-    tab.finger_up()
-  }
+fn press_window(tab: BrowserTab, hand: Hand, x: F64, y: F64) {
+  topmost = if tab.is_visible(css("dialog")) { "dialog" } else { "html" }
+  box = tab.bounding_box(css(topmost))
+  hand.press(tab, (x - box.x, y - box.y), element: topmost)
 }
 
 // The buttons that lead to each dialog, in a round that has begun.
@@ -80,11 +72,11 @@ test "however a dialog is closed, a second press there changes nothing" {
   for (x, y) in inside.map(box => (box.x + box.width * 0.75, box.y + box.height * 0.8))
       + [outside] {
     open_dialog(tab, buttons)
-    hand.press(tab, x, y)
+    press_window(tab, hand, x, y)
     once = tab.screen()
     for (pause, slip) in [(0ms, 0.0), (800ms, 15.0)] {
       wait(pause)
-      hand.press(tab, x - slip, y - slip)
+      press_window(tab, hand, x - slip, y - slip)
       expect tab.screen() == once
     }
   }
@@ -110,11 +102,11 @@ test "a second press doesn't give the answer that appears under it, and a later 
   box = tab.bounding_box(answer)
   open_dialog(tab, ["Meadows"])
   for pause in [800ms, 300ms] {
-    hand.press(tab, box.x + 9.0, box.y + 9.0)
+    press_window(tab, hand, box.x + 9.0, box.y + 9.0)
     expect tab.is_visible("Go to Bracken Side?") and tab.is_focused("Cancel")
     wait(pause)
   }
 
-  hand.press(tab, box.x + 9.0, box.y + 9.0)
+  press_window(tab, hand, box.x + 9.0, box.y + 9.0)
   expect tab.count(css("dialog")) == 0 and tab.is_visible("Green into A") == (answer == "Cancel")
 }

@@ -1,7 +1,7 @@
 // Tests that a round is final. No claim stops the page from keeping a copy of its Expedition and
 // putting that back, so these find every button and shortcut on the page, and try it.
 import test_tabs { BrowserTab, css, open_blank_tab, wait }
-import ./playing { open_meadow, nth_label }
+import ./playing { nth_label, open_meadow }
 import ./rules/levels { Level }
 
 with test_tabs

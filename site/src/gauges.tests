@@ -2,9 +2,8 @@
 import shading { vec2 }
 import test_tabs { BrowserTab, css, open_tab, wait }
 import ./picture/layout
-import ./playing {
-  color_at, first_cave, is_clear_water, is_grass, look, middle, open_meadow, nth_label,
-}
+import ./playing { color_at, first_cave, is_clear_water, is_grass, look, nth_label, open_meadow }
+import ./pointing { middle }
 import ./rules/expedition { Expedition }
 import ./rules/levels { Level }
 import ./rules/round { Round }

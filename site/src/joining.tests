@@ -1,8 +1,7 @@
 // Tests that the picture shows joined channels as one.
 import test_tabs { BrowserTab, TestColor, css, wait }
-import ./playing {
-  click_at, color_at, has_ring, is_green_dye, is_pink_dye, look, middle, open_meadow, nth_label,
-}
+import ./playing { color_at, has_ring, is_green_dye, is_pink_dye, look, nth_label, open_meadow }
+import ./pointing { click_at, middle }
 import ./rules/channel { Cell }
 import ./rules/geology
 

@@ -3,9 +3,8 @@ import random
 import shading { Vec2, vec2 }
 import test_tabs { BrowserTab, css, open_tab, wait }
 import ./names
-import ./playing {
-  click_at, color_at, drag_through, is_pink_dye, look, middle, open_phone, nth_label,
-}
+import ./playing { color_at, is_pink_dye, look, nth_label, open_phone }
+import ./pointing { Hand, box_of, click_at, drag_through, middle, tap_at }
 import ./rules/geology
 import ./rules/grid { Spot }
 
@@ -13,40 +12,22 @@ with test_tabs
 
 const moor = "/?seed=19&meadow=owl"
 
-fn tap_at(tab: BrowserTab, x: F64, y: F64) {
-  tab.finger_down(css("canvas"), x, y)
-  tab.finger_up()
-}
-
-fn tap_middle(tab: BrowserTab, place: Int) {
-  box = tab.bounding_box(nth_label(place))
-  tap_at(tab, box.x + box.width / 2.0, box.y + box.height / 2.0)
-}
-
 test "the 16 of F's label means F, though E is nearer, and the corner of A's means A" {
   set_time_limit(5m)
   tab = open_phone(moor, 390, 800)
-  tap_at(tab, 327.0, 93.0)
-  tap_at(tab, 32.0, 124.0)
+  Hand.finger.press(tab, (327.0, 93.0))
+  Hand.finger.press(tab, (32.0, 124.0))
   expect tab.texts(css(".poured")) == ["Green into F", "Pink into A"]
 
   tab.tap("Dam ×2")
-  tap_at(tab, 327.0, 93.0)
+  Hand.finger.press(tab, (327.0, 93.0))
   expect tab.texts(css(".label", showing: "→")) == ["F 16 → 8 L/s", "Mill 24 → 16 L/s"]
   expect tab.is_visible("E 14 L/s")
 
   tab.tap("Passage")
-  tap_at(tab, 327.0, 93.0)
-  tap_middle(tab, 10)
+  Hand.finger.press(tab, (327.0, 93.0))
+  tap_at(tab, box_of(tab, nth_label(10)).center)
   expect tab.texts(css(".marked")) == ["F to Trout"]
-}
-
-// A point that's just inside one of a label's four corners, in cells.
-fn corner_of(tab: BrowserTab, place: Int, corner: Int) -> Vec2 {
-  (map, box) = (tab.bounding_box(css(".map")), tab.bounding_box(nth_label(place)))
-  x = box.x + (if corner % 2 == 0 { 1.5 } else { box.width - 1.5 })
-  y = box.y + (if corner < 2 { 1.5 } else { box.height - 1.5 })
-  vec2(F32(x - map.x), F32(y - map.y)) * F32(56.0 / map.width)
 }
 
 // The place that a point on this label stands for. It's another only in that one's ring.
@@ -62,7 +43,7 @@ test "any corner of any label is its own place, for a bottle, a dam and either e
     (cave, corner) = (geology.invent(:owl, 19 + turn), turn % 4)
     spots = cave.sinkholes + cave.springs
     for label in [turn % 3, turn % 3 + 3] {
-      at = corner_of(tab, label, corner)
+      at = box_of(tab, nth_label(label)).corner(corner)
       sinkhole = meant_by(spots, at, label)
       name = names.sinkhole(sinkhole)
       tab.press(if label < 3 { "1" } else { "2" })
@@ -70,7 +51,7 @@ test "any corner of any label is its own place, for a bottle, a dam and either e
       expect tab.texts(css(".poured")).last()?.ends_with(" into {name}") == true
 
       spring_label = 6 + (turn + label) % 5
-      below = corner_of(tab, spring_label, corner)
+      below = box_of(tab, nth_label(spring_label)).corner(corner)
       link = "{name} to {names.spring(meant_by(spots, below, spring_label) - 6)}"
       for k, ends in [[at, below], [below, at], [at, below], [below, at]] {
         tab.press("o")
@@ -101,7 +82,7 @@ test "in the replay, the far corner of a label pours into its sinkhole" {
     (open_phone("/?seed=7", 320, 568), middle(geology.invent(:cowslip, 7).sinkholes[1]))
   for name in ["Turn the ground transparent", "End it"] { tab.press_in(name, "enter") }
   wait(1100ms)
-  corner = corner_of(tab, 1, 0)
+  corner = box_of(tab, nth_label(1)).corner(0)
   expect corner.y < sinkhole.y and (corner - sinkhole).length() > 5
   click_at(tab, corner)
   wait(400ms)
@@ -139,9 +120,9 @@ test "on a phone on its side, Trout's label doesn't hide Heron's gauge, or mean 
   }
 
   tab.press("o")
-  tap_middle(tab, 5)
+  tap_at(tab, box_of(tab, nth_label(5)).center)
   trout = tab.bounding_box(css(".label b", text: "Trout"))
-  tap_at(tab, trout.x + 4.0, trout.y + trout.height / 2.0)
+  Hand.finger.press(tab, (trout.x + 4.0, trout.y + trout.height / 2.0))
   expect tab.texts(css(".marked")) == ["F to Trout"]
 }
 

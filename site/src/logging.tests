@@ -1,7 +1,8 @@
 // Tests of what the notebook says about the test holes.
 import shading
 import test_tabs { BrowserTab, css, wait }
-import ./playing { cell, click_at, middle, open_meadow, nth_label, pixel_of }
+import ./playing { nth_label, open_meadow }
+import ./pointing { cell, click_at, middle, pixel_of }
 import ./rules/geology
 import ./rules/grid { Spot }
 

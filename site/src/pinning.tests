@@ -1,7 +1,8 @@
 // Tests of the Junction tool, and of what its pins score.
 import shading { vec2 }
 import test_tabs { BrowserTab, css, open_tab }
-import ./playing { click_at, middle, open_meadow, nth_label, pixel_of, touch, walk }
+import ./playing { nth_label, open_meadow, walk }
+import ./pointing { boxes_of, click_at, middle, pixel_of, tap_at }
 import ./rules/geology
 import ./rules/grid { Spot }
 import ./rules/junction as junctions { rows_above_springs }
@@ -103,11 +104,7 @@ test "a finger can put in a pin, on a phone" {
   tab = open_meadow(address)
   tab.resize(each(320, 390), 800)
   tab.tap("Junction")
-  for spot in [otter, junction] {
-    touch(tab, middle(spot), 1)
-    tab.finger_up()
-  }
-
+  for spot in [otter, junction] { tap_at(tab, middle(spot)) }
   expect pinned(tab) == ["Otter's junction", "column 28, row 21"]
   expect not tab.overflows_horizontally(css("html"))
 }
@@ -195,8 +192,8 @@ test "on the smallest phone, no spring's label reaches as far as a junction can 
     tab.press_in(nth_label(sinkhole), "enter")
   }
 
-  (map, labels) = (tab.bounding_box(css(".map")), tab.bounding_boxes(css(".label.spring")))
+  boxes = boxes_of(tab, css(".label.spring"))
   for k, spring in geology.invent(:owl, 7).springs {
-    expect (labels[k].y - map.y) * 40.0 / map.height > F64(spring.y - rows_above_springs + 1)
+    expect boxes[k].center.y - boxes[k].half.y > F32(spring.y - rows_above_springs + 1)
   }
 }

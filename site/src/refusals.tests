@@ -1,7 +1,8 @@
 // Tests that a tool says why it can't be used at a place, and that this costs nothing.
 import shading { vec2 }
 import test_tabs { css, wait }
-import ./playing { cell, click_at, middle, open_meadow }
+import ./playing { open_meadow }
+import ./pointing { cell, click_at, middle }
 
 with test_tabs
 

@@ -1,6 +1,7 @@
 // Tests of what a sketch scores.
 import test_tabs { css, wait }
-import ./playing { click_at, first_cave, middle, open_meadow }
+import ./playing { first_cave, open_meadow }
+import ./pointing { click_at, middle }
 
 with test_tabs
 

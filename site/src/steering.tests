@@ -1,12 +1,10 @@
 // Tests of which clicks end a line or begin it again, and which only steer it.
 import random
-import shading { Vec2, vec2 }
+import shading { vec2 }
 import test_tabs { BrowserTab, css, open_tab }
 import ./names
-import ./playing {
-  cell, click_at, color_at, drag_through, first_cave, look, middle, open_meadow, nth_label, touch,
-  walk,
-}
+import ./playing { color_at, first_cave, look, nth_label, open_meadow, walk }
+import ./pointing { box_of, boxes_of, cell, click_at, drag_through, middle, tap_at }
 import ./rules/channel { Link }
 import ./rules/geology
 import ./rules/grid { Spot }
@@ -24,34 +22,13 @@ type Input = mouse | finger | shaky_hand | keyboard
 fn click_by(tab: BrowserTab, input: Input, from: Spot, spot: Spot) {
   match input {
     :mouse => click_at(tab, middle(spot))
-    :finger => {
-      touch(tab, middle(spot), 1)
-      tab.finger_up()
-    }
+    :finger => tap_at(tab, middle(spot))
     :shaky_hand => drag_through(tab, [middle(spot), middle(spot) + vec2(0.6, 0.6)])
     :keyboard => {
       walk(tab, from, spot)
       tab.press("enter")
     }
   }
-}
-
-// Where a label is drawn, in cells.
-data Label { center: Vec2, half: Vec2 }
-
-// How far a place is beyond the label's edge. It's negative on the label.
-fn Label.gap_to(self, at: Vec2) -> F32 {
-  max((at.x - @center.x).abs() - @half.x, (at.y - @center.y).abs() - @half.y)
-}
-
-// They're in the order that `nth_label` numbers them.
-fn labels_of(tab: BrowserTab) -> List<Label> {
-  map = tab.bounding_box(css(".map"))
-  scale = F32(56.0 / map.width)
-  tab.bounding_boxes(css(".label")).map(box => {
-    half = vec2(F32(box.width), F32(box.height)) * scale / 2
-    Label { center: vec2(F32(box.x - map.x), F32(box.y - map.y)) * scale + half, half }
-  })
 }
 
 test "a click on B's channel, four cells from C, steers the line through that cell" {
@@ -86,7 +63,7 @@ test "a click two cells from Otter ends the line there" {
 test "a click on a label begins a line, begins it again or ends it" {
   tab = open_tab("/?seed=1")
   tab.click("Pool")
-  for k in [0, 1, 5] { click_at(tab, labels_of(tab)[k].center) }
+  for k in [0, 1, 5] { click_at(tab, box_of(tab, nth_label(k)).center) }
   expect marks(tab) == ["B to Mill"]
 }
 
@@ -113,7 +90,7 @@ test "pouring, damming and beginning a line all reach five cells" {
 test "the far corner of a label ends a line, though it's over five cells from its spring" {
   tab = open_tab("/?seed=1")
   tab.resize(390, 800)
-  willow = labels_of(tab)[3]
+  willow = box_of(tab, nth_label(3))
   corner = willow.center - willow.half + vec2(0.3, 0.3)
   expect (corner - middle(first_cave().springs[0])).length() > 5
 
@@ -164,7 +141,8 @@ test "only a click in a ring or on a label changes a line's ends" {
   (tab, cave) = (open_tab("/?seed={seed}&meadow={level.name}"), geology.invent(level, seed))
   var rng = random.new(seed)
   tab.resize(width, 800)
-  (spots, labels, first_spring) = (cave.sinkholes + cave.springs, labels_of(tab), level.sinkholes)
+  (spots, labels, first_spring) =
+    (cave.sinkholes + cave.springs, boxes_of(tab, css(".label")), level.sinkholes)
 
   for turn in 0..24 {
     input = Input.all[turn % Input.all.size]

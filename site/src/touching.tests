@@ -2,9 +2,8 @@
 import random { Rng }
 import shading { vec2 }
 import test_tabs { BrowserTab, css, open_tab, wait }
-import ./playing {
-  cell, click_at, color_at, is_pink_dye, look, middle, open_phone, nth_label, pixel_of,
-}
+import ./playing { color_at, is_pink_dye, look, nth_label, open_phone }
+import ./pointing { Hand, cell, click_at, middle, pixel_of }
 import ./rules/geology
 
 with test_tabs
@@ -181,7 +180,6 @@ test "a tap strays at most 12 pixels, pours as it lifts, and counts once if it's
   expect tab.texts(css(".poured")) == ["Green into B", "Pink into B"]
 
   wait(200ms)
-  tab.finger_down(meadow(), 205.0, 113.0)
-  tab.finger_up()
+  Hand.finger.press(tab, (205.0, 113.0))
   expect tab.texts(css(".poured")) == ["Green into B", "Pink into B"]
 }
