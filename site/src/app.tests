@@ -2,6 +2,7 @@ import random
 import shading { vec2 }
 import test_tabs { css, open_tab, wait }
 import ./aiming
+import ./caves { first_cave }
 import ./picture/air
 import ./picture/land
 import ./picture/layout
@@ -9,8 +10,8 @@ import ./picture/scenery
 import ./picture/weather { Weather }
 import ./picture/wildlife
 import ./playing {
-  brightness, color_at, first_cave, is_clear_water, is_grass, is_green_dye, is_pink_dye, look,
-  open_meadow,
+  brightness, color_at, is_clear_water, is_grass, is_green_dye, is_pink_dye, look, open_meadow,
+  use_on,
 }
 import ./pointing { click_at, drag_through, middle, pixel_of }
 import ./rules/expedition { Expedition }
@@ -275,13 +276,13 @@ test "the sketch is scored, and the next meadow starts afresh" {
 test "a line can't be finished or begun once the ground is transparent" {
   tab = open_tab("/?seed=1")
   tab.click("Pool")
-  for label in ["B 10 L/s", "Mill 10 L/s", "A 10 L/s"] { tab.press_in(label, "enter") }
+  for end in ["B 10 L/s", "Mill 10 L/s", "A 10 L/s"] { tab.press_in(end, "enter") }
   tab.click("Turn the ground transparent")
   tab.click("End it")
   results = tab.texts(css(".score, .verdict"))
   expect results.has("gravel, which you missed")
 
-  for label in ["Willow 10 L/s", "C 12 L/s", "Otter 12 L/s"] { tab.press_in(label, "enter") }
+  for end in ["Willow 10 L/s", "C 12 L/s", "Otter 12 L/s"] { tab.press_in(end, "enter") }
   expect tab.texts(css(".score, .verdict")) == results
 }
 
@@ -294,8 +295,7 @@ test "shortcuts pick up tools, and the page says what each one does" {
   tab.press("4")
   expect tab.is_visible("Dam a stream to halve its flow, and see which springs fall.")
 
-  tab.press("g")
-  tab.press_in("A 10 L/s", "enter")
+  use_on(tab, "g", "A 10 L/s")
   expect tab.is_visible("End the line in one of the rings.")
   tab.press("escape")
   expect not tab.is_visible("End the line in one of the rings.")

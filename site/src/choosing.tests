@@ -1,16 +1,15 @@
 // Tests of the list of meadows, and of what choosing one does.
 import shading { vec2 }
 import test_tabs { BrowserTab, css, open_tab, wait }
+import ./caves { bracken, bracken_cave, first_cave, otters_junction }
 import ./playing {
-  brightness, color_at, first_cave, has_ring, is_grass, look, nth_label, open_meadow, walk,
+  bore, brightness, color_at, has_ring, is_grass, label, look, mark, open_meadow, use_on, walk,
 }
 import ./pointing { cell, click_at, middle, pixel_of }
 import ./rules/geology
 import ./rules/levels { Level }
 
 with test_tabs
-
-const bracken = "/?seed=7&meadow=bracken"
 
 fn choose(tab: BrowserTab, title: Str) {
   for name in ["Meadows", title] { tab.press_in(name, "enter") }
@@ -58,7 +57,7 @@ test "the list has the five meadows in order, and marks the present one" {
 
 test "closing the list changes nothing, and keeps a line that's under way" {
   tab = open_tab("/?seed=7")
-  tab.focus(nth_label(0))
+  tab.focus(label("A"))
   for key in ["enter", "h", "g", "enter"] { tab.press(key) }
   before = tab.screen()
   expect tab.is_visible("End the line in one of the rings.")
@@ -108,8 +107,8 @@ fn use_by_keys(tab: BrowserTab, targets: [Text]) {
 test "the keyboard alone can choose a meadow, score in it and go on to the one that follows" {
   set_time_limit(10m)
   tab = open_meadow("/?seed=7")
-  use_by_keys(tab, ["Meadows", "Bracken Side", "Junction", nth_label(6)])
-  walk(tab, geology.invent(:bracken, 7).springs[1], cell(28, 21))
+  use_by_keys(tab, ["Meadows", "Bracken Side", "Junction", label("Otter")])
+  walk(tab, bracken_cave().springs[1], otters_junction)
   tab.press("enter")
   use_by_keys(tab, ["Turn the ground transparent", "End it"])
   expect tab.texts(css(".score")) == ["150 of 1350"]
@@ -122,14 +121,11 @@ test "the keyboard alone can choose a meadow, score in it and go on to the one t
 
 // Pours green into A, dams E, and bores and pins over Otter's junction.
 fn survey_bracken(tab: BrowserTab) {
-  tab.press_in(nth_label(0), "enter")
-  tab.press("d")
-  tab.press_in(nth_label(4), "enter")
-  tab.press("b")
-  click_at(tab, middle(cell(28, 21)))
-  tab.press("j")
-  tab.press_in(nth_label(6), "enter")
-  click_at(tab, middle(cell(28, 21)))
+  tab.press_in(label("A"), "enter")
+  use_on(tab, "d", label("E"))
+  bore(tab, otters_junction)
+  use_on(tab, "j", label("Otter"))
+  click_at(tab, middle(otters_junction))
   expect tab.count(css(".poured, .hole, .hole-number, .junction-pin")) == 4
     and gauges(tab).contains("→")
 }
@@ -149,10 +145,10 @@ test "a finished round's points go to the chosen meadow, and nothing else does" 
     == "Green, Pink, Blue, Dam ×1, Drill ×4, Passage, Pool, Gravel, Hurry"
   expect tab.texts(css(".tool[aria-pressed=true]")) == ["Green"]
   look(tab)
-  expect is_grass(color_at(tab, middle(cell(28, 21))))
+  expect is_grass(color_at(tab, middle(otters_junction)))
 
   // Nor does leaving a round part way lose them.
-  tab.press_in(nth_label(0), "enter")
+  tab.press_in(label("A"), "enter")
   leave_round_for(tab, "Owl Moor")
   expect heading(tab) == "Owl Moor · 150 points"
 }
@@ -162,7 +158,7 @@ test "a round that's left part way earns nothing, and leaves no tool, line or cu
   (tab, level) = (open_meadow(bracken), each(Level.bracken, :cowslip))
   survey_bracken(tab)
   for key in ["h", each("j", "g")] { tab.press(key) }
-  for key in ["enter", "up"] { tab.press_in(nth_label(8), key) }
+  for key in ["enter", "up"] { tab.press_in(label("Heron"), key) }
   expect tab.count(css(".cursor")) == 1
 
   leave_round_for(tab, level.title)
@@ -205,7 +201,7 @@ test "a phone goes back to the top for the replay and the score, and for the nex
   set_time_limit(10m)
   tab = open_meadow(bracken)
   tab.resize(390, 800)
-  for sinkhole in 0..3 { tab.press_in(nth_label(sinkhole), "enter") }
+  for name in ["A", "B", "C"] { tab.press_in(label(name), "enter") }
   wait(10s)
   expect tab.count(css(".poured")) == 3
 
@@ -252,7 +248,7 @@ test "a phone on its side goes back to the top too, even for the same meadow" {
 test "a double click on Meadows doesn't choose the one that appears under it" {
   tab = open_tab("/?seed=7")
   tab.resize(390, 800)
-  tab.press_in(nth_label(0), "enter")
+  tab.press_in(label("A"), "enter")
   button = tab.bounding_box("Meadows")
   tab.double_click("Meadows")
   expect tab.bounding_boxes(css(".choice")).any(box => box.overlaps(button))
@@ -277,13 +273,9 @@ test "a double click on a meadow doesn't pour a bottle there, and a later click 
 
 test "a refusal isn't left over in the chosen meadow" {
   tab = open_tab("/?seed=7&meadow=owl")
-  for _ in 0..2 {
-    tab.press("d")
-    tab.press_in(nth_label(0), "enter")
-  }
+  for _ in 0..2 { use_on(tab, "d", label("A")) }
 
-  tab.press("b")
-  tab.press_in(nth_label(1), "enter")
+  use_on(tab, "b", label("B"))
   expect tab.is_visible("That stream is already dammed.") and tab.count(css(".toast")) == 2
   leave_round_for(tab, "Bracken Side")
   expect tab.count(css(".toast")) == 0 and tab.is_focused("Meadows")
@@ -303,7 +295,7 @@ fn is_asking(tab: BrowserTab) -> Bool {
 
 test "choosing a meadow asks before it throws a round away, and no changes nothing" {
   tab = open_tab(bracken)
-  tab.press_in(nth_label(0), "enter")
+  tab.press_in(label("A"), "enter")
   before = tab.screen()
   for name in ["Meadows", "Bracken Side"] { tab.click(name) }
   expect is_asking(tab)
@@ -321,7 +313,7 @@ test "choosing a meadow asks before it throws a round away, and no changes nothi
 test "it asks after only a dam, a hole, a mark or a pin, and no keeps a line that's under way" {
   set_time_limit(5m)
   tab = open_tab(bracken)
-  tab.focus(nth_label(4))
+  tab.focus(label("E"))
   keys = each(
     "d enter",
     "b down down down down down enter",
@@ -329,8 +321,8 @@ test "it asks after only a dam, a hole, a mark or a pin, and no keeps a line tha
     "j tab enter up up up up up up up up enter",
   )
   for key in keys.split(' ') { tab.press(key) }
-  for key in ["h", "p"] { tab.press(key) }
-  tab.press_in(nth_label(0), "enter")
+  tab.press("h")
+  use_on(tab, "p", label("A"))
   before = tab.screen()
   choose(tab, "Owl Moor")
   expect is_asking(tab)
@@ -342,9 +334,8 @@ test "it asks after only a dam, a hole, a mark or a pin, and no keeps a line tha
 
 test "a round whose ground is transparent needs no question" {
   tab = open_tab(bracken)
-  tab.press("j")
-  tab.press_in(nth_label(6), "enter")
-  walk(tab, geology.invent(:bracken, 7).springs[1], cell(28, 21))
+  use_on(tab, "j", label("Otter"))
+  walk(tab, bracken_cave().springs[1], otters_junction)
   tab.press("enter")
   end_round(tab)
   choose(tab, "The Long Hayfield")
@@ -353,8 +344,7 @@ test "a round whose ground is transparent needs no question" {
 
 test "a mark that has been erased leaves nothing to ask about, and the seed is kept" {
   tab = open_tab("/?seed=7")
-  tab.press("o")
-  for place in [0, 3] { tab.press_in(nth_label(place), "enter") }
+  mark(tab, "o", "A", "Willow")
   tab.click("Erase A to Willow")
   if each(true, false) {
     choose(tab, "Owl Moor")
@@ -385,7 +375,7 @@ test "the drill's aim outlasts going on to the next meadow, but not choosing one
   set_time_limit(10m)
   (tab, aim, is_chosen) = (open_meadow(), cell(22, 18), each(true, false))
   end_round(tab)
-  tab.focus(nth_label(0))
+  tab.focus(label("A"))
   walk(tab, first_cave().sinkholes[0], aim)
   wait(2500ms)
   if is_chosen {

@@ -1,7 +1,8 @@
 // Tests that the pointer does just what the player meant.
 import shading { vec2 }
 import test_tabs { css, open_tab, wait }
-import ./playing { first_cave, open_meadow }
+import ./caves { first_cave }
+import ./playing { nth_label, open_meadow }
 import ./pointing { click_at, drag_through, middle, point_at, slide, touch }
 
 with test_tabs
@@ -63,7 +64,7 @@ fn page_after(turns: Turns, presses: Int) -> List<Text> {
   for (tool, place) in turns {
     if tool is some(chosen) { tab.press(chosen.key) }
     for _ in 0..presses {
-      tab.press_in(css(".label:nth-of-type({place})"), "enter")
+      tab.press_in(nth_label(place - 1), "enter")
       wait(300ms)
     }
 

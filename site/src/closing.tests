@@ -1,13 +1,11 @@
 // Tests that the rest of a double click that closes a dialog does nothing.
 import test_tabs { BrowserTab, css, open_tab, wait }
-import ./playing { nth_label, open_meadow }
+import ./caves { bracken, bracken_cave }
+import ./playing { label, open_meadow }
 import ./pointing { Hand, click_at, middle }
-import ./rules/geology
 import ./rules/levels { Level }
 
 with test_tabs
-
-const bracken = "/?seed=7&meadow=bracken"
 
 test "a double click on a dialog's button doesn't bore a hole behind it" {
   set_time_limit(5m)
@@ -34,7 +32,7 @@ test "a double click outside the list pours nothing, and a click elsewhere at on
   }
 
   expect tab.count(css("dialog")) == 0 and tab.texts(css(".poured")) == []
-  click_at(tab, middle(geology.invent(:bracken, 7).sinkholes[4]))
+  click_at(tab, middle(bracken_cave().sinkholes[4]))
   expect tab.texts(css(".poured")) == ["Green into E"]
 }
 
@@ -55,7 +53,7 @@ const dialogs: List<List<Text>> = [
 
 fn open_dialog(tab: BrowserTab, buttons: [Text]) {
   tab.visit(bracken)
-  tab.press_in(nth_label(0), "enter")
+  tab.press_in(label("A"), "enter")
   tab.press("b")
   for name in buttons { tab.press_in(name, "enter") }
 
@@ -85,7 +83,7 @@ test "however a dialog is closed, a second press there changes nothing" {
 test "a double click on any row leaves the question open, and the round as it was" {
   set_time_limit(5m)
   tab = open_tab(bracken)
-  tab.press_in(nth_label(0), "enter")
+  tab.press_in(label("A"), "enter")
   for level in Level.all {
     tab.click("Meadows")
     tab.double_click(level.title)

@@ -1,7 +1,7 @@
 // Tests that a round is final. No claim stops the page from keeping a copy of its Expedition and
 // putting that back, so these find every button and shortcut on the page, and try it.
 import test_tabs { BrowserTab, css, open_blank_tab, wait }
-import ./playing { nth_label, open_meadow }
+import ./playing { label, mark, open_meadow }
 import ./rules/levels { Level }
 
 with test_tabs
@@ -18,9 +18,9 @@ data Ending { was_played: Bool, stage: Stage }
 fn Ending.reach(self, tab: BrowserTab) {
   tab.visit("/?seed=1")
   if @was_played {
-    tab.focus(nth_label(0))
-    for key in "enter d enter b down down down down down enter g".split(' ') { tab.press(key) }
-    for place in [0, 3] { tab.press_in(nth_label(place), "enter") }
+    tab.focus(label("A"))
+    for key in "enter d enter b down down down down down enter".split(' ') { tab.press(key) }
+    mark(tab, "g", "A", "Willow")
   }
 
   for name in ["Turn the ground transparent", "End it"] { tab.press_in(name, "enter") }

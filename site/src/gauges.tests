@@ -1,8 +1,9 @@
 // Tests that the gauges give the flow of the water that's on show.
 import shading { vec2 }
 import test_tabs { BrowserTab, css, open_tab, wait }
+import ./caves { first_cave }
 import ./picture/layout
-import ./playing { color_at, first_cave, is_clear_water, is_grass, look, nth_label, open_meadow }
+import ./playing { color_at, is_clear_water, is_grass, label, look, nth_label, open_meadow, use_on }
 import ./pointing { middle }
 import ./rules/expedition { Expedition }
 import ./rules/levels { Level }
@@ -15,7 +16,7 @@ test "the replay's gauges show no dam, and the notebook keeps its note of one" {
   tab = open_meadow()
   for tool in ["Dam ×1", "Green"] {
     tab.click(tool)
-    tab.press_in(css(".label", showing: "C"), "enter")
+    tab.press_in(label("C"), "enter")
   }
 
   wait(200ms)
@@ -57,8 +58,7 @@ test "whichever streams are dammed, the gauges follow the round and then its rep
   var twin = Expedition(level, first)
   for k in 0..level.dams {
     sinkhole = (first + k) % level.sinkholes
-    tab.press("d")
-    tab.press_in(nth_label(sinkhole), "enter")
+    use_on(tab, "d", nth_label(sinkhole))
     twin.play(:dam(sinkhole))
     expect figures_on(tab) == figures_for(twin.round)
   }
@@ -72,8 +72,7 @@ test "a dam's flood doesn't come back in the replay when the GPU does" {
   set_time_limit(5m)
   tab = open_meadow()
   flood = layout.dam_site(middle(first_cave().sinkholes[2])) + vec2(1.6, -1.3)
-  tab.press("d")
-  tab.press_in("C 12 L/s", "enter")
+  use_on(tab, "d", "C 12 L/s")
   wait(4s)
   look(tab)
   expect is_clear_water(color_at(tab, flood))

@@ -1,7 +1,10 @@
 // Tests that the picture shows joined channels as one.
 import test_tabs { BrowserTab, TestColor, css, wait }
-import ./playing { color_at, has_ring, is_green_dye, is_pink_dye, look, nth_label, open_meadow }
-import ./pointing { click_at, middle }
+import ./caves { bracken, bracken_cave }
+import ./playing {
+  bore, color_at, has_ring, is_green_dye, is_pink_dye, label, look, open_meadow, use_on,
+}
+import ./pointing { middle }
 import ./rules/channel { Cell }
 import ./rules/geology
 
@@ -23,7 +26,7 @@ fn colors_along(tab: BrowserTab, cells: [Cell]) -> List<TestColor> {
 // In this cave, B's channel joins E's at (27, 20), and C's passes under E's at (33, 17).
 test "no wall parts a junction's arms, as one does at a crossing" {
   set_time_limit(10m)
-  (tab, cave) = (open_meadow("/?seed=7&meadow=bracken"), geology.invent(:bracken, 7))
+  (tab, cave) = (open_meadow(bracken), bracken_cave())
   for button in ["Turn the ground transparent", "End it"] { tab.click(button) }
   wait(1500ms)
   look(tab)
@@ -38,15 +41,13 @@ test "no wall parts a junction's arms, as one does at a crossing" {
 
 test "a hole over a shared stretch shows both its dyes, side by side" {
   set_time_limit(10m)
-  (tab, cave) = (open_meadow("/?seed=7&meadow=bracken"), geology.invent(:bracken, 7))
+  (tab, cave) = (open_meadow(bracken), bracken_cave())
   shared = cave.junctions[0].shared_by(cave.channels[2])
-  tab.press("b")
-  click_at(tab, middle(shared[3].spot))
+  bore(tab, shared[3].spot)
 
   // E's pool lets its dye out slowly, and B's overtakes it.
-  for (key, sinkhole, time) in [("1", 4, 7s), ("2", 1, 2200ms)] {
-    tab.press(key)
-    tab.press_in(nth_label(sinkhole), "enter")
+  for (key, name, time) in [("1", "E", 7s), ("2", "B", 2200ms)] {
+    use_on(tab, key, label(name))
     wait(time)
   }
 

@@ -1,6 +1,7 @@
 // Tests that the keyboard can do all that the pointer can.
 import test_tabs { css, open_tab }
-import ./playing { first_cave, walk }
+import ./caves { first_cave }
+import ./playing { nth_label, use_on, walk }
 import ./rules/geology
 import ./rules/grid { Spot }
 import ./rules/sketch { draw_to }
@@ -18,8 +19,7 @@ test "the keyboard can bore a test hole" {
 
 test "the keyboard can draw a channel's course" {
   (tab, way) = (open_tab("/?seed=1"), first_cave().channels[2])
-  tab.press("o")
-  tab.press_in("C 12 L/s", "enter")
+  use_on(tab, "o", "C 12 L/s")
   for k in 1..way.cells.size { walk(tab, way.cells[k - 1].spot, way.cells[k].spot) }
   tab.press("enter")
   for button in ["Turn the ground transparent", "End it"] { tab.press_in(button, "enter") }
@@ -33,8 +33,7 @@ test "the keyboard alone can earn a perfect score in any first meadow" (seed: In
     var route = List<Spot>()
     for cell in way.cells { draw_to(edit route, cell.spot) }
 
-    tab.press(way.kind.label.first_bytes(1))
-    tab.press_in(css(".label:nth-of-type({way.link.sinkhole + 1})"), "enter")
+    use_on(tab, way.kind.label.first_bytes(1), nth_label(way.link.sinkhole))
     for k in 1..route.size { walk(tab, route[k - 1], route[k]) }
     tab.press("enter")
   }

@@ -3,7 +3,7 @@ import random
 import shading { Vec2, vec2 }
 import test_tabs { BrowserTab, css, open_tab, wait }
 import ./names
-import ./playing { color_at, is_pink_dye, look, nth_label, open_phone }
+import ./playing { color_at, is_pink_dye, label, look, nth_label, open_phone, use_on }
 import ./pointing { Hand, box_of, click_at, drag_through, middle, tap_at }
 import ./rules/geology
 import ./rules/grid { Spot }
@@ -26,7 +26,7 @@ test "the 16 of F's label means F, though E is nearer, and the corner of A's mea
 
   tab.tap("Passage")
   Hand.finger.press(tab, (327.0, 93.0))
-  tap_at(tab, box_of(tab, nth_label(10)).center)
+  tap_at(tab, box_of(tab, label("Trout")).center)
   expect tab.texts(css(".marked")) == ["F to Trout"]
 }
 
@@ -42,17 +42,17 @@ test "any corner of any label is its own place, for a bottle, a dam and either e
   for turn in 0..12 {
     (cave, corner) = (geology.invent(:owl, 19 + turn), turn % 4)
     spots = cave.sinkholes + cave.springs
-    for label in [turn % 3, turn % 3 + 3] {
-      at = box_of(tab, nth_label(label)).corner(corner)
-      sinkhole = meant_by(spots, at, label)
+    for upper in [turn % 3, turn % 3 + 3] {
+      at = box_of(tab, nth_label(upper)).corner(corner)
+      sinkhole = meant_by(spots, at, upper)
       name = names.sinkhole(sinkhole)
-      tab.press(if label < 3 { "1" } else { "2" })
+      tab.press(if upper < 3 { "1" } else { "2" })
       click_at(tab, at)
       expect tab.texts(css(".poured")).last()?.ends_with(" into {name}") == true
 
-      spring_label = 6 + (turn + label) % 5
-      below = box_of(tab, nth_label(spring_label)).corner(corner)
-      link = "{name} to {names.spring(meant_by(spots, below, spring_label) - 6)}"
+      lower = 6 + (turn + upper) % 5
+      below = box_of(tab, nth_label(lower)).corner(corner)
+      link = "{name} to {names.spring(meant_by(spots, below, lower) - 6)}"
       for k, ends in [[at, below], [below, at], [at, below], [below, at]] {
         tab.press("o")
         if k < 2 {
@@ -82,19 +82,12 @@ test "in the replay, the far corner of a label pours into its sinkhole" {
     (open_phone("/?seed=7", 320, 568), middle(geology.invent(:cowslip, 7).sinkholes[1]))
   for name in ["Turn the ground transparent", "End it"] { tab.press_in(name, "enter") }
   wait(1100ms)
-  corner = box_of(tab, nth_label(1)).corner(0)
+  corner = box_of(tab, label("B")).corner(0)
   expect corner.y < sinkhole.y and (corner - sinkhole).length() > 5
   click_at(tab, corner)
   wait(400ms)
   look(tab)
   expect is_pink_dye(color_at(tab, sinkhole + vec2(2.4, -2.2)))
-}
-
-fn dam(tab: BrowserTab, sinkholes: [Int]) {
-  for sinkhole in sinkholes {
-    tab.press("d")
-    tab.press_in(nth_label(sinkhole), "enter")
-  }
 }
 
 // Each label is wholly in the meadow, has all of its text inside it, and is clear of the others.
@@ -111,7 +104,7 @@ fn expect_all_readable(tab: BrowserTab) {
 test "on a phone on its side, Trout's label doesn't hide Heron's gauge, or mean Heron" {
   set_time_limit(5m)
   tab = open_phone(moor, 844, 340)
-  dam(tab, [2, 3])
+  for name in ["C", "D"] { use_on(tab, "d", label(name)) }
   expect tab.texts(css(".label", showing: "→"))
     == ["C 8 → 4 L/s", "D 4 → 2 L/s", "Heron 22 → 18 L/s", "Trout 4 → 2 L/s"]
   for (width, height) in [(568, 320), (320, 568), (844, 340)] {
@@ -120,7 +113,7 @@ test "on a phone on its side, Trout's label doesn't hide Heron's gauge, or mean 
   }
 
   tab.press("o")
-  tap_at(tab, box_of(tab, nth_label(5)).center)
+  tap_at(tab, box_of(tab, label("F")).center)
   trout = tab.bounding_box(css(".label b", text: "Trout"))
   Hand.finger.press(tab, (trout.x + 4.0, trout.y + trout.height / 2.0))
   expect tab.texts(css(".marked")) == ["F to Trout"]
@@ -139,11 +132,15 @@ test "on any screen of 320 pixels or more, every label can be read, whatever is 
   // The dams lengthen the labels that are closest together, of the sinkholes or of the springs.
   row = if seed % 2 == 0 { cave.sinkholes } else { cave.springs }
   west = List<Size>.filled_by(row.size - 1, k => k).sorted_by(k => row[k + 1].x - row[k].x)[0]
-  dam(tab, [west, west + 1].map(k => if seed % 2 == 0 {
-    Int(k)
-  } else {
-    cave.channels.filter(way => way.link.spring == k)[0].link.sinkhole
-  }))
+  for k in [west, west + 1] {
+    sinkhole = if seed % 2 == 0 {
+      k
+    } else {
+      cave.channels.filter(way => way.link.spring == k)[0].link.sinkhole
+    }
+
+    use_on(tab, "d", nth_label(sinkhole))
+  }
 
   var screens: List<(Int, Int)> = [(320, 320), (897, 320)]
   for width in widths { screens.push((width, heights[rng.below(heights.size)])) }

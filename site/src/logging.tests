@@ -1,22 +1,11 @@
 // Tests of what the notebook says about the test holes.
 import shading
 import test_tabs { BrowserTab, css, wait }
-import ./playing { nth_label, open_meadow }
-import ./pointing { cell, click_at, middle, pixel_of }
-import ./rules/geology
-import ./rules/grid { Spot }
+import ./caves { bracken, bracken_cave, otters_junction }
+import ./playing { bore, label, open_meadow, use_on }
+import ./pointing { cell, middle, pixel_of }
 
 with test_tabs
-
-fn bore(tab: BrowserTab, spot: Spot) {
-  tab.press("b")
-  click_at(tab, middle(spot))
-}
-
-fn use_on(tab: BrowserTab, key: Str, sinkhole: Int) {
-  tab.press(key)
-  tab.press_in(nth_label(sinkhole), "enter")
-}
 
 fn entries(tab: BrowserTab) -> List<Text> { tab.texts(css(".hole > b, .hole li")) }
 
@@ -39,10 +28,10 @@ test "each hole is numbered and logged, and the log outlasts the round" {
     expect box.x < x < box.x + box.width and box.y < y < box.y + box.height
   }
 
-  use_on(tab, "1", 0)
-  use_on(tab, "2", 1)
+  use_on(tab, "1", label("A"))
+  use_on(tab, "2", label("B"))
   wait(10s)
-  use_on(tab, "d", 1)
+  use_on(tab, "d", label("B"))
   logged = entries(tab)
   expect logged[..3] == ["Hole 1", "gravel, 10 → 5 L/s, with pink", "pool, 6 L/s, with green"]
 
@@ -56,7 +45,7 @@ test "a hole keeps a dye that has gone by, but only if it was there to see it" {
   set_time_limit(10m)
   tab = open_meadow("/?seed=7&meadow=hay")
   bore(tab, cell(35, 21))
-  use_on(tab, "1", 2)
+  use_on(tab, "1", label("C"))
   wait(2s)
   expect entries(tab) == ["Hole 1", "open passage, 4 L/s, with green"]
   tab.click("Hurry")
@@ -65,7 +54,7 @@ test "a hole keeps a dye that has gone by, but only if it was there to see it" {
 
   tab.visit("/?seed=7&meadow=hay")
   wait(200ms)
-  use_on(tab, "1", 2)
+  use_on(tab, "1", label("C"))
   tab.click("Hurry")
   wait(5s)
   expect tab.count(css("figcaption")) > 0
@@ -77,13 +66,13 @@ test "a hole keeps a dye that has gone by, but only if it was there to see it" {
 // In this cave, B's 10 liters a second join E's 12 on the way to Otter.
 test "a hole over a junction finds two arms, and a shared stretch with both flows and dyes" {
   set_time_limit(10m)
-  tab = open_meadow("/?seed=7&meadow=bracken")
-  bore(tab, geology.invent(:bracken, 7).junctions[0].spot)
+  tab = open_meadow(bracken)
+  bore(tab, bracken_cave().junctions[0].spot)
   expect entries(tab)[1..]
     == ["open passage, 22 L/s", "open passage, 12 L/s", "open passage, 10 L/s"]
 
-  use_on(tab, "1", 1)
-  use_on(tab, "2", 4)
+  use_on(tab, "1", label("B"))
+  use_on(tab, "2", label("E"))
   tab.click("Hurry")
   wait(10s)
   expect entries(tab)[1..] == [
@@ -106,8 +95,8 @@ fn first_chart(tab: BrowserTab) -> Text? {
 // B also feeds Willow, by a channel that joins nothing.
 test "a dam on a joined stream slows one of a sinkhole's plumes, and the notebook says which" {
   set_time_limit(10m)
-  tab = open_meadow("/?seed=7&meadow=bracken")
-  use_on(tab, "1", 1)
+  tab = open_meadow(bracken)
+  use_on(tab, "1", label("B"))
   tab.click("Hurry")
   wait(10s)
   expect tab.texts(css("figcaption"))
@@ -115,11 +104,11 @@ test "a dam on a joined stream slows one of a sinkhole's plumes, and the noteboo
   expect tab.count(css(".slowed")) == 0
   willow = first_chart(tab)
 
-  tab.visit("/?seed=7&meadow=bracken")
+  tab.visit(bracken)
   wait(200ms)
-  use_on(tab, "d", 4)
+  use_on(tab, "d", label("E"))
   expect tab.texts(css(".label", showing: "→")) == ["E 12 → 6 L/s", "Otter 22 → 16 L/s"]
-  use_on(tab, "1", 1)
+  use_on(tab, "1", label("B"))
   wait(1s)
   expect not tab.has_text(css(".trace"), "dam") and not tab.has_text(css(".trace"), "Otter")
 
@@ -134,9 +123,9 @@ test "a dam on a joined stream slows one of a sinkhole's plumes, and the noteboo
 
 test "a line lists its dyes in the bottles' order, whichever was poured first" {
   set_time_limit(10m)
-  tab = open_meadow("/?seed=7&meadow=bracken")
-  bore(tab, cell(28, 21))
-  for (key, sinkhole) in [("3", 1), ("2", 4), ("1", 1)] { use_on(tab, key, sinkhole) }
+  tab = open_meadow(bracken)
+  bore(tab, otters_junction)
+  for (key, name) in [("3", "B"), ("2", "E"), ("1", "B")] { use_on(tab, key, label(name)) }
   wait(30s)
   expect entries(tab)[1..] == [
     "open passage, 22 L/s, with green, pink and blue",

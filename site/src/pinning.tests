@@ -1,28 +1,26 @@
 // Tests of the Junction tool, and of what its pins score.
 import shading { vec2 }
 import test_tabs { BrowserTab, css, open_tab }
-import ./playing { nth_label, open_meadow, walk }
+import ./caves { bracken, bracken_cave, otters_junction }
+import ./playing { label, open_meadow, use_on, walk }
 import ./pointing { boxes_of, click_at, middle, pixel_of, tap_at }
 import ./rules/geology
 import ./rules/grid { Spot }
-import ./rules/junction as junctions { rows_above_springs }
+import ./rules/junction { rows_above_springs }
 
 with test_tabs
 
-// Otter's channels join in this cave, and no other spring's do. The labels after E's are springs'.
-const address = "/?seed=7&meadow=bracken"
+// These are the springs of `bracken`.
 const willow = Spot { x: 9, y: 32 }
 const otter = Spot { x: 22, y: 31 }
-const otter_label = 6
-const junction = Spot { x: 27, y: 20 }
 
 test "these are the places in that cave" {
-  cave = geology.invent(:bracken, 7)
+  cave = bracken_cave()
   expect cave.springs[..2] == [willow, otter]
-  expect cave.junctions.map(it => (it.spring, it.spot)) == [(1, junction)]
+  expect cave.junctions.map(it => (it.spring, it.spot)) == [(1, otters_junction)]
 }
 
-fn north(cells: Int) -> Spot { Spot { ..junction, y: junction.y - cells } }
+fn north(cells: Int) -> Spot { Spot { ..otters_junction, y: otters_junction.y - cells } }
 fn pinned(tab: BrowserTab) -> List<Text> { tab.texts(css(".pinned")) }
 
 fn is_chosen(tab: BrowserTab, name: Str) -> Bool {
@@ -30,7 +28,7 @@ fn is_chosen(tab: BrowserTab, name: Str) -> Bool {
 }
 
 fn with_the_tool() -> BrowserTab {
-  tab = open_tab(address)
+  tab = open_tab(bracken)
   tab.click("Junction")
   tab
 }
@@ -63,37 +61,37 @@ test "a pin is scored by its spring and its place, and a false one costs 100" {
     == ["0 of 1350", "Otter's junction: a junction, which you missed: 0", false_pin]
 }
 
-fn pin_by_keys(tab: BrowserTab, label: Int, spring: Spot, spot: Spot) {
-  tab.press_in(nth_label(label), "enter")
+fn pin_by_keys(tab: BrowserTab, name: Str, spring: Spot, spot: Spot) {
+  tab.press_in(label(name), "enter")
   walk(tab, spring, spot)
   tab.press("enter")
 }
 
 test "the keyboard can put in a pin, move it and erase it, until the ground is transparent" {
   set_time_limit(5m)
-  tab = open_tab(address)
+  tab = open_tab(bracken)
   tab.press("j")
-  for spot in [north(4), junction] { pin_by_keys(tab, otter_label, otter, spot) }
+  for spot in [north(4), otters_junction] { pin_by_keys(tab, "Otter", otter, spot) }
   expect pinned(tab) == ["Otter's junction", "column 28, row 21"]
 
-  pin_by_keys(tab, otter_label - 1, willow, Spot { x: 9, y: 20 })
+  pin_by_keys(tab, "Willow", willow, Spot { x: 9, y: 20 })
   expect tab.texts(css(".junction-pin")) == ["Otter", "Willow"]
     and tab.is_visible("2 junctions pinned")
   tab.press_in("Erase Willow's junction", "enter")
 
   // A spring that's chosen as the round ends can't be pinned afterward.
-  tab.press_in(nth_label(otter_label), "enter")
+  tab.press_in(label("Otter"), "enter")
   end_round(tab)
   expect tab.texts(css(".score")) == ["150 of 1350"]
   place = tab.bounding_box(css(".junction-pin"))
-  (x, y) = pixel_of(tab, middle(junction))
+  (x, y) = pixel_of(tab, middle(otters_junction))
   canvas = tab.bounding_box(css("canvas"))
   expect (place.x + place.width / 2.0 - canvas.x - x).abs() < 1.0
     and (place.y + place.height - canvas.y - y).abs() < 1.0
 
   for spot in [north(9), otter, north(9)] { click_at(tab, middle(spot)) }
   for key in ["j", "escape", "delete", "backspace", "ctrl+z"] { tab.press(key) }
-  pin_by_keys(tab, otter_label, otter, north(9))
+  pin_by_keys(tab, "Otter", otter, north(9))
   expect tab.is_disabled("Junction") and not tab.is_visible("Erase Otter's junction")
   expect tab.bounding_box(css(".junction-pin")) == place
   expect tab.texts(css(".score")) == ["150 of 1350"]
@@ -101,10 +99,10 @@ test "the keyboard can put in a pin, move it and erase it, until the ground is t
 
 test "a finger can put in a pin, on a phone" {
   set_time_limit(5m)
-  tab = open_meadow(address)
+  tab = open_meadow(bracken)
   tab.resize(each(320, 390), 800)
   tab.tap("Junction")
-  for spot in [otter, junction] { tap_at(tab, middle(spot)) }
+  for spot in [otter, otters_junction] { tap_at(tab, middle(spot)) }
   expect pinned(tab) == ["Otter's junction", "column 28, row 21"]
   expect not tab.overflows_horizontally(css("html"))
 }
@@ -169,7 +167,7 @@ test "a pin and a hole's number can be seen at the meadow's very top, on a phone
 }
 
 test "the help explains junctions, the log and pins, and lists the key" {
-  tab = open_tab(address)
+  tab = open_tab(bracken)
   for name in ["How to play", "Keys"] { tab.click(name) }
   for words in [
     "two channels that feed one spring may join",
@@ -187,10 +185,7 @@ test "on the smallest phone, no spring's label reaches as far as a junction can 
   tab.resize(320, 800)
 
   // A dam's arrow makes a label taller.
-  for sinkhole in [0, 3] {
-    tab.press("d")
-    tab.press_in(nth_label(sinkhole), "enter")
-  }
+  for name in ["A", "D"] { use_on(tab, "d", label(name)) }
 
   boxes = boxes_of(tab, css(".label.spring"))
   for k, spring in geology.invent(:owl, 7).springs {

@@ -1,20 +1,20 @@
 // Helpers for the tests that open the page.
 import shading { Vec2 }
 import test_tabs { BrowserTab, TestColor, css, open_blank_tab, wait }
-import ./pointing { middle, pixel_of }
-import ./rules/cave { Cave }
-import ./rules/geology
+import ./pointing { click_at, middle, pixel_of }
 import ./rules/grid { Spot }
 
-// The cave that `open_meadow` opens. A runs through gravel to Willow, B through a pool to Mill, and
-// C by an open passage to Otter.
-pub fn first_cave() -> Cave { geology.invent(:cowslip, 1) }
-
 // Drawing is slow without a real GPU, so it's only on while a test looks.
-pub fn open_meadow(address: Str = "/?seed=1") -> BrowserTab {
+pub fn open_meadow(
+  address: Str = "/?seed=1",
+  width: Int = 1000,
+  height: Int = 600,
+  has_touch_screen: Bool = false,
+) -> BrowserTab {
   tab = open_blank_tab()
+  if has_touch_screen { tab.add_touch_screen() }
   tab.add_gpu()
-  tab.resize(1000, 600)
+  tab.resize(width, height)
   tab.set_frame_rate(10)
   tab.set_gpu_drawing(false)
   tab.visit(address)
@@ -23,14 +23,7 @@ pub fn open_meadow(address: Str = "/?seed=1") -> BrowserTab {
 }
 
 pub fn open_phone(address: Str, width: Int, height: Int) -> BrowserTab {
-  tab = open_blank_tab()
-  tab.add_touch_screen()
-  tab.add_gpu()
-  tab.resize(width, height)
-  tab.set_frame_rate(10)
-  tab.set_gpu_drawing(false)
-  tab.visit(address)
-  tab
+  open_meadow(address, width: width, height: height, has_touch_screen: true)
 }
 
 pub fn look(tab: BrowserTab) {
@@ -75,5 +68,25 @@ pub fn walk(tab: BrowserTab, from: Spot, to: Spot) {
   }
 }
 
-// A place's label. The sinkholes count from 0, and the springs come after them.
+// The label of a sinkhole, such as "A", or of a spring, such as "Otter".
+pub fn label(name: Str) -> Text { css(".label", showing: name) }
+
+// This is for a test that goes through them all. The sinkholes count from 0, and then the springs.
 pub fn nth_label(place: Int) -> Text { css(".label:nth-of-type({place + 1})") }
+
+// Takes up the tool that's on this key, and uses it by Enter on a label.
+pub fn use_on(tab: BrowserTab, key: Str, target: Str) {
+  tab.press(key)
+  tab.press_in(target, "enter")
+}
+
+// Takes up the pencil that's on this key, and draws a straight line between two labels.
+pub fn mark(tab: BrowserTab, key: Str, from: Str, to: Str) {
+  use_on(tab, key, label(from))
+  tab.press_in(label(to), "enter")
+}
+
+pub fn bore(tab: BrowserTab, spot: Spot) {
+  tab.press("b")
+  click_at(tab, middle(spot))
+}

@@ -1,6 +1,7 @@
 // Tests that a tool says why it can't be used at a place, and that this costs nothing.
 import shading { vec2 }
 import test_tabs { css, wait }
+import ./caves { bracken }
 import ./playing { open_meadow }
 import ./pointing { cell, click_at, middle }
 
@@ -8,7 +9,7 @@ with test_tabs
 
 test "a dam, a pencil and the drill each say why they're refused, and the kit is kept" {
   set_time_limit(5m)
-  (tab, at) = (open_meadow("/?seed=7&meadow=bracken"), middle(cell(28, 21)))
+  (tab, at) = (open_meadow(bracken), middle(cell(28, 21)))
   tab.resize(1920, 800)
   for (tool, place, reason) in [
     ("Dam ×1", at, "Build the dam on a stream that runs into a sinkhole."),

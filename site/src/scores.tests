@@ -1,6 +1,7 @@
 // Tests of what a sketch scores.
 import test_tabs { css, wait }
-import ./playing { first_cave, open_meadow }
+import ./caves { first_cave }
+import ./playing { open_meadow }
 import ./pointing { click_at, middle }
 
 with test_tabs

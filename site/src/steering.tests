@@ -2,8 +2,9 @@
 import random
 import shading { vec2 }
 import test_tabs { BrowserTab, css, open_tab }
+import ./caves { bracken, bracken_cave, first_cave }
 import ./names
-import ./playing { color_at, first_cave, look, nth_label, open_meadow, walk }
+import ./playing { color_at, label, look, nth_label, open_meadow, use_on, walk }
 import ./pointing { box_of, boxes_of, cell, click_at, drag_through, middle, tap_at }
 import ./rules/channel { Link }
 import ./rules/geology
@@ -33,7 +34,7 @@ fn click_by(tab: BrowserTab, input: Input, from: Spot, spot: Spot) {
 
 test "a click on B's channel, four cells from C, steers the line through that cell" {
   set_time_limit(5m)
-  (tab, cave) = (open_meadow("/?seed=7&meadow=bracken"), geology.invent(:bracken, 7))
+  (tab, cave) = (open_meadow(bracken), bracken_cave())
   tab.click("Pool")
   for spot in [cave.sinkholes[1], cell(24, 13), cave.springs[3]] { click_at(tab, middle(spot)) }
   expect marks(tab) == ["B to Heron"]
@@ -63,7 +64,7 @@ test "a click two cells from Otter ends the line there" {
 test "a click on a label begins a line, begins it again or ends it" {
   tab = open_tab("/?seed=1")
   tab.click("Pool")
-  for k in [0, 1, 5] { click_at(tab, box_of(tab, nth_label(k)).center) }
+  for name in ["A", "B", "Mill"] { click_at(tab, box_of(tab, label(name)).center) }
   expect marks(tab) == ["B to Mill"]
 }
 
@@ -90,7 +91,7 @@ test "pouring, damming and beginning a line all reach five cells" {
 test "the far corner of a label ends a line, though it's over five cells from its spring" {
   tab = open_tab("/?seed=1")
   tab.resize(390, 800)
-  willow = box_of(tab, nth_label(3))
+  willow = box_of(tab, label("Willow"))
   corner = willow.center - willow.half + vec2(0.3, 0.3)
   expect (corner - middle(first_cave().springs[0])).length() > 5
 
@@ -120,7 +121,7 @@ test "a press that strays a cell is a drag, even if it comes back" {
 }
 
 test "a drag from outside the rings carries on the line that's under way" {
-  (tab, cave) = (open_tab("/?seed=7&meadow=bracken"), geology.invent(:bracken, 7))
+  (tab, cave) = (open_tab(bracken), bracken_cave())
   tab.click("Pool")
   click_at(tab, middle(cave.sinkholes[1]))
   drag_through(tab, [middle(cell(24, 13)), middle(cave.springs[3])])
@@ -130,7 +131,7 @@ test "a drag from outside the rings carries on the line that's under way" {
 test "two quick lines can end at the same spring" {
   tab = open_tab("/?seed=1")
   tab.click("Pool")
-  for place in [0, 3, 1, 3] { tab.press_in(nth_label(place), "enter") }
+  for name in ["A", "Willow", "B", "Willow"] { tab.press_in(label(name), "enter") }
   expect marks(tab) == ["A to Willow", "B to Willow"]
 }
 
@@ -155,8 +156,7 @@ test "only a click in a ring or on a label changes a line's ends" {
     if input != :keyboard and gaps.any(gap => gap.abs() < 0.15) { continue }
     hit = gaps.find_where(gap => gap <= 0).map(k => k % spots.size) else start
 
-    tab.press("p")
-    tab.press_in(nth_label(start), "enter")
+    use_on(tab, "p", nth_label(start))
     tab.focus(nth_label(near))
     click_by(tab, input, spots[near], spot)
     var ends = [start, hit]

@@ -2,7 +2,8 @@
 import random { Rng }
 import shading { vec2 }
 import test_tabs { BrowserTab, css, open_tab, wait }
-import ./playing { color_at, is_pink_dye, look, nth_label, open_phone }
+import ./caves { bracken }
+import ./playing { color_at, is_pink_dye, label, look, open_phone }
 import ./pointing { Hand, cell, click_at, middle, pixel_of }
 import ./rules/geology
 
@@ -108,9 +109,9 @@ table Use | key: Str | column: Int | row: Int {
 }
 
 fn Use.take_up(self, tab: BrowserTab) {
-  tab.visit("/?seed=7&meadow=bracken")
+  tab.visit(bracken)
   tab.press(@key)
-  if self == :pin { tab.press_in(nth_label(6), "enter") }
+  if self == :pin { tab.press_in(label("Otter"), "enter") }
 }
 
 // All that the page says, and where it has put the gauges, the holes and the pins.
