@@ -3,16 +3,17 @@ import shading { vec2 }
 import test_tabs { css, open_tab, wait }
 import ./aiming
 import ./caves { first_cave }
+import ./looking {
+  brightness, color_at, is_clear_water, is_grass, is_green_dye, is_line_under_way, is_pink_dye,
+  look, marks, percent_accounted_for, verdicts,
+}
 import ./picture/air
 import ./picture/land
 import ./picture/layout
 import ./picture/scenery
 import ./picture/weather { Weather }
 import ./picture/wildlife
-import ./playing {
-  brightness, color_at, is_clear_water, is_grass, is_green_dye, is_pink_dye, look, open_meadow,
-  use_on,
-}
+import ./playing { end_round, open_meadow, use_on }
 import ./pointing { click_at, drag_through, middle, pixel_of }
 import ./rules/expedition { Expedition }
 import ./rules/geology
@@ -108,8 +109,7 @@ test "the notebook's figures add up to 100% while a divided bottle drains" {
   tab.click("Hurry")
   for _ in 0..20 {
     wait(200ms)
-    words = tab.texts(css(".underground, figcaption")).join(" ")
-    expect words.split(' ').list().filter_map(word => word.strip_suffix("%")?.to_int()).sum() == 100
+    expect percent_accounted_for(tab, "green") == 100
   }
 
   expect tab.count(css("figcaption")) == 2
@@ -191,7 +191,7 @@ test "a dragged line is drawn where it went, and can be changed and erased" {
   (tab, on_the_line) = (open_meadow(), vec2(20.5, 15.5))
   tab.click("Passage")
   drag_through(tab, [vec2(11, 7), vec2(20.5, 10), vec2(20.5, 24), vec2(10, 32)])
-  expect tab.texts(css(".marked")) == ["A to Willow"]
+  expect marks(tab) == ["A to Willow"]
   expect tab.is_visible("1 of 3 channels sketched")
   look(tab)
   expect brightness(color_at(tab, on_the_line)) > 235
@@ -250,7 +250,7 @@ test "the sketch is scored, and the next meadow starts afresh" {
   narrows = cave.channels[1].cells.filter(cell => cell.ground == :passage)
   drag_through(tab, narrows.map(cell => middle(cell.spot)))
   tab.click("Turn the ground transparent")
-  expect tab.texts(css(".verdict")).chunks(3).map(row => row.join(": ")) == [
+  expect verdicts(tab) == [
     "A to Willow: gravel, which you missed: 0",
     "B to Mill: pool (not open passage), 100% on course: 150",
     "C to Otter: open passage, 100% on course: 200",
@@ -277,8 +277,7 @@ test "a line can't be finished or begun once the ground is transparent" {
   tab = open_tab("/?seed=1")
   tab.click("Pool")
   for end in ["B 10 L/s", "Mill 10 L/s", "A 10 L/s"] { tab.press_in(end, "enter") }
-  tab.click("Turn the ground transparent")
-  tab.click("End it")
+  end_round(tab, by: :mouse)
   results = tab.texts(css(".score, .verdict"))
   expect results.has("gravel, which you missed")
 
@@ -296,9 +295,9 @@ test "shortcuts pick up tools, and the page says what each one does" {
   expect tab.is_visible("Dam a stream to halve its flow, and see which springs fall.")
 
   use_on(tab, "g", "A 10 L/s")
-  expect tab.is_visible("End the line in one of the rings.")
+  expect is_line_under_way(tab)
   tab.press("escape")
-  expect not tab.is_visible("End the line in one of the rings.")
+  expect not is_line_under_way(tab)
 
   tab.click("How to play")
   expect tab.has_text(css("dialog"), "A true connection earns 100 points, its kind 50 more")
@@ -382,8 +381,7 @@ test "a double click doesn't waste a bottle, or skip the replay" {
   for _ in 0..2 { tab.press_in("A 10 L/s", "enter") }
   expect tab.texts(css(".poured")) == ["Green into A"]
 
-  tab.click("Turn the ground transparent")
-  tab.click("End it")
+  end_round(tab, by: :mouse)
   expect tab.is_disabled("On to The Long Hayfield")
 }
 

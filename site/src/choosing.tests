@@ -2,31 +2,17 @@
 import shading { vec2 }
 import test_tabs { BrowserTab, css, open_tab, wait }
 import ./caves { bracken, bracken_cave, first_cave, otters_junction }
+import ./looking {
+  brightness, color_at, gauges, has_ring, heading, is_grass, is_in_sight, is_line_under_way, look,
+}
 import ./playing {
-  bore, brightness, color_at, has_ring, is_grass, label, look, mark, open_meadow, use_on, walk,
+  bore, choose_meadow, end_round, label, leave_round_for, mark, open_meadow, use_on, walk,
 }
 import ./pointing { cell, click_at, middle, pixel_of }
 import ./rules/geology
 import ./rules/levels { Level }
 
 with test_tabs
-
-fn choose(tab: BrowserTab, title: Str) {
-  for name in ["Meadows", title] { tab.press_in(name, "enter") }
-}
-
-fn leave_round_for(tab: BrowserTab, title: Str) {
-  choose(tab, title)
-  tab.press_in("Leave the round", "enter")
-}
-
-fn end_round(tab: BrowserTab) {
-  for name in ["Turn the ground transparent", "End it"] { tab.press_in(name, "enter") }
-}
-
-fn heading(tab: BrowserTab) -> Text { tab.texts(css("hgroup p")).join("") }
-
-fn gauges(tab: BrowserTab) -> Text { tab.texts(css(".label")).join(", ").replace(" L/s", "") }
 
 // All that the page shows, but for its address.
 fn page_of(tab: BrowserTab) -> Text { tab.screen().cut('\n').1 else "" }
@@ -50,7 +36,7 @@ test "the list has the five meadows in order, and marks the present one" {
   expect tab.count(css("dialog")) == 0 and heading(tab) == "Cowslip Meadow · 0 points"
   expect gauges(tab).starts_with("A 12, B 8, C 16, ")
 
-  choose(tab, "Frost Hollow")
+  choose_meadow(tab, "Frost Hollow")
   tab.click("Meadows")
   expect tab.texts(marks) == ["Frost Hollow", "You're here"]
 }
@@ -60,7 +46,7 @@ test "closing the list changes nothing, and keeps a line that's under way" {
   tab.focus(label("A"))
   for key in ["enter", "h", "g", "enter"] { tab.press(key) }
   before = tab.screen()
-  expect tab.is_visible("End the line in one of the rings.")
+  expect is_line_under_way(tab)
 
   tab.click("Meadows")
   for key in ["enter", "d", "h"] { tab.press(key) }
@@ -84,7 +70,7 @@ test "the last meadow can be chosen first, and the year then begins again" {
 test "a meadow that's chosen straight away looks just as it does at its own address" {
   set_time_limit(5m)
   (tab, level) = (open_tab("/?seed=7"), each(Level.all))
-  choose(tab, level.title)
+  choose_meadow(tab, level.title)
   expect page_of(tab) == page_of(open_tab("/?seed=7&meadow={level.name}"))
 }
 
@@ -137,7 +123,7 @@ test "a finished round's points go to the chosen meadow, and nothing else does" 
   end_round(tab)
   tab.click("Hurry")
   wait(2s)
-  choose(tab, "The Long Hayfield")
+  choose_meadow(tab, "The Long Hayfield")
   expect heading(tab) == "The Long Hayfield · 150 points" and not gauges(tab).contains("→")
   expect tab.count(css(".poured, figure, .hole, .hole-number, .junction, .junction-pin, .score"))
     == 0
@@ -176,20 +162,12 @@ test "choosing the present meadow again draws a new one, on solid ground" {
   look(tab)
   expect not is_grass(color_at(tab, hole))
 
-  choose(tab, "Cowslip Meadow")
+  choose_meadow(tab, "Cowslip Meadow")
   look(tab)
   expect is_grass(color_at(tab, hole))
   for spot in geology.invent(:cowslip, 2).sinkholes {
     expect brightness(color_at(tab, middle(spot))) < 15
   }
-}
-
-fn is_in_sight(tab: BrowserTab, target: Str, width: Int, height: Int) -> Bool {
-  box = tab.bounding_box(target)
-  box.x >= 0.0
-    and box.y >= 0.0
-    and box.x + box.width <= F64(width)
-    and box.y + box.height <= F64(height)
 }
 
 fn scroll_down(tab: BrowserTab) {
@@ -210,7 +188,7 @@ test "a phone goes back to the top for the replay and the score, and for the nex
   for name in ["Turn the ground transparent", "Cancel"] { tab.tap(name) }
   expect not is_in_sight(tab, css("canvas"), 390, 800)
 
-  for name in ["Turn the ground transparent", "End it"] { tab.tap(name) }
+  end_round(tab, by: :finger)
   for part in ["canvas", ".score"] { expect is_in_sight(tab, css(part), 390, 800) }
 
   wait(2500ms)
@@ -324,12 +302,12 @@ test "it asks after only a dam, a hole, a mark or a pin, and no keeps a line tha
   tab.press("h")
   use_on(tab, "p", label("A"))
   before = tab.screen()
-  choose(tab, "Owl Moor")
+  choose_meadow(tab, "Owl Moor")
   expect is_asking(tab)
 
   // The focus starts on Cancel, so a second Enter does no harm.
   tab.press("enter")
-  expect tab.screen() == before and tab.is_visible("End the line in one of the rings.")
+  expect tab.screen() == before and is_line_under_way(tab)
 }
 
 test "a round whose ground is transparent needs no question" {
@@ -338,7 +316,7 @@ test "a round whose ground is transparent needs no question" {
   walk(tab, bracken_cave().springs[1], otters_junction)
   tab.press("enter")
   end_round(tab)
-  choose(tab, "The Long Hayfield")
+  choose_meadow(tab, "The Long Hayfield")
   expect tab.count(css("dialog")) == 0 and heading(tab) == "The Long Hayfield · 150 points"
 }
 
@@ -347,7 +325,7 @@ test "a mark that has been erased leaves nothing to ask about, and the seed is k
   mark(tab, "o", "A", "Willow")
   tab.click("Erase A to Willow")
   if each(true, false) {
-    choose(tab, "Owl Moor")
+    choose_meadow(tab, "Owl Moor")
     expect tab.count(css("dialog")) == 0
     expect gauges(tab).starts_with("A 4, B 6, C 16, D 20, E 10, F 16, ")
   } else {
@@ -366,7 +344,7 @@ test "a round that has only been seen leaves nothing to ask about, but the seed 
   expect tab.browser_messages() == []
 
   end_round(tab)
-  choose(tab, "Owl Moor")
+  choose_meadow(tab, "Owl Moor")
   expect tab.count(css("dialog")) == 0
   expect gauges(tab).starts_with("A 8, B 20, C 6, D 4, E 16, F 26, ")
 }
@@ -379,7 +357,7 @@ test "the drill's aim outlasts going on to the next meadow, but not choosing one
   walk(tab, first_cave().sinkholes[0], aim)
   wait(2500ms)
   if is_chosen {
-    choose(tab, "The Long Hayfield")
+    choose_meadow(tab, "The Long Hayfield")
   } else {
     tab.press_in("On to The Long Hayfield", "enter")
   }

@@ -2,7 +2,8 @@
 import shading { vec2 }
 import test_tabs { css, open_tab, wait }
 import ./caves { first_cave }
-import ./playing { nth_label, open_meadow }
+import ./looking { marks }
+import ./playing { end_round, nth_label, open_meadow }
 import ./pointing { click_at, drag_through, middle, point_at, slide, touch }
 
 with test_tabs
@@ -44,7 +45,7 @@ test "a double click that ends a line doesn't spoil the next one" {
   tab.click("Pool")
   for spot in [cave.sinkholes[0], cave.springs[0], cave.springs[0]] { click_at(tab, middle(spot)) }
   drag_through(tab, [middle(cave.sinkholes[1]), middle(cave.springs[2])])
-  expect tab.texts(css(".marked")) == ["A to Willow", "B to Mill"]
+  expect marks(tab) == ["A to Willow", "B to Mill"]
 }
 
 // The player may press a tool's key, and then chooses one of the first meadow's six places.
@@ -89,7 +90,7 @@ test "a second finger on another spring doesn't end the line there" {
   tab.finger_up(finger: 2)
   slide(tab, middle(cave.springs[0]), 1)
   tab.finger_up(finger: 1)
-  expect tab.texts(css(".marked")) == ["A to Willow"]
+  expect marks(tab) == ["A to Willow"]
 }
 
 test "a right click doesn't end a line" {
@@ -99,7 +100,7 @@ test "a right click doesn't end a line" {
   point_at(tab, middle(cave.springs[2]))
   tab.right_click(css("canvas"))
   click_at(tab, middle(cave.springs[0]))
-  expect tab.texts(css(".marked")) == ["A to Willow"]
+  expect marks(tab) == ["A to Willow"]
 }
 
 test "whatever another finger does meanwhile, a true line gets every point" {
@@ -118,7 +119,6 @@ test "whatever another finger does meanwhile, a true line gets every point" {
   tab.finger_up(finger: 1)
   if not is_lifted_early { tab.finger_up(finger: 2) }
 
-  tab.click("Turn the ground transparent")
-  tab.click("End it")
+  end_round(tab, by: :mouse)
   expect tab.texts(css(".score")) == ["200 of 600"]
 }

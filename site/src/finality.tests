@@ -1,7 +1,8 @@
 // Tests that a round is final. No claim stops the page from keeping a copy of its Expedition and
 // putting that back, so these find every button and shortcut on the page, and try it.
 import test_tabs { BrowserTab, css, open_blank_tab, wait }
-import ./playing { label, mark, open_meadow }
+import ./looking { heading }
+import ./playing { choose_meadow, end_round, label, mark, open_meadow }
 import ./rules/levels { Level }
 
 with test_tabs
@@ -23,12 +24,10 @@ fn Ending.reach(self, tab: BrowserTab) {
     mark(tab, "g", "A", "Willow")
   }
 
-  for name in ["Turn the ground transparent", "End it"] { tab.press_in(name, "enter") }
+  end_round(tab)
   if @stage is :replaying | :next_meadow { wait(2500ms) }
   if @stage == :next_meadow { tab.press_in("On to The Long Hayfield", "enter") }
-  if @stage == :chosen_again {
-    for name in ["Meadows", "Cowslip Meadow"] { tab.press_in(name, "enter") }
-  }
+  if @stage == :chosen_again { choose_meadow(tab, "Cowslip Meadow") }
 }
 
 fn Ending.points(self) -> Int {
@@ -37,7 +36,7 @@ fn Ending.points(self) -> Int {
 
 // The points have been carried to this meadow, and it doesn't have the gauges of the first cave.
 fn Ending.has_led_to(self, tab: BrowserTab, level: Level) -> Bool {
-  tab.texts(css("hgroup p")) == ["{level.title} · {@points()} points"]
+  heading(tab) == "{level.title} · {@points()} points"
     and tab.texts(css(".label"))
       != ["A 10 L/s", "B 10 L/s", "C 12 L/s", "Willow 10 L/s", "Otter 12 L/s", "Mill 10 L/s"]
 }

@@ -2,8 +2,9 @@
 import shading { vec2 }
 import test_tabs { BrowserTab, css, open_tab, wait }
 import ./caves { first_cave }
+import ./looking { color_at, is_clear_water, is_grass, look }
 import ./picture/layout
-import ./playing { color_at, is_clear_water, is_grass, label, look, nth_label, open_meadow, use_on }
+import ./playing { end_round, label, nth_label, open_meadow, use_on }
 import ./pointing { middle }
 import ./rules/expedition { Expedition }
 import ./rules/levels { Level }
@@ -22,8 +23,7 @@ test "the replay's gauges show no dam, and the notebook keeps its note of one" {
   wait(200ms)
   expect tab.texts(css(".label", showing: "→")) == ["C 12 → 6 L/s", "Otter 12 → 6 L/s"]
 
-  tab.click("Turn the ground transparent")
-  tab.click("End it")
+  end_round(tab, by: :mouse)
   expect tab.texts(css(".label"))
     == ["A 10 L/s", "B 10 L/s", "C 12 L/s", "Willow 10 L/s", "Otter 12 L/s", "Mill 10 L/s"]
   expect tab.is_visible("Below a dam, dye moves at half speed.")
@@ -63,7 +63,7 @@ test "whichever streams are dammed, the gauges follow the round and then its rep
     expect figures_on(tab) == figures_for(twin.round)
   }
 
-  for button in ["Turn the ground transparent", "End it"] { tab.press_in(button, "enter") }
+  end_round(tab)
   twin.reveal_ground()
   expect figures_on(tab) == twin.replay.map(replay => figures_for(replay.flow))
 }
@@ -77,8 +77,7 @@ test "a dam's flood doesn't come back in the replay when the GPU does" {
   look(tab)
   expect is_clear_water(color_at(tab, flood))
 
-  tab.click("Turn the ground transparent")
-  tab.click("End it")
+  end_round(tab, by: :mouse)
   tab.lose_gpu(missing_for: 1s)
   wait(2s)
   look(tab)

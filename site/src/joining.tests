@@ -1,9 +1,8 @@
 // Tests that the picture shows joined channels as one.
 import test_tabs { BrowserTab, TestColor, css, wait }
 import ./caves { bracken, bracken_cave }
-import ./playing {
-  bore, color_at, has_ring, is_green_dye, is_pink_dye, label, look, open_meadow, use_on,
-}
+import ./looking { color_at, has_ring, is_green_dye, is_pink_dye, look }
+import ./playing { bore, end_round, label, open_meadow, use_on }
 import ./pointing { middle }
 import ./rules/channel { Cell }
 import ./rules/geology
@@ -27,7 +26,7 @@ fn colors_along(tab: BrowserTab, cells: [Cell]) -> List<TestColor> {
 test "no wall parts a junction's arms, as one does at a crossing" {
   set_time_limit(10m)
   (tab, cave) = (open_meadow(bracken), bracken_cave())
-  for button in ["Turn the ground transparent", "End it"] { tab.click(button) }
+  end_round(tab, by: :mouse)
   wait(1500ms)
   look(tab)
   for k in [2, 5] {
@@ -62,7 +61,7 @@ test "each junction is ringed and named in the replay, and not before" {
   look(tab)
   expect tab.count(css(".junction")) == 0 and not cave.junctions.any(it => has_ring(tab, it.spot))
 
-  for button in ["Turn the ground transparent", "End it"] { tab.click(button) }
+  end_round(tab, by: :mouse)
   wait(1500ms)
   look(tab)
   expect tab.texts(css(".junction")).sorted() == ["Otter's junction", "Trout's junction"]

@@ -1,7 +1,7 @@
 // Tests that the keyboard can do all that the pointer can.
 import test_tabs { css, open_tab }
 import ./caves { first_cave }
-import ./playing { nth_label, use_on, walk }
+import ./playing { end_round, nth_label, use_on, walk }
 import ./rules/geology
 import ./rules/grid { Spot }
 import ./rules/sketch { draw_to }
@@ -22,7 +22,7 @@ test "the keyboard can draw a channel's course" {
   use_on(tab, "o", "C 12 L/s")
   for k in 1..way.cells.size { walk(tab, way.cells[k - 1].spot, way.cells[k].spot) }
   tab.press("enter")
-  for button in ["Turn the ground transparent", "End it"] { tab.press_in(button, "enter") }
+  end_round(tab)
   expect tab.texts(css(".score")) == ["200 of 600"]
 }
 

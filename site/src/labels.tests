@@ -2,8 +2,9 @@
 import random
 import shading { Vec2, vec2 }
 import test_tabs { BrowserTab, css, open_tab, wait }
+import ./looking { color_at, is_pink_dye, look, marks }
 import ./names
-import ./playing { color_at, is_pink_dye, label, look, nth_label, open_phone, use_on }
+import ./playing { end_round, label, leave_round_for, nth_label, open_phone, use_on }
 import ./pointing { Hand, box_of, click_at, drag_through, middle, tap_at }
 import ./rules/geology
 import ./rules/grid { Spot }
@@ -27,7 +28,7 @@ test "the 16 of F's label means F, though E is nearer, and the corner of A's mea
   tab.tap("Passage")
   Hand.finger.press(tab, (327.0, 93.0))
   tap_at(tab, box_of(tab, label("Trout")).center)
-  expect tab.texts(css(".marked")) == ["F to Trout"]
+  expect marks(tab) == ["F to Trout"]
 }
 
 // The place that a point on this label stands for. It's another only in that one's ring.
@@ -61,7 +62,7 @@ test "any corner of any label is its own place, for a bottle, a dam and either e
           for end in ends { click_at(tab, end) }
         }
 
-        expect tab.texts(css(".marked")) == [link]
+        expect marks(tab) == [link]
         tab.press_in("Erase {link}", "enter")
         tab.scroll_by(css("hgroup"), 0.0, -5000.0)
       }
@@ -71,7 +72,7 @@ test "any corner of any label is its own place, for a bottle, a dam and either e
       expect tab.has_text(nth_label(sinkhole), "→")
     }
 
-    for button in ["Meadows", "Owl Moor", "Leave the round"] { tab.press_in(button, "enter") }
+    leave_round_for(tab, "Owl Moor")
   }
 }
 
@@ -80,7 +81,7 @@ test "in the replay, the far corner of a label pours into its sinkhole" {
   set_time_limit(5m)
   (tab, sinkhole) =
     (open_phone("/?seed=7", 320, 568), middle(geology.invent(:cowslip, 7).sinkholes[1]))
-  for name in ["Turn the ground transparent", "End it"] { tab.press_in(name, "enter") }
+  end_round(tab)
   wait(1100ms)
   corner = box_of(tab, label("B")).corner(0)
   expect corner.y < sinkhole.y and (corner - sinkhole).length() > 5
@@ -116,7 +117,7 @@ test "on a phone on its side, Trout's label doesn't hide Heron's gauge, or mean 
   tap_at(tab, box_of(tab, label("F")).center)
   trout = tab.bounding_box(css(".label b", text: "Trout"))
   Hand.finger.press(tab, (trout.x + 4.0, trout.y + trout.height / 2.0))
-  expect tab.texts(css(".marked")) == ["F to Trout"]
+  expect marks(tab) == ["F to Trout"]
 }
 
 // The smallest screens, and those on either side of each change of layout.
@@ -154,7 +155,7 @@ test "on any screen of 320 pixels or more, every label can be read, whatever is 
   }
 
   // The labels move for the replay.
-  for name in ["Turn the ground transparent", "End it"] { tab.press_in(name, "enter") }
+  end_round(tab)
   for (width, height) in screens[..4] {
     tab.resize(width, height)
     expect_all_readable(tab)

@@ -2,7 +2,8 @@
 import shading
 import test_tabs { BrowserTab, css, wait }
 import ./caves { bracken, bracken_cave, otters_junction }
-import ./playing { bore, label, open_meadow, use_on }
+import ./looking { percent_accounted_for }
+import ./playing { bore, end_round, label, open_meadow, use_on }
 import ./pointing { cell, middle, pixel_of }
 
 with test_tabs
@@ -35,7 +36,7 @@ test "each hole is numbered and logged, and the log outlasts the round" {
   logged = entries(tab)
   expect logged[..3] == ["Hole 1", "gravel, 10 → 5 L/s, with pink", "pool, 6 L/s, with green"]
 
-  for button in ["Turn the ground transparent", "End it"] { tab.click(button) }
+  end_round(tab, by: :mouse)
   wait(30s)
   expect entries(tab) == logged
   expect tab.texts(css(".score, .hole-number")) == ["1", "2", "3", "0 of 1000"]
@@ -81,10 +82,7 @@ test "a hole over a junction finds two arms, and a shared stretch with both flow
     "open passage, 10 L/s, with green",
   ]
 
-  for dye in ["green", "pink"] {
-    words = tab.texts(css(".trace.dye-{dye} :is(.underground, figcaption)")).join(" ")
-    expect words.split(' ').list().filter_map(word => word.strip_suffix("%")?.to_int()).sum() == 100
-  }
+  for dye in ["green", "pink"] { expect percent_accounted_for(tab, dye) == 100 }
 }
 
 // Its first 30 seconds.

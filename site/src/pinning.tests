@@ -2,7 +2,8 @@
 import shading { vec2 }
 import test_tabs { BrowserTab, css, open_tab }
 import ./caves { bracken, bracken_cave, otters_junction }
-import ./playing { label, open_meadow, use_on, walk }
+import ./looking { is_spring_chosen, pinned, verdicts }
+import ./playing { end_round, label, open_meadow, use_on, walk }
 import ./pointing { boxes_of, click_at, middle, pixel_of, tap_at }
 import ./rules/geology
 import ./rules/grid { Spot }
@@ -21,20 +22,11 @@ test "these are the places in that cave" {
 }
 
 fn north(cells: Int) -> Spot { Spot { ..otters_junction, y: otters_junction.y - cells } }
-fn pinned(tab: BrowserTab) -> List<Text> { tab.texts(css(".pinned")) }
-
-fn is_chosen(tab: BrowserTab, name: Str) -> Bool {
-  tab.is_visible("Now click the place where {name}'s channels meet.")
-}
 
 fn with_the_tool() -> BrowserTab {
   tab = open_tab(bracken)
   tab.click("Junction")
   tab
-}
-
-fn end_round(tab: BrowserTab) {
-  for button in ["Turn the ground transparent", "End it"] { tab.press_in(button, "enter") }
 }
 
 // The score, and then the results that come after the six channels'.
@@ -43,8 +35,7 @@ fn results_for(clicks: [Spot]) -> List<Text> {
   for spot in clicks { click_at(tab, middle(spot)) }
   expect not tab.has_text(css("main"), "1350")
   end_round(tab)
-  results =
-    tab.texts(css(".score")) + tab.texts(css(".verdict")).chunks(3).map(row => row.join(": "))[6..]
+  results = tab.texts(css(".score")) + verdicts(tab)[6..]
   tab.close()
   results
 }
@@ -111,20 +102,21 @@ test "a spring's ring or label always chooses it, even just after a pin beside i
   tab = with_the_tool()
   click_at(tab, middle(willow))
   click_at(tab, middle(otter) - vec2(0, 3.4))
-  expect is_chosen(tab, "Otter") and pinned(tab) == []
+  expect is_spring_chosen(tab, "Otter") and pinned(tab) == []
 
   for east in [F32(4), 2] { click_at(tab, middle(otter) + vec2(east, 0)) }
-  expect is_chosen(tab, "Otter") and pinned(tab) == ["Otter's junction", "column 27, row 32"]
+  expect is_spring_chosen(tab, "Otter") and pinned(tab) == ["Otter's junction", "column 27, row 32"]
 
   // A sinkhole's ring is just another place.
   click_at(tab, vec2(27.5, 10.5))
-  expect not is_chosen(tab, "Otter") and pinned(tab) == ["Otter's junction", "column 28, row 11"]
+  expect not is_spring_chosen(tab, "Otter")
+    and pinned(tab) == ["Otter's junction", "column 28, row 11"]
 }
 
 test "Escape or another tool drops the chosen spring" {
   tab = with_the_tool()
   click_at(tab, middle(otter))
-  expect is_chosen(tab, "Otter")
+  expect is_spring_chosen(tab, "Otter")
   for key in [each("escape", "p", "b"), "j"] { tab.press(key) }
   click_at(tab, middle(north(4)))
   expect pinned(tab) == []
@@ -134,9 +126,10 @@ test "Escape or another tool drops the chosen spring" {
 test "a double click beside a spring only chooses it, and one on the place only pins it" {
   tab = with_the_tool()
   for _ in 0..2 { click_at(tab, middle(otter) + vec2(4.5, 0)) }
-  expect is_chosen(tab, "Otter") and pinned(tab) == []
+  expect is_spring_chosen(tab, "Otter") and pinned(tab) == []
   for _ in 0..2 { click_at(tab, middle(willow) + vec2(4.5, 0)) }
-  expect not is_chosen(tab, "Willow") and pinned(tab) == ["Otter's junction", "column 15, row 33"]
+  expect not is_spring_chosen(tab, "Willow")
+    and pinned(tab) == ["Otter's junction", "column 15, row 33"]
 }
 
 test "the browser asks before a reload loses a pin" {

@@ -1,7 +1,6 @@
-// Helpers for the tests that open the page.
-import shading { Vec2 }
-import test_tabs { BrowserTab, TestColor, css, open_blank_tab, wait }
-import ./pointing { click_at, middle, pixel_of }
+// Helpers that open the page, and play it by its keys and buttons.
+import test_tabs { BrowserTab, css, open_blank_tab, wait }
+import ./pointing { Hand, click_at, middle }
 import ./rules/grid { Spot }
 
 // Drawing is slow without a real GPU, so it's only on while a test looks.
@@ -24,37 +23,6 @@ pub fn open_meadow(
 
 pub fn open_phone(address: Str, width: Int, height: Int) -> BrowserTab {
   open_meadow(address, width: width, height: height, has_touch_screen: true)
-}
-
-pub fn look(tab: BrowserTab) {
-  tab.set_gpu_drawing(true)
-  wait(200ms)
-  tab.set_gpu_drawing(false)
-}
-
-pub fn color_at(tab: BrowserTab, at: Vec2) -> TestColor {
-  (x, y) = pixel_of(tab, at)
-  tab.color_at(css("canvas"), x, y)
-}
-
-pub fn brightness(color: TestColor) -> Int { (color.r + color.g + color.b) / 3 }
-pub fn is_grass(color: TestColor) -> Bool { color.r < color.g < 200 and color.g > color.b + 20 }
-
-pub fn is_clear_water(color: TestColor) -> Bool {
-  color.b >= color.g > color.r + 10 and color.b > 80
-}
-
-pub fn is_green_dye(color: TestColor) -> Bool {
-  color.g > max(color.r, color.b) + 60 and color.g > 170
-}
-
-pub fn is_pink_dye(color: TestColor) -> Bool { color.r > color.b > color.g + 30 }
-
-// Whether there's a white dash on the circle three cells from a place.
-pub fn has_ring(tab: BrowserTab, center: Spot) -> Bool {
-  List
-    .filled_by(10, k => color_at(tab, middle(center) + shading.direction(F32(k) * 0.07) * 3))
-    .any(color => min(color.r, min(color.g, color.b)) > 170)
 }
 
 // Moves the cursor with the arrow keys.
@@ -89,4 +57,25 @@ pub fn mark(tab: BrowserTab, key: Str, from: Str, to: Str) {
 pub fn bore(tab: BrowserTab, spot: Spot) {
   tab.press("b")
   click_at(tab, middle(spot))
+}
+
+// Ends a round that has channels left to sketch. With no hand, it uses the keyboard.
+pub fn end_round(tab: BrowserTab, by: Hand? = none) {
+  for button in ["Turn the ground transparent", "End it"] {
+    match by {
+      some(:mouse) => tab.click(button)
+      some(:finger) => tab.tap(button)
+      none => tab.press_in(button, "enter")
+    }
+  }
+}
+
+pub fn choose_meadow(tab: BrowserTab, title: Str) {
+  for button in ["Meadows", title] { tab.press_in(button, "enter") }
+}
+
+// The same, from a round that has begun.
+pub fn leave_round_for(tab: BrowserTab, title: Str) {
+  choose_meadow(tab, title)
+  tab.press_in("Leave the round", "enter")
 }

@@ -3,8 +3,9 @@ import random
 import shading { vec2 }
 import test_tabs { BrowserTab, css, open_tab }
 import ./caves { bracken, bracken_cave, first_cave }
+import ./looking { color_at, is_line_under_way, look, marks }
 import ./names
-import ./playing { color_at, label, look, nth_label, open_meadow, use_on, walk }
+import ./playing { label, nth_label, open_meadow, use_on, walk }
 import ./pointing { box_of, boxes_of, cell, click_at, drag_through, middle, tap_at }
 import ./rules/channel { Link }
 import ./rules/geology
@@ -12,9 +13,6 @@ import ./rules/grid { Spot }
 import ./rules/levels { Level }
 
 with test_tabs
-
-fn marks(tab: BrowserTab) -> List<Text> { tab.texts(css(".marked")) }
-fn is_under_way(tab: BrowserTab) -> Bool { tab.is_visible("End the line in one of the rings.") }
 
 // Each of these counts as a click.
 type Input = mouse | finger | shaky_hand | keyboard
@@ -51,7 +49,7 @@ test "a click, a tap or Enter four cells from Otter doesn't end the line there" 
   tab.click("Gravel")
   tab.focus("A 10 L/s")
   for k, spot in stops { click_by(tab, input, stops[max(k - 1, 0)], spot) }
-  expect marks(tab) == ["A to Willow"] and not is_under_way(tab)
+  expect marks(tab) == ["A to Willow"] and not is_line_under_way(tab)
 }
 
 test "a click two cells from Otter ends the line there" {
@@ -161,14 +159,14 @@ test "only a click in a ring or on a label changes a line's ends" {
     click_by(tab, input, spots[near], spot)
     var ends = [start, hit]
     if (hit < first_spring) == (start < first_spring) {
-      expect marks(tab) == [] and is_under_way(tab)
+      expect marks(tab) == [] and is_line_under_way(tab)
       ends[0] = if hit < first_spring { first_spring } else { 0 }
       tab.press_in(nth_label(ends[0]), "enter")
     }
 
     ends.sort()
     name = names.link(Link { sinkhole: ends[0], spring: ends[1] - first_spring })
-    expect marks(tab) == [name] and not is_under_way(tab)
+    expect marks(tab) == [name] and not is_line_under_way(tab)
     tab.press_in("Erase {name}", "enter")
   }
 }

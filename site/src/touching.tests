@@ -3,7 +3,8 @@ import random { Rng }
 import shading { vec2 }
 import test_tabs { BrowserTab, css, open_tab, wait }
 import ./caves { bracken }
-import ./playing { color_at, is_pink_dye, label, look, open_phone }
+import ./looking { color_at, is_pink_dye, look, marks }
+import ./playing { end_round, label, open_phone }
 import ./pointing { Hand, cell, click_at, middle, pixel_of }
 import ./rules/geology
 
@@ -49,7 +50,7 @@ test "a tap that slides a little still pours, and a pencil draws without scrolli
   tab.tap("Passage")
   cave = geology.invent(:cowslip, 7)
   swipe(tab, pixel_of(tab, middle(cave.springs[0])), pixel_of(tab, middle(cave.sinkholes[0])))
-  expect tab.texts(css(".marked")) == ["A to Willow"] and not has_scrolled(tab)
+  expect marks(tab) == ["A to Willow"] and not has_scrolled(tab)
 }
 
 test "a touch that began with one tool doesn't use another" {
@@ -149,7 +150,7 @@ test "in the replay too, only a tap pours and a swipe scrolls, even if a pencil 
     (open_phone("/?seed=7", 390, 664), middle(geology.invent(:cowslip, 7).sinkholes[1]))
   var rng = random.new(7)
   tab.press("p")
-  for name in ["Turn the ground transparent", "End it"] { tab.press_in(name, "enter") }
+  end_round(tab)
   (start, in_the_bottle) = (pixel_of(tab, sinkhole), sinkhole + vec2(2.4, -2.2))
   for slip in every_slip() { slip.make(tab, start, edit rng) }
   wait(400ms)
