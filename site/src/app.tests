@@ -2,22 +2,22 @@ import random
 import shading { vec2 }
 import test_tabs { css, open_tab, wait }
 import ./aiming
-import ./caves { first_cave }
-import ./looking {
-  brightness, color_at, is_clear_water, is_grass, is_green_dye, is_line_under_way, is_pink_dye,
-  look, marks, percent_accounted_for, verdicts,
-}
 import ./picture/air
 import ./picture/land
 import ./picture/layout
 import ./picture/scenery
 import ./picture/weather { Weather }
 import ./picture/wildlife
-import ./playing { end_round, open_meadow, use_on }
-import ./pointing { click_at, drag_through, middle, pixel_of }
 import ./rules/expedition { Expedition }
 import ./rules/geology
 import ./rules/levels { Level }
+import ./tests/helpers/caves { first_cave }
+import ./tests/helpers/looking {
+  brightness, color_at, is_clear_water, is_grass, is_green_dye, is_line_under_way, is_pink_dye,
+  look, marks, percent_accounted_for, verdicts,
+}
+import ./tests/helpers/playing { end_round, open_meadow, use_on }
+import ./tests/helpers/pointing { click_at, drag_through, middle, pixel_of }
 
 with test_tabs
 

@@ -1,10 +1,10 @@
 // Tests that the pointer does just what the player meant.
 import shading { vec2 }
 import test_tabs { css, open_tab, wait }
-import ./caves { first_cave }
-import ./looking { marks }
-import ./playing { end_round, nth_label, open_meadow }
-import ./pointing { click_at, drag_through, middle, point_at, slide, touch }
+import ./helpers/caves { first_cave }
+import ./helpers/looking { marks }
+import ./helpers/playing { end_round, nth_label, open_meadow }
+import ./helpers/pointing { click_at, drag_through, middle, point_at, slide, touch }
 
 with test_tabs
 

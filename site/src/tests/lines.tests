@@ -2,15 +2,15 @@
 import random
 import shading { vec2 }
 import test_tabs { BrowserTab, css, open_tab }
-import ./caves { bracken, bracken_cave, first_cave }
-import ./looking { color_at, is_line_under_way, look, marks }
-import ./names
-import ./playing { label, nth_label, open_meadow, use_on, walk }
-import ./pointing { box_of, boxes_of, cell, click_at, drag_through, middle, tap_at }
-import ./rules/channel { Link }
-import ./rules/geology
-import ./rules/grid { Spot }
-import ./rules/levels { Level }
+import ../names
+import ../rules/channel { Link }
+import ../rules/geology
+import ../rules/grid { Spot }
+import ../rules/levels { Level }
+import ./helpers/caves { bracken, bracken_cave, first_cave }
+import ./helpers/looking { color_at, is_line_under_way, look, marks }
+import ./helpers/playing { label, nth_label, open_meadow, use_on, walk }
+import ./helpers/pointing { box_of, boxes_of, cell, click_at, drag_through, middle, tap_at }
 
 with test_tabs
 

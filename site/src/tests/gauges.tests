@@ -1,14 +1,14 @@
 // Tests that the gauges give the flow of the water that's on show.
 import shading { vec2 }
 import test_tabs { BrowserTab, css, open_tab, wait }
-import ./caves { first_cave }
-import ./looking { color_at, is_clear_water, is_grass, look }
-import ./picture/layout
-import ./playing { end_round, label, nth_label, open_meadow, use_on }
-import ./pointing { middle }
-import ./rules/expedition { Expedition }
-import ./rules/levels { Level }
-import ./rules/round { Round }
+import ../picture/layout
+import ../rules/expedition { Expedition }
+import ../rules/levels { Level }
+import ../rules/round { Round }
+import ./helpers/caves { first_cave }
+import ./helpers/looking { color_at, is_clear_water, is_grass, look }
+import ./helpers/playing { end_round, label, nth_label, open_meadow, use_on }
+import ./helpers/pointing { middle }
 
 with test_tabs
 

@@ -1,7 +1,7 @@
 // The caves that many of the page's tests are played in.
-import ./rules/cave { Cave }
-import ./rules/geology
-import ./rules/grid { Spot }
+import ../../rules/cave { Cave }
+import ../../rules/geology
+import ../../rules/grid { Spot }
 
 // At /?seed=1, A runs through gravel to Willow, B through a pool to Mill, and C by an open passage
 // to Otter.

@@ -1,8 +1,8 @@
 // Tests of what a sketch scores.
 import test_tabs { css, wait }
-import ./caves { first_cave }
-import ./playing { open_meadow }
-import ./pointing { click_at, middle }
+import ./helpers/caves { first_cave }
+import ./helpers/playing { open_meadow }
+import ./helpers/pointing { click_at, middle }
 
 with test_tabs
 

@@ -1,11 +1,11 @@
 // Tests that the picture shows joined channels as one.
 import test_tabs { BrowserTab, TestColor, css, wait }
-import ./caves { bracken, bracken_cave }
-import ./looking { color_at, has_ring, is_green_dye, is_pink_dye, look }
-import ./playing { bore, end_round, label, open_meadow, use_on }
-import ./pointing { middle }
-import ./rules/channel { Cell }
-import ./rules/geology
+import ../rules/channel { Cell }
+import ../rules/geology
+import ./helpers/caves { bracken, bracken_cave }
+import ./helpers/looking { color_at, has_ring, is_green_dye, is_pink_dye, look }
+import ./helpers/playing { bore, end_round, label, open_meadow, use_on }
+import ./helpers/pointing { middle }
 
 with test_tabs
 

@@ -1,9 +1,9 @@
 // Tests that a tool says why it can't be used at a place, and that this costs nothing.
 import shading { vec2 }
 import test_tabs { css, wait }
-import ./caves { bracken }
-import ./playing { open_meadow }
-import ./pointing { cell, click_at, middle }
+import ./helpers/caves { bracken }
+import ./helpers/playing { open_meadow }
+import ./helpers/pointing { cell, click_at, middle }
 
 with test_tabs
 

@@ -1,7 +1,7 @@
 // Helpers that move the mouse and the fingers. A place is in cells, as the picture measures them.
 import shading { Vec2, vec2 }
 import test_tabs { BrowserTab, css }
-import ./rules/grid { Spot }
+import ../../rules/grid { Spot }
 
 // Columns and rows count from 1, as the cursor names them.
 pub fn cell(column: Int, row: Int) -> Spot { Spot { x: column - 1, y: row - 1 } }

@@ -2,11 +2,11 @@
 import random { Rng }
 import shading { vec2 }
 import test_tabs { BrowserTab, css, open_tab, wait }
-import ./caves { bracken }
-import ./looking { color_at, is_pink_dye, look, marks }
-import ./playing { end_round, label, open_phone }
-import ./pointing { Hand, cell, click_at, middle, pixel_of }
-import ./rules/geology
+import ../rules/geology
+import ./helpers/caves { bracken }
+import ./helpers/looking { color_at, is_pink_dye, look, marks }
+import ./helpers/playing { end_round, label, open_phone }
+import ./helpers/pointing { Hand, cell, click_at, middle, pixel_of }
 
 with test_tabs
 

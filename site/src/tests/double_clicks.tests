@@ -1,9 +1,9 @@
 // Tests that the rest of a double click that closes a dialog does nothing.
 import test_tabs { BrowserTab, css, open_tab, wait }
-import ./caves { bracken, bracken_cave }
-import ./playing { label, open_meadow }
-import ./pointing { Hand, click_at, middle }
-import ./rules/levels { Level }
+import ../rules/levels { Level }
+import ./helpers/caves { bracken, bracken_cave }
+import ./helpers/playing { label, open_meadow }
+import ./helpers/pointing { Hand, click_at, middle }
 
 with test_tabs
 

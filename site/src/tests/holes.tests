@@ -1,10 +1,10 @@
 // Tests of what the notebook says about the test holes.
 import shading
 import test_tabs { BrowserTab, css, wait }
-import ./caves { bracken, bracken_cave, otters_junction }
-import ./looking { percent_accounted_for }
-import ./playing { bore, end_round, label, open_meadow, use_on }
-import ./pointing { cell, middle, pixel_of }
+import ./helpers/caves { bracken, bracken_cave, otters_junction }
+import ./helpers/looking { percent_accounted_for }
+import ./helpers/playing { bore, end_round, label, open_meadow, use_on }
+import ./helpers/pointing { cell, middle, pixel_of }
 
 with test_tabs
 

@@ -1,8 +1,8 @@
 // Helpers that read the page, and look at its picture.
 import shading { Vec2 }
 import test_tabs { BrowserTab, TestColor, css, wait }
+import ../../rules/grid { Spot }
 import ./pointing { middle, pixel_of }
-import ./rules/grid { Spot }
 
 pub fn heading(tab: BrowserTab) -> Text { tab.texts(css("hgroup p")).join("") }
 pub fn gauges(tab: BrowserTab) -> Text { tab.texts(css(".label")).join(", ").replace(" L/s", "") }

@@ -1,7 +1,7 @@
 // Helpers that open the page, and play it by its keys and buttons.
 import test_tabs { BrowserTab, css, open_blank_tab, wait }
+import ../../rules/grid { Spot }
 import ./pointing { Hand, click_at, middle }
-import ./rules/grid { Spot }
 
 // Drawing is slow without a real GPU, so it's only on while a test looks.
 pub fn open_meadow(

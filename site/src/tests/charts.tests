@@ -1,6 +1,6 @@
 // Tests that the charts and the guide say what time they show.
 import test_tabs { BrowserTab, css, wait }
-import ./playing { open_meadow }
+import ./helpers/playing { open_meadow }
 
 with test_tabs
 

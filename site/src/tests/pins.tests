@@ -1,13 +1,13 @@
 // Tests of the Junction tool, and of what its pins score.
 import shading { vec2 }
 import test_tabs { BrowserTab, css, open_tab }
-import ./caves { bracken, bracken_cave, otters_junction }
-import ./looking { is_spring_chosen, pinned, verdicts }
-import ./playing { end_round, label, open_meadow, use_on, walk }
-import ./pointing { boxes_of, click_at, middle, pixel_of, tap_at }
-import ./rules/geology
-import ./rules/grid { Spot }
-import ./rules/junction { rows_above_springs }
+import ../rules/geology
+import ../rules/grid { Spot }
+import ../rules/junction { rows_above_springs }
+import ./helpers/caves { bracken, bracken_cave, otters_junction }
+import ./helpers/looking { is_spring_chosen, pinned, verdicts }
+import ./helpers/playing { end_round, label, open_meadow, use_on, walk }
+import ./helpers/pointing { boxes_of, click_at, middle, pixel_of, tap_at }
 
 with test_tabs
 

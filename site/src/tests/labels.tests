@@ -2,12 +2,12 @@
 import random
 import shading { Vec2, vec2 }
 import test_tabs { BrowserTab, css, open_tab, wait }
-import ./looking { color_at, is_pink_dye, look, marks }
-import ./names
-import ./playing { end_round, label, leave_round_for, nth_label, open_phone, use_on }
-import ./pointing { Hand, box_of, click_at, drag_through, middle, tap_at }
-import ./rules/geology
-import ./rules/grid { Spot }
+import ../names
+import ../rules/geology
+import ../rules/grid { Spot }
+import ./helpers/looking { color_at, is_pink_dye, look, marks }
+import ./helpers/playing { end_round, label, leave_round_for, nth_label, open_phone, use_on }
+import ./helpers/pointing { Hand, box_of, click_at, drag_through, middle, tap_at }
 
 with test_tabs
 

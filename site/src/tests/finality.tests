@@ -1,9 +1,9 @@
 // Tests that a round is final. No claim stops the page from keeping a copy of its Expedition and
 // putting that back, so these find every button and shortcut on the page, and try it.
 import test_tabs { BrowserTab, css, open_blank_tab, wait }
-import ./looking { heading }
-import ./playing { choose_meadow, end_round, label, mark, open_meadow }
-import ./rules/levels { Level }
+import ../rules/levels { Level }
+import ./helpers/looking { heading }
+import ./helpers/playing { choose_meadow, end_round, label, mark, open_meadow }
 
 with test_tabs
 

@@ -1,10 +1,10 @@
 // Tests that the keyboard can do all that the pointer can.
 import test_tabs { css, open_tab }
-import ./caves { first_cave }
-import ./playing { end_round, nth_label, use_on, walk }
-import ./rules/geology
-import ./rules/grid { Spot }
-import ./rules/sketch { draw_to }
+import ../rules/geology
+import ../rules/grid { Spot }
+import ../rules/sketch { draw_to }
+import ./helpers/caves { first_cave }
+import ./helpers/playing { end_round, nth_label, use_on, walk }
 
 with test_tabs
 

@@ -1,16 +1,16 @@
 // Tests of the list of meadows, and of what choosing one does.
 import shading { vec2 }
 import test_tabs { BrowserTab, css, open_tab, wait }
-import ./caves { bracken, bracken_cave, first_cave, otters_junction }
-import ./looking {
+import ../rules/geology
+import ../rules/levels { Level }
+import ./helpers/caves { bracken, bracken_cave, first_cave, otters_junction }
+import ./helpers/looking {
   brightness, color_at, gauges, has_ring, heading, is_grass, is_in_sight, is_line_under_way, look,
 }
-import ./playing {
+import ./helpers/playing {
   bore, choose_meadow, end_round, label, leave_round_for, mark, open_meadow, use_on, walk,
 }
-import ./pointing { cell, click_at, middle, pixel_of }
-import ./rules/geology
-import ./rules/levels { Level }
+import ./helpers/pointing { cell, click_at, middle, pixel_of }
 
 with test_tabs
 
