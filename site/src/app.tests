@@ -13,11 +13,11 @@ import ./rules/geology
 import ./rules/levels { Level }
 import ./tests/helpers/caves { first_cave }
 import ./tests/helpers/looking {
-  brightness, color_at, is_clear_water, is_grass, is_green_dye, is_line_under_way, is_pink_dye,
-  look, marks, percent_accounted_for, verdicts,
+  brightness, color_at, is_clear_water, is_grass, is_green_dye, is_pink_dye, look,
+  percent_accounted_for, verdicts,
 }
-import ./tests/helpers/playing { end_round, open_meadow, use_on }
-import ./tests/helpers/pointing { click_at, drag_through, middle, pixel_of }
+import ./tests/helpers/playing { end_round, open_meadow }
+import ./tests/helpers/pointing { click_at, drag_through, middle }
 
 with test_tabs
 
@@ -186,37 +186,6 @@ test "a test hole shows dry rock, or the water and dye that are under it" {
   expect is_green_dye(color_at(tab, over_pool))
 }
 
-test "a dragged line is drawn where it went, and can be changed and erased" {
-  set_time_limit(5m)
-  (tab, on_the_line) = (open_meadow(), vec2(20.5, 15.5))
-  tab.click("Passage")
-  drag_through(tab, [vec2(11, 7), vec2(20.5, 10), vec2(20.5, 24), vec2(10, 32)])
-  expect marks(tab) == ["A to Willow"]
-  expect tab.is_visible("1 of 3 channels sketched")
-  look(tab)
-  expect brightness(color_at(tab, on_the_line)) > 235
-
-  tab.type("Kind of A to Willow", "pool")
-  look(tab)
-  blue_chalk = color_at(tab, on_the_line)
-  expect blue_chalk.b > blue_chalk.r + 60
-
-  tab.click("Erase A to Willow")
-  look(tab)
-  expect is_grass(color_at(tab, on_the_line))
-}
-
-test "the keyboard can pour a bottle and mark a connection" {
-  set_time_limit(5m)
-  tab = open_meadow()
-  tab.press_in("B 10 L/s", "enter")
-  tab.click("Pool")
-  tab.press_in("B 10 L/s", "enter")
-  tab.press_in("Mill 10 L/s", "enter")
-  expect tab.texts(css(".poured, .marked")) == ["Green into B", "B to Mill"]
-  expect tab.value("Kind of B to Mill") == "pool"
-}
-
 test "the ground turns transparent, and the replay colors every channel" {
   set_time_limit(5m)
   (tab, gravel, pool, passage) =
@@ -285,24 +254,6 @@ test "a line can't be finished or begun once the ground is transparent" {
   expect tab.texts(css(".score, .verdict")) == results
 }
 
-test "shortcuts pick up tools, and the page says what each one does" {
-  tab = open_tab("/?seed=1")
-  expect tab.is_visible("Click a sinkhole to pour in the green dye, then watch the springs.")
-  tab.press("d")
-
-  // There's no fourth bottle in the first meadow.
-  tab.press("4")
-  expect tab.is_visible("Dam a stream to halve its flow, and see which springs fall.")
-
-  use_on(tab, "g", "A 10 L/s")
-  expect is_line_under_way(tab)
-  tab.press("escape")
-  expect not is_line_under_way(tab)
-
-  tab.click("How to play")
-  expect tab.has_text(css("dialog"), "A true connection earns 100 points, its kind 50 more")
-}
-
 test "it's night on the moor, and the fireflies are out" {
   set_time_limit(5m)
   tab = open_meadow("/?seed=1&meadow=owl")
@@ -353,44 +304,11 @@ test "the round goes on after the browser takes the GPU away" {
   expect is_green_dye(color_at(tab, middle(cave.springs[2])))
 }
 
-test "the busiest meadow fits a phone, with each label over its own place" {
-  set_time_limit(5m)
-  (tab, cave) = (open_meadow("/?seed=1&meadow=owl"), geology.invent(:owl, 1))
-  tab.resize(390, 800)
-  tab.click("Dam ×2")
-  click_at(tab, middle(cave.sinkholes[1]))
-  expect not tab.overflows_horizontally(css("html"))
-  labels = tab.bounding_boxes(css(".label"))
-  for k, spot in cave.sinkholes + cave.springs {
-    (x, y) = pixel_of(tab, middle(spot))
-    expect (labels[k].x + labels[k].width / 2.0 - x).abs() < 2.0
-    expect (labels[k].y + labels[k].height / 2.0 - y).abs() < 26.0
-    expect not labels[..k].any(other => other.overlaps(labels[k]))
-  }
-}
-
 test "random clicks and keys don't break the page" {
   set_time_limit(5m)
   tab = open_tab("/")
   tab.run_random_steps(150)
   expect tab.count(css("canvas")) == 1
-}
-
-test "a double click doesn't waste a bottle, or skip the replay" {
-  tab = open_tab("/?seed=1")
-  for _ in 0..2 { tab.press_in("A 10 L/s", "enter") }
-  expect tab.texts(css(".poured")) == ["Green into A"]
-
-  end_round(tab, by: :mouse)
-  expect tab.is_disabled("On to The Long Hayfield")
-}
-
-test "a bottle isn't wasted on the grass" {
-  set_time_limit(5m)
-  tab = open_meadow()
-  click_at(tab, vec2(20, 20))
-  expect tab.is_visible("Pour the dye into one of the lettered sinkholes.")
-  expect not tab.is_disabled("Green")
 }
 
 test "the browser asks before a reload loses a bottle, a dam, a hole or a mark" {

@@ -10,7 +10,7 @@ import ./helpers/looking {
 import ./helpers/playing {
   bore, choose_meadow, end_round, label, leave_round_for, mark, open_meadow, use_on, walk,
 }
-import ./helpers/pointing { cell, click_at, middle, pixel_of }
+import ./helpers/pointing { cell, click_at, middle }
 
 with test_tabs
 
@@ -72,37 +72,6 @@ test "a meadow that's chosen straight away looks just as it does at its own addr
   (tab, level) = (open_tab("/?seed=7"), each(Level.all))
   choose_meadow(tab, level.title)
   expect page_of(tab) == page_of(open_tab("/?seed=7&meadow={level.name}"))
-}
-
-fn tab_to(tab: BrowserTab, target: Str) {
-  for _ in 0..40 {
-    if tab.is_focused(target) { return }
-    tab.press("tab")
-  }
-
-  expect tab.is_focused(target)
-}
-
-fn use_by_keys(tab: BrowserTab, targets: [Text]) {
-  for target in targets {
-    tab_to(tab, target)
-    tab.press("enter")
-  }
-}
-
-test "the keyboard alone can choose a meadow, score in it and go on to the one that follows" {
-  set_time_limit(10m)
-  tab = open_meadow("/?seed=7")
-  use_by_keys(tab, ["Meadows", "Bracken Side", "Junction", label("Otter")])
-  walk(tab, bracken_cave().springs[1], otters_junction)
-  tab.press("enter")
-  use_by_keys(tab, ["Turn the ground transparent", "End it"])
-  expect tab.texts(css(".score")) == ["150 of 1350"]
-
-  wait(2500ms)
-  use_by_keys(tab, ["On to Frost Hollow"])
-  expect heading(tab) == "Frost Hollow · 150 points"
-  expect gauges(tab).starts_with("A 18, B 12, C 6, D 16, E 16, ")
 }
 
 // Pours green into A, dams E, and bores and pins over Otter's junction.
@@ -221,32 +190,6 @@ test "a phone on its side goes back to the top too, even for the same meadow" {
   tab.tap("Meadows")
   each(tab.tap(title), tab.press_in(title, "enter"))
   expect heading(tab) == "{title} · 0 points" and is_in_sight(tab, css("canvas"), 800, 390)
-}
-
-test "a double click on Meadows doesn't choose the one that appears under it" {
-  tab = open_tab("/?seed=7")
-  tab.resize(390, 800)
-  tab.press_in(label("A"), "enter")
-  button = tab.bounding_box("Meadows")
-  tab.double_click("Meadows")
-  expect tab.bounding_boxes(css(".choice")).any(box => box.overlaps(button))
-  expect tab.texts(css(".poured")) == ["Green into A"]
-}
-
-test "a double click on a meadow doesn't pour a bottle there, and a later click does" {
-  set_time_limit(5m)
-  tab = open_meadow("/?seed=7")
-  sinkhole = middle(geology.invent(:cowslip, 7).sinkholes[1])
-  (x, y) = pixel_of(tab, sinkhole + vec2(0, 4))
-  tab.click("Meadows")
-  row = tab.bounding_box("Cowslip Meadow")
-  tab.point_at("Cowslip Meadow", x - row.x, y - row.y)
-  tab.double_click("Cowslip Meadow")
-  expect tab.count(css("dialog")) == 0 and tab.texts(css(".poured")) == []
-
-  wait(1100ms)
-  click_at(tab, sinkhole + vec2(0, 4))
-  expect tab.texts(css(".poured")) == ["Green into B"]
 }
 
 test "a refusal isn't left over in the chosen meadow" {

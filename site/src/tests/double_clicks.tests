@@ -1,9 +1,13 @@
-// Tests that the rest of a double click that closes a dialog does nothing.
+// Tests that a double click or tap counts once: first where it closes or opens a dialog, and then
+// where it uses a tool.
+import shading { vec2 }
 import test_tabs { BrowserTab, css, open_tab, wait }
+import ../rules/geology
 import ../rules/levels { Level }
-import ./helpers/caves { bracken, bracken_cave }
-import ./helpers/playing { label, open_meadow }
-import ./helpers/pointing { Hand, click_at, middle }
+import ./helpers/caves { bracken, bracken_cave, first_cave, otter, willow }
+import ./helpers/looking { is_spring_chosen, marks, pinned }
+import ./helpers/playing { end_round, label, nth_label, open_meadow, open_phone }
+import ./helpers/pointing { Hand, click_at, drag_through, middle, pixel_of }
 
 with test_tabs
 
@@ -107,4 +111,134 @@ test "a second press doesn't give the answer that appears under it, and a later 
 
   press_window(tab, hand, box.x + 9.0, box.y + 9.0)
   expect tab.count(css("dialog")) == 0 and tab.is_visible("Green into A") == (answer == "Cancel")
+}
+
+test "a double click on Meadows doesn't choose the one that appears under it" {
+  tab = open_tab("/?seed=7")
+  tab.resize(390, 800)
+  tab.press_in(label("A"), "enter")
+  button = tab.bounding_box("Meadows")
+  tab.double_click("Meadows")
+  expect tab.bounding_boxes(css(".choice")).any(box => box.overlaps(button))
+  expect tab.texts(css(".poured")) == ["Green into A"]
+}
+
+test "a double click on a meadow doesn't pour a bottle there, and a later click does" {
+  set_time_limit(5m)
+  tab = open_meadow("/?seed=7")
+  sinkhole = middle(geology.invent(:cowslip, 7).sinkholes[1])
+  (x, y) = pixel_of(tab, sinkhole + vec2(0, 4))
+  tab.click("Meadows")
+  row = tab.bounding_box("Cowslip Meadow")
+  tab.point_at("Cowslip Meadow", x - row.x, y - row.y)
+  tab.double_click("Cowslip Meadow")
+  expect tab.count(css("dialog")) == 0 and tab.texts(css(".poured")) == []
+
+  wait(1100ms)
+  click_at(tab, sinkhole + vec2(0, 4))
+  expect tab.texts(css(".poured")) == ["Green into B"]
+}
+
+test "a double click with the last dam doesn't pour a bottle" {
+  tab = open_tab("/?seed=1")
+  tab.click("Dam ×1")
+  for _ in 0..2 { click_at(tab, middle(first_cave().sinkholes[1])) }
+  expect tab.is_visible("B 10 → 5 L/s") and tab.texts(css(".poured")) == []
+}
+
+test "a double click with the last test hole doesn't pour a bottle" {
+  tab = open_tab("/?seed=1")
+  tab.click("Drill ×3")
+  for at in [vec2(20, 28), vec2(35, 28)] { click_at(tab, at) }
+  for _ in 0..2 {
+    click_at(tab, middle(first_cave().sinkholes[1]) + vec2(0, 4.8))
+  }
+
+  expect tab.is_disabled("Drill ×0") and tab.texts(css(".poured")) == []
+}
+
+test "a double click pours one bottle even in a hurry, and a later click pours another" {
+  set_time_limit(5m)
+  (tab, sinkhole) = (open_meadow(), middle(first_cave().sinkholes[1]))
+  tab.click("Hurry")
+  click_at(tab, sinkhole)
+  wait(400ms)
+  click_at(tab, sinkhole + vec2(1, 1))
+  expect tab.texts(css(".poured")) == ["Green into B"]
+
+  wait(1s)
+  click_at(tab, sinkhole)
+  expect tab.texts(css(".poured")) == ["Green into B", "Pink into B"]
+}
+
+test "a double click that ends a line doesn't spoil the next one" {
+  (tab, cave) = (open_tab("/?seed=1"), first_cave())
+  tab.click("Pool")
+  for spot in [cave.sinkholes[0], cave.springs[0], cave.springs[0]] { click_at(tab, middle(spot)) }
+  drag_through(tab, [middle(cave.sinkholes[1]), middle(cave.springs[2])])
+  expect marks(tab) == ["A to Willow", "B to Mill"]
+}
+
+test "a double click doesn't waste a bottle, or skip the replay" {
+  tab = open_tab("/?seed=1")
+  for _ in 0..2 { tab.press_in("A 10 L/s", "enter") }
+  expect tab.texts(css(".poured")) == ["Green into A"]
+
+  end_round(tab, by: :mouse)
+  expect tab.is_disabled("On to The Long Hayfield")
+}
+
+test "a double click beside a spring only chooses it, and one on the place only pins it" {
+  tab = open_tab(bracken)
+  tab.click("Junction")
+  for _ in 0..2 { click_at(tab, middle(otter) + vec2(4.5, 0)) }
+  expect is_spring_chosen(tab, "Otter") and pinned(tab) == []
+  for _ in 0..2 { click_at(tab, middle(willow) + vec2(4.5, 0)) }
+  expect not is_spring_chosen(tab, "Willow")
+    and pinned(tab) == ["Otter's junction", "column 15, row 33"]
+}
+
+test "a double tap pours one bottle, however long the first finger rested" {
+  set_time_limit(5m)
+  tab = open_phone("/?seed=7", 390, 664)
+  tab.finger_down(css("canvas"), 205.0, 113.0)
+  wait(3s)
+  tab.finger_up()
+  wait(200ms)
+  Hand.finger.press(tab, (205.0, 113.0))
+  expect tab.texts(css(".poured")) == ["Green into B"]
+}
+
+// The player may press a tool's key, and then chooses one of the first meadow's six places.
+table ToolKey | key: Str {
+  green       | "1"
+  pink        | "2"
+  dam         | "d"
+  drill       | "b"
+  pool        | "p"
+}
+
+type Place = Int where 1 <= it <= 6
+type Turns = List<(ToolKey?, Place)> where it.size <= 8
+
+fn page_after(turns: Turns, presses: Int) -> List<Text> {
+  tab = open_tab("/?seed=1")
+  for (tool, place) in turns {
+    if tool is some(chosen) { tab.press(chosen.key) }
+    for _ in 0..presses {
+      tab.press_in(nth_label(place - 1), "enter")
+      wait(300ms)
+    }
+
+    wait(2s)
+  }
+
+  shown = tab.texts(css(".label, .hint, .tool, .poured, .marked"))
+  tab.close()
+  shown
+}
+
+test "with any tool, a double press does just what a single one does" (turns: Turns) {
+  set_time_limit(20m)
+  expect page_after(turns, 2) == page_after(turns, 1)
 }

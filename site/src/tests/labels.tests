@@ -1,13 +1,18 @@
-// Tests that all of a label means its own place, and that no label hides another.
+// Tests that all of a label means its own place, and that no label hides another or a junction.
 import random
 import shading { Vec2, vec2 }
 import test_tabs { BrowserTab, css, open_tab, wait }
 import ../names
 import ../rules/geology
 import ../rules/grid { Spot }
+import ../rules/junction { rows_above_springs }
 import ./helpers/looking { color_at, is_pink_dye, look, marks }
-import ./helpers/playing { end_round, label, leave_round_for, nth_label, open_phone, use_on }
-import ./helpers/pointing { Hand, box_of, click_at, drag_through, middle, tap_at }
+import ./helpers/playing {
+  end_round, label, leave_round_for, nth_label, open_meadow, open_phone, use_on,
+}
+import ./helpers/pointing {
+  Hand, box_of, boxes_of, click_at, drag_through, middle, pixel_of, tap_at,
+}
 
 with test_tabs
 
@@ -159,5 +164,34 @@ test "on any screen of 320 pixels or more, every label can be read, whatever is 
   for (width, height) in screens[..4] {
     tab.resize(width, height)
     expect_all_readable(tab)
+  }
+}
+
+test "the busiest meadow fits a phone, with each label over its own place" {
+  set_time_limit(5m)
+  (tab, cave) = (open_meadow("/?seed=1&meadow=owl"), geology.invent(:owl, 1))
+  tab.resize(390, 800)
+  tab.click("Dam ×2")
+  click_at(tab, middle(cave.sinkholes[1]))
+  expect not tab.overflows_horizontally(css("html"))
+  labels = tab.bounding_boxes(css(".label"))
+  for k, spot in cave.sinkholes + cave.springs {
+    (x, y) = pixel_of(tab, middle(spot))
+    expect (labels[k].x + labels[k].width / 2.0 - x).abs() < 2.0
+    expect (labels[k].y + labels[k].height / 2.0 - y).abs() < 26.0
+    expect not labels[..k].any(other => other.overlaps(labels[k]))
+  }
+}
+
+test "on the smallest phone, no spring's label reaches as far as a junction can be" {
+  tab = open_tab("/?seed=7&meadow=owl")
+  tab.resize(320, 800)
+
+  // A dam's arrow makes a label taller.
+  for name in ["A", "D"] { use_on(tab, "d", label(name)) }
+
+  boxes = boxes_of(tab, css(".label.spring"))
+  for k, spring in geology.invent(:owl, 7).springs {
+    expect boxes[k].center.y - boxes[k].half.y > F32(spring.y - rows_above_springs + 1)
   }
 }

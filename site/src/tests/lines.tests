@@ -1,4 +1,4 @@
-// Tests of which clicks end a line or begin it again, and which only steer it.
+// Tests of drawing lines: which clicks and drags begin or end one, and which only steer it.
 import random
 import shading { vec2 }
 import test_tabs { BrowserTab, css, open_tab }
@@ -8,9 +8,11 @@ import ../rules/geology
 import ../rules/grid { Spot }
 import ../rules/levels { Level }
 import ./helpers/caves { bracken, bracken_cave, first_cave }
-import ./helpers/looking { color_at, is_line_under_way, look, marks }
+import ./helpers/looking { brightness, color_at, is_grass, is_line_under_way, look, marks }
 import ./helpers/playing { label, nth_label, open_meadow, use_on, walk }
-import ./helpers/pointing { box_of, boxes_of, cell, click_at, drag_through, middle, tap_at }
+import ./helpers/pointing {
+  box_of, boxes_of, cell, click_at, drag_through, middle, point_at, tap_at,
+}
 
 with test_tabs
 
@@ -71,19 +73,6 @@ test "a drag that's let go four cells from Willow ends there" {
   tab.click("Pool")
   drag_through(tab, [middle(first_cave().sinkholes[0]), middle(cell(14, 33))])
   expect marks(tab) == ["A to Willow"]
-}
-
-test "pouring, damming and beginning a line all reach five cells" {
-  (tab, cave) = (open_tab("/?seed=1"), first_cave())
-  for tool in ["Green", "Dam ×1", "Pool"] {
-    tab.click(tool)
-    click_at(tab, middle(cave.sinkholes[1]) + vec2(0, 5.2))
-    click_at(tab, middle(cave.sinkholes[0]) + vec2(0, 4.8))
-  }
-
-  click_at(tab, middle(cave.springs[0]))
-  expect tab.texts(css(".poured, .marked")) == ["Green into A", "A to Willow"]
-  expect tab.is_visible("A 10 → 5 L/s")
 }
 
 test "the far corner of a label ends a line, though it's over five cells from its spring" {
@@ -169,4 +158,34 @@ test "only a click in a ring or on a label changes a line's ends" {
     expect marks(tab) == [name] and not is_line_under_way(tab)
     tab.press_in("Erase {name}", "enter")
   }
+}
+
+test "a right click doesn't end a line" {
+  (tab, cave) = (open_tab("/?seed=1"), first_cave())
+  tab.click("Pool")
+  click_at(tab, middle(cave.sinkholes[0]))
+  point_at(tab, middle(cave.springs[2]))
+  tab.right_click(css("canvas"))
+  click_at(tab, middle(cave.springs[0]))
+  expect marks(tab) == ["A to Willow"]
+}
+
+test "a dragged line is drawn where it went, and can be changed and erased" {
+  set_time_limit(5m)
+  (tab, on_the_line) = (open_meadow(), vec2(20.5, 15.5))
+  tab.click("Passage")
+  drag_through(tab, [vec2(11, 7), vec2(20.5, 10), vec2(20.5, 24), vec2(10, 32)])
+  expect marks(tab) == ["A to Willow"]
+  expect tab.is_visible("1 of 3 channels sketched")
+  look(tab)
+  expect brightness(color_at(tab, on_the_line)) > 235
+
+  tab.type("Kind of A to Willow", "pool")
+  look(tab)
+  blue_chalk = color_at(tab, on_the_line)
+  expect blue_chalk.b > blue_chalk.r + 60
+
+  tab.click("Erase A to Willow")
+  look(tab)
+  expect is_grass(color_at(tab, on_the_line))
 }

@@ -1,21 +1,15 @@
 // Tests of the Junction tool, and of what its pins score.
 import shading { vec2 }
 import test_tabs { BrowserTab, css, open_tab }
-import ../rules/geology
 import ../rules/grid { Spot }
-import ../rules/junction { rows_above_springs }
-import ./helpers/caves { bracken, bracken_cave, otters_junction }
+import ./helpers/caves { bracken, bracken_cave, otter, otters_junction, willow }
 import ./helpers/looking { is_spring_chosen, pinned, verdicts }
-import ./helpers/playing { end_round, label, open_meadow, use_on, walk }
-import ./helpers/pointing { boxes_of, click_at, middle, pixel_of, tap_at }
+import ./helpers/playing { end_round, label, open_meadow, walk }
+import ./helpers/pointing { click_at, middle, pixel_of, tap_at }
 
 with test_tabs
 
-// These are the springs of `bracken`.
-const willow = Spot { x: 9, y: 32 }
-const otter = Spot { x: 22, y: 31 }
-
-test "these are the places in that cave" {
+test "the helpers have the true places of Willow, Otter and its junction" {
   cave = bracken_cave()
   expect cave.springs[..2] == [willow, otter]
   expect cave.junctions.map(it => (it.spring, it.spot)) == [(1, otters_junction)]
@@ -123,15 +117,6 @@ test "Escape or another tool drops the chosen spring" {
     and tab.is_visible("Click a spring first, and then where its channels meet.")
 }
 
-test "a double click beside a spring only chooses it, and one on the place only pins it" {
-  tab = with_the_tool()
-  for _ in 0..2 { click_at(tab, middle(otter) + vec2(4.5, 0)) }
-  expect is_spring_chosen(tab, "Otter") and pinned(tab) == []
-  for _ in 0..2 { click_at(tab, middle(willow) + vec2(4.5, 0)) }
-  expect not is_spring_chosen(tab, "Willow")
-    and pinned(tab) == ["Otter's junction", "column 15, row 33"]
-}
-
 test "the browser asks before a reload loses a pin" {
   tab = with_the_tool()
   for spot in [otter, north(4)] { click_at(tab, middle(spot)) }
@@ -170,18 +155,5 @@ test "the help explains junctions, the log and pins, and lists the key" {
     "Pin a junction",
   ] {
     expect tab.has_text(css("dialog"), words)
-  }
-}
-
-test "on the smallest phone, no spring's label reaches as far as a junction can be" {
-  tab = open_tab("/?seed=7&meadow=owl")
-  tab.resize(320, 800)
-
-  // A dam's arrow makes a label taller.
-  for name in ["A", "D"] { use_on(tab, "d", label(name)) }
-
-  boxes = boxes_of(tab, css(".label.spring"))
-  for k, spring in geology.invent(:owl, 7).springs {
-    expect boxes[k].center.y - boxes[k].half.y > F32(spring.y - rows_above_springs + 1)
   }
 }

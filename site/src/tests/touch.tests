@@ -1,12 +1,12 @@
-// Tests that only a tap uses the tool in hand, and that a swipe scrolls the page.
+// Tests of fingers: only a tap uses a tool, a swipe scrolls, and a pencil ignores a second finger.
 import random { Rng }
 import shading { vec2 }
 import test_tabs { BrowserTab, css, open_tab, wait }
 import ../rules/geology
-import ./helpers/caves { bracken }
+import ./helpers/caves { bracken, first_cave }
 import ./helpers/looking { color_at, is_pink_dye, look, marks }
 import ./helpers/playing { end_round, label, open_phone }
-import ./helpers/pointing { Hand, cell, click_at, middle, pixel_of }
+import ./helpers/pointing { cell, click_at, middle, pixel_of, slide, touch }
 
 with test_tabs
 
@@ -166,7 +166,7 @@ test "in the replay too, only a tap pours and a swipe scrolls, even if a pencil 
   expect has_scrolled(tab)
 }
 
-test "a tap strays at most 12 pixels, pours as it lifts, and counts once if it's doubled" {
+test "a tap strays at most 12 pixels, and pours as it lifts" {
   set_time_limit(5m)
   tab = open_phone("/?seed=7", 390, 664)
   swipe(tab, (205.0, 113.0), (218.0, 113.0))
@@ -180,8 +180,35 @@ test "a tap strays at most 12 pixels, pours as it lifts, and counts once if it's
   expect tab.texts(css(".poured")) == ["Green into B"]
   tab.finger_up()
   expect tab.texts(css(".poured")) == ["Green into B", "Pink into B"]
+}
 
-  wait(200ms)
-  Hand.finger.press(tab, (205.0, 113.0))
-  expect tab.texts(css(".poured")) == ["Green into B", "Pink into B"]
+test "a second finger on another spring doesn't end the line there" {
+  (tab, cave) = (open_tab("/?seed=1"), first_cave())
+  tab.click("Pool")
+  touch(tab, middle(cave.sinkholes[0]), 1)
+  touch(tab, middle(cave.springs[2]), 2)
+  tab.finger_up(finger: 2)
+  slide(tab, middle(cave.springs[0]), 1)
+  tab.finger_up(finger: 1)
+  expect marks(tab) == ["A to Willow"]
+}
+
+test "whatever another finger does meanwhile, a true line gets every point" {
+  set_time_limit(5m)
+  (tab, cave) = (open_tab("/?seed=1"), first_cave())
+  stray = each(middle(cave.sinkholes[0]), middle(cave.springs[0]), vec2(3, 14))
+  is_lifted_early = each(true, false)
+  course = cave.channels[2].cells.chunks(3).map(part => middle(part[0].spot))
+
+  tab.click("Passage")
+  touch(tab, course[0], 1)
+  touch(tab, stray, 2)
+  slide(tab, stray + vec2(1, 1), 2)
+  if is_lifted_early { tab.finger_up(finger: 2) }
+  for at in course { slide(tab, at, 1) }
+  tab.finger_up(finger: 1)
+  if not is_lifted_early { tab.finger_up(finger: 2) }
+
+  end_round(tab, by: :mouse)
+  expect tab.texts(css(".score")) == ["200 of 600"]
 }

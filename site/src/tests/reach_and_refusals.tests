@@ -1,7 +1,7 @@
-// Tests that a tool says why it can't be used at a place, and that this costs nothing.
+// Tests of how far each tool reaches, and that a refusal says why and costs nothing.
 import shading { vec2 }
-import test_tabs { css, wait }
-import ./helpers/caves { bracken }
+import test_tabs { css, open_tab, wait }
+import ./helpers/caves { bracken, first_cave }
 import ./helpers/playing { open_meadow }
 import ./helpers/pointing { cell, click_at, middle }
 
@@ -30,4 +30,25 @@ test "a dam, a pencil and the drill each say why they're refused, and the kit is
   // A refusal isn't the first half of a double click.
   click_at(tab, middle(cell(31, 21)))
   expect tab.texts(css("[aria-label=Earthworks] button")) == ["Dam ×1", "Drill ×2"]
+}
+
+test "pouring, damming and beginning a line all reach five cells" {
+  (tab, cave) = (open_tab("/?seed=1"), first_cave())
+  for tool in ["Green", "Dam ×1", "Pool"] {
+    tab.click(tool)
+    click_at(tab, middle(cave.sinkholes[1]) + vec2(0, 5.2))
+    click_at(tab, middle(cave.sinkholes[0]) + vec2(0, 4.8))
+  }
+
+  click_at(tab, middle(cave.springs[0]))
+  expect tab.texts(css(".poured, .marked")) == ["Green into A", "A to Willow"]
+  expect tab.is_visible("A 10 → 5 L/s")
+}
+
+test "a bottle isn't wasted on the grass" {
+  set_time_limit(5m)
+  tab = open_meadow()
+  click_at(tab, vec2(20, 20))
+  expect tab.is_visible("Pour the dye into one of the lettered sinkholes.")
+  expect not tab.is_disabled("Green")
 }
