@@ -1,6 +1,8 @@
-// Tests that the charts and the guide say what time they show.
+// Tests that the charts show each plume, and that they and the guide say what time they show.
 import test_tabs { BrowserTab, css, wait }
+import ./helpers/caves { first_cave }
 import ./helpers/playing { open_meadow }
+import ./helpers/pointing { click_at, middle }
 
 with test_tabs
 
@@ -43,4 +45,25 @@ test "the guide shows its own span, and every label is readable on a phone" {
   for k, label in labels {
     expect label.height >= 12.0 and not labels[..k].any(other => other.overlaps(label))
   }
+}
+
+test "the notebook charts each plume, and accounts for the whole bottle" {
+  set_time_limit(20m)
+  (tab, cave) = (open_meadow(), first_cave())
+  click_at(tab, middle(cave.sinkholes[2]))
+  click_at(tab, middle(cave.sinkholes[0]))
+  wait(1s)
+  expect tab.texts(css(".poured")) == ["Green into C", "Pink into A"]
+  expect tab.texts(css(".underground")) == ["100% underground", "100% underground"]
+  expect tab.count(css("figure")) == 0
+
+  tab.click("Hurry")
+  wait(15s)
+  expect tab.texts(css("figcaption"))
+    == ["Otter after 2 s, 100% so far", "Willow after 7 s, 100% so far"]
+  expect tab.texts(css(".underground")) == ["0% underground", "0% underground"]
+
+  // The fourth second is at x = 16, where the passage's plume has risen and the gravel's is flat.
+  expect tab.attribute(css(".dye-green figure path"), "d")?.contains("L16 40.0") == false
+  expect tab.attribute(css(".dye-pink figure path"), "d")?.contains("L16 40.0") == true
 }

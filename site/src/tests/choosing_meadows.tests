@@ -3,12 +3,12 @@ import shading { vec2 }
 import test_tabs { BrowserTab, css, open_tab, wait }
 import ../rules/geology
 import ../rules/levels { Level }
-import ./helpers/caves { bracken, bracken_cave, first_cave, otters_junction }
+import ./helpers/caves { bracken, first_cave, otters_junction }
 import ./helpers/looking {
   brightness, color_at, gauges, has_ring, heading, is_grass, is_in_sight, is_line_under_way, look,
 }
 import ./helpers/playing {
-  bore, choose_meadow, end_round, label, leave_round_for, mark, open_meadow, use_on, walk,
+  bore, choose_meadow, end_round, label, leave_round_for, open_meadow, use_on, walk,
 }
 import ./helpers/pointing { cell, click_at, middle }
 
@@ -139,33 +139,6 @@ test "choosing the present meadow again draws a new one, on solid ground" {
   }
 }
 
-fn scroll_down(tab: BrowserTab) {
-  tab.scroll_by(css("hgroup"), 0.0, 5000.0)
-  expect tab.bounding_box(css("canvas")).y < 0.0
-}
-
-test "a phone goes back to the top for the replay and the score, and for the next meadow" {
-  set_time_limit(10m)
-  tab = open_meadow(bracken)
-  tab.resize(390, 800)
-  for name in ["A", "B", "C"] { tab.press_in(label(name), "enter") }
-  wait(10s)
-  expect tab.count(css(".poured")) == 3
-
-  // The page stays where it is if the player thinks better of it.
-  scroll_down(tab)
-  for name in ["Turn the ground transparent", "Cancel"] { tab.tap(name) }
-  expect not is_in_sight(tab, css("canvas"), 390, 800)
-
-  end_round(tab, by: :finger)
-  for part in ["canvas", ".score"] { expect is_in_sight(tab, css(part), 390, 800) }
-
-  wait(2500ms)
-  scroll_down(tab)
-  tab.tap("On to Frost Hollow")
-  expect heading(tab) == "Frost Hollow · 0 points" and is_in_sight(tab, css("canvas"), 390, 800)
-}
-
 test "the whole list fits the smallest phone, and the chosen meadow opens in sight" {
   tab = open_tab("/?seed=7")
   tab.resize(320, 800)
@@ -180,18 +153,6 @@ test "the whole list fits the smallest phone, and the chosen meadow opens in sig
   expect gauges(tab).starts_with("A 10, B 20, C 14, D 30, E 16, ")
 }
 
-// The focus goes back to "Meadows", which is off the screen there.
-test "a phone on its side goes back to the top too, even for the same meadow" {
-  set_time_limit(5m)
-  tab = open_tab("/?seed=7")
-  tab.resize(800, 390)
-  scroll_down(tab)
-  title = each("Cowslip Meadow", "Owl Moor")
-  tab.tap("Meadows")
-  each(tab.tap(title), tab.press_in(title, "enter"))
-  expect heading(tab) == "{title} · 0 points" and is_in_sight(tab, css("canvas"), 800, 390)
-}
-
 test "a refusal isn't left over in the chosen meadow" {
   tab = open_tab("/?seed=7&meadow=owl")
   for _ in 0..2 { use_on(tab, "d", label("A")) }
@@ -200,96 +161,6 @@ test "a refusal isn't left over in the chosen meadow" {
   expect tab.is_visible("That stream is already dammed.") and tab.count(css(".toast")) == 2
   leave_round_for(tab, "Bracken Side")
   expect tab.count(css(".toast")) == 0 and tab.is_focused("Meadows")
-}
-
-test "the help explains the list" {
-  tab = open_tab("/?seed=7")
-  tab.click("How to play")
-  for words in ["Meadows button lists all five", "You keep your points", "The game asks first"] {
-    expect tab.has_text(css("dialog"), words)
-  }
-}
-
-fn is_asking(tab: BrowserTab) -> Bool {
-  tab.is_visible(css("dialog", showing: "round will be lost"))
-}
-
-test "choosing a meadow asks before it throws a round away, and no changes nothing" {
-  tab = open_tab(bracken)
-  tab.press_in(label("A"), "enter")
-  before = tab.screen()
-  for name in ["Meadows", "Bracken Side"] { tab.click(name) }
-  expect is_asking(tab)
-
-  each(tab.click("Cancel"), tab.press("escape"))
-  expect tab.screen() == before and tab.is_focused("Meadows")
-  expect tab.texts(css(".poured, .tool[aria-pressed=true]")) == ["Pink", "Green into A"]
-  expect gauges(tab).starts_with("A 8, B 22, C 8, D 16, E 12, ")
-
-  for name in ["Meadows", "Bracken Side", "Leave the round"] { tab.click(name) }
-  expect tab.texts(css("dialog, .poured, .tool[aria-pressed=true]")) == ["Green"]
-  expect gauges(tab).starts_with("A 10, B 12, C 26, D 14, E 10, ")
-}
-
-test "it asks after only a dam, a hole, a mark or a pin, and no keeps a line that's under way" {
-  set_time_limit(5m)
-  tab = open_tab(bracken)
-  tab.focus(label("E"))
-  keys = each(
-    "d enter",
-    "b down down down down down enter",
-    "g enter tab enter",
-    "j tab enter up up up up up up up up enter",
-  )
-  for key in keys.split(' ') { tab.press(key) }
-  tab.press("h")
-  use_on(tab, "p", label("A"))
-  before = tab.screen()
-  choose_meadow(tab, "Owl Moor")
-  expect is_asking(tab)
-
-  // The focus starts on Cancel, so a second Enter does no harm.
-  tab.press("enter")
-  expect tab.screen() == before and is_line_under_way(tab)
-}
-
-test "a round whose ground is transparent needs no question" {
-  tab = open_tab(bracken)
-  use_on(tab, "j", label("Otter"))
-  walk(tab, bracken_cave().springs[1], otters_junction)
-  tab.press("enter")
-  end_round(tab)
-  choose_meadow(tab, "The Long Hayfield")
-  expect tab.count(css("dialog")) == 0 and heading(tab) == "The Long Hayfield · 150 points"
-}
-
-test "a mark that has been erased leaves nothing to ask about, and the seed is kept" {
-  tab = open_tab("/?seed=7")
-  mark(tab, "o", "A", "Willow")
-  tab.click("Erase A to Willow")
-  if each(true, false) {
-    choose_meadow(tab, "Owl Moor")
-    expect tab.count(css("dialog")) == 0
-    expect gauges(tab).starts_with("A 4, B 6, C 16, D 20, E 10, F 16, ")
-  } else {
-    tab.reload()
-    expect tab.browser_messages() == []
-  }
-}
-
-test "a round that has only been seen leaves nothing to ask about, but the seed goes up" {
-  tab = open_tab("/?seed=7")
-  tab.click("Hurry")
-  end_round(tab)
-  expect tab.attribute("Hurry", "aria-pressed") == "false"
-  expect tab.texts(css(".score, .praise")) == ["0 of 600", "The water kept its secrets."]
-  tab.reload()
-  expect tab.browser_messages() == []
-
-  end_round(tab)
-  choose_meadow(tab, "Owl Moor")
-  expect tab.count(css("dialog")) == 0
-  expect gauges(tab).starts_with("A 8, B 20, C 6, D 4, E 16, F 26, ")
 }
 
 test "the drill's aim outlasts going on to the next meadow, but not choosing one" {

@@ -1,6 +1,6 @@
 // Tests that a round is final. No claim stops the page from keeping a copy of its Expedition and
-// putting that back, so these find every button and shortcut on the page, and try it.
-import test_tabs { BrowserTab, css, open_blank_tab, wait }
+// putting that back, so these try every button and shortcut on the page.
+import test_tabs { BrowserTab, css, open_blank_tab, open_tab, wait }
 import ../rules/levels { Level }
 import ./helpers/looking { heading }
 import ./helpers/playing { choose_meadow, end_round, label, mark, open_meadow }
@@ -139,4 +139,16 @@ test "nor does a key that the help doesn't list" {
       expect ending.still_stands(tab)
     }
   }
+}
+
+test "a line can't be finished or begun once the ground is transparent" {
+  tab = open_tab("/?seed=1")
+  tab.click("Pool")
+  for end in ["B 10 L/s", "Mill 10 L/s", "A 10 L/s"] { tab.press_in(end, "enter") }
+  end_round(tab, by: :mouse)
+  results = tab.texts(css(".score, .verdict"))
+  expect results.has("gravel, which you missed")
+
+  for end in ["Willow 10 L/s", "C 12 L/s", "Otter 12 L/s"] { tab.press_in(end, "enter") }
+  expect tab.texts(css(".score, .verdict")) == results
 }

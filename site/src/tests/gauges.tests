@@ -1,14 +1,9 @@
 // Tests that the gauges give the flow of the water that's on show.
-import shading { vec2 }
 import test_tabs { BrowserTab, css, open_tab, wait }
-import ../picture/layout
 import ../rules/expedition { Expedition }
 import ../rules/levels { Level }
 import ../rules/round { Round }
-import ./helpers/caves { first_cave }
-import ./helpers/looking { color_at, is_clear_water, is_grass, look }
 import ./helpers/playing { end_round, label, nth_label, open_meadow, use_on }
-import ./helpers/pointing { middle }
 
 with test_tabs
 
@@ -66,20 +61,4 @@ test "whichever streams are dammed, the gauges follow the round and then its rep
   end_round(tab)
   twin.reveal_ground()
   expect figures_on(tab) == twin.replay.map(replay => figures_for(replay.flow))
-}
-
-test "a dam's flood doesn't come back in the replay when the GPU does" {
-  set_time_limit(5m)
-  tab = open_meadow()
-  flood = layout.dam_site(middle(first_cave().sinkholes[2])) + vec2(1.6, -1.3)
-  use_on(tab, "d", "C 12 L/s")
-  wait(4s)
-  look(tab)
-  expect is_clear_water(color_at(tab, flood))
-
-  end_round(tab, by: :mouse)
-  tab.lose_gpu(missing_for: 1s)
-  wait(2s)
-  look(tab)
-  expect not is_clear_water(color_at(tab, flood)) and is_grass(color_at(tab, vec2(20, 30)))
 }

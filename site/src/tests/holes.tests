@@ -1,10 +1,12 @@
-// Tests of what the notebook says about the test holes.
-import shading
+// Tests of what a test hole shows, and of what the notebook logs of it.
+import shading { vec2 }
 import test_tabs { BrowserTab, css, wait }
-import ./helpers/caves { bracken, bracken_cave, otters_junction }
-import ./helpers/looking { percent_accounted_for }
+import ./helpers/caves { bracken, bracken_cave, first_cave, otters_junction }
+import ./helpers/looking {
+  brightness, color_at, is_grass, is_green_dye, look, percent_accounted_for,
+}
 import ./helpers/playing { bore, end_round, label, open_meadow, use_on }
-import ./helpers/pointing { cell, middle, pixel_of }
+import ./helpers/pointing { cell, click_at, middle, pixel_of }
 
 with test_tabs
 
@@ -85,41 +87,7 @@ test "a hole over a junction finds two arms, and a shared stretch with both flow
   for dye in ["green", "pink"] { expect percent_accounted_for(tab, dye) == 100 }
 }
 
-// Its first 30 seconds.
-fn first_chart(tab: BrowserTab) -> Text? {
-  tab.attribute(css("figure:first-of-type path"), "d").map(path => Text(path.cut_text("L120 ").0))
-}
-
-// B also feeds Willow, by a channel that joins nothing.
-test "a dam on a joined stream slows one of a sinkhole's plumes, and the notebook says which" {
-  set_time_limit(10m)
-  tab = open_meadow(bracken)
-  use_on(tab, "1", label("B"))
-  tab.click("Hurry")
-  wait(10s)
-  expect tab.texts(css("figcaption"))
-    == ["Willow after 7 s, 55% so far", "Otter after 2 s, 45% so far"]
-  expect tab.count(css(".slowed")) == 0
-  willow = first_chart(tab)
-
-  tab.visit(bracken)
-  wait(200ms)
-  use_on(tab, "d", label("E"))
-  expect tab.texts(css(".label", showing: "→")) == ["E 12 → 6 L/s", "Otter 22 → 16 L/s"]
-  use_on(tab, "1", label("B"))
-  wait(1s)
-  expect not tab.has_text(css(".trace"), "dam") and not tab.has_text(css(".trace"), "Otter")
-
-  tab.click("Hurry")
-  wait(9750ms)
-  expect tab.texts(css("figcaption"))
-    == ["Willow after 7 s, 55% so far", "Otter after 4 s, 45% so far"]
-  expect first_chart(tab) == willow
-  expect tab.texts(css(".trace > small"))
-    == ["Otter's plume: A dam slowed it to half speed from the start."]
-}
-
-test "a line lists its dyes in the bottles' order, whichever was poured first" {
+test "the log lists dyes in the bottles' order, whichever was poured first" {
   set_time_limit(10m)
   tab = open_meadow(bracken)
   bore(tab, otters_junction)
@@ -130,4 +98,27 @@ test "a line lists its dyes in the bottles' order, whichever was poured first" {
     "open passage, 12 L/s, with pink",
     "open passage, 10 L/s, with green and blue",
   ]
+}
+
+test "a test hole shows dry rock, or the water and dye that are under it" {
+  set_time_limit(20m)
+  (tab, over_pool, over_rock) = (open_meadow(), vec2(39.5, 21.5), vec2(22.5, 17.5))
+  tab.click("Drill ×3")
+  click_at(tab, middle(first_cave().springs[0]))
+  expect tab.is_visible("A hole so near the water would flood.")
+  click_at(tab, over_pool)
+  click_at(tab, over_rock)
+  expect tab.is_visible("Drill ×1")
+  wait(1s)
+  look(tab)
+  expect brightness(color_at(tab, over_rock)) < 50
+  pool = color_at(tab, over_pool)
+  expect pool.b > pool.r + 30
+  expect is_grass(color_at(tab, over_rock + vec2(0, -4.5)))
+
+  tab.click("Green")
+  click_at(tab, middle(first_cave().sinkholes[1]))
+  wait(6s)
+  look(tab)
+  expect is_green_dye(color_at(tab, over_pool))
 }

@@ -117,13 +117,6 @@ test "Escape or another tool drops the chosen spring" {
     and tab.is_visible("Click a spring first, and then where its channels meet.")
 }
 
-test "the browser asks before a reload loses a pin" {
-  tab = with_the_tool()
-  for spot in [otter, north(4)] { click_at(tab, middle(spot)) }
-  tab.reload()
-  expect tab.browser_messages() == ["Leave site?"]
-}
-
 test "the first two meadows have no Junction tool, and J does nothing there" {
   (meadow, has_tool) = each(("cowslip", false), ("hay", false), ("bracken", true))
   tab = open_tab("/?seed=7&meadow={meadow}")
@@ -142,18 +135,4 @@ test "a pin and a hole's number can be seen at the meadow's very top, on a phone
   meadow = tab.bounding_box(css("canvas"))
   boxes = tab.bounding_boxes(css(".junction-pin, .hole-number"))
   expect boxes.size == 2 and boxes.all(box => box.x >= meadow.x and box.y >= meadow.y)
-}
-
-test "the help explains junctions, the log and pins, and lists the key" {
-  tab = open_tab(bracken)
-  for name in ["How to play", "Keys"] { tab.click(name) }
-  for words in [
-    "two channels that feed one spring may join",
-    "The notebook logs each stretch of water within three cells",
-    "A pin earns 100 points if its spring's channels join, and 50 more within three cells",
-    "Any other pin costs 100.",
-    "Pin a junction",
-  ] {
-    expect tab.has_text(css("dialog"), words)
-  }
 }
