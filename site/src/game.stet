@@ -38,9 +38,7 @@ pub var meadows_opened = 1
 // The part of a tick that's left over from the last frame.
 var unspent_ticks = 0.0
 
-live has_work_to_lose = @total_points > 0
-  or @round.traces.size + @round.dams.size + @round.holes.size > 0
-  or @sketch.marks.size + @sketch.pins.size > 0
+live has_work_to_lose = @total_points > 0 or @expedition.has_begun()
 
 // Nothing is saved, so leaving the page ends the game.
 task warn_of_loss {

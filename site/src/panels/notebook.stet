@@ -40,7 +40,7 @@ pub view Notebook() {
         // replay.
         <button
           class="primary"
-          disabled={game.replay?.has_begun() != true}
+          disabled={game.replay?.has_reached_first_pour() != true}
           on.click={tools.begin_round()}
         >
           "On to {game.level.next().title}"

@@ -70,10 +70,9 @@ fn begin(level: Level, seed: Int) -> Round {
 
 pub fn Expedition.is_revealed(self) -> Bool { @replay is not none }
 
-// Whether anything has been used, sketched or seen in this round.
+// Whether the player has used any of this round's kit, or has a mark or a pin.
 pub fn Expedition.has_begun(self) -> Bool {
-  @is_revealed()
-    or @round.traces.size + @round.dams.size + @round.holes.size > 0
+  @round.traces.size + @round.dams.size + @round.holes.size > 0
     or @sketch.marks.size + @sketch.pins.size > 0
 }
 
@@ -172,7 +171,7 @@ pub fn Expedition.choose_meadow(edit self, level: Level) {
   claim @seed == if was_blank and not was_probed { old @seed } else { old @seed +% 1 }
   claim if was_probed { @seed != old @seed }
 
-  seed = if @has_begun() { @seed +% 1 } else { @seed }
+  seed = if @has_begun() or @is_revealed() { @seed +% 1 } else { @seed }
   earlier_points = @earlier_points + @score()
   self = Expedition { seed, level, round: begin(level, seed), earlier_points }
 }

@@ -33,7 +33,7 @@ pub fn Replay.new(played: Round) -> Replay {
   Replay { flow: Round(played.cave, Kit { bottles: [] }), dyes }
 }
 
-pub fn Replay.has_begun(self) -> Bool { @ticks >= ticks_between_sinkholes }
+pub fn Replay.has_reached_first_pour(self) -> Bool { @ticks >= ticks_between_sinkholes }
 
 pub fn Replay.tick(edit self) {
   claim identical(@flow.cave, old @flow.cave)
