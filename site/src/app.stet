@@ -19,22 +19,6 @@ claim before Expedition.choose_meadow(visit, _) {
   visit.is_revealed() or used + sketched == 0 or dialog.confirm returned true
 }
 
-// On a phone, the buttons that end and begin a round are far below the meadow.
-task return_to_top {
-  restart on game.meadows_opened, game.is_revealed
-
-  Window.scroll("html", 0, 0)
-}
-
-// A toast is about the meadow that it came up in. Only its own button can take it down early.
-task dismiss_toasts {
-  restart on game.meadows_opened
-
-  for k in reverse 0..Window.find(".toast button", "").size {
-    Window.click_match(".toast button", k)
-  }
-}
-
 view Page() {
   <main class="dark" on.keydown={keys.press(event)}>
     <Meadow/>

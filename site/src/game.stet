@@ -1,6 +1,5 @@
 // The state of the game, and everything that the player can do to it.
 import router
-import widgets/dialog
 import widgets/toasts
 import ./rules/channel { Link }
 import ./rules/expedition as expeditions { Expedition }
@@ -20,6 +19,7 @@ pub live level = @expedition.level
 pub live round = @expedition.round
 pub live sketch = @expedition.sketch
 pub live replay = @expedition.replay
+pub live has_begun = @expedition.has_begun()
 pub live is_revealed = @expedition.is_revealed()
 pub live verdicts = @expedition.verdicts
 pub live pin_verdicts = @expedition.pin_verdicts
@@ -31,14 +31,10 @@ pub live shown = if @replay is some(replay) { replay.flow } else { @round }
 
 pub var is_hurrying = false
 
-// What belongs to one round starts over when this changes. The level won't do for that, since the
-// present meadow can be chosen again.
-pub var meadows_opened = 1
-
 // The part of a tick that's left over from the last frame.
 var unspent_ticks = 0.0
 
-live has_work_to_lose = @total_points > 0 or @expedition.has_begun()
+live has_work_to_lose = @total_points > 0 or @has_begun
 
 // Nothing is saved, so leaving the page ends the game.
 task warn_of_loss {
@@ -63,39 +59,13 @@ pub fn add_pin(spring: Size, spot: Spot) { @expedition.add_pin(spring, spot) }
 pub fn erase_pin(spring: Size) { @expedition.erase_pin(spring) }
 pub fn pour_in_replay(sinkhole: Size) { @expedition.pour_in_replay(sinkhole) }
 
-pub fn reveal_ground() {
-  @expedition.reveal_ground()
-  @is_hurrying = false
-}
-
-pub fn next_meadow() {
-  @expedition.next_meadow()
-  start_afresh()
-}
-
-// Returns false if the player would rather keep the round that they've begun.
-pub fn choose_meadow(chosen: Level) -> Bool {
-  if @expedition.has_begun() and not @expedition.is_revealed() {
-    is_sure = await dialog.confirm(
-      "Go to {chosen.title}?",
-      detail: "This round will be lost, with its cave, its notebook and its sketch.",
-      accept: "Leave the round",
-      is_destructive: true,
-    )
-    if not is_sure { return false }
-  }
-
-  @expedition.choose_meadow(chosen)
-  start_afresh()
-  true
-}
-
-fn start_afresh() {
-  @is_hurrying = false
-  @meadows_opened += 1
-}
+// These are for transitions.stet, which also clears what the rest of the page keeps of a round.
+pub fn reveal_ground() { @expedition.reveal_ground() }
+pub fn next_meadow() { @expedition.next_meadow() }
+pub fn choose_meadow(chosen: Level) { @expedition.choose_meadow(chosen) }
 
 pub fn toggle_hurry() { @is_hurrying = not @is_hurrying }
+pub fn stop_hurrying() { @is_hurrying = false }
 
 pub fn pass_time(seconds: F64) {
   @unspent_ticks += seconds * F64(ticks_per_second) * (if @is_hurrying { 4.0 } else { 1.0 })

@@ -12,6 +12,7 @@ import ./picture/layout
 import ./picture/scene { Scene }
 import ./pointer
 import ./tools
+import ./transitions
 
 var screen: HTMLCanvasElement? = none
 var has_gpu: Bool? = none
@@ -31,7 +32,7 @@ task find_gpu {
 
 task animate {
   run while @has_gpu == true and @screen is some(canvas)
-  restart on game.meadows_opened
+  restart on transitions.meadows_opened
 
   var picture = Scene(game.shown, game.level)
   var last_frame = await Window.next_frame()

@@ -81,14 +81,13 @@ pub fn call_off_press() {
   if @press is not none { @press = :called_off }
 }
 
-fn call_off_tap() {
+pub fn call_off_tap() {
   if @press is some(:tap(_)) { call_off_press() }
 }
 
-// A second finger calls a tap off, wherever on the page that is. So does a change of tool or of
-// round.
+// A second finger calls a tap off, wherever on the page that is. So does a change of tool.
 task call_off_taps {
-  restart on tools.held, game.meadows_opened, game.is_revealed
+  restart on tools.held
 
   call_off_tap()
   document.on_pointerdown(event => if not event.is_primary { call_off_tap() })

@@ -7,11 +7,9 @@ import ./double_clicks
 import ./game
 import ./picture/land
 import ./picture/layout { center_of }
-import ./pointer
 import ./rules/channel { Ground }
 import ./rules/grid { Spot }
 import ./rules/hole { hole_radius }
-import ./rules/levels { Level }
 import ./rules/round { Move }
 import ./rules/sketch { Mark }
 import ./rules/tracing { Dye }
@@ -40,24 +38,6 @@ pub fn pick_up(tool: Tool) {
 }
 
 pub fn drop_unfinished() { (@unfinished, @chosen_spring) = (none, none) }
-
-pub fn end_round() {
-  drop_unfinished()
-  game.reveal_ground()
-}
-
-pub fn begin_round() {
-  game.next_meadow()
-  pick_up_next()
-}
-
-// The last round may have been left part way, with a line or a pin under way.
-pub fn begin_round_in(level: Level) {
-  if not await game.choose_meadow(level) { return }
-  pointer.call_off_press()
-  aim_at(none)
-  pick_up_next()
-}
 
 pub fn is_available(tool: Tool) -> Bool {
   if game.is_revealed { return false }
@@ -138,7 +118,7 @@ pub fn end_drag(at: Vec2, hit: Spot?) {
   if @unfinished?.finish(end, kind, game.round.cave) is some(mark) { end_line(mark) }
 }
 
-fn pick_up_next() {
+pub fn pick_up_next() {
   pick_up(
     if game.round.kit.bottles.first() is some(dye) { :bottle(dye) } else { :pencil(:passage) }
   )

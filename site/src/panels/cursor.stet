@@ -1,7 +1,6 @@
 // How the keyboard reaches the meadow. Each label is a button, and from any of them the arrow keys
 // move a cursor over the other cells.
 import icons { Icon }
-import ../game
 import ../picture/layout { center_of, meadow_size }
 import ../pointer
 import ../rules/grid { Spot, spot_at }
@@ -9,11 +8,7 @@ import ../tools
 
 var cursor: Spot? = none
 
-task put_cursor_away {
-  restart on game.meadows_opened
-
-  @cursor = none
-}
+pub fn put_away() { @cursor = none }
 
 table step_for(key: Str) -> (Int, Int)? {
   "ArrowLeft"  => (-1, 0)

@@ -2,14 +2,14 @@
 import widgets/dialog
 import ../game
 import ../rules/levels { Level }
-import ../tools
+import ../transitions
 
 pub view Meadows() {
   var is_open = false
 
   fn choose(level: Level) {
     @is_open = false
-    await tools.begin_round_in(level)
+    await transitions.go_to_meadow(level)
   }
 
   <button class="small" aria-haspopup="dialog" on.click={@is_open = true}>"Meadows"</button>

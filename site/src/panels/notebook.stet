@@ -1,7 +1,7 @@
 // The panel beside the meadow.
 import widgets/dialog
 import ../game
-import ../tools
+import ../transitions
 import ./help { Help }
 import ./log { Log }
 import ./marks { JunctionPins, Marks }
@@ -13,7 +13,7 @@ fn reveal_if_sure() {
   unmarked = game.round.cave.channels.size - game.sketch.marks.size
   detail = "You have {unmarked.with_noun("channel", "channels")} left to sketch."
   if unmarked <= 0 or await dialog.confirm("End the round?", detail: detail, accept: "End it") {
-    tools.end_round()
+    transitions.end_round()
   }
 }
 
@@ -27,7 +27,7 @@ pub view Notebook() {
       <Meadows/>
       <Help/>
     </header>
-    <div class="pages" key={(game.meadows_opened, game.is_revealed)}>
+    <div class="pages" key={(transitions.meadows_opened, game.is_revealed)}>
       if game.is_revealed { <Results/> } else { <FieldGuide/> }
       <Readings/>
       <Log/>
@@ -41,7 +41,7 @@ pub view Notebook() {
         <button
           class="primary"
           disabled={game.replay?.has_reached_first_pour() != true}
-          on.click={tools.begin_round()}
+          on.click={transitions.go_to_next_meadow()}
         >
           "On to {game.level.next().title}"
         </button>
