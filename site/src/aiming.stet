@@ -1,8 +1,7 @@
 // Works out what the player means by pointing at a place.
 import shading { Vec2 }
-import ./picture/layout { along_brook, center_of }
+import ./picture/layout { along_brook, center_of, ring_radius }
 import ./rules/grid { Spot, spot_at }
-import ./rules/hole { hole_radius }
 
 // This is generous enough for a finger.
 const reach: F32 = 5
@@ -25,14 +24,14 @@ pub fn nearest_stream(sinkholes: [Spot], at: Vec2) -> Size? {
   closest(mouths.map(mouth => (along_brook(mouth, min(at.y - mouth.y, 0)) - at).length()))
 }
 
-// The spot whose ring has this place in it. A ring is drawn as wide as a test hole.
+// The spot whose ring has this place in it.
 pub fn ring_at(spots: [Spot], at: Vec2) -> Spot? {
   claim match result {
     some(spot) => spots.has(spot) and (center_of(spot) - at).length() <= 3
     none => every spot in spots { not ((center_of(spot) - at).length() <= 3) }
   }
 
-  spots.first_where(spot => (center_of(spot) - at).length() <= hole_radius)
+  spots.first_where(spot => (center_of(spot) - at).length() <= ring_radius)
 }
 
 fn closest(distances: [F32]) -> Size? {

@@ -8,9 +8,10 @@ import ./panels/labels { Labels }
 import ./panels/markers { Markers }
 import ./picture/chalk
 import ./picture/dabs { Dab }
-import ./picture/layout
+import ./picture/layout { center_of, ring_radius }
 import ./picture/scene { Scene }
 import ./pointer
+import ./rules/hole { hole_radius }
 import ./tools
 import ./transitions
 
@@ -52,10 +53,13 @@ task animate {
 fn chalk_marks(time: F32) -> List<Dab> {
   // The lines get thinner once there are channels to see under them.
   thickness: F32 = if game.is_revealed { 0.11 } else { 0.24 }
-  var marks = tools.targets().flat_map(target => chalk.ring(target, time))
+
+  // The drill's ring shows how wide its hole will be.
+  radius: F32 = if tools.held == :drill { hole_radius } else { ring_radius }
+  var marks = tools.targets().flat_map(target => chalk.ring(target, radius, time))
   if game.is_revealed {
     for meeting in game.round.cave.junctions {
-      marks += chalk.ring(layout.center_of(meeting.spot), time)
+      marks += chalk.ring(center_of(meeting.spot), ring_radius, time)
     }
   }
 

@@ -6,6 +6,12 @@ import ../names
 import ../picture/layout { center_of, meadow_size }
 import ../rules/grid { Spot }
 
+// A pin and its name are up to this many rows tall, so nearer the top they hang downward.
+const rows_for_pin = 6
+
+// Going this many cells both across and down from a hole's center comes to its rim.
+const rim_offset: F32 = 2.3
+
 pub view Markers() {
   for k, hole in game.round.holes key k {
     <Marker at={rim_of(hole.center)} class="hole-number" role="img" aria-label="Hole {k + 1}">
@@ -22,7 +28,7 @@ pub view Markers() {
   for spring, spot in game.sketch.pins key spring {
     <Marker
       at={center_of(spot)}
-      class.hanging={spot.y < 6}
+      class.hanging={spot.y < rows_for_pin}
       class="junction-pin chalk-pin"
       role="img"
       aria-label="Pin for {names.junction(spring)}"
@@ -36,8 +42,8 @@ pub view Markers() {
 // A number stands on the side of its hole that faces the middle of the meadow. That keeps it on the
 // screen, and away from the gauges.
 fn rim_of(hole: Spot) -> Vec2 {
-  center_of(hole)
-    + (meadow_size / 2 - center_of(hole)).map(offset => if offset > 0 { 2.3 } else { -2.3 })
+  inward = meadow_size / 2 - center_of(hole)
+  center_of(hole) + inward.map(cells => if cells > 0 { rim_offset } else { -rim_offset })
 }
 
 view Marker(at: Vec2, children: view(), ...span) {

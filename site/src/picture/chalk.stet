@@ -4,7 +4,6 @@ import math { tau }
 import shading { Rgb, Vec2, direction, srgb, white }
 import ../rules/channel { Ground }
 import ../rules/grid { Spot }
-import ../rules/hole { hole_radius }
 import ./dabs { Dab }
 import ./layout { center_of }
 
@@ -38,12 +37,12 @@ fn smoothed(points: [Vec2]) -> List<Vec2> {
   })
 }
 
-// It turns slowly, and is as wide as a test hole.
-pub fn ring(center: Vec2, time: F32) -> List<Dab> {
+// It turns slowly.
+pub fn ring(center: Vec2, radius: F32, time: F32) -> List<Dab> {
   dashes = List.filled_by(18, k => {
     outward = direction(F32(k) * F32(tau) / 18 + time * 0.3)
     span = outward.perpendicular() * 0.4
-    Dab { at: center + outward * hole_radius - span / 2, span, radius: 0.06, color: white, glow: 1 }
+    Dab { at: center + outward * radius - span / 2, span, radius: 0.06, color: white, glow: 1 }
   })
 
   outlined(dashes, 0.04)

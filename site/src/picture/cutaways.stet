@@ -9,9 +9,10 @@ import ./weather { Weather, shadow_direction }
 const soil: Rgb = srgb(0x7a5a3a)
 const shimmer: Rgb = srgb(0xb8ffa0)
 
-pub data Hole { at: Vec2, radius: F32 }
+// A test hole as it's drawn, which widens from nothing.
+pub data Opening { at: Vec2, radius: F32 }
 
-pub fn paint_holes(edit pass: RenderPass, holes: [Hole], below: Texture, sky: Weather) {
+pub fn paint_holes(edit pass: RenderPass, holes: [Opening], below: Texture, sky: Weather) {
   pass.draw_quads(
     gpu.Buffer.of(holes),
     :alpha,
@@ -25,7 +26,7 @@ pub fn paint_holes(edit pass: RenderPass, holes: [Hole], below: Texture, sky: We
 }
 
 // A ring of spoil lies around the hole, and its far wall shows the layers of the soil.
-fn Hole.color_at(self, at: Vec2, below: Rgb, sky: Weather) -> Rgba {
+fn Opening.color_at(self, at: Vec2, below: Rgb, sky: Weather) -> Rgba {
   offset = at - @at
   (past_lip, crumbs) = (offset.length() - @radius, noise(at * 4))
   past_floor = (offset - shading.vec2(0, 0.25)).length() - @radius + 0.2

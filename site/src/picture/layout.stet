@@ -5,6 +5,9 @@ import ../rules/grid { Spot }
 
 pub const meadow_size: Vec2 = vec2(F32(grid.width), F32(grid.height))
 
+// A ring is drawn this far from its sinkhole or spring, and a click inside it means that place.
+pub const ring_radius: F32 = 3
+
 pub fn center_of(spot: Spot) -> Vec2 { vec2(F32(spot.x) + 0.5, F32(spot.y) + 0.5) }
 
 // Shows the whole meadow in the middle of a picture, with more countryside wherever there's room.

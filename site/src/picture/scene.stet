@@ -10,7 +10,7 @@ import ../rules/levels { Level }
 import ../rules/round { Round }
 import ./air
 import ./caverns { Caverns }
-import ./cutaways { Hole }
+import ./cutaways { Opening }
 import ./dabs { Dab }
 import ./gear
 import ./land { Mouth }
@@ -26,7 +26,7 @@ pub type Scene {
   undergrowth: gpu.Buffer<Dab>,
   woods: gpu.Buffer<Dab>,
   caverns: Caverns,
-  holes: List<Hole> = [],
+  holes: List<Opening> = [],
   // How far from the middle the ground has turned transparent, in cells.
   transparency: F32 = 0,
   pub readonly time: F64 = 0.0,
@@ -45,7 +45,7 @@ pub fn Scene.advance(edit self, seconds: F32, round: Round, is_revealed: Bool) {
   if is_revealed { @transparency += seconds * 16 }
   for k, goal in land.mouths_of(round) { @mouths[k].ease_toward(goal, seconds) }
   while round.holes.get(@holes.size) is some(bored) {
-    @holes.push(Hole { at: layout.center_of(bored.center), radius: 0 })
+    @holes.push(Opening { at: layout.center_of(bored.center), radius: 0 })
   }
 
   for edit hole in @holes { hole.radius += (hole_radius - hole.radius) * seconds * 4 }

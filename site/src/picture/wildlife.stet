@@ -1,12 +1,12 @@
 // The sheep. They have no state, since the time alone says where each one is.
 import shading { Rgb, Vec2, direction, fract, random, sin, smoothstep, srgb, vec2 }
-import ./cutaways { Hole }
+import ./cutaways { Opening }
 import ./dabs { Dab }
 
 const wool: Rgb = srgb(0xeee8d8)
 const sheep_skin: Rgb = srgb(0x35302e)
 
-pub fn flock(time: F32, holes: [Hole]) -> List<Dab> {
+pub fn flock(time: F32, holes: [Opening]) -> List<Dab> {
   var dabs = List<Dab>()
   for number in 0..6 { dabs += sheep(number, time, holes) }
   dabs
@@ -20,7 +20,7 @@ pub fn sheep_pose(number: Int, time: F32) -> (Vec2, Vec2) {
   (pasture + outward * 3.2, outward.perpendicular())
 }
 
-fn keep_clear(wanted: Vec2, holes: [Hole]) -> Vec2 {
+fn keep_clear(wanted: Vec2, holes: [Opening]) -> Vec2 {
   var at = wanted
   for hole in holes {
     away = at - hole.at
@@ -30,7 +30,7 @@ fn keep_clear(wanted: Vec2, holes: [Hole]) -> Vec2 {
   at
 }
 
-fn sheep(number: Int, time: F32, holes: [Hole]) -> List<Dab> {
+fn sheep(number: Int, time: F32, holes: [Opening]) -> List<Dab> {
   (wanted, forward) = sheep_pose(number, time)
   at = keep_clear(wanted, holes)
   gaze = forward.rotate(direction(sin(time * 1.3 + F32(number) * 2) * 0.35))

@@ -11,9 +11,9 @@ pub data Fork { junction: Spot, first: List<Cell>, second: List<Cell>, shared: L
 // One of the two channels, which begins at this sinkhole.
 pub data Source { sinkhole: Spot, kind: Ground }
 
-// Sinkholes are never south of row 10, nor springs north of row 30.
-const top_row = 10 + rows_below_sinkholes
-const bottom_row = 30 - rows_above_springs
+// A junction in these rows is far enough from any sinkhole or spring.
+const top_row = grid.last_sinkhole_row + rows_below_sinkholes
+const bottom_row = grid.first_spring_row - rows_above_springs
 
 // If both channels are to be pools, they share one. Any other pool or gravel is in its own arm.
 pub fn carve(one: Source, other: Source, spring: Spot, edit rng: Rng) -> Fork? {

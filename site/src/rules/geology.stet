@@ -18,8 +18,8 @@ pub fn invent(level: Level, seed: Int) -> Cave {
 }
 
 fn propose(level: Level, edit rng: Rng) -> Cave? {
-  sinkholes = spread_out(level.sinkholes, 6, 10, edit rng)
-  springs = spread_out(level.springs, 30, 32, edit rng)
+  sinkholes = spread_out(level.sinkholes, grid.first_sinkhole_row, grid.last_sinkhole_row, edit rng)
+  springs = spread_out(level.springs, grid.first_spring_row, grid.last_spring_row, edit rng)
   links = choose_links(level, edit rng)
   spans = links.map(link => (sinkholes[link.sinkhole].x - springs[link.spring].x).abs())
   if Set.of(links).size < links.size or spans.any(span => span > grid.width / 2) { return none }

@@ -3,6 +3,12 @@
 pub const width = 56
 pub const height = 40
 
+// Every sinkhole is in a band of rows in the north, and every spring in one in the south.
+pub const first_sinkhole_row = 6
+pub const last_sinkhole_row = 10
+pub const first_spring_row = 30
+pub const last_spring_row = 32
+
 pub type Column = Int where 0 <= it < width
 pub type Row = Int where 0 <= it < height
 

@@ -67,7 +67,7 @@ test "lines that tie don't say which sinkhole is to the west" {
   expect logs[0] == logs[1] and logs[0][1] != logs[0][2]
 }
 
-// A plain model, from the ticket's words. It finds what's shared by the cells' places.
+// A plain model of README.md's rules for the log. It finds what's shared by the cells' places.
 data Piece { channels: List<Int>, cells: List<Cell>, dyes: Set<Dye> = Set() }
 
 fn pieces_near(center: Spot, cave: Cave) -> List<Piece> {
