@@ -169,7 +169,6 @@ pub fn Expedition.choose_meadow(edit self, level: Level) {
   spec was_probed = old @is_revealed() or kit_left < whole_kit
   spec was_blank = old (@sketch.marks.is_empty() and @sketch.pins.is_empty())
   claim @seed == if was_blank and not was_probed { old @seed } else { old @seed +% 1 }
-  claim if was_probed { @seed != old @seed }
 
   seed = if @has_begun() or @is_revealed() { @seed +% 1 } else { @seed }
   earlier_points = @earlier_points + @score()

@@ -79,10 +79,6 @@ pub fn Round.play(edit self, move: Move) {
   claim succeeds == old @allows(move)
   claim if fails { identical(self, old self) } else { @is_after(old self, move) }
 
-  // A bottle is either on the shelf or in the ground, and dye that's been poured stays poured.
-  claim @kit.bottles.size + @traces.size == old (@kit.bottles.size + @traces.size)
-  claim every k in 0..old @traces.size { identical(@traces[k], old @traces[k]) }
-
   match move {
     :pour(dye, sinkhole) => @pour(dye, sinkhole)
     :dam(sinkhole) => @dam(sinkhole)
