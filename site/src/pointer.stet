@@ -19,7 +19,7 @@ type Press =
   | click(at: Vec2)
   // A click that strays becomes a drag, which may end a line as it lifts.
   | drag
-  // Otherwise a finger or a stylus may be about to scroll, so it only uses the tool as it lifts.
+  // A finger or a stylus with no pencil may be about to scroll, so it uses the tool as it lifts.
   | tap(from: TapStart)
   // A tap that strays is called off, and does no more than aim.
   | called_off

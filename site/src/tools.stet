@@ -89,6 +89,8 @@ pub fn use(at: Vec2, hit: Spot?) {
   if @unfinished is none and double_clicks.repeats_tool_use(at) { return }
   outcome = use_held(at, hit)
   if outcome == :spent_item and not is_available(@held) { pick_up_next() }
+
+  // After any of these, a second click there would do something else.
   if outcome is :spent_item | :ended_line | :chose_spring | :pinned {
     double_clicks.note_tool_use(at)
   }
