@@ -1,269 +1,248 @@
 # Follow the Green Dye
 
-A deduction game, written in Stet and drawn by WebGPU. Streams vanish into a meadow's sinkholes and
-come back at its springs, through hidden passages, pools and gravel. Which goes where?
+This is a deduction game about where water goes underground. Streams vanish into a meadow's
+sinkholes and come back at its springs, by hidden channels. You pour dye, dam streams and bore test
+holes to work out which goes where, and you sketch your answer. Then the ground turns transparent,
+your sketch is scored, and the whole flow is replayed with a color for every sinkhole.
 
-- **Pour** a bottle into a sinkhole, and watch the springs. A quick, sharp plume means an open
-  passage, a long, faint one a pool, and a late, round one gravel. A chart spans 60 seconds and the
-  guide's shapes 30, and both are labeled.
-- **Dam** a stream to halve it, and see which springs' gauges fall. A dam stays for the round.
-- **Bore** a test hole to see the water and dye under it, which the notebook logs. Rushes hint at
-  where to try.
-- **Sketch** each channel, by dragging or clicking from a sinkhole to a spring.
-- **Pin** each junction, from Bracken Side on. Click a spring, and then where its channels meet.
-- **Turn the ground transparent.** The sketch is scored on its connections, their kinds, their
-  courses and its pins, and the whole flow is replayed with a color for every sinkhole.
+There are five meadows, from spring to winter and a moor at night, and each has a new cave every
+time. The game is written in Stet, and needs a browser that has WebGPU.
 
-There are five meadows, from spring to winter and a moor at night, each with a new cave every time.
-After the first there are fewer bottles than sinkholes. The notebook's "Meadows" button goes straight
-to any of them, and `/?seed=7&meadow=owl` opens a particular cave.
+## Play a first round
 
-With a keyboard, Tab goes to each sinkhole and spring, and Enter uses the tool in hand. From there
-the arrow keys cross the meadow, to steer a line, aim the drill or place a pin. A double click
-counts once.
+Run this in the project's folder, and open <http://127.0.0.1:8080/?seed=1>.
 
-    stet run     # serves it at http://127.0.0.1:8080, for a browser that has WebGPU
-    stet prove
-    stet test    # takes a few minutes, since it draws the page in software
+    stet run
 
-## The rules of play
+1. Click sinkholes A, B and C, which pours green, pink and blue dye into them.
+2. Watch the notebook for 12 seconds. Green shows at Willow "after 7 s", pink at Mill "after 2 s",
+   and blue at Otter "after 2 s".
+3. Read the plumes. Green's is late and round, which means gravel. Pink's is long and faint, which
+   means a pool. Blue's is quick and sharp, which means an open passage.
+4. Click Gravel. Reach A's label with Tab or Shift+Tab and press Enter, and then do the same on
+   Willow's. That draws a straight line. You could also drag one along the course that you expect.
+5. In the same way, mark B to Mill with Pool, and C to Otter with Passage.
+6. Click "Turn the ground transparent". The three straight lines earn 200, 183 and 188 points, and
+   the score reads "571 of 600".
 
-- **On a touch screen, only a tap uses a bottle, Dam, Drill or Junction,** or pours in the replay.
-  It acts as the finger lifts, and counts where it began. A touch isn't a tap if it strays more than
-  12 pixels, is interrupted, or has another finger with it anywhere on the page. Nor is it if the
-  tool changes meanwhile. A stylus counts as a finger.
-- **A swipe up or down scrolls the page,** unless a pencil is in hand. A pencil draws from the moment
-  that it touches, and other fingers are ignored. A pinch on the meadow does nothing, and a swipe
-  down never reloads the page.
-- **The rest of a double click or tap that closes a dialog does nothing,** whether it lands on the
-  meadow, a button or the next question. That's any press within a second and 30 pixels of the one
-  that closed it. A press elsewhere works at once.
-- **While a line is under way, a click steers it.** It only ends the line, or begins it again,
-  within three cells of a sinkhole or spring, which is the ring's size, or on its label. A tap,
-  Enter on the cursor and a press that strays less than a cell are all clicks, and count where they
-  began. A click back in the line's own ring, or on its label, begins it again there. A drag that
-  begins outside the rings and labels carries the line on.
-- **All of a ring or a label means its own place:** for pouring, in the replay too, for damming, and
-  for beginning or ending a line, by a click or a drag.
-- **Away from those, everything else reaches five cells:** letting go of a drag, beginning a line
-  when none is under way, pouring and damming.
-- **The ring or the label always wins.** A few channels run right through another's ring or under
-  its label, and can't be steered by a click there. Click on either side, or cross it by dragging or
-  with the arrow keys. Where one place's label laps over another's ring, the ring wins.
-- **On any screen of at least 320 pixels each way, no label hides any of another's text,** whatever
-  is dammed. A label wraps before it could reach its neighbor, and a very short window scrolls.
-- **The gauges give the flow of the water that's on show.** The replay has no dams, so once the
-  ground is transparent they give the full flow. The notebook keeps its record of the round, with
-  its notes on dams.
-- **A round may never be undone.** Once the ground is transparent, no button or key brings that
-  round back.
-- **A game isn't saved.** The browser asks before leaving one that has begun, and that's enough.
-- **Four things are meant to be as they are.** The address doesn't follow the meadow, a short screen
-  has to be scrolled to the score, a focused list keeps its letter keys, and dye may glow at the
-  edge of a hole in solid rock.
-- **A line is on course within two cells** of its channel. One cell would punish a finger.
+The later meadows have fewer bottles than sinkholes, so you'll need the other tools. A dam halves a
+stream, and you can see which springs' gauges fall. A test hole shows the water and dye under it,
+and rushes hint at where to bore one. "How to play", in the notebook, lists the keys.
 
-### Choosing a meadow
+## The rules
 
-- **"Meadows", in the notebook's heading, lists the five in order,** with the present one marked.
-  Each has its numbers of sinkholes and springs, and "junctions" if it has them. Escape, the list's
-  own button or a click outside closes it, and changes nothing.
-- **Any can be chosen at any time,** even the present one. It opens with its whole kit, an empty
-  notebook, the green bottle in hand and Hurry off. "On to" then leads to the one that follows it.
-- **The points so far stay,** with those of a round whose ground is transparent. A round that's left
-  part way isn't scored.
-- **The game asks before it throws a round away,** once a bottle, dam or boring has been used, or
-  there's a mark or a pin. The question takes the list's place. "Cancel" or Escape changes nothing.
-  An untouched round, or one whose ground is transparent, needs no question.
-- **A meadow that's chosen straight away has the same seed,** so choosing Owl Moor at `/?seed=7`
-  gives the cave of `/?seed=7&meadow=owl`. That lasts while the notebook is empty, the kit is whole
-  and the ground is solid. Otherwise the seed goes up by one, as it does for "On to", so a cave that
-  has been tried or seen never comes back with a fresh kit.
-- **The page goes back to its top** when the ground turns transparent, and whenever a meadow opens.
+### Dye and dams
 
-### Junctions
-
-- **From Bracken Side on, two channels that feed one spring may join,** and run on through the same
-  cells. Every such cave has a pair that joins and a pair that doesn't. Other channels cross without
-  mixing. The first two meadows have no junctions.
-- **The junction is their first shared cell.** It's at least eight cells from their spring, and a
-  hole can be bored right over it.
-- **The shared stretch carries both flows, and moves both dyes alike.** It may hold a pool, which
-  makes both channels pools. No channel meets both a pool and gravel. Each is still sketched and
-  scored from its sinkhole to its spring.
-- **A dam takes away only its own stream's water, but joined channels move as one.** A dam on either
-  stream halves the speed of dye in both, from end to end, and two dams slow it no further.
-- **The notebook says which spring's plume was slowed, and from when,** once the dye has been seen
+- A pour, a dam or a hole costs one item of the kit, and a refusal costs nothing. A stream can only
+  be dammed once, and its dam stays for the round.
+- A dam takes away half of its own stream's water, and halves the speed of its dye.
+- A plume's chart spans 60 seconds and the guide's shapes span 30. Both are labeled.
+- The notebook says which spring's plume a dam slowed, and from when, once the dye has been seen
   there. Until then, a bottle in a dammed stream has a note that names no spring.
-- **The replay shows each junction and each pin.** Where two joined channels' plumes could miss each
+- The gauges give the flow of the water that's on show. The replay has no dams, so there they give
+  the full flow, while the notebook keeps its notes on dams.
+
+### Junctions and pins
+
+- From Bracken Side on, two channels that feed one spring may join, and run on through the same
+  cells. Every such cave has a pair that joins and a pair that doesn't. Other channels cross without
+  mixing, and the first two meadows have no junctions.
+- The junction is their first shared cell. It's at least six rows from every sinkhole and eight from
+  every spring, and a hole can be bored right over it.
+- The shared stretch carries both flows, and moves both dyes alike. It may hold a pool, which makes
+  both channels pools. No channel meets both a pool and gravel. Each is still sketched and scored
+  from its sinkhole to its spring.
+- A dam on either stream slows the dye in both channels, from end to end. Two dams slow it no more.
+- To pin a junction, take the Junction tool (J), click any spring, and then click the place. Escape
+  or another tool drops the chosen spring. A spring has one pin at most, so a new one replaces it.
+  Pins are erased in the notebook.
+- The replay shows each junction and each pin. Where two joined channels' plumes could miss each
   other, it pours an extra bottle so that their colors meet.
 
-### The log
+### Test holes
 
-- **Holes are numbered on the ground, and each has an entry in the notebook,** in every meadow. It
-  has a line for each stretch with a cell within three cells of the hole's center, or else says
-  "solid rock". A stretch is a whole channel or, where two join, either arm or the shared part.
-- **A line gives its ground there, its flow and its dyes.** The ground is pool or gravel if any of
-  those cells is. The flow has a dam's arrow, as on the gauges. A dye is listed if those cells have
-  together held 80 units of it at once, when the hole was bored or at any tick since.
-- **Lines go by undammed flow, largest first, and then open passage, pool, gravel.** They never name
-  a sinkhole or spring. Lines that still tie go by what else they say, so their order tells nothing.
-- **The log is kept as it stood when the ground turned transparent.**
+- A hole is refused near water, or within two cells of another hole.
+- Holes are numbered on the ground, and each has a log in the notebook. The log has a line for each
+  stretch with a cell within three cells of the hole's center, or else says "solid rock". A stretch
+  is a whole channel or, where two join, either arm or the shared part.
+- A line gives the stretch's ground, flow and dyes. The ground is pool or gravel if any of those
+  cells is. The flow has a dam's arrow, as on the gauges. A dye is listed if those cells have
+  together held 80 units of a bottle at once, when the hole was bored or at any time since.
+- Lines go by undammed flow, largest first, and then by open passage, pool and gravel. They never
+  name a sinkhole or spring. Lines that still tie go by what else they say, so that their order
+  tells nothing.
 
-### Pins
+### The score
 
-- **The Junction tool is on the key J, from Bracken Side on.** Click any spring, and then the place.
-  With no spring chosen, a click reaches five cells. A click on a spring's ring or label always
-  chooses that spring. Escape or another tool drops the choice.
-- **A spring has one pin at most,** and a new one replaces it. Pins are erased in the notebook.
-- **A pin for a spring whose channels join earns 100, and 50 more within three cells of the
-  junction,** whatever else is sketched. Any other pin costs 100, and a total never goes below 0.
-  The results list every junction, found or missed, and every false pin.
-- **A perfect score grows by 150 a junction,** so it isn't shown during the round.
+- A true mark earns 100 points, 50 more for the right kind, and up to 50 for its course. A line is
+  on course within two cells of its channel, since one cell would punish a finger. Each cell of a
+  line counts once, however often the pencil went over it.
+- A pin for a spring whose channels join earns 100, and 50 more within three cells of the junction,
+  whatever else is sketched.
+- Each false mark or false pin costs 100, but a round's score never goes below 0.
+- The results list every channel and junction as found or missed, and every false mark and pin.
+- A perfect score grows by 150 for each junction, so it isn't shown during the round.
 
-## The rules that it keeps
+### Rounds and meadows
 
-The proofs are about the game's rules. How a click, a tap or a key becomes a move, a line, a pin or
-a choice of meadow is only tested. So it's only tested, in Chromium with emulated touch, that a
-swipe, a pinch or the closing of a dialog costs no kit, that all of a label means its own place, and
-that no label hides another. The rule against reloading by a swipe hasn't been tried on a phone.
+- A round can never be undone. Once the ground is transparent, its moves, logs, sketch and score are
+  final, and "On to" leads to the meadow that follows.
+- "Meadows", in the notebook's heading, lists the five in order and marks the present one. Each has
+  its numbers of sinkholes and springs, and "junctions" if it has them. Escape, the list's own
+  button or a click outside closes it, and changes nothing.
+- Any meadow can be chosen at any time, even the present one. It opens with its whole kit, an empty
+  notebook, the green bottle in hand and Hurry off. The points so far stay, with those of a round
+  whose ground is transparent. A round that's left part way isn't scored.
+- A round has *begun* if a bottle, dam or boring has been used, or there's a mark or a pin. If it
+  has begun and its ground is solid, the game asks before it opens another. The question takes the
+  list's place, and "Cancel" or Escape changes nothing.
+- A seed and a meadow decide the cave, so `/?seed=7&meadow=owl` always opens the same one. Choosing
+  a meadow keeps the seed if the round hasn't begun and its ground is solid. Otherwise the seed goes
+  up by one, as it does for "On to", so a cave that has been tried or seen doesn't come back.
+- The page goes back to its top when the ground turns transparent, and whenever a meadow opens.
+- A game isn't saved, so a reload starts a new one. The browser asks first if the round has begun or
+  there are points to lose.
+
+### The mouse, fingers and keys
+
+- With a keyboard, Tab goes to each sinkhole and spring, and Enter uses the tool in hand. From there
+  the arrow keys move a cursor, to steer a line, aim the drill or place a pin.
+- A tap, Enter on the cursor and a press that strays less than a cell are all clicks, and count
+  where they began.
+- Each sinkhole and spring has a label, and a ring that reaches three cells. All of either means
+  that place, for pouring (in the replay too), damming, choosing a spring, and beginning or ending a
+  line. Where one place's label laps over another's ring, the ring wins.
+- Away from those, the same things reach five cells, except while a line is under way or a spring is
+  chosen. Then a click there steers the line or places the pin, and a drag from there carries the
+  line on. A drag still ends its line if it's let go within five cells.
+- A click in a ring or on a label where the line can't end, such as its own, begins it again there.
+- A double click counts once. If its first press closes a dialog, any press within a second and 30
+  pixels of that one does nothing, wherever it lands. A press elsewhere works at once.
+- On a touch screen, only a tap uses a bottle, Dam, Drill or Junction, or pours in the replay, and
+  it acts as the finger lifts. A touch isn't a tap if it strays more than 12 pixels, is interrupted,
+  or has another finger with it anywhere on the page, or if the tool changes meanwhile. A stylus
+  counts as a finger.
+- A swipe up or down scrolls the page, unless a pencil is in hand. A pencil draws from the moment
+  that it touches, and other fingers are ignored. A pinch on the meadow does nothing, and a swipe
+  down never reloads the page.
+- On any screen of at least 320 pixels each way, no label hides any of another's text, whatever is
+  dammed. A label wraps before it could reach its neighbor, and a very short window scrolls.
+
+## What is proved and what is only tested
+
+These two commands are the full check. The times are from a machine with four cores and no GPU.
+
+    stet prove --thorough             # about 2 minutes, and seconds if little has changed
+    stet test --thorough --scripts    # about 25 minutes, since Chromium draws in software
+
+While you work, run just one subject. `stet test site/src/tests/help.tests` takes about 10 seconds,
+and most other files take a few minutes.
+
+The proofs are about calls that return, so they don't rule out a panic. They end at the numbers that
+the rules hand to the page. So all that the page draws is only tested, as are its clock, its gauges
+and its replay. How a click, a tap or a key becomes a move, a line, a pin or a choice of meadow is
+only tested too, apart from two small proofs. One is that a click is in a ring just when it's within
+three cells. The other is that a click which hits no ring or label doesn't end a line, or change its
+start or its course so far.
 
 **Every unit of dye is underground or has come out somewhere.** It's proved that:
-- A bottle has a million units, and those underground and those that have come out of the cave's
-  springs always add up to just that. No count is ever negative.
-- A spring's readings add up to its total. Dye only comes out of a spring that its sinkhole feeds.
-- Dye that has come out stays out: no reading changes, and no total falls. A pour in the replay
-  forgets old bottles, but only once they have drained.
-- The notebook's figures for a bottle always come to 100%. It lists just the springs where the dye
-  has been seen, each to the nearest percent.
-- No dye is lost or doubled at a junction. What's underground in two joined channels is just what
-  their arms and their shared stretch hold.
-- A shared stretch carries just the sum of its arms' water, whatever is dammed. A dam halves only
-  its own stream's.
+- A bottle has a million units, and those underground and those that have come out always add up to
+  just that. No count is ever negative, and no dye is lost or doubled at a junction.
+- A spring's readings add up to its total, and never change afterward. Dye only comes out of a
+  spring that its sinkhole feeds. The replay only forgets a bottle once it has drained.
+- The notebook's figures for a bottle come to 100%. It lists just the springs where the dye has been
+  seen, each to the nearest percent.
 
-The notebook's "underground" is whatever its springs' figures leave of 100%, so it includes dye
-that's too faint to have been seen. It's only tested that this figure never rises or goes below 0,
-and is within 1.5 points of the truth. That a bottle divides as its water does, and drains to the
-last unit, is also only tested.
+The notebook's "underground" is whatever those leave of 100%, so it includes dye that's too faint to
+see. It's only tested that this figure never rises or goes below 0, and is within 1.5 points of the
+truth. It's also only tested that a bottle divides as its water does, and drains to the last unit.
 
 **Each connection that's scored carries enough flow to be detected.** It's proved that:
 - A bottle is seen at each spring that its sinkhole feeds within 40 seconds of the game's time, or
-  80 if a dam slows that channel. It's never seen at any other spring. "Seen" means that at least
-  80 units come out in one tick, which is a twentieth of a second.
+  80 if a dam slows that channel. "Seen" means that 80 units come out in a twentieth of a second.
 - A channel carries at least 2 liters a second, even when dammed. A new dam lowers each spring that
-  its stream feeds by at least that much, and leaves the others alone.
-- Water only passes between cells that touch.
-- A channel is scored as a pool or as gravel just when it has cells of that kind, and as an open
-  passage just when it has nothing else.
-- A hole right over a junction finds both arms and the shared stretch.
+  its stream feeds by at least that much, and leaves the others alone. A shared stretch carries just
+  the sum of its arms' water.
+- A channel counts as slowed just when the rules above say so, and slowed dye moves at half speed.
+- Water only passes between cells that touch. A channel is scored as a pool or as gravel just when
+  it has cells of that kind, and as an open passage just when it has nothing else.
+- Joined channels keep apart until their junction, which is as far from the sinkholes and springs as
+  the rules say. A hole right over it finds both arms and the shared stretch.
+- The player gets the whole kit, whose bottles and dams can try all the sinkholes but one.
 
-Those proofs rest on checks that are made on every new cave, and it's proved that none escapes them.
-A cave is thrown away unless a trial bottle shows in time, its channels are of their kinds, and
-water only passes between cells that touch. Channels that join have to keep apart until their
-junction, and run as one from there. The junction has to be at least six rows from every sinkhole,
-and eight from every spring.
-
-It's only tested that a fair cave is always found, and that a junction is dry enough to bore and
-clear of the springs' labels. It's also only tested that each later meadow has a pair that joins and
-a pair that doesn't, and that the first two have the caves that they had before junctions were added.
-
-It's proved that a channel counts as slowed just when its own stream or one that it joins is dammed,
-and that slowed dye moves at half speed. It's only tested that a round slows just those channels'
-dye, and that the notebook says which and from when.
-
-**A hole's log tells the truth, and nothing more.** It's proved that:
-- It has one line for each stretch with a cell within three cells of the hole, and no other. They go
-  by undammed flow, and then by ground.
-- A line has that stretch's flow, with and without the dams. It says pool or gravel only if one of
-  those cells is, and open passage only if they all are.
-- A line lists a dye just when those cells have held 80 units of a bottle at once, since the hole was
-  bored. No dye is ever taken off, and none is listed unless its sinkhole feeds that stretch.
-
-Those proofs take the game's own list of stretches on trust. It's proved that the list has each
-junction's arms and shared part, but only tested that it leaves out no other channel.
-
-The page is only given a line's ground, flows and dyes, so it can't let on which channel that is.
-It's only tested that the order of tied lines gives nothing away.
-
-A meadow's kit is enough to settle every connection. It's proved that the player gets the whole kit,
-and that its bottles and dams can try all the sinkholes but one. The rest is tested on generated
-caves, by a player who pours from west to east, dams the next streams and adds up the gauges. What
-can be left to a guess is the kind and the course of a channel, and the junctions.
+The facts about a cave's shape and timing are checked on every new cave, and one that fails is
+thrown away. It's proved that none escapes the checks. It's only tested that a fair cave is always
+found, that it has the right sinkholes, springs and junctions, and that a junction is dry enough to
+bore and clear of the labels. It's also only tested that a round slows just the right channels' dye,
+that a plume gives its channel's kind away, and that the kit is enough to settle every connection.
 
 **The channels never change during a round.** It's proved that:
-- No move, mark or passing of time changes the cave or its junctions, or takes back a bottle, a dam,
-  a hole or a logged dye. The replay has the same cave, and no dams.
-- Only choosing a meadow can cut a round short, and "On to" does nothing until the ground is
-  transparent. From then on the moves, the logs, the sketch, the pins and the score are final, and
-  the results are those of that sketch and that cave.
+- No move, mark or passing of time changes the cave, or takes back a bottle, a dam, a hole or a
+  logged dye. The replay has the same cave, and no dams.
+- A move is refused just when the kit lacks the item, there's no such sinkhole, the stream is
+  already dammed or another hole is too near. Otherwise it's made where the page asks, costs one
+  item and changes nothing else. Refusing a hole near water is only tested.
+- Only choosing a meadow can cut a round short. Once the ground is transparent, the round is final,
+  and its results are those of its own sketch and cave.
+- The page never replaces a begun round whose ground is solid, unless a question was answered yes.
+  It's only tested that it's the right question, that no changes nothing, and that other rounds
+  need none.
+- A new round has just its meadow's kit, with nothing left over, and its seed follows the rule
+  above. Choosing leaves the total of points as it was, and nothing ever lowers it. That the new
+  cave is the one at that seed's address is only tested.
 
 It's proved that the page starts only one game, but not that it never puts back an earlier copy of
-that game. So it's only tested that there's no Undo: finality.tests ends a round, and then tries
-every button and shortcut. Reloading the page starts a new game, with no points, and an address with
-a seed then gives the same cave again.
+that game. So it's only tested that there's no Undo, by trying every button and shortcut.
 
-**A round that has begun is only thrown away after the player has said yes.** It's proved that the
-page never opens a meadow in place of a round with a bottle, dam, hole, mark or pin and solid
-ground, unless that same choice has led to a question that was answered yes. It's only tested that
-the question is the right one, that no changes nothing, and that other rounds need no question.
+**A hole's log tells the truth.** It's proved that a log has just the lines that the rules give it,
+in order of flow and then of ground, and that each has the right ground, flows and dyes. No dye is
+listed unless its sinkhole feeds that stretch. Those proofs take the game's own list of stretches on
+trust. It's proved that the list has each junction's three parts, but only tested that it leaves out
+no other channel. It's also only tested that the order of tied lines gives nothing away.
 
-**A chosen meadow starts afresh, and no points are lost.** It's proved that:
-- The new round has the chosen meadow's name, and just its bottles, dams and borings. It has solid
-  ground, and no dye, dam, hole, mark, pin or score.
-- Choosing leaves the total of points exactly as it was, and nothing in a game ever lowers it. A
-  sketch has earned nothing until its ground is transparent.
-- Choosing keeps the seed if the kit is whole, the sketch is empty and the ground is solid, and
-  otherwise adds one. "On to" always adds one, and nothing else changes it.
+**The sketch is scored fairly.** It's proved that the results list just the cave's channels as found
+or missed, with their true kinds and the player's. A true mark earns 150 to 200 points with the
+right kind and 100 to 150 with the wrong one, and a missed channel earns none. It's proved that
+false marks and all pins score as the rules say, and that a score is never negative or above
+perfect. Adding or erasing a mark or pin leaves the others alone, and nothing else in a round
+changes one. The points for a line's course, and the adding up of the exact score, are only tested.
 
-The cave under the new round is only tested: that it has that meadow's sinkholes, springs and
-junctions, that it's the one at that seed's address, and that a new seed gives another. So is the
-page's part: the list, the tool in hand, Hurry, the picture, the cursor, the toasts and going back
-to the top.
+## Known limits
 
-**A pour, a dam or a hole costs one item, and a refusal costs nothing.** It's proved that during a
-round such a move is refused if the kit lacks the item, there's no such sinkhole, the stream is
-already dammed, or there's a hole within two cells. Otherwise it's made at the place that the page
-asks for, and changes nothing else. The page also refuses a hole near water, which is only tested.
+- One bug is open, where a hole's number can hide another's. At `/?seed=7&meadow=bracken`, holes at
+  columns 26 and 31 of row 19 put their numbers in one place.
+- The game hasn't been tried on a real phone or a real GPU. The tests use Chromium, with emulated
+  touch and a software GPU, so the rule that a swipe never reloads the page is untried.
+- A few channels run right through another's ring or under its label, and a click can't steer a line
+  there. Click on either side, or cross it by dragging or with the arrow keys.
+- The kit can leave a channel's kind and course, and the junctions, to a guess.
 
-**A click in the open only steers a line.** It's proved that a click is in a ring just when it's
-within three cells of that sinkhole or spring. It's also proved that a click which hits no ring or
-label doesn't end the line, or change its start or its course so far. Where the course then goes,
-and that a click on a ring or label does end the line, are only tested.
+These four things are meant to be as they are:
+- The address doesn't follow the meadow, so reloading one with a seed gives its first cave again.
+- A short screen has to be scrolled to the score.
+- A list that has the focus keeps its letter keys, so they don't pick up tools.
+- Dye may glow at the edge of a hole in solid rock.
 
-**The sketch is scored fairly.** It's proved that:
-- The results list every channel as found or missed, with its true kind and any that the player
-  gave it. Nothing else counts as found or missed.
-- A true mark earns 150 to 200 points with the right kind, and 100 to 150 with the wrong one. A
-  missed channel earns none.
-- Each false mark costs 100, once. A round's score is never negative, or above perfect.
-- Each junction earns 150 for a pin within three cells, 100 for one farther off, and nothing without
-  one. Every other pin costs 100. The marks make no difference to those.
-- Adding or erasing one mark or pin leaves the others alone, and nothing else in a round changes
-  one.
+## A guide to the code
 
-The points for a line's course, and the adding up of the exact score, are only tested. Each cell of
-a line counts once, however often the pencil went over it.
+All of the code is in site/src.
 
-**Where the proofs stop.** They're about calls that return, so they don't rule out a panic. They end
-at the numbers that the rules hand to the page, so all that it draws is only tested, as are its
-clock, its gauges, the running of the replay, and that a plume's timing gives its channel's kind
-away. Tests on generated caves check that each connection colors its spring and rises on its chart.
-The page's tests look in the picture for the water, dyes, bottle, dam, holes, channels, junctions,
-mingled colors, sketch and scenery. They use a software GPU, and the game hasn't been run on a real
-one.
+- rules/ has the cave, the dye and the score, with no page in them. Start with plume.stet, cave.stet
+  and round.stet. geology.stet invents the caves, and expedition.stet joins a round to its sketch
+  and its score. Each channel is followed from end to end, even where it's joined, and stretch.stet
+  puts them together for the holes and the picture. forecast.stet and proofs/ are for the prover.
+- game.stet holds the game that's being played. transitions.stet ends a round and opens the next,
+  and lists all that the page clears then.
+- pointer.stet follows a press, and decides whether it's a click, a drag or a tap. tools.stet says
+  what the tool in hand then does, and double_clicks.stet drops the second press of a double click.
+- meadow.stet runs the frames. picture/ has the shaders and shapes, beginning with scene.stet.
+- panels/ has the notebook and the toolbar, and the labels, markers and keyboard's cursor that lie
+  over the picture. A *label* names a sinkhole or spring, and a *pin* always marks a junction.
+- tests/ has the page's tests, with a file for each subject, and tests/helpers/ has what they share.
+  app.tests tries the page as a whole, and the rules' tests are beside the rules.
 
-## The code
-
-It's all in site/src.
-
-- rules/ has the cave, the dye and the score, with no page in them. Start with plume.stet,
-  cave.stet and round.stet. geology.stet invents the caves, and expedition.stet joins a round to
-  its sketch and its score. Each channel is followed from end to end, even where it's joined, and
-  stretch.stet puts them together for the holes and the picture. forecast.stet and proofs/ are only
-  for the prover.
-- picture/ has the shaders and shapes. Start with scene.stet.
-- game.stet and tools.stet hold the page's state, meadow.stet runs the frames, and panels/ has the
-  notebook and the toolbar. closing.stet drops the second click after a dialog, for the whole page.
+**Don't write a `@container` query on height.** The simulated browser can't follow one, so every
+page test moves to Chromium, and the tests get far slower.
 
 The page uses Stet's look, icons, dialog, toasts, tooltips and shortcuts. It leaves out data_table,
 since the marks, logs, results and meadows are short lists with no columns to sort or search. The
