@@ -135,7 +135,7 @@ These two commands are the full check. The times are from a machine with four co
     stet prove --thorough             # about 2 minutes, and seconds if little has changed
     stet test --thorough --scripts    # about 25 minutes, since Chromium draws in software
 
-While you work, run just one subject. `stet test site/src/tests/help.tests` takes about 10 seconds,
+While you work, run just one subject. `stet test site/src/tests/help.tests` takes a few seconds,
 and most other files take a few minutes.
 
 The proofs are about calls that return, so they don't rule out a panic. They end at the numbers that
